@@ -1,0 +1,23 @@
+// The stored data, and the rules that every change has to follow.
+import server/saved_state { Tx }
+import server/store
+
+pub type LeadDays = Int where 0 <= it <= 365
+
+// `lead_days` is how long an order takes to arrive once it's placed.
+pub data Building { lead_days: LeadDays }
+
+pub type State { pub buildings: store.Table<Text, Building> = store.Table() }
+pub State is store.Tables
+
+pub const database = saved_state.Database<State>.new()
+
+pub State is saved_state.Stored {
+  fn rules(before: State, after: State, edit tx: Tx) {
+    // A new table won't compile until it's listed here.
+    State { buildings } = after
+
+    buildings_stay = buildings.all_changes(before.buildings, (_, _, now) => now is not none)
+    tx.guard_rule("a building is never removed", buildings_stay)
+  }
+}
