@@ -11,10 +11,12 @@ import server/http
 import server/saved_state
 import ./access
 import ./buildings
+import ./models
 import ./state { database }
 
 fn add_routes(edit router: http.Router<Text>) {
   buildings.add_routes(edit router)
+  models.add_routes(edit router)
   router.health("/healthz", () => true)
 }
 
