@@ -11,12 +11,14 @@ import server/http
 import server/saved_state
 import ./access
 import ./buildings
+import ./fleet
 import ./models
 import ./state { database }
 
 fn add_routes(edit router: http.Router<Text>) {
   buildings.add_routes(edit router)
   models.add_routes(edit router)
+  fleet.add_routes(edit router)
   router.health("/healthz", () => true)
 }
 

@@ -1,26 +1,41 @@
 // The stored data, and the rules that every change has to follow.
+import error
 import server/saved_state { Tx }
 import server/store
-import ./printer { Model }
+import ./printer { Model, Printer }
 
 pub type LeadDays = Int where 0 <= it <= 365
 
 // `lead_days` is how long an order takes to arrive once it's placed.
 pub data Building { lead_days: LeadDays }
 
+pub data PrinterIndexes { building: store.Index<Text>, token: store.Index<Text> }
+
+pub PrinterIndexes is store.Indexes<Text, Printer> {
+  fn add_keys(edit self, _id: Text, printer: Printer) {
+    @building.add(printer.building)
+    @token.add_unique(printer.token_hash)
+  }
+}
+
 pub type State {
   pub buildings: store.Table<Text, Building> = store.Table(),
   pub models: store.Table<Text, Model> = store.Table(),
+  pub printers: store.Table<Text, Printer, store.InMemory, PrinterIndexes> = store.Table(),
 }
 
 pub State is store.Tables
 
 pub const database = saved_state.Database<State>.new()
 
+// These fail with 404 if there's no such row.
+pub fn State.building(self, id: Str) -> Building { error.found(@buildings.get(id)) }
+pub fn State.printer(self, id: Str) -> Printer { error.found(@printers.get(id)) }
+
 pub State is saved_state.Stored {
   fn rules(before: State, after: State, edit tx: Tx) {
     // A new table won't compile until it's listed here.
-    State { buildings, models } = after
+    State { buildings, models, printers } = after
 
     buildings_stay = buildings.all_changes(before.buildings, (_, _, now) => now is not none)
     tx.guard_rule("a building is never removed", buildings_stay)
@@ -30,5 +45,8 @@ pub State is saved_state.Stored {
     })
 
     tx.guard_rule("a model is never removed, and keeps its colorant", models_stay)
+
+    is_housed = printers.all_new_values(before.printers, it => it.building, id => buildings.has(id))
+    tx.guard_rule("a printer is in a known building", is_housed)
   }
 }

@@ -1,0 +1,114 @@
+// The routes with which staff register printers and look them over.
+import codec
+import error
+import json { Json }
+import server/auth
+import server/http { Request, Response }
+import server/verbs { Verbs }
+import ./access { Staff }
+import ./ids { Id }
+import ./paging
+import ./printer { Floor, Paper, Printer, Slot, slots_for }
+import ./state { State, database }
+import ./views
+
+// Supplies and steering are worked out over a whole building, so this bounds one request's work.
+const max_printers_per_building = 1000
+
+pub fn add_routes(edit router: http.Router<Text>) {
+  router.read("GET /buildings/:id/printers", list)
+  router.read("GET /printers/:id", show)
+  router.write("POST /printers", register)
+  router.write("PATCH /printers/:id", update)
+  router.write("POST /printers/:id/token", replace_token)
+  router.write("DELETE /printers/:id", retire)
+}
+
+fn list(_: Staff, request: Request, id: Id, wanted: paging.Wanted) -> Response {
+  paging.respond(database.read(request, state => {
+    _ = state.building(id)
+    rows = state.printers.all_with_key(it => it.building, id)
+    rows.page(
+      wanted.from,
+      wanted.limit,
+      (printer_id, row) => some(views.of_printer(printer_id, row)),
+    )
+  }))
+}
+
+fn show(_: Staff, request: Request, id: Id) -> views.PrinterView {
+  database.read(request, state => views.of_printer(id, state.printer(id)))
+}
+
+type Papers = List<Paper> where 1 <= it.size <= 32, "must list 1 to 32 kinds of paper"
+type ModelIds = List<Id> where 1 <= it.size <= 32, "must list 1 to 32 models"
+
+data NewPrinter is Json { id: Id, building: Id, floor: Floor = 0, papers: Papers, models: ModelIds }
+
+fn register(caller: Staff, request: Request, new: NewPrinter) -> Response {
+  token = auth.new_token()
+  database.write(request, caller, (state, _) => {
+    _ = error.check_field("building", state.buildings.get(new.building), "isn't a known building")
+    slots = slots_from_catalog(state, new.models)
+    if state.printers.has(new.id) {
+      fail error.conflict("A printer already has that id.", code: "id_taken")
+    }
+
+    if state.printers.count_by(it => it.building, new.building) >= max_printers_per_building {
+      fail error.conflict("That building has too many printers.", code: "building_full")
+    }
+
+    printer = Printer {
+      building: new.building,
+      floor: new.floor,
+      papers: new.papers,
+      slots,
+      token_hash: codec.hex(token.hash),
+    }
+
+    state.printers.insert(new.id, printer)
+    http.json_of(201, views.of_printer(new.id, printer)).with_token("token", token)
+  })
+}
+
+fn slots_from_catalog(state: State, ids: [Id]) -> List<Slot> {
+  models = ids.map(id => {
+    (
+      Text(id),
+      error.check_field("models", state.models.get(id), "has one that isn't in the catalog"),
+    )
+  })
+
+  error.check_field("models", slots_for(models), "must cover black alone, or all four colorants")
+}
+
+data Placement is Json { floor: Floor, papers: Papers }
+
+fn update(caller: Staff, request: Request, id: Id, patch: http.Patch<Placement>) -> Response {
+  database.write(request, caller, (state, _) => {
+    var printer = state.printer(id)
+    placement = patch.applied_to(Placement { floor: printer.floor, papers: printer.papers })
+    printer.floor = placement.floor
+    printer.papers = placement.papers
+    state.printers.put(id, printer)
+    http.json_of(200, views.of_printer(id, printer))
+  })
+}
+
+fn replace_token(caller: Staff, request: Request, id: Id) -> Response {
+  token = auth.new_token()
+  database.write(request, caller, (state, _) => {
+    var printer = state.printer(id)
+    printer.token_hash = codec.hex(token.hash)
+    state.printers.put(id, printer)
+    http.json(200, json.object().put("id", id).finish()).with_token("token", token)
+  })
+}
+
+fn retire(caller: Staff, request: Request, id: Id) -> Response {
+  database.write(request, caller, (state, _) => {
+    _ = state.printer(id)
+    state.printers.remove(id)
+    http.empty(204)
+  })
+}
