@@ -1,0 +1,87 @@
+// Turns a printer's page counter, which can be reset or garbled, into pages that were really
+// printed, and works out how fast that's happening.
+
+pub type Counter = Int where 0 <= it <= 4_294_967_295
+
+// No office printer is faster than this, so a counter that rises faster has been garbled.
+const max_pages_per_second = 5
+
+// Two whole weeks, so that weekends weigh the same whichever day it is.
+const pace_window = 24h * 14
+
+data Reading { at: Moment, counter: Counter }
+data Sample { at: Moment, total: Size }
+
+pub type Meter {
+  pub readonly total: Size = 0,  // pages printed since the first reading
+  last: Reading? = none,
+  before_reset: Counter? = none,  // what the counter fell from, until it rises again
+  samples: List<Sample> = [],     // at most one a day, oldest first
+}
+
+// Takes in a reading, and returns how many pages were printed since the one before. It's unknown
+// how many were printed around a reset, so those count as none.
+pub fn Meter.read(edit self, counter: Counter, at: Moment) -> Size {
+  // Usage is never negative, whatever the counter does.
+  claim @total == old @total + result and result >= 0
+
+  // It's never more than the counter moved, and an ordinary rise is counted in full.
+  claim result <= max(counter - ((old @last)?.counter else counter), 0)
+  claim if old @last is some(last) and old @before_reset is none and at >= last.at {
+    if 0 <= counter - last.counter <= 300 { result == counter - last.counter }
+  }
+
+  var printed: Size = 0
+  if @last is some(last) {
+    if counter < last.counter {
+      @before_reset = @before_reset else last.counter
+    } else if counter > last.counter {
+      rise = counter - resume_point(last.counter, @before_reset, counter)
+      if is_possible(rise, at - last.at) { printed = rise }
+      @before_reset = none
+    }
+  }
+
+  @total += printed
+  @last = Reading { at, counter }
+  add_sample(edit @samples, Sample { at, total: @total })
+  printed
+}
+
+// A counter that reads 50000, 0 and 50010 wasn't reset at all, and has printed ten pages.
+fn resume_point(last: Counter, before_reset: Counter?, counter: Counter) -> Counter {
+  if before_reset is some(high) and last <= high <= counter { high } else { last }
+}
+
+// The extra minute allows for a counter that's only updated when a job ends.
+fn is_possible(pages: Int, elapsed: Duration) -> Bool {
+  pages <= (elapsed.seconds() + 60) * max_pages_per_second
+}
+
+// Keeps one sample from before the window, so that the samples always span all of it.
+fn add_sample(edit samples: List<Sample>, sample: Sample) {
+  if samples.last() is some(latest) and sample.at - latest.at < 24h { return }
+  samples.push(sample)
+  while samples.size > 1 and sample.at - samples[1].at >= pace_window { _ = samples.remove(0) }
+}
+
+// So many pages were printed in so many minutes.
+pub data Pace { pages: Size, minutes: Int } where minutes >= 1
+
+// Returns none until the readings span a day, since one busy hour says little about a week.
+pub fn Meter.pace(self) -> Pace? {
+  (first, last) = (try @samples.first(), try @last)
+  span = last.at - first.at
+  if span < 24h { return none }
+  Pace { pages: @total - first.total, minutes: span / 1m }
+}
+
+const minutes_per_day = 24 * 60
+
+pub fn Pace.pages_per_day(self) -> Int { @pages * minutes_per_day / @minutes }
+
+// Returns whole days, or none if nothing is being printed.
+pub fn Pace.days_to_print(self, pages: Size) -> Int? {
+  if @pages == 0 { return none }
+  Int(i128(pages) * @minutes / (@pages * minutes_per_day))
+}

@@ -1,0 +1,51 @@
+// Reads each counter in turn, that far apart.
+fn meter_after(counters: [Counter], gap: Duration) -> Meter {
+  var meter = Meter {}
+  for i, counter in counters { _ = meter.read(counter, Moment.epoch() + gap * i) }
+  meter
+}
+
+test "the first reading only sets the starting point" {
+  expect meter_after([50_000], 1h).total == 0
+  expect meter_after([50_000, 50_040, 50_040, 50_100], 1h).total == 100
+}
+
+test "counting goes on after a reset" {
+  expect meter_after([50_000, 50_100, 20], 1h).total == 100
+  expect meter_after([50_000, 50_100, 20, 70], 1h).total == 150
+  expect meter_after([100, 0, 60, 130], 1h).total == 130
+}
+
+test "a counter that drops out and comes back isn't counted again from zero" {
+  expect meter_after([5000, 0, 5010], 24h).total == 10
+  expect meter_after([5000, 7, 0, 0, 5000, 5010], 24h).total == 10
+}
+
+test "a rise that no printer could make isn't counted" {
+  expect meter_after([5000, 4_294_967_295, 5010, 5030], 1h).total == 20
+  expect meter_after([0, 600], 1m).total == 600
+  expect meter_after([0, 601], 1m).total == 0
+}
+
+test "a pace takes a day of readings" {
+  expect meter_after([0, 500], 23h).pace() is none
+  pace = meter_after([0, 40, 100], 12h).pace() else panic("a day has passed")
+  expect pace.pages_per_day() == 100 and pace.days_to_print(399) == 3
+}
+
+test "an idle printer never runs out" {
+  pace = meter_after([7, 7], 24h).pace() else panic("a day has passed")
+  expect pace.days_to_print(1) is none
+}
+
+test "the pace is that of the last two weeks" {
+  counters =
+    List.filled_by(31, day => Counter(if day <= 16 { day * 500 } else { 8000 + (day - 16) * 10 }))
+  meter = meter_after(counters, 24h)
+  expect meter.pace()?.pages_per_day() == 10 and meter.samples.size == 15
+}
+
+test "any counters give a pace that isn't negative" (counters: List<Counter>, hours: u8) {
+  pace = meter_after(counters, 1h * hours).pace() else return
+  expect pace.pages_per_day() >= 0 and (pace.days_to_print(1_000_000) else 0) >= 0
+}
