@@ -4,9 +4,10 @@ import json { Json }
 import server/http { Request, Response }
 import server/verbs { Verbs }
 import ./access { Staff }
+import ./cartridge { RatedPages }
 import ./ids { Id }
 import ./paging
-import ./printer { Colorant, Model, RatedPages }
+import ./printer { Colorant, Model }
 import ./state { database }
 
 pub fn add_routes(edit router: http.Router<Text>) {

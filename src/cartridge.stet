@@ -1,0 +1,164 @@
+// Follows one cartridge through the readings of a gauge that sticks, jumps and sometimes rises for
+// no reason. It estimates what's left, and tells when the cartridge has really been changed.
+//
+// A level is believed once two readings in a row bear it out. From there the estimate goes down
+// with the pages that are printed, so a gauge that sticks hides nothing.
+import json { Json }
+
+pub type Level = Int where 0 <= it <= 100
+pub type RatedPages = Int where 1 <= it <= 1_000_000
+
+// Shaking a cartridge can lift the gauge a long way, but it doesn't make it read nearly full.
+const nearly_full = 80
+const refill_rise = 30
+
+// A fall this far below the estimate may only mean that the cartridge was taken out for a while.
+const jump = 20
+
+// How far below its old level a gauge may be, and still count as back from a jump.
+const wobble = 10
+
+// The gauge has to fall this far before its steps say more than the maker's rating does.
+const measurable_fall = 20
+
+// The gauge read `level` when the cartridge had printed `pages`.
+data Mark { level: Level, pages: Size }
+
+// `latest` is the level that's believed. `first_fall` is where measuring starts, since it's unknown
+// how far into its first step the gauge was.
+data Trend { latest: Mark, first_fall: Mark? = none }
+
+pub type Cartridge {
+  pub rated_pages: RatedPages,
+  pub readonly serial: Text? = none,
+  pub readonly pages: Size = 0,  // printed while the service has known it
+  trend: Trend? = none,
+  before_jump: Trend? = none,
+  last: Mark? = none,  // the latest reading, believed or not
+}
+  claim if @before_jump is some(before) {
+    @trend is some(now) and before.latest.level >= now.latest.level + jump
+  }
+
+// What an agent says of one cartridge. Many printers can't tell one of these, or either.
+pub data Report { level: Level? = none, serial: Text? = none }
+
+// The cartridge that a printer has when it's registered, of which nothing is known.
+pub fn unknown(rated_pages: RatedPages) -> Cartridge { Cartridge { rated_pages } }
+
+// A cartridge that has just been put in. If it's a used one, two readings will show that.
+pub fn fresh(rated_pages: RatedPages) -> Cartridge {
+  Cartridge { rated_pages, trend: Trend { latest: Mark { level: 100, pages: 0 } } }
+}
+
+pub fn Cartridge.believed_level(self) -> Level? { @trend?.latest.level }
+pub fn Cartridge.reported_level(self) -> Level? { @last?.level }
+
+// ## Changes
+
+pub type Evidence = serial | level
+pub Evidence is Json
+
+// Returns why this report must be of another cartridge, or none if it's still this one.
+pub fn Cartridge.change_shown_by(self, report: Report) -> Evidence? {
+  // Where there are serial numbers, they settle it.
+  claim if @serial is some(known) and report.serial is some(seen) {
+    result == if known == seen { none } else { some(:serial) }
+  }
+
+  if @serial is some(known) and report.serial is some(seen) {
+    return if known == seen { none } else { :serial }
+  }
+
+  held = min(try report.level, try @reported_level())
+  if @looks_new_at(held) { :level } else { none }
+}
+
+fn Cartridge.looks_new_at(self, level: Level) -> Bool {
+  believed = @believed_level() else return false
+  level >= nearly_full and level >= believed + refill_rise and not @is_back_at(level)
+}
+
+// Whether the gauge has returned to where it was before a jump. If the pages say that the cartridge
+// should be far lower by now, it was only stuck there, and the jump was real.
+fn Cartridge.is_back_at(self, level: Level) -> Bool {
+  before = @before_jump else return false
+  before.latest.level - wobble <= level <= before.latest.level
+    and level < @percent_by(before) + refill_rise
+}
+
+// One stray level, however high or low, is never taken for a change, when it comes or afterward.
+pub proof fn stray_level_is_no_change(settled: Cartridge, usual: Level, stray: Level, pages: u32) {
+  require settled.believed_level() == usual and settled.reported_level() == usual
+
+  claim settled.change_shown_by(Report { level: stray }) is none
+  claim if settled.after(pages, Report { level: stray }) returns during {
+    during.change_shown_by(Report { level: usual }) is none
+      and if during.after(pages, Report { level: usual }) returns afterward {
+        afterward.change_shown_by(Report { level: usual }) is none
+      }
+  }
+}
+
+// ## Readings
+
+// Returns this cartridge once it has printed more pages and then been reported on.
+pub fn Cartridge.after(self, printed: Size, report: Report) -> Cartridge {
+  var next = copy self
+  next.pages += printed
+  if report.level is some(level) { next.read_gauge(Mark { level, pages: next.pages }) }
+
+  // While the gauge hints at a change, the serial number may be the next cartridge's.
+  is_in_doubt = next.reported_level() is some(level) and next.looks_new_at(level)
+  if next.serial is none and not is_in_doubt { next.serial = report.serial }
+  next
+}
+
+fn Cartridge.read_gauge(edit self, reading: Mark) {
+  if @trend is none { @trend = Trend { latest: reading } }
+  previous = replace(edit @last, reading) else return
+
+  if @is_back_at(min(previous.level, reading.level)) { @trend = @before_jump.take() }
+  @fall_to(if previous.level >= reading.level { previous } else { reading })
+}
+
+fn Cartridge.fall_to(edit self, mark: Mark) {
+  trend = @trend else return
+  if mark.level >= trend.latest.level { return }
+
+  if mark.level <= @percent_by(trend) - jump {
+    @before_jump = trend
+  } else if mark.pages > trend.latest.pages {
+    @before_jump = none  // It has gone on falling with use, so the jump was real.
+  }
+
+  @trend = Trend { latest: mark, first_fall: trend.first_fall else mark }
+}
+
+// ## Estimates
+
+// These are none until a level has been reported.
+pub fn Cartridge.percent_left(self) -> Int? {
+  // The estimate is never more hopeful than the gauge.
+  claim if result is some(percent) { @believed_level() is some(level) and 0 <= percent <= level }
+
+  @percent_by(try @trend)
+}
+
+pub fn Cartridge.pages_left(self) -> Size? {
+  trend = try @trend
+  max(trend.latest.level * @yield_by(trend) / 100 - @pages_since(trend.latest), 0)
+}
+
+fn Cartridge.percent_by(self, trend: Trend) -> Int {
+  max(trend.latest.level - @pages_since(trend.latest) * 100 / @yield_by(trend), 0)
+}
+
+fn Cartridge.pages_since(self, mark: Mark) -> Size { @pages - mark.pages }
+
+// How many pages a full cartridge gives, with the kind of pages that this printer prints.
+fn Cartridge.yield_by(self, trend: Trend) -> Int {
+  first = trend.first_fall else return @rated_pages
+  (fall, pages) = (first.level - trend.latest.level, trend.latest.pages - first.pages)
+  if fall >= measurable_fall and pages > 0 { pages * 100 / fall } else { @rated_pages }
+}

@@ -1,0 +1,107 @@
+data Run { cartridge: Cartridge, changes: Int }
+
+// Feeds the reports to a printer whose cartridges are rated for 1000 pages, with so many pages
+// printed before each.
+fn run_reports(reports: [Report], pages_each: Size) -> Run {
+  var cartridge = unknown(1000), changes = 0
+  for report in reports {
+    if cartridge.change_shown_by(report) is not none {
+      changes += 1
+      cartridge = fresh(1000)
+    }
+
+    cartridge = cartridge.after(pages_each, report)
+  }
+
+  Run { cartridge, changes }
+}
+
+fn run(levels: [Level], pages_each: Size = 0) -> Run {
+  run_reports(levels.map(level => Report { level }), pages_each)
+}
+
+test "nothing is estimated before a level is reported" {
+  expect run_reports([Report {}], 50).cartridge.percent_left() is none
+  expect run([40]).cartridge.pages_left() == 400
+}
+
+test "the estimate falls while the gauge sticks" {
+  stuck = run([50, 50, 50, 50], 100).cartridge
+  expect stuck.percent_left() == 20 and stuck.pages_left() == 200
+  expect run([50, 50, 50], 400).cartridge.pages_left() == 0
+}
+
+test "a fall is believed at the second reading, and counted from the first" {
+  expect run([50, 40], 10).cartridge.believed_level() == 50
+  expect run([50, 40, 40], 10).cartridge.pages_left() == 390
+}
+
+test "the printer's own yield replaces the rating once the gauge has fallen far enough" {
+  // Each step of ten points takes 50 pages, so a cartridge gives 500.
+  expect run([90, 80, 80, 70, 70], 25).cartridge.pages_left() == 700 - 25
+  expect run([90, 80, 80, 70, 70, 60, 60], 25).cartridge.pages_left() == 300 - 25
+}
+
+test "a shaken cartridge is neither new nor any fuller" {
+  shaken = run([10, 10, 45, 45, 79, 79])
+  expect shaken.changes == 0 and shaken.cartridge.percent_left() == 10
+  expect run([75, 75, 100, 100]).changes == 0
+}
+
+test "stray readings change nothing" {
+  noisy = run([50, 0, 50, 100, 50, 100, 0, 50])
+  expect noisy.changes == 0 and noisy.cartridge.percent_left() == 50
+}
+
+test "a gauge that rises to nearly full and stays there shows one change" {
+  expect run([10, 100]).changes == 0
+  expect run([10, 100, 100]).changes == 1
+  expect run([10, 100, 100, 100, 90]).changes == 1
+  expect run([50, 80, 80]).changes == 1 and run([51, 80, 80]).changes == 0
+}
+
+test "a cartridge that's taken out and put back is the same one" {
+  level = Level(each(20, 50, 90, 100))
+  back = run([level, 0, 0, 0, level, level])
+  expect back.changes == 0 and back.cartridge.percent_left() == level
+}
+
+test "a gauge that sinks in two steps and comes back shows no change" {
+  expect run([90, 10, 10, 0, 0, 90, 90]).changes == 0
+}
+
+test "a jump is real once the gauge goes on falling with use" {
+  expect run([100, 20, 20, 10, 10, 100, 100], 10).changes == 1
+}
+
+test "a gauge that stays full until it's empty still shows a change" {
+  expect run([100, 100, 100, 0, 0, 100, 100], 200).changes == 1
+  expect run([90, 0, 0, 100, 100]).changes == 1
+}
+
+fn numbered(level: Level, serial: Str) -> Report { Report { level, serial } }
+
+test "a serial number outweighs the gauge" {
+  expect run_reports([numbered(90, "A"), numbered(90, "B")], 0).changes == 1
+  expect run_reports([numbered(5, "A"), numbered(100, "A"), numbered(100, "A")], 0).changes == 0
+}
+
+test "a cartridge with no serial number can be followed by one that has one" {
+  changed = run_reports([Report { level: 5 }, numbered(100, "B"), numbered(100, "B")], 0)
+  expect changed.changes == 1 and changed.cartridge.serial == "B"
+}
+
+test "a used cartridge that's put in is soon seen to be one" {
+  swapped = run_reports([numbered(5, "A"), numbered(40, "B"), numbered(40, "B")], 0)
+  expect swapped.cartridge.percent_left() == 40
+}
+
+test "a gauge that never rises shows no change" (levels: List<Level>, pages_each: u16) {
+  expect run(levels.sorted().reversed(), pages_each).changes == 0
+}
+
+test "any readings give an estimate in range" (reports: List<Report>, pages_each: u32) {
+  cartridge = run_reports(reports, pages_each).cartridge
+  expect 0 <= (cartridge.percent_left() else 0) <= 100
+  expect (cartridge.pages_left() is none) == (cartridge.percent_left() is none)
+}
