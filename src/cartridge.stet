@@ -4,6 +4,7 @@
 // A level is believed once two readings in a row bear it out. From there the estimate goes down
 // with the pages that are printed, so a gauge that sticks hides nothing.
 import json { Json }
+import server/store
 
 pub type Level = Int where 0 <= it <= 100
 pub type RatedPages = Int where 1 <= it <= 1_000_000
@@ -39,6 +40,8 @@ pub type Cartridge {
   claim if @before_jump is some(before) {
     @trend is some(now) and before.latest.level >= now.latest.level + jump
   }
+
+pub Cartridge is store.Row
 
 // What an agent says of one cartridge. Many printers can't tell one of these, or either.
 pub data Report { level: Level? = none, serial: Text? = none }

@@ -10,6 +10,7 @@ import server/config
 import server/http
 import server/saved_state
 import ./access
+import ./agents
 import ./buildings
 import ./fleet
 import ./models
@@ -19,6 +20,7 @@ fn add_routes(edit router: http.Router<Text>) {
   buildings.add_routes(edit router)
   models.add_routes(edit router)
   fleet.add_routes(edit router)
+  agents.add_routes(edit router)
   router.health("/healthz", () => true)
 }
 

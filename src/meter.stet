@@ -1,5 +1,6 @@
 // Turns a printer's page counter, which can be reset or garbled, into pages that were really
 // printed, and works out how fast that's happening.
+import server/store
 
 pub type Counter = Int where 0 <= it <= 4_294_967_295
 
@@ -18,6 +19,10 @@ pub type Meter {
   before_reset: Counter? = none,  // what the counter fell from, until it rises again
   samples: List<Sample> = [],     // at most one a day, oldest first
 }
+
+pub Meter is store.Row
+
+pub fn Meter.new() -> Meter { Meter {} }
 
 // Takes in a reading, and returns how many pages were printed since the one before. It's unknown
 // how many were printed around a reset, so those count as none.

@@ -1,6 +1,6 @@
 // What the scenes share. They run the real server on a simulated network, disk and clock.
 import json
-import server/scenarios { Reply, TestClient, as_user }
+import server/scenarios { Reply, TestClient, as_user, checkpoint, move_clock }
 import ./main
 
 const staff_token = "a-long-token-for-the-tests"
@@ -57,4 +57,42 @@ pub fn add_printer(id: Str, kind: Kind = Kind {}) -> Reply {
     .put("papers", kind.papers)
     .put("models", kind.models)
   staff().post("/printers", body.finish())
+}
+
+// Registers a printer, and returns its agent.
+pub fn add_agent(id: Str, kind: Kind = Kind {}) -> TestClient {
+  as_user(id).with_login(add_printer(id, kind))
+}
+
+pub fn now() -> Moment { Moment.from_ms(checkpoint().at) }
+
+data Gauge is json.Json { colorant: Text, level: Int }
+
+// A check-in for a printer that only has black.
+pub fn reading(at: Moment, level: Int, pages: Int = 0, status: Str = "ready") -> Text {
+  json.object()
+    .put("read_at", at)
+    .put("status", status)
+    .put("pages", pages)
+    .put("cartridges", [Gauge { colorant: "black", level }])
+    .finish()
+}
+
+// Lets a second pass first, so that the reading is later than the last one.
+pub fn check_in(agent: TestClient, level: Int, pages: Int = 0, status: Str = "ready") -> Reply {
+  move_clock(1s)
+  reply = agent.post("/agent/check-in", reading(now(), level, pages, status))
+  expect reply.status() == 200
+  reply
+}
+
+// Reports the level twice, so that it's believed.
+pub fn settle_at(agent: TestClient, level: Int, pages: Int = 0) -> Reply {
+  _ = check_in(agent, level, pages)
+  check_in(agent, level, pages)
+}
+
+// A field of the printer's black cartridge, as JSON.
+pub fn black(id: Str, field: Str) -> Text {
+  staff().get("/printers/{id}").json_at("cartridges.0.{field}")
 }

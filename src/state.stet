@@ -48,5 +48,19 @@ pub State is saved_state.Stored {
 
     is_housed = printers.all_new_values(before.printers, it => it.building, id => buildings.has(id))
     tx.guard_rule("a printer is in a known building", is_housed)
+
+    usage_only_grows = printers.all_changes(before.printers, (_, was, now) => {
+      (earlier, later) = (was else return true, now else return true)
+      later.pages.total >= earlier.pages.total
+        and later.color_pages.total >= earlier.color_pages.total
+    })
+
+    tx.guard_rule("the pages that a printer has printed never go down", usage_only_grows)
+  }
+
+  // An agent's token may be replaced, or its printer retired, while its request is waiting.
+  fn check_caller(self, user: saved_state.AppUser, _now: Moment) {
+    hash = user.key_hash else return
+    if @printers.find(it => it.token, hash) is none { fail error.new(401, code: "token_revoked") }
   }
 }

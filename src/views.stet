@@ -1,8 +1,17 @@
 // What staff are shown of a printer. It's apart from the stored row, which has the token's hash.
 import json { Json }
-import ./printer { Colorant, Paper, Printer }
+import ./printer { Colorant, Paper, Printer, Slot, Status }
 
-pub data CartridgeView { colorant: Colorant, models: List<Text> }
+pub data CartridgeView {
+  colorant: Colorant,
+  models: List<Text>,
+  reported_level: Int?,
+  percent_left: Int?,
+  pages_left: Int?,
+  pages_per_day: Int?,
+  days_left: Int?,
+}
+
 pub CartridgeView is Json { writes_null = true }
 
 pub data PrinterView {
@@ -11,6 +20,10 @@ pub data PrinterView {
   floor: Int,
   papers: List<Paper>,
   has_color: Bool,
+  status: Status?,
+  read_at: Moment?,
+  pages_printed: Int,
+  color_pages_printed: Int,
   cartridges: List<CartridgeView>,
 }
 
@@ -23,9 +36,22 @@ pub fn of_printer(id: Str, printer: Printer) -> PrinterView {
     floor: printer.floor,
     papers: printer.papers,
     has_color: printer.has_color(),
-    cartridges: printer.slots.map(slot => CartridgeView {
-      colorant: slot.colorant,
-      models: slot.models,
-    }),
+    status: printer.last_heard?.status,
+    read_at: printer.last_heard?.at,
+    pages_printed: printer.pages.total,
+    color_pages_printed: printer.color_pages.total,
+    cartridges: printer.slots.map(slot => of_slot(printer, slot)),
+  }
+}
+
+fn of_slot(printer: Printer, slot: Slot) -> CartridgeView {
+  CartridgeView {
+    colorant: slot.colorant,
+    models: slot.models,
+    reported_level: slot.cartridge.reported_level(),
+    percent_left: slot.cartridge.percent_left(),
+    pages_left: slot.cartridge.pages_left(),
+    pages_per_day: printer.pace(slot)?.pages_per_day(),
+    days_left: printer.days_left(slot),
   }
 }

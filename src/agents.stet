@@ -1,0 +1,70 @@
+// The routes for printers' agents. The token says which printer is calling.
+import error
+import json { Json }
+import server/http { Request, Response }
+import server/rules
+import server/verbs { Verbs }
+import ./access { Agent }
+import ./cartridge { Level, Report }
+import ./meter { Counter }
+import ./printer { Colorant, Printer, Reading, Status }
+import ./state { database }
+import ./supplies
+
+// A reading from the future would make every true one look out of date until then.
+const max_clock_lead = 5m
+
+// An older reading almost always comes from a clock that has been reset.
+const max_reading_age = 24h * 90
+
+pub fn add_routes(edit router: http.Router<Text>) { router.write("POST /agent/check-in", check_in) }
+
+type Serial = Text where 1 <= it.size <= 128
+data SentCartridge is Json { colorant: Colorant, level: Level? = none, serial: Serial? = none }
+
+data CheckIn is Json {
+  read_at: Moment,
+  status: Status,
+  pages: Counter,
+  color_pages: Counter? = none,
+  cartridges: List<SentCartridge> = [],
+}
+
+data Answer is Json { is_recorded: Bool }
+
+fn check_in(agent: Agent, request: Request, sent: CheckIn) -> Response {
+  // A repeat is known by its `read_at`, so there's no need to store a response for each key.
+  database.write(request, rules.caller(agent.caller).ignore_idempotency_key(), (state, tx) => {
+    id = agent.printer_id
+    reading = checked_reading(sent, state.printer(id), tx.now)
+    is_recorded = state.printer(id).is_news(reading)
+    if is_recorded { supplies.record_reading(edit state, id, reading) }
+    http.json_of(200, Answer { is_recorded })
+  })
+}
+
+fn checked_reading(sent: CheckIn, printer: Printer, now: Moment) -> Reading {
+  if not (now - max_reading_age <= sent.read_at <= now + max_clock_lead) {
+    fail error.bad_request("read_at must be within the last 90 days.", code: "bad_clock")
+  }
+
+  color_pages = if printer.has_color() {
+    error.check_field("color_pages", sent.color_pages, "is needed for a color printer")
+  } else {
+    0
+  }
+
+  var reports = Map<Colorant, Report>()
+  for each in sent.cartridges {
+    if printer.slot(each.colorant) is none or reports.has(each.colorant) {
+      fail error.bad_request(
+        "List only the printer's own cartridges, once each.",
+        code: "bad_cartridges",
+      )
+    }
+
+    reports[each.colorant] = Report { level: each.level, serial: each.serial }
+  }
+
+  Reading { at: sent.read_at, status: sent.status, pages: sent.pages, color_pages, reports }
+}

@@ -1,0 +1,107 @@
+import server/scenarios { as_user, day, kill, move_clock, start }
+import ./office { Kind, add_agent, black, now, reading, settle_at, staff, with_office }
+
+with scenarios
+
+const path = "/agent/check-in"
+
+test "the days left come from the level and the pace, even while the gauge sticks" {
+  with_office(() => {
+    agent = add_agent("p1")
+    expect black("p1", "percent_left") == "null"
+    _ = office.check_in(agent, 80, pages: 5000)
+    expect black("p1", "pages_left") == "800" and black("p1", "days_left") == "null"
+
+    move_clock(day * 2)
+    _ = office.check_in(agent, 80, pages: 5100)
+    kill()
+    start([])
+    expect black("p1", "percent_left") == "70" and black("p1", "pages_per_day") == "50"
+    expect black("p1", "days_left") == "14"
+  })
+}
+
+test "a counter reset takes nothing off the pages printed, and adds no toner" {
+  with_office(() => {
+    agent = add_agent("p1")
+    for pages in [5000, 5100, 3, 53] { _ = office.check_in(agent, 80, pages) }
+    expect staff().get("/printers/p1").int_at("pages_printed") == 150
+    expect black("p1", "pages_left") == "650"
+  })
+}
+
+test "a reading that's repeated or overtaken isn't recorded" {
+  with_office(() => {
+    agent = add_agent("p1")
+    _ = settle_at(agent, 40)
+    move_clock(1m)
+    stray = reading(now(), 100)
+    expect agent.post(path, stray).json_at("is_recorded") == "true"
+    expect agent.post(path, stray).json_at("is_recorded") == "false"
+    expect agent.post(path, reading(now() - 30s, 100)).json_at("is_recorded") == "false"
+    expect black("p1", "percent_left") == "40"
+
+    _ = office.check_in(agent, 100)
+    expect black("p1", "percent_left") == "100"
+  })
+}
+
+fn color_reading(rest: Str) -> Text { "\{\"read_at\":\"{now()}\",\"status\":\"ready\",{rest}}" }
+
+test "color cartridges are only used up by color pages" {
+  with_office(() => {
+    agent = add_agent("p1", Kind { models: ["K1", "C", "M", "Y"] })
+    levels = `"cartridges":[{"colorant":"black","level":50},{"colorant":"cyan","level":50}]`
+    expect agent.post(path, color_reading(`"pages":0,` + levels)).status() == 400
+    expect agent.post(path, color_reading(`"pages":0,"color_pages":0,` + levels)).status() == 200
+    move_clock(1h)
+    expect agent.post(path, color_reading(`"pages":200,"color_pages":30`)).status() == 200
+
+    shown = staff().get("/printers/p1")
+    expect shown.int_at("cartridges.0.pages_left") == 300
+    expect shown.int_at("cartridges.1.pages_left") == 470
+    expect shown.json_at("cartridges.2.pages_left") == "null"
+  })
+}
+
+test "a corrected yield is used from the next check-in" {
+  with_office(() => {
+    agent = add_agent("p1")
+    _ = staff().put("/models/K1", `{"colorant":"black","rated_pages":2000}`)
+    _ = office.check_in(agent, 50)
+    expect black("p1", "pages_left") == "1000"
+  })
+}
+
+test "a reading that can't be true is refused" {
+  with_office(() => {
+    agent = add_agent("p1")
+    for body in [
+      reading(now(), 101),
+      reading(now(), 50, pages: -1),
+      reading(now() + 6m, 50),
+      reading(Moment.epoch(), 50),
+      reading(now(), 50).replace("black", "cyan"),
+      reading(now(), 50).replace("[", `[{"colorant":"black"},`),
+    ] {
+      expect agent.post(path, body).status() == 400
+    }
+
+    expect staff().get("/printers/p1").json_at("read_at") == "null"
+  })
+}
+
+test "only a printer's current token can check in, and it can do nothing else" {
+  with_office(() => {
+    first = add_agent("p1")
+    expect first.get("/printers/p1").status() == 403
+    expect staff().post(path, reading(now(), 50)).status() == 403
+
+    second = as_user("p1").with_login(staff().post("/printers/p1/token", ""))
+    expect first.post(path, reading(now(), 50)).status() == 401
+    expect second.post(path, reading(now(), 50)).status() == 200
+
+    _ = staff().delete("/printers/p1")
+    expect second.post(path, reading(now(), 50)).status() == 401
+  })
+}
