@@ -8,6 +8,7 @@ import server/verbs { Verbs }
 import ./access { Staff }
 import ./ids { Id }
 import ./paging
+import ./planning
 import ./printer { Floor, Paper, Printer, Slot, slots_for }
 import ./state { State, database }
 import ./views
@@ -31,13 +32,13 @@ fn list(_: Staff, request: Request, id: Id, wanted: paging.Wanted) -> Response {
     rows.page(
       wanted.from,
       wanted.limit,
-      (printer_id, row) => some(views.of_printer(printer_id, row)),
+      (printer_id, row) => some(views.of_printer(state, printer_id, row)),
     )
   }))
 }
 
 fn show(_: Staff, request: Request, id: Id) -> views.PrinterView {
-  database.read(request, state => views.of_printer(id, state.printer(id)))
+  database.read(request, state => views.of_printer(state, id, state.printer(id)))
 }
 
 type Papers = List<Paper> where 1 <= it.size <= 32, "must list 1 to 32 kinds of paper"
@@ -67,7 +68,7 @@ fn register(caller: Staff, request: Request, new: NewPrinter) -> Response {
     }
 
     state.printers.insert(new.id, printer)
-    http.json_of(201, views.of_printer(new.id, printer)).with_token("token", token)
+    http.json_of(201, views.of_printer(state, new.id, printer)).with_token("token", token)
   })
 }
 
@@ -91,7 +92,7 @@ fn update(caller: Staff, request: Request, id: Id, patch: http.Patch<Placement>)
     printer.floor = placement.floor
     printer.papers = placement.papers
     state.printers.put(id, printer)
-    http.json_of(200, views.of_printer(id, printer))
+    http.json_of(200, views.of_printer(state, id, printer))
   })
 }
 
@@ -107,8 +108,9 @@ fn replace_token(caller: Staff, request: Request, id: Id) -> Response {
 
 fn retire(caller: Staff, request: Request, id: Id) -> Response {
   database.write(request, caller, (state, _) => {
-    _ = state.printer(id)
+    printer = state.printer(id)
     state.printers.remove(id)
+    planning.plan(edit state, printer.building)
     http.empty(204)
   })
 }

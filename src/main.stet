@@ -12,6 +12,7 @@ import server/saved_state
 import ./access
 import ./agents
 import ./buildings
+import ./cupboards
 import ./fleet
 import ./models
 import ./state { database }
@@ -21,6 +22,7 @@ fn add_routes(edit router: http.Router<Text>) {
   models.add_routes(edit router)
   fleet.add_routes(edit router)
   agents.add_routes(edit router)
+  cupboards.add_routes(edit router)
   router.health("/healthz", () => true)
 }
 

@@ -96,3 +96,11 @@ pub fn settle_at(agent: TestClient, level: Int, pages: Int = 0) -> Reply {
 pub fn black(id: Str, field: Str) -> Text {
   staff().get("/printers/{id}").json_at("cartridges.0.{field}")
 }
+
+// Puts one spare in a cupboard, and returns its id.
+pub fn add_spare(model: Str = "K1", building: Str = "north") -> Text {
+  body = json.object().put("model", model).finish()
+  staff().post("/buildings/{building}/spares", body).text_at("items.0.id")
+}
+
+pub fn spares() -> Reply { staff().get("/buildings/north/spares") }

@@ -15,8 +15,18 @@ pub Paper is Json
 pub type Floor = Int where -1000 <= it <= 1000
 
 // The place for one cartridge. Any of `models` fits it, and the first is the one to order.
-pub data Slot { colorant: Colorant, models: List<Text>, fitted_model: Text, cartridge: Cartridge }
-  where models.size >= 1
+pub data Slot {
+  colorant: Colorant,
+  models: List<Text>,
+  fitted_model: Text,
+  cartridge: Cartridge,
+  is_low: Bool = false,  // whether it needs a spare, as of the last reading
+} where models.size >= 1
+
+pub data SlotId { printer: Text, colorant: Colorant }
+pub SlotId is Json
+
+pub fn SlotId.key(self) -> (Text, Text) { (@printer, @colorant.name) }
 
 // A printer is down if it can't print for any reason, such as a jam or an open door.
 pub type Status = ready | down
@@ -37,7 +47,7 @@ pub data Printer {
 
 pub fn Printer.has_color(self) -> Bool { @slots.any(slot => slot.colorant != :black) }
 
-pub fn Printer.slot(self, colorant: Colorant) -> read Slot? {
+pub fn Printer.slot(self, colorant: Colorant) -> edit Slot? {
   @slots.first_where(slot => slot.colorant == colorant)
 }
 
@@ -78,24 +88,34 @@ pub fn Printer.is_news(self, reading: Reading) -> Bool {
   reading.at > heard.at
 }
 
-pub fn Printer.take_reading(edit self, reading: Reading) {
+// Returns the colorants whose cartridges have been changed.
+pub fn Printer.take_reading(edit self, reading: Reading) -> List<Colorant> {
   require @is_news(reading)
 
   @last_heard = Heard { at: reading.at, status: reading.status }
   pages = @pages.read(reading.pages, reading.at)
   color_pages = @color_pages.read(reading.color_pages, reading.at)
+  var changed = List<Colorant>()
   for edit slot in @slots {
     printed = if slot.colorant == :black { pages } else { color_pages }
-    slot.take_report(printed, reading.reports.get(slot.colorant) else Report {})
+    report = reading.reports.get(slot.colorant) else Report {}
+    if slot.take_report(printed, report) { changed.push(slot.colorant) }
   }
+
+  changed
 }
 
-fn Slot.take_report(edit self, printed: Size, report: Report) {
-  if @cartridge.change_shown_by(report) is not none {
-    @cartridge = cartridge.fresh(@cartridge.rated_pages)
-  }
-
+fn Slot.take_report(edit self, printed: Size, report: Report) -> Bool {
+  is_changed = @cartridge.change_shown_by(report) is not none
+  if is_changed { @replace_cartridge() }
   @cartridge = @cartridge.after(printed, report)
+  is_changed
+}
+
+fn Slot.replace_cartridge(edit self) {
+  @cartridge = cartridge.fresh(@cartridge.rated_pages)
+  @fitted_model = @models[0]
+  @is_low = false
 }
 
 // ## Forecasts
@@ -110,4 +130,32 @@ pub fn Printer.days_left(self, slot: Slot) -> Int? {
   pages = try slot.cartridge.pages_left()
   if pages == 0 { return 0 }
   (try @pace(slot)).days_to_print(pages)
+}
+
+// A cartridge is low at this level, however slowly it's used.
+const low_percent = 10
+
+// Time for staff to place an order, and for the forecast to be a little wrong.
+const margin_days = 3
+
+// Once a cartridge is low, it stays so until it's twice as far from the limits. Otherwise one quiet
+// day would give up its spare, and the next busy one would ask for it again.
+fn needs_spare(percent_left: Int, days_left: Int?, lead_days: Int, was_low: Bool) -> Bool {
+  // A cartridge that would run dry before an order could arrive is always low.
+  claim if days_left is some(days) and 0 <= days <= lead_days { result }
+
+  slack = if was_low { 2 } else { 1 }
+  percent_left <= low_percent * slack
+    or (days_left is some(days) and days <= (lead_days + margin_days) * slack)
+}
+
+pub fn Printer.review_needs(edit self, lead_days: Int) {
+  for i in 0..@slots.size {
+    percent = @slots[i].cartridge.percent_left() else continue
+    @slots[i].is_low = needs_spare(percent, @days_left(@slots[i]), lead_days, @slots[i].is_low)
+  }
+}
+
+pub fn Printer.low_colorants(self) -> List<Colorant> {
+  @slots.filter(slot => slot.is_low).map(slot => slot.colorant)
 }

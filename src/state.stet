@@ -2,19 +2,46 @@
 import error
 import server/saved_state { Tx }
 import server/store
-import ./printer { Model, Printer }
+import ./printer { Model, Printer, SlotId }
 
 pub type LeadDays = Int where 0 <= it <= 365
 
 // `lead_days` is how long an order takes to arrive once it's placed.
 pub data Building { lead_days: LeadDays }
 
-pub data PrinterIndexes { building: store.Index<Text>, token: store.Index<Text> }
+pub data PrinterIndexes {
+  building: store.Index<Text>,
+  low_in: store.Index<Text>,  // by building, if any of its cartridges is low
+  token: store.Index<Text>,
+}
 
 pub PrinterIndexes is store.Indexes<Text, Printer> {
   fn add_keys(edit self, _id: Text, printer: Printer) {
     @building.add(printer.building)
+    if printer.slots.any(slot => slot.is_low) { @low_in.add(printer.building) }
     @token.add_unique(printer.token_hash)
+  }
+}
+
+// One cartridge in a cupboard. It has room for just one promise, so it can't be promised twice.
+pub data Spare { building: Text, model: Text, promised_to: SlotId? = none }
+
+pub data SpareIndexes {
+  building: store.Index<Text>,
+  free: store.Index<(Text, Text)>,  // by building and model
+  promised_in: store.Index<Text>,   // by building
+  promised_to: store.Index<(Text, Text)>,
+}
+
+pub SpareIndexes is store.Indexes<Text, Spare> {
+  fn add_keys(edit self, _id: Text, spare: Spare) {
+    @building.add(spare.building)
+    if spare.promised_to is some(slot) {
+      @promised_in.add(spare.building)
+      @promised_to.add_unique(slot.key())
+    } else {
+      @free.add((spare.building, spare.model))
+    }
   }
 }
 
@@ -22,6 +49,7 @@ pub type State {
   pub buildings: store.Table<Text, Building> = store.Table(),
   pub models: store.Table<Text, Model> = store.Table(),
   pub printers: store.Table<Text, Printer, store.InMemory, PrinterIndexes> = store.Table(),
+  pub spares: store.Table<Text, Spare, store.InMemory, SpareIndexes> = store.Table(),
 }
 
 pub State is store.Tables
@@ -31,11 +59,41 @@ pub const database = saved_state.Database<State>.new()
 // These fail with 404 if there's no such row.
 pub fn State.building(self, id: Str) -> Building { error.found(@buildings.get(id)) }
 pub fn State.printer(self, id: Str) -> Printer { error.found(@printers.get(id)) }
+pub fn State.spare(self, id: Str) -> Spare { error.found(@spares.get(id)) }
+
+// It's false if the printer has been retired.
+pub fn State.is_low(self, slot: SlotId) -> Bool {
+  printer = @printers.get(slot.printer) else return false
+  printer.slots.any(each => each.colorant == slot.colorant and each.is_low)
+}
+
+// Returns the id of the spare that's promised to this slot.
+pub fn State.spare_for(self, slot: SlotId) -> Text? {
+  (id, _) = try @spares.find(it => it.promised_to, slot.key())
+  id
+}
+
+// Returns the id of a spare that isn't promised, of the earliest of these models that has one.
+pub fn State.free_spare(self, building: Str, models: [Text]) -> Text? {
+  for model in models {
+    found = @spares.all_with_key(it => it.free, (building, model)).limit(1).keys()
+    if found.first() is some(id) { return id }
+  }
+
+  none
+}
+
+// Whether this slot is in the building, and takes the model.
+fn State.fits(self, slot: SlotId, building: Str, model: Str) -> Bool {
+  printer = @printers.get(slot.printer) else return false
+  printer.building == building
+    and printer.slots.any(each => each.colorant == slot.colorant and each.models.has(model))
+}
 
 pub State is saved_state.Stored {
   fn rules(before: State, after: State, edit tx: Tx) {
     // A new table won't compile until it's listed here.
-    State { buildings, models, printers } = after
+    State { buildings, models, printers, spares } = after
 
     buildings_stay = buildings.all_changes(before.buildings, (_, _, now) => now is not none)
     tx.guard_rule("a building is never removed", buildings_stay)
@@ -56,6 +114,20 @@ pub State is saved_state.Stored {
     })
 
     tx.guard_rule("the pages that a printer has printed never go down", usage_only_grows)
+
+    promises_stand = spares.all_changes(before.spares, (_, was, now) => {
+      slot = was?.promised_to else return true
+      now is none or now?.promised_to == slot or not after.is_low(slot)
+    })
+
+    tx.guard_rule("a spare stays promised for as long as its printer needs it", promises_stand)
+
+    spares_fit = spares.all_changes(before.spares, (_, _, now) => {
+      spare = now else return true
+      after.fits(spare.promised_to else return true, spare.building, spare.model)
+    })
+
+    tx.guard_rule("a spare is only promised to a printer that it fits, in its building", spares_fit)
   }
 
   // An agent's token may be replaced, or its printer retired, while its request is waiting.

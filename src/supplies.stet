@@ -1,18 +1,39 @@
 // What happens to the stored data when something is learned about a printer's cartridges.
-import ./printer { Printer, Reading }
+import ./planning
+import ./printer { Colorant, Printer, Reading, SlotId }
 import ./state { State }
 
 pub fn record_reading(edit state: State, id: Str, reading: Reading) {
   var printer = state.printer(id)
-  printer.take_reading(reading)
-  update_ratings(state, edit printer)
-  state.printers.put(id, printer)
+  was_low = printer.low_colorants()
+  changed = printer.take_reading(reading)
+  for colorant in changed { use_spare(edit state, id, edit printer, colorant) }
+  save_printer(edit state, id, edit printer)
+
+  // Most readings leave the building's needs as they were.
+  if not changed.is_empty() or printer.low_colorants() != was_low {
+    planning.plan(edit state, printer.building)
+  }
 }
 
-// This is how a correction to the catalog reaches the cartridges that are in use.
-fn update_ratings(state: State, edit printer: Printer) {
+// A new cartridge is taken to be the spare that was promised, or else any free one that fits. It's
+// better to lose count of a spare than to promise one that's gone.
+fn use_spare(edit state: State, id: Str, edit printer: Printer, colorant: Colorant) {
+  building = copy printer.building
+  edit slot = printer.slot(colorant) else panic("the printer has just had this one changed")
+  promised = state.spare_for(SlotId { printer: id, colorant })
+  spare_id = promised else state.free_spare(building, slot.models) else return
+  slot.fitted_model = state.spare(spare_id).model
+  state.spares.remove(spare_id)
+}
+
+// The ratings are read afresh, so that a correction to the catalog reaches the cartridges in use.
+fn save_printer(edit state: State, id: Str, edit printer: Printer) {
   for edit slot in printer.slots {
     model = state.models.get(slot.fitted_model) else panic("a model is never removed")
     slot.cartridge.rated_pages = model.rated_pages
   }
+
+  printer.review_needs(state.building(printer.building).lead_days)
+  state.printers.put(id, printer)
 }

@@ -1,6 +1,7 @@
 // What staff are shown of a printer. It's apart from the stored row, which has the token's hash.
 import json { Json }
-import ./printer { Colorant, Paper, Printer, Slot, Status }
+import ./printer { Colorant, Paper, Printer, Slot, SlotId, Status }
+import ./state { State }
 
 pub data CartridgeView {
   colorant: Colorant,
@@ -10,6 +11,8 @@ pub data CartridgeView {
   pages_left: Int?,
   pages_per_day: Int?,
   days_left: Int?,
+  is_low: Bool,
+  spare: Text?,
 }
 
 pub CartridgeView is Json { writes_null = true }
@@ -29,7 +32,7 @@ pub data PrinterView {
 
 pub PrinterView is Json { writes_null = true }
 
-pub fn of_printer(id: Str, printer: Printer) -> PrinterView {
+pub fn of_printer(state: State, id: Str, printer: Printer) -> PrinterView {
   PrinterView {
     id,
     building: printer.building,
@@ -40,11 +43,12 @@ pub fn of_printer(id: Str, printer: Printer) -> PrinterView {
     read_at: printer.last_heard?.at,
     pages_printed: printer.pages.total,
     color_pages_printed: printer.color_pages.total,
-    cartridges: printer.slots.map(slot => of_slot(printer, slot)),
+    cartridges: printer.slots.map(slot => of_slot(state, id, printer, slot)),
   }
 }
 
-fn of_slot(printer: Printer, slot: Slot) -> CartridgeView {
+fn of_slot(state: State, id: Str, printer: Printer, slot: Slot) -> CartridgeView {
+  slot_id = SlotId { printer: id, colorant: slot.colorant }
   CartridgeView {
     colorant: slot.colorant,
     models: slot.models,
@@ -53,5 +57,7 @@ fn of_slot(printer: Printer, slot: Slot) -> CartridgeView {
     pages_left: slot.cartridge.pages_left(),
     pages_per_day: printer.pace(slot)?.pages_per_day(),
     days_left: printer.days_left(slot),
+    is_low: slot.is_low,
+    spare: state.spare_for(slot_id),
   }
 }

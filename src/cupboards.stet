@@ -1,0 +1,69 @@
+// The routes for each building's cupboard of spare cartridges.
+import error
+import json { Json }
+import server/http { Request, Response }
+import server/verbs { Verbs }
+import ./access { Staff }
+import ./ids { Id }
+import ./paging
+import ./planning
+import ./printer { SlotId }
+import ./state { Spare, database }
+
+const max_spares_per_building = 10_000
+
+pub fn add_routes(edit router: http.Router<Text>) {
+  router.read("GET /buildings/:id/spares", list)
+  router.write("POST /buildings/:id/spares", add)
+  router.write("DELETE /spares/:id", remove)
+}
+
+pub data SpareView { id: Text, model: Text, promised_to: SlotId? }
+pub SpareView is Json { writes_null = true }
+
+pub fn view(id: Str, spare: Spare) -> SpareView {
+  SpareView { id, model: spare.model, promised_to: spare.promised_to }
+}
+
+fn list(_: Staff, request: Request, id: Id, wanted: paging.Wanted) -> Response {
+  paging.respond(database.read(request, state => {
+    _ = state.building(id)
+    rows = state.spares.all_with_key(it => it.building, id)
+    rows.page(wanted.from, wanted.limit, (spare_id, spare) => some(view(spare_id, spare)))
+  }))
+}
+
+type Count = Int where 1 <= it <= 1000
+data Stock is Json { model: Id, count: Count = 1 }
+data Added is Json { items: List<SpareView> }
+
+// For cartridges that didn't come by one of this service's orders.
+fn add(caller: Staff, request: Request, id: Id, stock: Stock) -> Response {
+  database.write(request, caller, (state, tx) => {
+    _ = state.building(id)
+    _ = error.check_field("model", state.models.get(stock.model), "isn't in the catalog")
+    if state.spares.count_by(it => it.building, id) + stock.count > max_spares_per_building {
+      fail error.conflict("That cupboard has too many spares.", code: "cupboard_full")
+    }
+
+    var added = List<Text>()
+    for _ in 0..stock.count {
+      spare_id = tx.new_id()
+      state.spares.insert(spare_id, Spare { building: id, model: stock.model })
+      added.push(spare_id)
+    }
+
+    planning.plan(edit state, id)
+    http.json_of(201, Added { items: added.map(spare_id => view(spare_id, state.spare(spare_id))) })
+  })
+}
+
+// For a spare that's missing or damaged. One that's fitted to a printer is removed by itself.
+fn remove(caller: Staff, request: Request, id: Str) -> Response {
+  database.write(request, caller, (state, _) => {
+    spare = state.spare(id)
+    state.spares.remove(id)
+    planning.plan(edit state, spare.building)
+    http.empty(204)
+  })
+}

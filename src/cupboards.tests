@@ -1,0 +1,101 @@
+import tasks
+import server/scenarios { day, move_clock }
+import ./office { add_agent, add_spare, black, check_in, settle_at, spares, staff, with_office }
+
+with scenarios
+
+test "a spare is promised when a cartridge gets low, and used up when it's changed" {
+  with_office(() => {
+    agent = add_agent("p1")
+    spare = add_spare("K1-XL")
+    _ = settle_at(agent, 11)
+    expect black("p1", "spare") == "null"
+
+    _ = settle_at(agent, 10)
+    expect black("p1", "spare") == json.quote(spare)
+    expect spares().json_at("items.0.promised_to") == `{"printer":"p1","colorant":"black"}`
+
+    _ = settle_at(agent, 100)
+    expect spares().int_at("items.size") == 0
+    expect black("p1", "is_low") == "false" and black("p1", "pages_left") == "3000"
+  })
+}
+
+test "a spare that doesn't fit, or is in another building, isn't promised" {
+  with_office(() => {
+    _ = settle_at(add_agent("p1"), 5)
+    _ = (add_spare("K2"), add_spare("C"), add_spare("K1", building: "south"))
+    expect black("p1", "spare") == "null"
+  })
+}
+
+test "when several printers get low at once, only one gets the last spare" {
+  with_office(() => {
+    agents = [add_agent("p0"), add_agent("p1"), add_agent("p2")]
+    _ = add_spare()
+    _ = simulate(only: [], () => tasks.map_index(3, i => check_in(agents[i], 5)))
+    expect ["p0", "p1", "p2"].count(id => black(id, "spare") != "null") == 1
+  })
+}
+
+test "a new spare goes to the printer with the fewest days left, and stays with it" {
+  with_office(() => {
+    (slow, busy) = (add_agent("a-slow"), add_agent("b-busy"))
+    _ = (check_in(slow, 8), check_in(busy, 60))
+    move_clock(day)
+    _ = (check_in(slow, 8, pages: 5), check_in(busy, 60, pages: 200))
+    spare = json.quote(add_spare())
+    expect black("b-busy", "spare") == spare and black("a-slow", "spare") == "null"
+
+    _ = settle_at(slow, 0, pages: 80)
+    expect black("b-busy", "spare") == spare and black("a-slow", "spare") == "null"
+  })
+}
+
+test "a spare is passed on once its printer turns out not to need it, or is retired" {
+  with_office(() => {
+    first = add_agent("p1")
+    spare = json.quote(add_spare())
+    _ = (settle_at(first, 60), settle_at(first, 0))
+    _ = (settle_at(add_agent("p2"), 5), settle_at(add_agent("p3"), 8))
+    expect black("p1", "spare") == spare
+
+    _ = settle_at(first, 60)
+    expect black("p1", "spare") == "null" and black("p2", "spare") == spare
+    _ = staff().delete("/printers/p2")
+    expect black("p3", "spare") == spare
+  })
+}
+
+test "a change that wasn't foreseen uses a free spare, and never another printer's" {
+  with_office(() => {
+    agent = add_agent("p1")
+    _ = settle_at(add_agent("p2"), 5)
+    promised = add_spare()
+    _ = add_spare()
+    for _ in 0..2 {
+      _ = (settle_at(agent, 40, pages: 0), settle_at(agent, 100))
+      expect spares().int_at("items.size") == 1 and spares().text_at("items.0.id") == promised
+    }
+  })
+}
+
+test "a promised spare that goes missing is made up for" {
+  with_office(() => {
+    _ = settle_at(add_agent("p1"), 5)
+    (lost, other) = (add_spare(), add_spare())
+    expect staff().delete("/spares/{lost}").status() == 204
+    expect staff().delete("/spares/{lost}").status() == 404
+    expect black("p1", "spare") == json.quote(other)
+  })
+}
+
+test "spares need a known building and model" {
+  with_office(() => {
+    expect staff().post("/buildings/west/spares", `{"model":"K1"}`).status() == 404
+    expect staff().post("/buildings/north/spares", `{"model":"K9"}`).status() == 400
+    expect staff().post("/buildings/north/spares", `{"model":"K1","count":0}`).status() == 400
+    expect staff().post("/buildings/north/spares", `{"model":"K1","count":3}`).status() == 201
+    expect spares().int_at("items.size") == 3
+  })
+}
