@@ -38,7 +38,7 @@ fn check_in(agent: Agent, request: Request, sent: CheckIn) -> Response {
     id = agent.printer_id
     reading = checked_reading(sent, state.printer(id), tx.now)
     is_recorded = state.printer(id).is_news(reading)
-    if is_recorded { supplies.record_reading(edit state, id, reading) }
+    if is_recorded { supplies.record_reading(edit state, edit tx, id, reading) }
     http.json_of(200, Answer { is_recorded })
   })
 }

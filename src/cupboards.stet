@@ -53,17 +53,17 @@ fn add(caller: Staff, request: Request, id: Id, stock: Stock) -> Response {
       added.push(spare_id)
     }
 
-    planning.plan(edit state, id)
+    planning.plan(edit state, edit tx, id)
     http.json_of(201, Added { items: added.map(spare_id => view(spare_id, state.spare(spare_id))) })
   })
 }
 
 // For a spare that's missing or damaged. One that's fitted to a printer is removed by itself.
 fn remove(caller: Staff, request: Request, id: Str) -> Response {
-  database.write(request, caller, (state, _) => {
+  database.write(request, caller, (state, tx) => {
     spare = state.spare(id)
     state.spares.remove(id)
-    planning.plan(edit state, spare.building)
+    planning.plan(edit state, edit tx, spare.building)
     http.empty(204)
   })
 }

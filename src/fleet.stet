@@ -107,10 +107,10 @@ fn replace_token(caller: Staff, request: Request, id: Id) -> Response {
 }
 
 fn retire(caller: Staff, request: Request, id: Id) -> Response {
-  database.write(request, caller, (state, _) => {
+  database.write(request, caller, (state, tx) => {
     printer = state.printer(id)
     state.printers.remove(id)
-    planning.plan(edit state, printer.building)
+    planning.plan(edit state, edit tx, printer.building)
     http.empty(204)
   })
 }

@@ -15,6 +15,7 @@ import ./buildings
 import ./cupboards
 import ./fleet
 import ./models
+import ./orders
 import ./state { database }
 
 fn add_routes(edit router: http.Router<Text>) {
@@ -23,6 +24,7 @@ fn add_routes(edit router: http.Router<Text>) {
   fleet.add_routes(edit router)
   agents.add_routes(edit router)
   cupboards.add_routes(edit router)
+  orders.add_routes(edit router)
   router.health("/healthz", () => true)
 }
 

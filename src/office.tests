@@ -104,3 +104,11 @@ pub fn add_spare(model: Str = "K1", building: Str = "north") -> Text {
 }
 
 pub fn spares() -> Reply { staff().get("/buildings/north/spares") }
+
+pub fn orders(status: Str = "") -> Reply { staff().get("/buildings/north/orders?status={status}") }
+
+// Takes a step, such as "place", with the order that a printer awaits.
+pub fn move_order(printer: Str, step: Str) -> Reply {
+  id = staff().get("/printers/{printer}").text_at("cartridges.0.order")
+  staff().post("/orders/{id}/{step}", "")
+}

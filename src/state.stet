@@ -2,6 +2,7 @@
 import error
 import server/saved_state { Tx }
 import server/store
+import ./order { Order, can_move }
 import ./printer { Model, Printer, SlotId }
 
 pub type LeadDays = Int where 0 <= it <= 365
@@ -45,11 +46,33 @@ pub SpareIndexes is store.Indexes<Text, Spare> {
   }
 }
 
+pub data OrderIndexes {
+  building: store.Index<Text>,
+  status: store.Index<(Text, Text)>,  // by building and status
+  free: store.Index<(Text, Text)>,    // by building and model
+  awaited_in: store.Index<Text>,      // by building
+  awaited_by: store.Index<(Text, Text)>,
+}
+
+pub OrderIndexes is store.Indexes<Text, Order> {
+  fn add_keys(edit self, _id: Text, order: Order) {
+    @building.add(order.building)
+    @status.add((order.building, order.status.name))
+    if order.awaited_by is some(slot) {
+      @awaited_in.add(order.building)
+      @awaited_by.add_unique(slot.key())  // So no slot can have two open orders.
+    } else if order.status == :placed {
+      @free.add((order.building, order.model))
+    }
+  }
+}
+
 pub type State {
   pub buildings: store.Table<Text, Building> = store.Table(),
   pub models: store.Table<Text, Model> = store.Table(),
   pub printers: store.Table<Text, Printer, store.InMemory, PrinterIndexes> = store.Table(),
   pub spares: store.Table<Text, Spare, store.InMemory, SpareIndexes> = store.Table(),
+  pub orders: store.Table<Text, Order, store.InMemory, OrderIndexes> = store.Table(),
 }
 
 pub State is store.Tables
@@ -83,6 +106,23 @@ pub fn State.free_spare(self, building: Str, models: [Text]) -> Text? {
   none
 }
 
+// Whether this slot needs a cartridge that the cupboard couldn't give it.
+pub fn State.is_waiting(self, slot: SlotId) -> Bool { @is_low(slot) and @spare_for(slot) is none }
+
+pub fn State.order_for(self, slot: SlotId) -> (Text, Order)? {
+  @orders.find(it => it.awaited_by, slot.key())
+}
+
+// Like `free_spare`, for a placed order that nobody awaits.
+pub fn State.free_order(self, building: Str, models: [Text]) -> Text? {
+  for model in models {
+    found = @orders.all_with_key(it => it.free, (building, model)).limit(1).keys()
+    if found.first() is some(id) { return id }
+  }
+
+  none
+}
+
 // Whether this slot is in the building, and takes the model.
 fn State.fits(self, slot: SlotId, building: Str, model: Str) -> Bool {
   printer = @printers.get(slot.printer) else return false
@@ -93,7 +133,7 @@ fn State.fits(self, slot: SlotId, building: Str, model: Str) -> Bool {
 pub State is saved_state.Stored {
   fn rules(before: State, after: State, edit tx: Tx) {
     // A new table won't compile until it's listed here.
-    State { buildings, models, printers, spares } = after
+    State { buildings, models, printers, spares, orders } = after
 
     buildings_stay = buildings.all_changes(before.buildings, (_, _, now) => now is not none)
     tx.guard_rule("a building is never removed", buildings_stay)
@@ -128,6 +168,29 @@ pub State is saved_state.Stored {
     })
 
     tx.guard_rule("a spare is only promised to a printer that it fits, in its building", spares_fit)
+
+    in_sequence = orders.all_changes(before.orders, (_, was, now) => {
+      order = now else return false
+      earlier = was?.status else return order.status == :draft
+      order.status == earlier or can_move(earlier, order.status)
+    })
+
+    tx.guard_rule("an order starts as a draft, and only moves forward", in_sequence)
+
+    orders_stand = orders.all_changes(before.orders, (_, was, now) => {
+      (slot, order) = (was?.awaited_by else return true, now else return true)
+      not order.status.is_open() or order.awaited_by == slot or not after.is_waiting(slot)
+    })
+
+    tx.guard_rule("an open order stays with its printer for as long as that waits", orders_stand)
+
+    orders_needed = orders.all_changes(before.orders, (_, _, now) => {
+      order = now else return true
+      slot = order.awaited_by else return order.status != :draft
+      after.is_waiting(slot) and after.fits(slot, order.building, order.model)
+    })
+
+    tx.guard_rule("an order is only for a printer that's waiting, and that it fits", orders_needed)
   }
 
   // An agent's token may be replaced, or its printer retired, while its request is waiting.

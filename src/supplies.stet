@@ -1,9 +1,10 @@
 // What happens to the stored data when something is learned about a printer's cartridges.
+import server/saved_state { Tx }
 import ./planning
 import ./printer { Colorant, Printer, Reading, SlotId }
 import ./state { State }
 
-pub fn record_reading(edit state: State, id: Str, reading: Reading) {
+pub fn record_reading(edit state: State, edit tx: Tx, id: Str, reading: Reading) {
   var printer = state.printer(id)
   was_low = printer.low_colorants()
   changed = printer.take_reading(reading)
@@ -12,7 +13,7 @@ pub fn record_reading(edit state: State, id: Str, reading: Reading) {
 
   // Most readings leave the building's needs as they were.
   if not changed.is_empty() or printer.low_colorants() != was_low {
-    planning.plan(edit state, printer.building)
+    planning.plan(edit state, edit tx, printer.building)
   }
 }
 

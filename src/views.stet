@@ -13,6 +13,7 @@ pub data CartridgeView {
   days_left: Int?,
   is_low: Bool,
   spare: Text?,
+  order: Text?,
 }
 
 pub CartridgeView is Json { writes_null = true }
@@ -59,5 +60,6 @@ fn of_slot(state: State, id: Str, printer: Printer, slot: Slot) -> CartridgeView
     days_left: printer.days_left(slot),
     is_low: slot.is_low,
     spare: state.spare_for(slot_id),
+    order: state.order_for(slot_id).map(((order_id, _)) => copy order_id),
   }
 }

@@ -1,0 +1,36 @@
+// An order for one cartridge. The service drafts it, and staff take it from there.
+import json { Json }
+import ./printer { SlotId }
+
+// Staff cancel an order that they've placed. The service withdraws a draft that's no longer needed.
+pub type OrderStatus = draft | placed | delivered | canceled | withdrawn
+pub OrderStatus is Json
+
+pub fn OrderStatus.is_open(self) -> Bool { self is :draft | :placed }
+
+pub table can_move(from: OrderStatus, to: OrderStatus) -> Bool {
+  :draft  | :placed or :delivered or :withdrawn => true
+  :placed | :delivered or :canceled             => true
+  _       | _                                   => false
+}
+
+// An order that's closed stays closed, so it's delivered once at most.
+claim every to: OrderStatus {
+  not can_move(:delivered, to) and not can_move(:canceled, to) and not can_move(:withdrawn, to)
+}
+
+pub data Order {
+  building: Text,
+  model: Text,
+  status: OrderStatus = :draft,
+  awaited_by: SlotId?,  // A placed order that nobody awaits is free for the next printer.
+  drafted_at: Moment,
+  expected_at: Moment? = none,  // set when it's placed
+  closed_at: Moment? = none,
+}
+
+pub fn Order.close(edit self, status: OrderStatus, now: Moment) {
+  @status = status
+  @awaited_by = none
+  @closed_at = now
+}

@@ -1,0 +1,100 @@
+// The routes with which staff place drafted orders, and confirm their delivery.
+import error
+import json { Json }
+import server/http { Request, Response }
+import server/verbs { Verbs }
+import ./access { Staff }
+import ./ids { Id }
+import ./order { Order, OrderStatus, can_move }
+import ./paging { PageSize }
+import ./planning
+import ./printer { SlotId }
+import ./state { Spare, State, database }
+
+pub fn add_routes(edit router: http.Router<Text>) {
+  router.read("GET /buildings/:id/orders", list)
+  router.write("POST /orders/:id/place", place)
+  router.write("POST /orders/:id/deliver", deliver)
+  router.write("POST /orders/:id/cancel", cancel)
+}
+
+data OrderView {
+  id: Text,
+  model: Text,
+  status: OrderStatus,
+  awaited_by: SlotId?,
+  drafted_at: Moment,
+  expected_at: Moment?,
+  closed_at: Moment?,
+}
+
+OrderView is Json { writes_null = true }
+
+fn view(id: Str, order: Order) -> OrderView {
+  OrderView {
+    id,
+    model: order.model,
+    status: order.status,
+    awaited_by: order.awaited_by,
+    drafted_at: order.drafted_at,
+    expected_at: order.expected_at,
+    closed_at: order.closed_at,
+  }
+}
+
+data Wanted is http.Query { status: OrderStatus? = none, from: Text = "", limit: PageSize = 50 }
+
+fn list(_: Staff, request: Request, id: Id, wanted: Wanted) -> Response {
+  paging.respond(database.read(request, state => {
+    _ = state.building(id)
+    rows = if wanted.status is some(status) {
+      state.orders.all_with_key(it => it.status, (id, status.name))
+    } else {
+      state.orders.all_with_key(it => it.building, id)
+    }
+
+    rows.reversed()
+      .page(wanted.from, wanted.limit, (order_id, order) => some(view(order_id, order)))
+  }))
+}
+
+fn order_to_move(state: State, id: Str, to: OrderStatus) -> Order {
+  order = error.found(state.orders.get(id))
+  if not can_move(order.status, to) {
+    fail error.conflict("That order's status is {order.status}.", code: "wrong_status")
+  }
+
+  order
+}
+
+fn place(caller: Staff, request: Request, id: Str) -> Response {
+  database.write(request, caller, (state, tx) => {
+    var order = order_to_move(state, id, :placed)
+    order.status = :placed
+    order.expected_at = tx.now + 24h * state.building(order.building).lead_days
+    state.orders.put(id, order)
+    http.json_of(200, view(id, order))
+  })
+}
+
+// The cartridge goes into the cupboard under its order's id.
+fn deliver(caller: Staff, request: Request, id: Str) -> Response {
+  database.write(request, caller, (state, tx) => {
+    var order = order_to_move(state, id, :delivered)
+    order.close(:delivered, tx.now)
+    state.orders.put(id, order)
+    state.spares.insert(id, Spare { building: order.building, model: order.model })
+    planning.plan(edit state, edit tx, order.building)
+    http.json_of(200, view(id, order))
+  })
+}
+
+fn cancel(caller: Staff, request: Request, id: Str) -> Response {
+  database.write(request, caller, (state, tx) => {
+    var order = order_to_move(state, id, :canceled)
+    order.close(:canceled, tx.now)
+    state.orders.put(id, order)
+    planning.plan(edit state, edit tx, order.building)
+    http.json_of(200, view(id, order))
+  })
+}

@@ -1,0 +1,116 @@
+import tasks
+import server/scenarios { day, kill, move_clock, start }
+import ./office {
+  add_agent, add_spare, black, check_in, move_order, now, orders, reading, settle_at, spares, staff,
+  with_office,
+}
+
+with scenarios
+
+fn count(status: Str = "") -> Int { orders(status).int_at("items.size") }
+
+test "low readings make one order, from its draft to its delivery" {
+  with_office(() => {
+    agent = add_agent("p1")
+    for level in [10, 10, 5, 30, 30, 5, 100, 0, 0] { _ = check_in(agent, level) }
+    expect count() == 1 and orders("draft").text_at("items.0.model") == "K1"
+
+    expect move_order("p1", "place").text_at("status") == "placed"
+    kill()
+    start([])
+    move_clock(day * 30)
+    _ = settle_at(agent, 0)
+    expect count() == 1
+
+    id = move_order("p1", "deliver").text_at("id")
+    _ = settle_at(agent, 0)
+    expect black("p1", "spare") == json.quote(id) and black("p1", "order") == "null"
+    expect count() == 1 and count("delivered") == 1
+
+    _ = (settle_at(agent, 100), settle_at(agent, 10))
+    expect count() == 2 and count("draft") == 1
+  })
+}
+
+test "low readings that arrive together make one order" {
+  with_office(() => {
+    (agent, at) = (add_agent("p1"), now())
+    _ = simulate(only: [], () => {
+      tasks.map_index(3, i => agent.post("/agent/check-in", reading(at + 1s * i, 5)))
+    })
+
+    expect count() == 1
+  })
+}
+
+test "whatever fails, a retried reading makes one order" {
+  with_office(() => {
+    (agent, low) = (add_agent("p1"), reading(now(), 5))
+    _ = simulate(() => agent.post("/agent/check-in", low))
+    expect agent.post("/agent/check-in", low).status() == 200
+    expect count() == 1
+  })
+}
+
+test "whatever fails, a delivery that's confirmed several times brings one cartridge" {
+  with_office(() => {
+    _ = check_in(add_agent("p1"), 5)
+    path = "/orders/{move_order("p1", "place").text_at("id")}/deliver"
+    replies = simulate(() => tasks.map_index(2, _ => staff().post(path, "")))
+    last = staff().post(path, "")
+    expect (replies + [last]).count(reply => reply.end is :status(200)) <= 1
+    expect spares().int_at("items.size") == 1 and count() == 1
+  })
+}
+
+test "a draft is withdrawn when a spare turns up, and can't then be placed" {
+  with_office(() => {
+    _ = check_in(add_agent("p1"), 5)
+    id = orders().text_at("items.0.id")
+    _ = add_spare()
+    expect count("withdrawn") == 1 and count() == 1
+    expect staff().post("/orders/{id}/{each("place", "deliver", "cancel")}", "").status() == 409
+  })
+}
+
+test "a placed order that's no longer awaited serves the next printer" {
+  with_office(() => {
+    _ = check_in(add_agent("p1"), 5)
+    id = json.quote(move_order("p1", "place").text_at("id"))
+    _ = add_spare()
+    expect orders("placed").json_at("items.0.awaited_by") == "null"
+
+    _ = check_in(add_agent("p2"), 5)
+    expect black("p2", "order") == id and count() == 1
+  })
+}
+
+test "a delivery goes to the most urgent printer, whose own order takes its place" {
+  with_office(() => {
+    _ = (check_in(add_agent("p1"), 9), check_in(add_agent("p2"), 0))
+    later = json.quote(move_order("p2", "place").text_at("id"))
+    sooner = json.quote(move_order("p1", "deliver").text_at("id"))
+    expect black("p2", "spare") == sooner and black("p1", "order") == later
+    expect count() == 2
+  })
+}
+
+test "a retired printer's placed order replaces another's draft" {
+  with_office(() => {
+    _ = (check_in(add_agent("p1"), 5), check_in(add_agent("p2"), 5))
+    id = json.quote(move_order("p1", "place").text_at("id"))
+    _ = staff().delete("/printers/p1")
+    expect black("p2", "order") == id and count("draft") == 0
+  })
+}
+
+test "a canceled order is drafted again while the printer still waits" {
+  with_office(() => {
+    _ = check_in(add_agent("p1"), 5)
+    expect move_order("p1", "cancel").status() == 409
+    _ = move_order("p1", "place")
+    expect move_order("p1", "cancel").status() == 200
+    expect orders().text_at("items.0.status") == "draft"
+    expect count("canceled") == 1 and count() == 2
+  })
+}
