@@ -16,6 +16,7 @@ import ./cupboards
 import ./fleet
 import ./models
 import ./orders
+import ./replacements
 import ./state { database }
 
 fn add_routes(edit router: http.Router<Text>) {
@@ -25,6 +26,7 @@ fn add_routes(edit router: http.Router<Text>) {
   agents.add_routes(edit router)
   cupboards.add_routes(edit router)
   orders.add_routes(edit router)
+  replacements.add_routes(edit router)
   router.health("/healthz", () => true)
 }
 

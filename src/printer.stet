@@ -1,6 +1,6 @@
 // A printer, and the cartridges that it takes.
 import json { Json }
-import ./cartridge { Cartridge, RatedPages, Report }
+import ./cartridge { Cartridge, Evidence, RatedPages, Report }
 import ./meter { Counter, Meter, Pace }
 
 pub type Colorant = black | cyan | magenta | yellow
@@ -88,34 +88,71 @@ pub fn Printer.is_news(self, reading: Reading) -> Bool {
   reading.at > heard.at
 }
 
-// Returns the colorants whose cartridges have been changed.
-pub fn Printer.take_reading(edit self, reading: Reading) -> List<Colorant> {
+// Returns the cartridges that turn out to have been taken out.
+pub fn Printer.take_reading(edit self, reading: Reading) -> List<Removed> {
   require @is_news(reading)
 
   @last_heard = Heard { at: reading.at, status: reading.status }
   pages = @pages.read(reading.pages, reading.at)
   color_pages = @color_pages.read(reading.color_pages, reading.at)
-  var changed = List<Colorant>()
+  var removed = List<Removed>()
   for edit slot in @slots {
     printed = if slot.colorant == :black { pages } else { color_pages }
     report = reading.reports.get(slot.colorant) else Report {}
-    if slot.take_report(printed, report) { changed.push(slot.colorant) }
+    if slot.take_report(printed, report, reading.at) is some(one) { removed.push(one) }
   }
 
-  changed
+  removed
 }
 
-fn Slot.take_report(edit self, printed: Size, report: Report) -> Bool {
-  is_changed = @cartridge.change_shown_by(report) is not none
-  if is_changed { @replace_cartridge() }
-  @cartridge = @cartridge.after(printed, report)
-  is_changed
+fn Slot.take_report(edit self, printed: Size, report: Report, at: Moment) -> Removed? {
+  evidence = @cartridge.change_shown_by(report) else {
+    @cartridge = @cartridge.after(printed, report)
+    return none
+  }
+
+  // A gauge shows a change one reading late, so these pages were the new cartridge's. A serial
+  // number shows it at once, and the old one gets the benefit of the doubt.
+  (by_old, by_new) = if evidence == :level { (0, printed) } else { (printed, 0) }
+  @cartridge = @cartridge.after(by_old, Report {})
+  removed = @replace_cartridge(evidence, at)
+  @cartridge = @cartridge.after(by_new, report)
+  removed
 }
 
-fn Slot.replace_cartridge(edit self) {
+// ## Changes
+
+// A cartridge as it was when it was taken out.
+pub data Removed {
+  colorant: Colorant,
+  model: Text,
+  at: Moment,
+  evidence: Evidence,
+  pages_printed: Size,
+  percent_left: Int?,
+  pages_left: Int?,
+}
+
+// A cartridge that's discarded with more than this left in it was discarded early.
+const spent_percent = 20
+
+pub fn Removed.is_early(self) -> Bool { @percent_left is some(left) and left > spent_percent }
+
+fn Slot.replace_cartridge(edit self, evidence: Evidence, at: Moment) -> Removed {
+  removed = Removed {
+    colorant: @colorant,
+    model: @fitted_model,
+    at,
+    evidence,
+    pages_printed: @cartridge.pages,
+    percent_left: @cartridge.percent_left(),
+    pages_left: @cartridge.pages_left(),
+  }
+
   @cartridge = cartridge.fresh(@cartridge.rated_pages)
   @fitted_model = @models[0]
   @is_low = false
+  removed
 }
 
 // ## Forecasts

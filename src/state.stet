@@ -3,7 +3,7 @@ import error
 import server/saved_state { Tx }
 import server/store
 import ./order { Order, can_move }
-import ./printer { Model, Printer, SlotId }
+import ./printer { Model, Printer, Removed, SlotId }
 
 pub type LeadDays = Int where 0 <= it <= 365
 
@@ -67,12 +67,31 @@ pub OrderIndexes is store.Indexes<Text, Order> {
   }
 }
 
+// `spare` is the one that's taken to have gone into the printer.
+pub data Replacement { building: Text, printer: Text, removed: Removed, spare: Text? }
+
+pub data ReplacementIndexes {
+  building: store.Index<Text>,
+  early_in: store.Index<Text>,  // by building
+  printer: store.Index<(Text, Moment)>,
+}
+
+pub ReplacementIndexes is store.Indexes<Text, Replacement> {
+  fn add_keys(edit self, _id: Text, replacement: Replacement) {
+    @building.add(replacement.building)
+    if replacement.removed.is_early() { @early_in.add(replacement.building) }
+    @printer.add((replacement.printer, replacement.removed.at))
+  }
+}
+
 pub type State {
   pub buildings: store.Table<Text, Building> = store.Table(),
   pub models: store.Table<Text, Model> = store.Table(),
   pub printers: store.Table<Text, Printer, store.InMemory, PrinterIndexes> = store.Table(),
   pub spares: store.Table<Text, Spare, store.InMemory, SpareIndexes> = store.Table(),
   pub orders: store.Table<Text, Order, store.InMemory, OrderIndexes> = store.Table(),
+  pub replacements: store.Table<Text, Replacement, store.InMemory, ReplacementIndexes> =
+    store.Table(),
 }
 
 pub State is store.Tables
@@ -133,7 +152,7 @@ fn State.fits(self, slot: SlotId, building: Str, model: Str) -> Bool {
 pub State is saved_state.Stored {
   fn rules(before: State, after: State, edit tx: Tx) {
     // A new table won't compile until it's listed here.
-    State { buildings, models, printers, spares, orders } = after
+    State { buildings, models, printers, spares, orders, replacements } = after
 
     buildings_stay = buildings.all_changes(before.buildings, (_, _, now) => now is not none)
     tx.guard_rule("a building is never removed", buildings_stay)
@@ -191,6 +210,9 @@ pub State is saved_state.Stored {
     })
 
     tx.guard_rule("an order is only for a printer that's waiting, and that it fits", orders_needed)
+
+    history_stays = replacements.all_old_rows(before.replacements, _ => false)
+    tx.guard_rule("the history of replacements is only added to", history_stays)
   }
 
   // An agent's token may be replaced, or its printer retired, while its request is waiting.
