@@ -59,7 +59,7 @@ pub fn Cartridge.reported_level(self) -> Level? { @last?.level }
 
 // ## Changes
 
-pub type Evidence = serial | level
+pub type Evidence = serial | level | staff
 pub Evidence is Json
 
 // Returns why this report must be of another cartridge, or none if it's still this one.
@@ -146,6 +146,10 @@ pub fn Cartridge.percent_left(self) -> Int? {
   claim if result is some(percent) { @believed_level() is some(level) and 0 <= percent <= level }
 
   @percent_by(try @trend)
+}
+
+pub fn Cartridge.is_nearly_full(self) -> Bool {
+  @percent_left() is some(percent) and percent >= nearly_full
 }
 
 pub fn Cartridge.pages_left(self) -> Size? {

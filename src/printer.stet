@@ -20,7 +20,8 @@ pub data Slot {
   models: List<Text>,
   fitted_model: Text,
   cartridge: Cartridge,
-  is_low: Bool = false,  // whether it needs a spare, as of the last reading
+  fitted_at: Moment? = none,  // unknown for the cartridge that the printer came with
+  is_low: Bool = false,       // whether it needs a spare, as of the last reading
 } where models.size >= 1
 
 pub data SlotId { printer: Text, colorant: Colorant }
@@ -106,6 +107,9 @@ pub fn Printer.take_reading(edit self, reading: Reading) -> List<Removed> {
 }
 
 fn Slot.take_report(edit self, printed: Size, report: Report, at: Moment) -> Removed? {
+  // Staff may have recorded a change since this was read from the old cartridge.
+  if @fitted_at is some(fitted_at) and at <= fitted_at { return none }
+
   evidence = @cartridge.change_shown_by(report) else {
     @cartridge = @cartridge.after(printed, report)
     return none
@@ -138,7 +142,12 @@ const spent_percent = 20
 
 pub fn Removed.is_early(self) -> Bool { @percent_left is some(left) and left > spent_percent }
 
-fn Slot.replace_cartridge(edit self, evidence: Evidence, at: Moment) -> Removed {
+// Whether a change that staff report now is most likely the one that's already been recorded.
+pub fn Slot.was_just_replaced(self, now: Moment) -> Bool {
+  @fitted_at is some(fitted_at) and now - fitted_at < 24h and @cartridge.is_nearly_full()
+}
+
+pub fn Slot.replace_cartridge(edit self, evidence: Evidence, at: Moment) -> Removed {
   removed = Removed {
     colorant: @colorant,
     model: @fitted_model,
@@ -151,6 +160,7 @@ fn Slot.replace_cartridge(edit self, evidence: Evidence, at: Moment) -> Removed 
 
   @cartridge = cartridge.fresh(@cartridge.rated_pages)
   @fitted_model = @models[0]
+  @fitted_at = at
   @is_low = false
   removed
 }

@@ -8,9 +8,11 @@ import ./ids { Id }
 import ./paging { PageSize }
 import ./printer { Colorant }
 import ./state { Replacement, database }
+import ./supplies
 
 pub fn add_routes(edit router: http.Router<Text>) {
   router.read("GET /buildings/:id/replacements", list)
+  router.write("POST /printers/:id/replacements", record)
 }
 
 // All but `spare` describe the cartridge that was taken out.
@@ -58,4 +60,14 @@ fn list(_: Staff, request: Request, id: Id, wanted: Wanted) -> Response {
 
     rows.reversed().page(wanted.from, wanted.limit, (_, replacement) => some(view(replacement)))
   }))
+}
+
+data Fitted is Json { colorant: Colorant, is_from_cupboard: Bool = true }
+
+fn record(caller: Staff, request: Request, id: Id, fitted: Fitted) -> Response {
+  database.write(request, caller, (state, tx) => {
+    replacement =
+      supplies.record_by_hand(edit state, edit tx, id, fitted.colorant, fitted.is_from_cupboard)
+    http.json_of(201, view(replacement))
+  })
 }

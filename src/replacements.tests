@@ -61,3 +61,41 @@ test "an agent that reports changes without end is refused for the day" {
     expect send_serial(agent, "25", 100).status() == 200
   })
 }
+
+fn record_black(more: Str = "") -> Reply {
+  staff().post("/printers/p1/replacements", "\{\"colorant\":\"black\"{more}}")
+}
+
+test "a change that staff record isn't counted again when the agent sees it" {
+  with_office(() => {
+    (agent, spare, _) = (add_agent("p1"), add_spare(), add_spare())
+    _ = send_serial(agent, "A", 5)
+    move_clock(1m)
+    delayed = reading(now(), 5).replace(`"level"`, `"serial":"A","level"`)
+    move_clock(1m)
+    expect record_black().text_at("spare") == spare
+
+    expect agent.post("/agent/check-in", delayed).status() == 200
+    _ = (send_serial(agent, "B", 100), send_serial(agent, "B", 100))
+    expect history().int_at("items.size") == 1 and office.spares().int_at("items.size") == 1
+  })
+}
+
+test "a change that the agent saw can't be recorded again that day" {
+  with_office(() => {
+    agent = add_agent("p1")
+    _ = (settle_at(agent, 5), settle_at(agent, 100))
+    expect record_black().status() == 409
+    move_clock(day)
+    expect record_black().status() == 201
+  })
+}
+
+test "a cartridge from elsewhere leaves the promised spare in the cupboard" {
+  with_office(() => {
+    _ = (check_in(add_agent("p1"), 5), add_spare())
+    expect staff().post("/printers/p1/replacements", `{"colorant":"cyan"}`).status() == 400
+    expect record_black(`,"is_from_cupboard":false`).json_at("spare") == "null"
+    expect office.spares().json_at("items.0.promised_to") == "null"
+  })
+}

@@ -30,6 +30,31 @@ pub fn record_reading(edit state: State, edit tx: Tx, id: Str, reading: Reading)
   }
 }
 
+// For a change that the readings can't show, as on a printer whose gauge never moves.
+pub fn record_by_hand(
+  edit state: State,
+  edit tx: Tx,
+  id: Str,
+  colorant: Colorant,
+  is_from_cupboard: Bool,
+) -> Replacement {
+  var printer = state.printer(id)
+  edit slot = printer.slot(colorant)
+    else fail error.bad_request("That printer has no such cartridge.", code: "bad_cartridges")
+
+  if slot.was_just_replaced(tx.now) {
+    fail error.conflict("That change has already been recorded.", code: "already_replaced")
+  }
+
+  removed = slot.replace_cartridge(:staff, tx.now)
+  spare = if is_from_cupboard { use_spare(edit state, id, edit printer, colorant) } else { none }
+  replacement = Replacement { building: printer.building, printer: id, removed, spare }
+  add_to_history(edit state, edit tx, replacement)
+  save_printer(edit state, id, edit printer)
+  planning.plan(edit state, edit tx, printer.building)
+  replacement
+}
+
 // A new cartridge is taken to be the spare that was promised, or else any free one that fits. It's
 // better to lose count of a spare than to promise one that's gone.
 fn use_spare(edit state: State, id: Str, edit printer: Printer, colorant: Colorant) -> Text? {
