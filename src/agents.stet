@@ -9,6 +9,7 @@ import ./cartridge { Level, Report }
 import ./meter { Counter }
 import ./printer { Colorant, Printer, Reading, Status }
 import ./state { database }
+import ./steering { Instruction }
 import ./supplies
 
 // A reading from the future would make every true one look out of date until then.
@@ -17,7 +18,15 @@ const max_clock_lead = 5m
 // An older reading almost always comes from a clock that has been reset.
 const max_reading_age = 24h * 90
 
-pub fn add_routes(edit router: http.Router<Text>) { router.write("POST /agent/check-in", check_in) }
+pub fn add_routes(edit router: http.Router<Text>) {
+  router.write("POST /agent/check-in", check_in)
+  router.read("GET /agent/instruction", show_instruction)
+}
+
+fn show_instruction(agent: Agent, request: Request) -> Instruction {
+  (id, now) = (copy agent.printer_id, Clock.now())
+  database.read(request, state => steering.instruction_for(state, id, state.printer(id), now))
+}
 
 type Serial = Text where 1 <= it.size <= 128
 data SentCartridge is Json { colorant: Colorant, level: Level? = none, serial: Serial? = none }
@@ -30,7 +39,7 @@ data CheckIn is Json {
   cartridges: List<SentCartridge> = [],
 }
 
-data Answer is Json { is_recorded: Bool }
+data Answer is Json { is_recorded: Bool, instruction: Instruction }
 
 fn check_in(agent: Agent, request: Request, sent: CheckIn) -> Response {
   // A repeat is known by its `read_at`, so there's no need to store a response for each key.
@@ -39,7 +48,8 @@ fn check_in(agent: Agent, request: Request, sent: CheckIn) -> Response {
     reading = checked_reading(sent, state.printer(id), tx.now)
     is_recorded = state.printer(id).is_news(reading)
     if is_recorded { supplies.record_reading(edit state, edit tx, id, reading) }
-    http.json_of(200, Answer { is_recorded })
+    instruction = steering.instruction_for(state, id, state.printer(id), tx.now)
+    http.json_of(200, Answer { is_recorded, instruction })
   })
 }
 

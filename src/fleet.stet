@@ -26,19 +26,21 @@ pub fn add_routes(edit router: http.Router<Text>) {
 }
 
 fn list(_: Staff, request: Request, id: Id, wanted: paging.Wanted) -> Response {
+  now = Clock.now()
   paging.respond(database.read(request, state => {
     _ = state.building(id)
     rows = state.printers.all_with_key(it => it.building, id)
     rows.page(
       wanted.from,
       wanted.limit,
-      (printer_id, row) => some(views.of_printer(state, printer_id, row)),
+      (printer_id, row) => some(views.of_printer(state, printer_id, row, now)),
     )
   }))
 }
 
 fn show(_: Staff, request: Request, id: Id) -> views.PrinterView {
-  database.read(request, state => views.of_printer(state, id, state.printer(id)))
+  now = Clock.now()
+  database.read(request, state => views.of_printer(state, id, state.printer(id), now))
 }
 
 type Papers = List<Paper> where 1 <= it.size <= 32, "must list 1 to 32 kinds of paper"
@@ -48,7 +50,7 @@ data NewPrinter is Json { id: Id, building: Id, floor: Floor = 0, papers: Papers
 
 fn register(caller: Staff, request: Request, new: NewPrinter) -> Response {
   token = auth.new_token()
-  database.write(request, caller, (state, _) => {
+  database.write(request, caller, (state, tx) => {
     _ = error.check_field("building", state.buildings.get(new.building), "isn't a known building")
     slots = slots_from_catalog(state, new.models)
     if state.printers.has(new.id) {
@@ -68,7 +70,7 @@ fn register(caller: Staff, request: Request, new: NewPrinter) -> Response {
     }
 
     state.printers.insert(new.id, printer)
-    http.json_of(201, views.of_printer(state, new.id, printer)).with_token("token", token)
+    http.json_of(201, views.of_printer(state, new.id, printer, tx.now)).with_token("token", token)
   })
 }
 
@@ -86,13 +88,13 @@ fn slots_from_catalog(state: State, ids: [Id]) -> List<Slot> {
 data Placement is Json { floor: Floor, papers: Papers }
 
 fn update(caller: Staff, request: Request, id: Id, patch: http.Patch<Placement>) -> Response {
-  database.write(request, caller, (state, _) => {
+  database.write(request, caller, (state, tx) => {
     var printer = state.printer(id)
     placement = patch.applied_to(Placement { floor: printer.floor, papers: printer.papers })
     printer.floor = placement.floor
     printer.papers = placement.papers
     state.printers.put(id, printer)
-    http.json_of(200, views.of_printer(state, id, printer))
+    http.json_of(200, views.of_printer(state, id, printer, tx.now))
   })
 }
 

@@ -71,7 +71,7 @@ fn place(caller: Staff, request: Request, id: Str) -> Response {
   database.write(request, caller, (state, tx) => {
     var order = order_to_move(state, id, :placed)
     order.status = :placed
-    order.expected_at = tx.now + 24h * state.building(order.building).lead_days
+    order.expected_at = tx.now + 24h * state.lead_days(order.building)
     state.orders.put(id, order)
     http.json_of(200, view(id, order))
   })

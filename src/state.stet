@@ -103,6 +103,11 @@ pub fn State.building(self, id: Str) -> Building { error.found(@buildings.get(id
 pub fn State.printer(self, id: Str) -> Printer { error.found(@printers.get(id)) }
 pub fn State.spare(self, id: Str) -> Spare { error.found(@spares.get(id)) }
 
+// For a building that's named in another row.
+pub fn State.lead_days(self, building: Str) -> LeadDays {
+  @buildings.get(building)?.lead_days else panic("a building is never removed")
+}
+
 // It's false if the printer has been retired.
 pub fn State.is_low(self, slot: SlotId) -> Bool {
   printer = @printers.get(slot.printer) else return false

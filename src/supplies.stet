@@ -84,6 +84,6 @@ fn save_printer(edit state: State, id: Str, edit printer: Printer) {
     slot.cartridge.rated_pages = model.rated_pages
   }
 
-  printer.review_needs(state.building(printer.building).lead_days)
+  printer.review_needs(state.lead_days(printer.building))
   state.printers.put(id, printer)
 }

@@ -2,6 +2,7 @@
 import json { Json }
 import ./printer { Colorant, Paper, Printer, Slot, SlotId, Status }
 import ./state { State }
+import ./steering { Instruction }
 
 pub data CartridgeView {
   colorant: Colorant,
@@ -28,12 +29,13 @@ pub data PrinterView {
   read_at: Moment?,
   pages_printed: Int,
   color_pages_printed: Int,
+  instruction: Instruction,
   cartridges: List<CartridgeView>,
 }
 
 pub PrinterView is Json { writes_null = true }
 
-pub fn of_printer(state: State, id: Str, printer: Printer) -> PrinterView {
+pub fn of_printer(state: State, id: Str, printer: Printer, now: Moment) -> PrinterView {
   PrinterView {
     id,
     building: printer.building,
@@ -44,6 +46,7 @@ pub fn of_printer(state: State, id: Str, printer: Printer) -> PrinterView {
     read_at: printer.last_heard?.at,
     pages_printed: printer.pages.total,
     color_pages_printed: printer.color_pages.total,
+    instruction: steering.instruction_for(state, id, printer, now),
     cartridges: printer.slots.map(slot => of_slot(state, id, printer, slot)),
   }
 }

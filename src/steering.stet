@@ -1,0 +1,125 @@
+// What a printer should do until its supplies arrive. This is worked out each time that it's asked
+// for and never stored, so an answer can't name a neighbor that's already known to have failed.
+import json { Json }
+import ./order { Order }
+import ./printer { Printer, Slot, SlotId }
+import ./state { State }
+
+// A printer whose agent has been silent for longer may have been switched off.
+const max_silence = 30m
+
+pub type Mode = normal | economy | redirect
+
+// What's wrong with a printer. The worst comes first.
+pub table Concern | needs_relief: Bool {
+  out_of_toner    | true
+  nearly_out      | true
+  down            | true
+  supplies_late   | false
+}
+
+pub data Instruction { mode: Mode, reason: Concern?, redirect_to: Text? = none }
+pub Instruction is Json { writes_null = true }
+
+pub fn instruction_for(state: State, id: Str, printer: Printer, now: Moment) -> Instruction {
+  claim (result.mode == :redirect) == (result.redirect_to is not none)
+  claim if result.redirect_to is some(to) {
+    to != id and state.printers.row(to) is some(neighbor) and is_safe_target(neighbor, printer, now)
+  }
+
+  reason = concern(state, id, printer, now) else return Instruction { mode: :normal, reason: none }
+  if reason.needs_relief and best_neighbor(state, id, printer, now) is some(to) {
+    return Instruction { mode: :redirect, reason, redirect_to: to }
+  }
+
+  Instruction { mode: if reason == :down { :normal } else { :economy }, reason }
+}
+
+// The rule about redirects, in the words of whoever sent the job.
+spec fn is_safe_target(neighbor: Printer, printer: Printer, now: Moment) -> Bool {
+  neighbor.building == printer.building
+    and (neighbor.last_heard is some(heard) and heard.status == :ready and now - heard.at <= 30m)
+    and (every slot in neighbor.slots { slot.cartridge.reported_level() != 0 })
+    and (every paper in printer.papers { neighbor.papers.has(paper) })
+    and (every slot in printer.slots {
+      slot.colorant == :black or any other in neighbor.slots { other.colorant != :black }
+    })
+}
+
+// ## Concerns
+
+fn concern(state: State, id: Str, printer: Printer, now: Moment) -> Concern? {
+  var concerns = printer.slots.filter_map(slot => {
+    order = state.order_for(SlotId { printer: id, colorant: slot.colorant })
+    slot_concern(state, printer, slot, order.map(((_, row)) => copy row), now)
+  })
+
+  if printer.last_heard?.status == :down { concerns.push(:down) }
+  concerns.min_by(each => Int(each))
+}
+
+// A slot that has no order either isn't low, or has a spare in the cupboard.
+fn slot_concern(
+  state: State,
+  printer: Printer,
+  slot: Slot,
+  order: Order?,
+  now: Moment,
+) -> Concern? {
+  if slot.cartridge.percent_left() == 0 { return :out_of_toner }
+  awaited = try order
+  expected_at = awaited.expected_at else (now + 24h * state.lead_days(printer.building))
+  concern_while_waiting(printer.days_left(slot), expected_at - now)
+}
+
+// `wait` is negative if the order is overdue, and then there's no telling when it will come.
+fn concern_while_waiting(days_left: Int?, wait: Duration) -> Concern? {
+  days = days_left else return :supplies_late
+  if days == 0 { return :nearly_out }
+  if wait < 0s or 24h * days <= wait { :supplies_late } else { none }
+}
+
+// ## Neighbors
+
+// Prefers a printer that has toner to spare, then the nearest floor, and then the first id.
+fn best_neighbor(state: State, id: Str, printer: Printer, now: Moment) -> Text? {
+  claim if result is some(to) {
+    to != id and state.printers.row(to) is some(neighbor) and is_safe_target(neighbor, printer, now)
+  }
+
+  var best: Text? = none, best_rank = (true, Int.max_value())
+  for row in state.printers.all_with_key(it => it.building, printer.building) {
+    invariant if best is some(to) {
+      to != id
+        and state.printers.row(to) is some(neighbor)
+        and is_safe_target(neighbor, printer, now)
+    }
+
+    (other_id, other) = (row.key(), row.value())
+    if other_id == id or not is_working(other, now) or not can_do_work_of(other, printer) {
+      continue
+    }
+
+    // One that needs relief itself would only pass the work on.
+    trouble = concern(state, other_id, other, now)
+    if trouble?.needs_relief == true { continue }
+
+    rank = (trouble is not none, (other.floor - printer.floor).abs())
+    if rank < best_rank { (best, best_rank) = (some(other_id), rank) }
+  }
+
+  best
+}
+
+// One reading of 0 isn't believed for a forecast, but it's enough not to send work there.
+fn is_working(printer: Printer, now: Moment) -> Bool {
+  heard = printer.last_heard else return false
+  heard.status == :ready
+    and now - heard.at <= max_silence
+    and printer.slots.all(slot => slot.cartridge.reported_level() != 0)
+}
+
+fn can_do_work_of(neighbor: Printer, printer: Printer) -> Bool {
+  printer.papers.all(paper => neighbor.papers.has(paper))
+    and (neighbor.has_color() or not printer.has_color())
+}

@@ -1,0 +1,128 @@
+import server/scenarios { TestClient, day, move_clock }
+import ./office {
+  Kind, add_agent, add_spare, check_in, move_order, now, settle_at, staff, with_office,
+}
+
+with scenarios
+
+// Its instruction in a few words, such as "redirect down p2".
+fn told(agent: TestClient) -> Text {
+  given = json.decode<Instruction>(agent.get("/agent/instruction").body) catch _ {
+    panic("no instruction")
+  }
+
+  "{given.mode} {given.reason?.name else ""} {given.redirect_to else ""}".trim()
+}
+
+fn add_working(id: Str, kind: Kind = Kind {}) -> TestClient {
+  agent = add_agent(id, kind)
+  body = "\{\"read_at\":\"{now()}\",\"status\":\"ready\",\"pages\":0,\"color_pages\":0}"
+  expect agent.post("/agent/check-in", body).status() == 200
+  agent
+}
+
+test "a printer is in danger unless it will outlast the wait" {
+  expect concern_while_waiting(6, day * 5) is none
+  expect concern_while_waiting(5, day * 5) == :supplies_late
+  expect concern_while_waiting(6, -1s) == :supplies_late
+  expect concern_while_waiting(none, day) == :supplies_late
+  expect concern_while_waiting(0, 0s) == :nearly_out
+}
+
+test "a printer economizes, then redirects, until its supplies arrive" {
+  with_office(() => {
+    (agent, neighbor) = (add_agent("p1"), add_agent("p2"))
+    _ = check_in(agent, 90)
+    move_clock(day)
+    expect check_in(agent, 80, pages: 100).text_at("instruction.mode") == "normal"
+    expect office.black("p1", "is_low") == "true"
+
+    move_clock(day * 4)
+    expect check_in(agent, 40, pages: 500).text_at("instruction.mode") == "economy"
+    _ = move_order("p1", "place")
+    expect told(agent) == "economy supplies_late"
+
+    move_clock(day * 3)
+    _ = (check_in(neighbor, 90), check_in(agent, 5, pages: 850))
+    expect told(agent) == "redirect nearly_out p2"
+    expect staff().get("/printers/p1").text_at("instruction.redirect_to") == "p2"
+
+    _ = move_order("p1", "deliver")
+    expect told(agent) == "normal"
+  })
+}
+
+test "an empty printer redirects until its spare is fitted" {
+  with_office(() => {
+    (agent, _, _) = (add_agent("p1"), add_working("p2"), add_spare())
+    expect check_in(agent, 0).text_at("instruction.redirect_to") == "p2"
+    _ = settle_at(agent, 100)
+    expect told(agent) == "normal"
+  })
+}
+
+test "work only goes to a neighbor with the same paper and color" {
+  with_office(() => {
+    (color, papers): (List<Text>, List<Text>) = (["K1", "C", "M", "Y"], ["a4", "a3"])
+    agent = add_agent("p1", Kind { models: color, papers })
+    empty = office.reading(now(), 0).replace(`"pages"`, `"color_pages":0,"pages"`)
+    _ = agent.post("/agent/check-in", empty)
+    _ = add_working("mono", Kind { papers })
+    _ = add_working("small", Kind { models: color })
+    _ = add_working("far", Kind { models: color, papers, building: "south" })
+    expect told(agent) == "economy out_of_toner"
+
+    _ = add_working("wide", Kind { models: color, papers: ["a3", "a4", "a5"] })
+    expect told(agent) == "redirect out_of_toner wide"
+    _ = staff().patch("/printers/wide", `{"papers":["a4"]}`)
+    expect told(agent) == "economy out_of_toner"
+  })
+}
+
+test "a redirect ends as soon as the neighbor stops working" {
+  with_office(() => {
+    (agent, neighbor) = (add_agent("p1"), add_agent("p2"))
+    _ = check_in(agent, 0)
+    expect told(agent) == "economy out_of_toner"
+    _ = check_in(neighbor, 90)
+    expect told(agent) == "redirect out_of_toner p2"
+
+    match each("jammed", "silent", "reads empty", "used up", "retired") {
+      "jammed" => _ = check_in(neighbor, 90, status: "down")
+      "silent" => move_clock(31m)
+      "reads empty" => _ = check_in(neighbor, 0)
+      "used up" => {
+        move_clock(10m)
+        _ = check_in(neighbor, 90, pages: 900)
+      }
+      else => _ = staff().delete("/printers/p2")
+    }
+
+    expect told(agent) == "economy out_of_toner"
+  })
+}
+
+test "two printers that are nearly out don't send work to each other" {
+  with_office(() => {
+    agents = [add_agent("p1"), add_agent("p2")]
+    for agent in agents { _ = check_in(agent, 50) }
+    move_clock(day)
+    for agent in agents { _ = check_in(agent, 50, pages: 400) }
+    expect agents.all(agent => told(agent) == "economy nearly_out")
+  })
+}
+
+test "a printer that's down redirects to the nearest neighbor that has toner to spare" {
+  with_office(() => {
+    agent = add_agent("p1", Kind { floor: 3 })
+    _ = check_in(agent, 90, status: "down")
+    expect told(agent) == "normal down"
+
+    _ = check_in(add_agent("low", Kind { floor: 3 }), 5)
+    expect told(agent) == "redirect down low"
+    _ = add_working("ground", Kind { floor: 0 })
+    expect told(agent) == "redirect down ground"
+    _ = add_working("upstairs", Kind { floor: 4 })
+    expect told(agent) == "redirect down upstairs"
+  })
+}
