@@ -177,7 +177,9 @@ pub State is saved_state.Stored {
         and later.color_pages.total >= earlier.color_pages.total
     })
 
-    tx.guard_rule("the pages that a printer has printed never go down", usage_only_grows)
+    kept_usage_only_grows =
+      tx.keeps_rule("the pages that a printer has printed never go down", usage_only_grows)
+    proved require kept_usage_only_grows
 
     promises_stand = spares.all_changes(before.spares, (_, was, now) => {
       slot = was?.promised_to else return true

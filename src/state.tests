@@ -1,0 +1,83 @@
+// These tests break each rule in `State.rules` on purpose. The routes never do, so nothing else
+// would notice if a rule were weakened or removed.
+import ./meter { Counter }
+import ./printer { slots_for }
+
+fn black_of(printer: Str) -> SlotId { SlotId { printer, colorant: :black } }
+
+fn new_printer(id: Str, building: Str, is_low: Bool) -> Printer {
+  var slots =
+    slots_for([("K1", Model { colorant: :black, rated_pages: 1000 })]) else panic("it's black")
+  slots[0].is_low = is_low
+  Printer { building, floor: 0, papers: [:a4], slots, token_hash: id }
+}
+
+fn draft_for(printer: Str, model: Str = "K1") -> Order {
+  Order { building: "north", model, awaited_by: black_of(printer), drafted_at: Moment.epoch() }
+}
+
+// Every printer but "full" is low. "served" has a spare, and "ordered" has a placed order.
+fn starting_state() -> State {
+  var state = State {}
+  for id in ["north", "south"] { state.buildings.put(id, Building { lead_days: 5 }) }
+  state.models.put("K1", Model { colorant: :black, rated_pages: 1000 })
+  for id in ["served", "ordered", "waiting", "full"] {
+    state.printers.put(id, new_printer(id, "north", is_low: id != "full"))
+  }
+
+  _ = state.printers.update("full", row => {
+    for counter in [0, 50] { _ = row.pages.read(Counter(counter), Moment.epoch()) }
+  })
+
+  state.spares.put("s1", Spare { building: "north", model: "K1", promised_to: black_of("served") })
+  state.orders.put("o1", Order { ..draft_for("ordered"), status: :placed })
+  state
+}
+
+// Returns the name of the rule that this edit breaks, or "" if it's allowed.
+fn broken_by(make_edit: fn(edit State)) -> Text {
+  before = starting_state()
+  var after = copy before, tx = saved_state.fake_tx("fran", Moment.epoch())
+  make_edit(edit after)
+  saved_state.run_rules(before, after, edit tx)
+  tx.broken_rule?.text() else ""
+}
+
+test "what other rows refer to stays" {
+  expect broken_by(state => state.buildings.remove("south")).contains("never removed")
+  expect broken_by(state => state.models.remove("K1")).contains("never removed")
+  stray = new_printer("p", "west", is_low: false)
+  expect broken_by(state => state.printers.put("p", stray)).contains("known building")
+}
+
+test "a printer's pages can't go down" {
+  reset = new_printer("full", "north", is_low: false)
+  expect broken_by(state => state.printers.put("full", reset)).contains("never go down")
+}
+
+fn promise(id: Str, to: Str, model: Str = "K1", building: Str = "north") -> Text {
+  broken_by(state => state.spares.put(id, Spare { building, model, promised_to: black_of(to) }))
+}
+
+test "a spare can't be promised to a second printer, or to one that it doesn't fit" {
+  expect promise("s2", to: "waiting") == ""
+  expect promise("s1", to: "waiting").contains("stays promised")
+  expect promise("s2", to: "waiting", model: "K2").contains("that it fits")
+  expect promise("s2", to: "waiting", building: "south").contains("that it fits")
+}
+
+fn save_order(id: Str, order: Order) -> Text { broken_by(state => state.orders.put(id, order)) }
+
+test "an order can't be drafted for a printer that isn't waiting for one" {
+  expect save_order("o2", draft_for("waiting")) == ""
+  expect save_order("o2", draft_for(each("full", "served", "gone"))).contains("that's waiting")
+  expect save_order("o2", draft_for("waiting", model: "K2")).contains("that it fits")
+  expect starting_state().orders.has_conflict("o2", draft_for("ordered"))
+}
+
+test "an order can't be set aside to make room for another" {
+  aside = Order { ..draft_for("ordered"), status: :placed, awaited_by: none }
+  expect save_order("o1", aside).contains("stays with its printer")
+  expect save_order("o1", draft_for("ordered")).contains("moves forward")
+  expect broken_by(state => state.orders.remove("o1")).contains("moves forward")
+}
