@@ -1,0 +1,103 @@
+// Drives the server with generated steps, and checks the whole building after each one. The checks
+// use only what the API shows, and none of the planner's code.
+import json { Json }
+import server/scenarios { TestClient, day, move_clock }
+import ./office { Kind, add_agent, add_spare, settle_at, staff, with_office }
+
+type Few = Int where 0 <= it <= 2
+type Gauge = empty | low | half | full
+type Move = place | deliver | cancel
+
+type Step =
+  | report(Few, Gauge)
+  | busy_day(Few)
+  | stock(Few)
+  | lose_spare(Few)
+  | move(Few, Move)
+  | fit_by_hand(Few)
+  | swap_printer(Few)
+
+type Steps = List<Step> where it.size <= 25
+
+// p0 and p1 compete for K1, and p1 and p2 for K2.
+const models_of: List<List<Text>> = [["K1", "K1-XL"], ["K2", "K1"], ["K2"]]
+const stocked: List<Text> = ["K1", "K1-XL", "K2"]
+
+data Holder is Json { printer: Text }
+data ShownSpare is Json { id: Text, model: Text, promised_to: Holder? }
+data ShownOrder is Json { id: Text, model: Text, status: Text, awaited_by: Holder? }
+
+fn listed<T: Json + Owned>(what: Str) -> List<T> {
+  items = staff().get("/buildings/north/{what}?limit=200").json_at("items")
+  json.decode<List<T>>(items) catch e { panic("{e}") }
+}
+
+fn open_orders() -> List<ShownOrder> {
+  listed<ShownOrder>("orders").filter(order => order.status == "draft" or order.status == "placed")
+}
+
+fn check_building() {
+  (spares, orders) = (listed<ShownSpare>("spares"), open_orders())
+  expect orders.all(order => order.status == "placed" or order.awaited_by is not none)
+  for i, models in models_of {
+    holder = some(Holder { printer: "p{i}" })
+    promised = spares.filter(spare => spare.promised_to == holder)
+    awaited = orders.filter(order => order.awaited_by == holder)
+
+    // A printer that's low has exactly one cartridge coming, and any other has none.
+    expect promised.size + awaited.size
+      == if office.black("p{i}", "is_low") == "true" { 1 } else { 0 }
+    expect promised.all(spare => models.has(spare.model))
+      and awaited.all(order => models.has(order.model))
+
+    // Nothing is bought for it while a cartridge that would do is unclaimed.
+    if awaited.first() is some(order) {
+      expect not spares.any(spare => spare.promised_to is none and models.has(spare.model))
+      expect order.status == "placed"
+        or not orders.any(other => other.awaited_by is none and models.has(other.model))
+    }
+  }
+}
+
+fn add_numbered(i: Int) -> TestClient { add_agent("p{i}", Kind { models: models_of[i] }) }
+
+fn take_step(edit agents: List<TestClient>, edit pages: [Int; 3], step: Step) {
+  match step {
+    :report(i, gauge) => _ = settle_at(agents[i], [0, 10, 50, 100][Int(gauge)], pages[i])
+    :busy_day(i) => {
+      move_clock(day)
+      pages[i] += 300
+      _ = office.check_in(agents[i], 50, pages[i])
+    }
+    :stock(i) => _ = add_spare(stocked[i])
+    :lose_spare(i) => if listed<ShownSpare>("spares").get(i) is some(spare) {
+      expect staff().delete("/spares/{spare.id}").status() == 204
+    }
+    :move(i, move) => if open_orders().get(i) is some(order) {
+      is_allowed = move == :deliver or (move == :place) == (order.status == "draft")
+      expect staff().post("/orders/{order.id}/{move}", "").status()
+        == if is_allowed { 200 } else { 409 }
+    }
+    :fit_by_hand(i) => {
+      move_clock(day)
+      expect staff().post("/printers/p{i}/replacements", `{"colorant":"black"}`).status() == 201
+    }
+    :swap_printer(i) => {
+      expect staff().delete("/printers/p{i}").status() == 204
+      agents[i] = add_numbered(i)
+    }
+  }
+}
+
+test "every low printer has exactly one cartridge coming, whatever happens" (steps: Steps)
+    with scenarios {
+  set_time_limit(5m)
+  with_office(() => {
+    var agents = List.filled_by(3, i => add_numbered(i)), pages = [0; 3]
+    for agent in agents { _ = settle_at(agent, 10) }
+    for step in steps {
+      take_step(edit agents, edit pages, step)
+      check_building()
+    }
+  })
+}
