@@ -34,11 +34,12 @@ pub type Cartridge {
   pub readonly serial: Text? = none,
   pub readonly pages: Size = 0,  // printed while the service has known it
   trend: Trend? = none,
+  is_confirmed: Bool = false,  // false while the trend rests on the very first reading alone
   before_jump: Trend? = none,
   last: Mark? = none,  // the latest reading, believed or not
 }
   claim if @before_jump is some(before) {
-    @trend is some(now) and before.latest.level >= now.latest.level + jump
+    @is_confirmed and @trend is some(now) and before.latest.level >= now.latest.level + jump
   }
 
 pub Cartridge is store.Row
@@ -51,7 +52,11 @@ pub fn unknown(rated_pages: RatedPages) -> Cartridge { Cartridge { rated_pages }
 
 // A cartridge that has just been put in. If it's a used one, two readings will show that.
 pub fn fresh(rated_pages: RatedPages) -> Cartridge {
-  Cartridge { rated_pages, trend: Trend { latest: Mark { level: 100, pages: 0 } } }
+  Cartridge {
+    rated_pages,
+    trend: Trend { latest: Mark { level: 100, pages: 0 } },
+    is_confirmed: true,
+  }
 }
 
 pub fn Cartridge.believed_level(self) -> Level? { @trend?.latest.level }
@@ -69,6 +74,14 @@ pub fn Cartridge.change_shown_by(self, report: Report) -> Evidence? {
     result == if known == seen { none } else { some(:serial) }
   }
 
+  // Without them, it takes two readings in a row that are nearly full, and far above the old level.
+  claim if result == :level {
+    @believed_level() is some(believed)
+      and report.level is some(second)
+      and @reported_level() is some(first)
+      and min(first, second) >= max(80, believed + 30)
+  }
+
   if @serial is some(known) and report.serial is some(seen) {
     return if known == seen { none } else { :serial }
   }
@@ -78,6 +91,7 @@ pub fn Cartridge.change_shown_by(self, report: Report) -> Evidence? {
 }
 
 fn Cartridge.looks_new_at(self, level: Level) -> Bool {
+  if not @is_confirmed { return false }
   believed = @believed_level() else return false
   level >= nearly_full and level >= believed + refill_rise and not @is_back_at(level)
 }
@@ -121,11 +135,27 @@ fn Cartridge.read_gauge(edit self, reading: Mark) {
   if @trend is none { @trend = Trend { latest: reading } }
   previous = replace(edit @last, reading) else return
 
-  if @is_back_at(min(previous.level, reading.level)) { @trend = @before_jump.take() }
-  @fall_to(if previous.level >= reading.level { previous } else { reading })
+  (lower, higher) = if previous.level >= reading.level {
+    (reading, previous)
+  } else {
+    (previous, reading)
+  }
+
+  if not @is_confirmed {
+    first = @believed_level() else panic("the first reading set it")
+    if previous.level <= first < reading.level { return }  // Either of them may be the stray one.
+
+    if lower.level > first { @trend = Trend { latest: lower } }
+    @is_confirmed = true
+  }
+
+  if @is_back_at(lower.level) { @trend = @before_jump.take() }
+  @fall_to(higher)
 }
 
 fn Cartridge.fall_to(edit self, mark: Mark) {
+  proved require @is_confirmed
+
   trend = @trend else return
   if mark.level >= trend.latest.level { return }
 

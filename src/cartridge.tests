@@ -53,11 +53,20 @@ test "stray readings change nothing" {
   expect noisy.changes == 0 and noisy.cartridge.percent_left() == 50
 }
 
+test "the very first reading may be the stray one, or the second" {
+  level = Level(each(50, 100))
+  first = run([0, level, level, level])
+  expect first.changes == 0 and first.cartridge.percent_left() == level
+
+  second = run([5, 100, 5, 5])
+  expect second.changes == 0 and second.cartridge.percent_left() == 5
+}
+
 test "a gauge that rises to nearly full and stays there shows one change" {
-  expect run([10, 100]).changes == 0
-  expect run([10, 100, 100]).changes == 1
-  expect run([10, 100, 100, 100, 90]).changes == 1
-  expect run([50, 80, 80]).changes == 1 and run([51, 80, 80]).changes == 0
+  expect run([10, 10, 100]).changes == 0
+  expect run([10, 10, 100, 100]).changes == 1
+  expect run([10, 10, 100, 100, 100, 90]).changes == 1
+  expect run([50, 50, 80, 80]).changes == 1 and run([51, 51, 80, 80]).changes == 0
 }
 
 test "a cartridge that's taken out and put back is the same one" {
@@ -83,11 +92,17 @@ fn numbered(level: Level, serial: Str) -> Report { Report { level, serial } }
 
 test "a serial number outweighs the gauge" {
   expect run_reports([numbered(90, "A"), numbered(90, "B")], 0).changes == 1
-  expect run_reports([numbered(5, "A"), numbered(100, "A"), numbered(100, "A")], 0).changes == 0
+  expect run_reports(
+    [numbered(5, "A"), numbered(5, "A"), numbered(100, "A"), numbered(100, "A")],
+    0,
+  ).changes == 0
 }
 
 test "a cartridge with no serial number can be followed by one that has one" {
-  changed = run_reports([Report { level: 5 }, numbered(100, "B"), numbered(100, "B")], 0)
+  changed = run_reports(
+    [Report { level: 5 }, Report { level: 5 }, numbered(100, "B"), numbered(100, "B")],
+    0,
+  )
   expect changed.changes == 1 and changed.cartridge.serial == "B"
 }
 

@@ -30,7 +30,7 @@ test "staff see which cartridges were discarded with more than a fifth left" {
 test "a cartridge that was used up behind a stuck gauge wasn't discarded early" {
   with_office(() => {
     (agent, spare) = (add_agent("p1"), add_spare())
-    _ = check_in(agent, 50)
+    _ = settle_at(agent, 50)
     move_clock(day)
     _ = (check_in(agent, 100, pages: 450), check_in(agent, 100, pages: 480))
 

@@ -56,7 +56,7 @@ test "an empty printer redirects until its spare is fitted" {
   with_office(() => {
     (agent, _, _) = (add_agent("p1"), add_working("p2"), add_spare())
     expect check_in(agent, 0).text_at("instruction.redirect_to") == "p2"
-    _ = settle_at(agent, 100)
+    _ = (check_in(agent, 0), settle_at(agent, 100))
     expect told(agent) == "normal"
   })
 }
