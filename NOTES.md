@@ -17,3 +17,56 @@
 5. Work is redirected only to a working printer that supports the same paper and color needs.
 6. One stray toner reading is never taken for a cartridge change.
 7. Confirming a delivery twice never puts two cartridges in the cupboard.
+
+## Readings
+- A reading whose `read_at` isn't later than the last one's is answered, but not recorded.
+- `read_at` may be up to 90 days old, or 5 minutes ahead. Anything else gets 400.
+- When a counter falls, the pages since the reading before count as none. If its next rise takes it
+  back to where it fell from, only the pages beyond that count.
+- A rise of more than 5 pages a second, with a minute's grace, counts as none.
+- A level is believed once two readings in a row bear it out. A printer's very first level is used at
+  once, but can't be the start of a change until it's borne out.
+- A rise that isn't a change is ignored, unless the gauge is returning from a sudden fall of 20
+  points or more, as when a cartridge is taken out and put back.
+
+## Changes
+- Where both serial numbers are known, they alone say whether a cartridge was changed.
+- Without them, staff have to record the change if the old cartridge read over 70, or the new one
+  reads under 80. They should do that after fitting it.
+- Staff get 409 if a change was recorded in the last 24 hours and that cartridge is still 80% full.
+- A change takes the promised spare out of the cupboard, or else a free one that fits.
+- A cartridge was discarded early if it's estimated to have had more than 20% left.
+- A printer may have 24 changes in a day. A check-in that shows another gets 429.
+
+## Forecasts
+- What's left is the believed level, less the pages printed since. Pages are turned into toner by the
+  model's rating, until the gauge has fallen 20 points past its first step, and then by that fall.
+- Days left are whole days from the last reading, at the pace of the last two weeks. They're null
+  while toner remains, if there's less than a day of readings or nothing is being printed.
+- A cartridge is low at 10%, or when its days left are at most the building's `lead_days` plus 3. It
+  stays low until it's past twice both of those.
+- A change to `lead_days` or `rated_pages` reaches a printer's forecast at its next check-in.
+
+## Spares and orders
+- A free spare goes to the printer with the fewest days left, and then the lowest level. That's so for
+  a delivery too, whoever it was ordered for.
+- An order is for one cartridge. A draft that's no longer needed is withdrawn, and a placed order that
+  isn't needed serves the next printer that it fits.
+- A draft may be delivered without being placed. Only a placed order can be canceled, and a new one is
+  drafted if its printer still waits.
+- If a cartridge was fitted before its delivery was confirmed, staff have to write off the spare that
+  the delivery adds.
+
+## Steering
+- A printer redirects if a cartridge is empty (`out_of_toner`), if one has under a day left and no
+  spare (`nearly_out`), or if it's `down`. With no fit neighbor it economizes, unless it's only down.
+- A printer economizes (`supplies_late`) if it awaits an order that's overdue or won't come in time,
+  or while it awaits one and its days left are unknown.
+- A printer that needs to redirect is never a neighbor. Among the others, one that isn't economizing
+  comes first, and then the nearest floor.
+
+## Limits
+- All staff may manage every building.
+- A building may have 1,000 printers, and staff may stock its cupboard up to 10,000 spares.
+- Buildings and models can't be removed, and a model's colorant can't be changed.
+- To move a printer to another building, or change its models, retire it and register it again.
