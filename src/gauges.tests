@@ -1,0 +1,87 @@
+// Gauges that dip and jump, as staff and agents see them. Each scene has one black printer with no
+// serial numbers, whose model is rated for 3000 pages.
+import server/scenarios { TestClient, kill, move_clock, start }
+import ./office { Kind, add_agent, add_spare, black, staff, with_office }
+
+with scenarios
+
+fn with_printer(scene: fn(TestClient)) {
+  with_office(() => scene(add_agent("p1", Kind { models: ["K1-XL"] })))
+}
+
+fn with_printer_and_spare(scene: fn(TestClient)) {
+  with_printer(agent => {
+    _ = add_spare("K1-XL")
+    scene(agent)
+  })
+}
+
+// Checks in with each level in turn, while the counter stands at `pages`.
+fn report(agent: TestClient, levels: [Int], pages: Int = 0) {
+  for level in levels {
+    move_clock(15m)
+    _ = office.check_in(agent, level, pages)
+  }
+}
+
+// What's left and what the printer is told, such as "15% 450 normal".
+fn outlook() -> Text {
+  mode = staff().get("/printers/p1").text_at("instruction.mode")
+  "{black("p1", "percent_left")}% {black("p1", "pages_left")} {mode}"
+}
+
+fn changes() -> Int {
+  staff().get("/buildings/north/replacements").int_at("items.size")
+}
+
+fn is_spare_free() -> Bool {
+  cupboard = office.spares()
+  cupboard.int_at("items.size") == 1 and cupboard.json_at("items.0.promised_to") == "null"
+}
+
+test "a low gauge that dips to 0 and comes back leaves the cartridge as it was" {
+  with_printer_and_spare(agent => {
+    report(agent, [15, 15, 0, 0, 15, 15])
+    expect outlook() == "15% 450 normal"
+    report(agent, [15], pages: 150)
+    expect outlook() == "10% 300 normal" and changes() == 0
+  })
+}
+
+test "a gauge that comes back lower has only fallen that far, and frees its spare" {
+  with_printer_and_spare(agent => {
+    report(agent, [50, 50, 0, 0])
+    expect not is_spare_free()
+    kill()
+    start([])
+    report(agent, [25, 25])
+    expect outlook() == "25% 750 normal" and black("p1", "is_low") == "false" and is_spare_free()
+  })
+}
+
+test "the order that a dip drafted is withdrawn when the gauge comes back" {
+  with_printer(agent => {
+    report(agent, [50, 50, 0, 0])
+    expect office.orders("draft").int_at("items.size") == 1
+    report(agent, [25, 25])
+    expect outlook() == "25% 750 normal" and office.orders().int_at("items.size") == 1
+    expect office.orders().text_at("items.0.status") == "withdrawn"
+  })
+}
+
+test "a gauge that comes back higher adds no toner, and the pages printed meanwhile count" {
+  with_printer_and_spare(agent => {
+    report(agent, [50, 50, 0, 0])
+    report(agent, [60, 60], pages: 300)
+    expect outlook() == "40% 1200 normal"
+  })
+}
+
+test "only a fall of 10 points or more can be taken back" {
+  (level, expected) = each((9, "0% 0 economy"), (10, "10% 300 normal"))
+  with_printer_and_spare(agent => {
+    report(agent, [level, level, 0, 0, 30, 30])
+    expect outlook() == expected
+    expect staff().get("/printers/p1").contains("out_of_toner") == (level == 9)
+  })
+}
