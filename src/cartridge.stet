@@ -168,6 +168,32 @@ fn Cartridge.fall_to(edit self, mark: Mark) {
   @trend = Trend { latest: mark, first_fall: trend.first_fall else mark }
 }
 
+// Two readings above a sudden fall leave the cartridge as if the gauge had gone straight to them,
+// whatever was printed meanwhile.
+pub proof fn dip_leaves_no_trace(
+  settled: Cartridge,
+  dip: Level,
+  back: [Level; 2],
+  pages: [u32; 4],
+) {
+  require settled.is_confirmed and settled.before_jump is none
+  require settled.believed_level() is some(level) and settled.reported_level() == level
+  require back[0] > dip and back[1] > dip
+
+  claim if settled.after(pages[0], Report {}).after(pages[1], Report {}) returns steady
+      and steady.percent_left() is some(estimate)
+      and dip <= estimate - 10 {
+    settled
+        .after(pages[0], Report { level: dip })
+        .after(pages[1], Report { level: dip })
+        .after(pages[2], Report { level: back[0] })
+        .after(pages[3], Report { level: back[1] })
+      == steady
+        .after(pages[2], Report { level: back[0] })
+        .after(pages[3], Report { level: back[1] })
+  }
+}
+
 // ## Estimates
 
 // These are none until a level has been reported.
