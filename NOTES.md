@@ -17,6 +17,7 @@
 5. Work is redirected only to a working printer that supports the same paper and color needs.
 6. One stray toner reading is never taken for a cartridge change.
 7. Confirming a delivery twice never puts two cartridges in the cupboard.
+8. Taking a fall back never leaves a cartridge above its old level.
 
 ## Readings
 - A reading whose `read_at` isn't later than the last one's is answered, but not recorded.
@@ -26,8 +27,14 @@
 - A rise of more than 5 pages a second, with a minute's grace, counts as none.
 - A level is believed once two readings in a row bear it out. A printer's very first level is used at
   once, but can't be the start of a change until it's borne out.
-- A rise that isn't a change is ignored, unless the gauge is returning from a sudden fall of 20
-  points or more, as when a cartridge is taken out and put back.
+- A believed fall is *sudden* if its level is 10 or more points under the estimated percent left. The
+  *old level* is the one believed before it. Several sudden falls count as one, and keep the first
+  one's old level. It's forgotten at a later fall that isn't sudden, if pages were printed since the
+  fall before.
+- After a sudden fall, two readings in a row above the believed level take it back, unless they show
+  a change. The cartridge is then as if the gauge had gone straight from its old level to those two,
+  and the pages printed meanwhile count.
+- Any other rise that isn't a change is ignored.
 
 ## Changes
 - Where both serial numbers are known, they alone say whether a cartridge was changed.

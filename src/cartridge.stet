@@ -13,8 +13,8 @@ pub type RatedPages = Int where 1 <= it <= 1_000_000
 const nearly_full = 80
 const refill_rise = 30
 
-// A fall this far below the estimate may only mean that the cartridge was taken out for a while.
-const jump = 20
+// A fall this far below the estimate is sudden, and may only be the gauge's mistake.
+const jump = 10
 
 // How far below its old level a gauge may be, and still count as back from a jump.
 const wobble = 10
@@ -35,8 +35,8 @@ pub type Cartridge {
   pub readonly pages: Size = 0,  // printed while the service has known it
   trend: Trend? = none,
   is_confirmed: Bool = false,  // false while the trend rests on the very first reading alone
-  before_jump: Trend? = none,
-  last: Mark? = none,  // the latest reading, believed or not
+  before_jump: Trend? = none,  // the old level, while a sudden fall may still be taken back
+  last: Mark? = none,          // the latest reading, believed or not
 }
   claim if @before_jump is some(before) {
     @is_confirmed and @trend is some(now) and before.latest.level >= now.latest.level + jump
@@ -121,6 +121,11 @@ pub proof fn stray_level_is_no_change(settled: Cartridge, usual: Level, stray: L
 
 // Returns this cartridge once it has printed more pages and then been reported on.
 pub fn Cartridge.after(self, printed: Size, report: Report) -> Cartridge {
+  // Taking a fall back never leaves a cartridge above its old level.
+  claim if @before_jump is some(before) {
+    result.believed_level() is some(level) and level <= before.latest.level
+  }
+
   var next = copy self
   next.pages += printed
   if report.level is some(level) { next.read_gauge(Mark { level, pages: next.pages }) }
@@ -149,8 +154,13 @@ fn Cartridge.read_gauge(edit self, reading: Mark) {
     @is_confirmed = true
   }
 
-  if @is_back_at(lower.level) { @trend = @before_jump.take() }
+  if @is_taken_back_at(lower.level) { @trend = @before_jump.take() }
   @fall_to(higher)
+}
+
+// Whether two readings in a row, of which this is the lower, undo a sudden fall.
+fn Cartridge.is_taken_back_at(self, level: Level) -> Bool {
+  @before_jump is not none and @believed_level() is some(believed) and level > believed
 }
 
 fn Cartridge.fall_to(edit self, mark: Mark) {
@@ -160,7 +170,7 @@ fn Cartridge.fall_to(edit self, mark: Mark) {
   if mark.level >= trend.latest.level { return }
 
   if mark.level <= @percent_by(trend) - jump {
-    @before_jump = trend
+    @before_jump = @before_jump else trend  // Several sudden falls count as one.
   } else if mark.pages > trend.latest.pages {
     @before_jump = none  // It has gone on falling with use, so the jump was real.
   }
@@ -180,17 +190,15 @@ pub proof fn dip_leaves_no_trace(
   require settled.believed_level() is some(level) and settled.reported_level() == level
   require back[0] > dip and back[1] > dip
 
-  claim if settled.after(pages[0], Report {}).after(pages[1], Report {}) returns steady
-      and steady.percent_left() is some(estimate)
-      and dip <= estimate - 10 {
-    settled
-        .after(pages[0], Report { level: dip })
-        .after(pages[1], Report { level: dip })
-        .after(pages[2], Report { level: back[0] })
-        .after(pages[3], Report { level: back[1] })
-      == steady
-        .after(pages[2], Report { level: back[0] })
-        .after(pages[3], Report { level: back[1] })
+  spec (low, first, second) =
+    (Report { level: dip }, Report { level: back[0] }, Report { level: back[1] })
+  spec steady = settled.after(pages[0], Report {}).after(pages[1], Report {})
+  spec dipped = settled.after(pages[0], low).after(pages[1], low)
+  claim if steady.percent_left() returns some(estimate)
+      and dip <= estimate - 10
+      and steady.after(pages[2], first).after(pages[3], second) returns straight
+      and dipped.after(pages[2], first).after(pages[3], second) returns restored {
+    restored == straight
   }
 }
 

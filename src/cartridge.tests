@@ -79,6 +79,15 @@ test "a gauge that sinks in two steps and comes back shows no change" {
   expect run([90, 10, 10, 0, 0, 90, 90]).changes == 0
 }
 
+test "several sudden falls are taken back together" {
+  expect run([50, 50, 30, 30, 0, 0, 50, 50]).cartridge.percent_left() == 50
+  expect run([50, 50, 0, 0, 25, 25, 50, 50]).cartridge.percent_left() == 50
+}
+
+test "one reading above a sudden fall doesn't take it back" {
+  expect run([50, 50, 0, 0, 50, 0, 50]).cartridge.percent_left() == 0
+}
+
 test "a jump is real once the gauge goes on falling with use" {
   expect run([100, 20, 20, 10, 10, 100, 100], 10).changes == 1
 }
