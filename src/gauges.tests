@@ -85,3 +85,29 @@ test "only a fall of 10 points or more can be taken back" {
     expect staff().get("/printers/p1").contains("out_of_toner") == (level == 9)
   })
 }
+
+test "a full gauge that dips and comes back to 80 shows no change" {
+  with_printer_and_spare(agent => {
+    report(agent, [100, 100, 0, 0, 80, 80])
+    expect outlook() == "80% 2400 normal" and changes() == 0 and is_spare_free()
+  })
+}
+
+test "a gauge that falls twice and comes back shows no change, though a little was printed" {
+  with_printer_and_spare(agent => {
+    report(agent, [90, 90])
+    report(agent, [40, 40], pages: 30)
+    report(agent, [0, 0, 90, 90], pages: 60)
+    expect outlook() == "88% 2640 normal" and changes() == 0 and is_spare_free()
+  })
+}
+
+test "a rise past the old level is a change, and so is one that the pages rule out" {
+  (level, pages) = each((30, 0), (100, 1800))
+  with_printer_and_spare(agent => {
+    report(agent, [level, level])
+    report(agent, [level, 0, 0, 100, 100], pages)
+    expect outlook() == "100% 3000 normal" and changes() == 1
+    expect office.spares().int_at("items.size") == 0
+  })
+}
