@@ -117,6 +117,31 @@ pub proof fn stray_level_is_no_change(settled: Cartridge, usual: Level, stray: L
   }
 }
 
+// With nothing printed since its old level was read, a gauge that comes back no higher shows no
+// change. That's so after any number of readings, since one that leaves the believed level 10 or
+// more under the old one keeps all of this true.
+pub proof fn idle_dip_is_no_change(idle: Cartridge, old_level: Level, level: Level) {
+  require idle.is_idle_since(old_level)
+
+  claim if idle.reported_level() is some(previous) and min(previous, level) <= old_level {
+    idle.change_shown_by(Report { level }) is none
+  }
+
+  claim if idle.after(0, Report { level }) returns next
+      and next.believed_level() is some(believed)
+      and believed <= old_level - 10 {
+    next.is_idle_since(old_level)
+  }
+}
+
+// Whether this level is believed, or was before a sudden fall, and nothing's been printed since.
+spec fn Cartridge.is_idle_since(self, level: Level) -> Bool {
+  @is_confirmed
+    and (@before_jump else @trend)?.latest == Mark { level, pages: @pages }
+    and @trend?.latest.pages == @pages
+    and @last?.pages == @pages
+}
+
 // ## Readings
 
 // Returns this cartridge once it has printed more pages and then been reported on.
