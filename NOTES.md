@@ -18,6 +18,8 @@
 6. One stray toner reading is never taken for a cartridge change.
 7. Confirming a delivery twice never puts two cartridges in the cupboard.
 8. Taking a fall back never leaves a cartridge above its old level.
+9. If nothing has been printed since its old level was first read, a gauge that falls suddenly and
+   comes back no higher than that never records a change or takes a spare.
 
 ## Readings
 - A reading whose `read_at` isn't later than the last one's is answered, but not recorded.
@@ -38,8 +40,11 @@
 
 ## Changes
 - Where both serial numbers are known, they alone say whether a cartridge was changed.
-- Without them, staff have to record the change if the old cartridge read over 70, or the new one
-  reads under 80. They should do that after fitting it.
+- Without them, a change is two readings in a row that are at least 80, and 30 above the believed
+  level. After a sudden fall, the lower of them must also be above the old level, or at least 30 above
+  what the pages alone would have left of it.
+- Staff have to record any other change. They should do that after fitting the cartridge.
+- A new cartridge is believed to be at 100 when it's fitted, so a used one starts with a fall from 100.
 - Staff get 409 if a change was recorded in the last 24 hours and that cartridge is still 80% full.
 - A change takes the promised spare out of the cupboard, or else a free one that fits.
 - A cartridge was discarded early if it's estimated to have had more than 20% left.

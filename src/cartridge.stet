@@ -16,9 +16,6 @@ const refill_rise = 30
 // A fall this far below the estimate is sudden, and may only be the gauge's mistake.
 const jump = 10
 
-// How far below its old level a gauge may be, and still count as back from a jump.
-const wobble = 10
-
 // The gauge has to fall this far before its steps say more than the maker's rating does.
 const measurable_fall = 20
 
@@ -96,12 +93,11 @@ fn Cartridge.looks_new_at(self, level: Level) -> Bool {
   level >= nearly_full and level >= believed + refill_rise and not @is_back_at(level)
 }
 
-// Whether the gauge has returned to where it was before a jump. If the pages say that the cartridge
-// should be far lower by now, it was only stuck there, and the jump was real.
+// Whether the gauge may only be coming back from a sudden fall. If the pages say that the cartridge
+// should be far lower by now, it was only stuck at its old level, and the fall was real.
 fn Cartridge.is_back_at(self, level: Level) -> Bool {
   before = @before_jump else return false
-  before.latest.level - wobble <= level <= before.latest.level
-    and level < @percent_by(before) + refill_rise
+  level <= before.latest.level and level < @percent_by(before) + refill_rise
 }
 
 // One stray level, however high or low, is never taken for a change, when it comes or afterward.

@@ -92,6 +92,14 @@ test "a jump is real once the gauge goes on falling with use" {
   expect run([100, 20, 20, 10, 10, 100, 100], 10).changes == 1
 }
 
+test "after a sudden fall, a change has to be above the old level, or 30 above what pages leave" {
+  expect run([90, 90, 0, 0, 91, 91]).changes == 1 and run([90, 90, 0, 0, 91, 90]).changes == 0
+
+  // By the last reading but one, 400 pages have left 60 of the old level.
+  expect run([100, 100, 0, 0, 90, 90], 100).changes == 1
+  expect run([100, 100, 0, 0, 89, 89], 100).changes == 0
+}
+
 test "a gauge that stays full until it's empty still shows a change" {
   expect run([100, 100, 100, 0, 0, 100, 100], 200).changes == 1
   expect run([90, 0, 0, 100, 100]).changes == 1
@@ -105,6 +113,11 @@ test "a serial number outweighs the gauge" {
     [numbered(5, "A"), numbered(5, "A"), numbered(100, "A"), numbered(100, "A")],
     0,
   ).changes == 0
+}
+
+test "with the same serial number, any rise takes a sudden fall back" {
+  same = run_reports([30, 30, 0, 0, 100, 100].map(level => numbered(level, "A")), 0)
+  expect same.changes == 0 and same.cartridge.percent_left() == 30
 }
 
 test "a cartridge with no serial number can be followed by one that has one" {
