@@ -111,3 +111,13 @@ test "a rise past the old level is a change, and so is one that the pages rule o
     expect office.spares().int_at("items.size") == 0
   })
 }
+
+test "a gauge that jumps down doesn't make the rest of the cartridge vanish" {
+  with_printer_and_spare(agent => {
+    report(agent, [100, 100])
+    report(agent, [90, 90], pages: 300)
+    report(agent, [60, 60], pages: 330)
+    report(agent, [60], pages: 390)
+    expect outlook() == "52% 390 normal"
+  })
+}
