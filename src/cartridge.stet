@@ -230,6 +230,11 @@ pub fn Cartridge.percent_left(self) -> Int? {
   // The estimate is never more hopeful than the gauge.
   claim if result is some(percent) { @believed_level() is some(level) and 0 <= percent <= level }
 
+  // However the gauge fell, pages use it up no faster than if it gave a quarter of its rating.
+  claim if result is some(percent) and @trend?.latest is some(mark) {
+    (mark.level - percent) * (@rated_pages / 4) <= (@pages - mark.pages) * 100
+  }
+
   @percent_by(try @trend)
 }
 
@@ -238,6 +243,11 @@ pub fn Cartridge.is_nearly_full(self) -> Bool {
 }
 
 pub fn Cartridge.pages_left(self) -> Size? {
+  // The believed level is worth at least its share of a quarter of the rating.
+  claim if @trend?.latest is some(mark) {
+    result is some(left) and left + (@pages - mark.pages) >= mark.level * (@rated_pages / 4) / 100
+  }
+
   trend = try @trend
   max(trend.latest.level * @yield_by(trend) / 100 - @pages_since(trend.latest), 0)
 }
