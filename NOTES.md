@@ -53,6 +53,8 @@
 ## Forecasts
 - What's left is the believed level, less the pages printed since. Pages are turned into toner by the
   model's rating, until the gauge has fallen 20 points past its first step, and then by that fall.
+- However fast the gauge has fallen, a full cartridge is never taken to give less than a quarter of
+  its rated pages, rounded down.
 - Days left are whole days from the last reading, at the pace of the last two weeks. They're null
   while toner remains, if there's less than a day of readings or nothing is being printed.
 - A cartridge is low at 10%, or when its days left are at most the building's `lead_days` plus 3. It

@@ -262,5 +262,8 @@ fn Cartridge.pages_since(self, mark: Mark) -> Size { @pages - mark.pages }
 fn Cartridge.yield_by(self, trend: Trend) -> Int {
   first = trend.first_fall else return @rated_pages
   (fall, pages) = (first.level - trend.latest.level, trend.latest.pages - first.pages)
-  if fall >= measurable_fall and pages > 0 { pages * 100 / fall } else { @rated_pages }
+  if fall < measurable_fall or pages <= 0 { return @rated_pages }
+
+  // A gauge that jumps down would measure a cartridge that gives next to nothing.
+  max(pages * 100 / fall, @rated_pages / 4)
 }
