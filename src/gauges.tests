@@ -1,6 +1,6 @@
 // Gauges that dip and jump, as staff and agents see them. Each scene has one black printer with no
 // serial numbers, whose model is rated for 3000 pages.
-import server/scenarios { TestClient, kill, move_clock, start }
+import server/scenarios { TestClient, day, kill, move_clock, start }
 import ./office { Kind, add_agent, add_spare, black, staff, with_office }
 
 with scenarios
@@ -66,6 +66,28 @@ test "the order that a dip drafted is withdrawn when the gauge comes back" {
     report(agent, [25, 25])
     expect outlook() == "25% 750 normal" and office.orders().int_at("items.size") == 1
     expect office.orders().text_at("items.0.status") == "withdrawn"
+  })
+}
+
+test "a cartridge that was only low because of a dip isn't low afterward, even at 15%" {
+  with_printer(agent => {
+    report(agent, [15, 15, 0, 0])
+    kill()
+    start([])
+    report(agent, [15, 15])
+    expect outlook() == "15% 450 normal" and black("p1", "is_low") == "false"
+    expect office.orders().text_at("items.0.status") == "withdrawn"
+  })
+}
+
+test "a cartridge that was low before a dip keeps its spare" {
+  with_printer_and_spare(agent => {
+    report(agent, [80])
+    move_clock(day)
+    report(agent, [80], pages: 300)
+    move_clock(day)
+    report(agent, [80, 0, 0, 80, 80], pages: 300)
+    expect black("p1", "days_left") == "14" and black("p1", "spare") != "null"
   })
 }
 
