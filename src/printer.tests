@@ -7,3 +7,36 @@ test "it stays low until it's twice as far from both limits" {
   expect needs_spare(20, none, 5, true) and not needs_spare(21, none, 5, true)
   expect needs_spare(90, 16, 5, true) and not needs_spare(90, 17, 5, true)
 }
+
+type DailyPages = List<u8> where it.size <= 10
+
+// Takes a reading after a wait, in a building whose orders take five days.
+fn Printer.hear(edit self, level: cartridge.Level, wait: Duration = 1s, printed: Size = 0) {
+  _ = @take_reading(Reading {
+    at: (@last_heard?.at else Moment.epoch()) + wait,
+    status: :ready,
+    pages: @pages.total + printed,
+    reports: Map.of_pairs([(Colorant.black, Report { level })]),
+  })
+
+  @review_needs(5)
+}
+
+test "a dip that's taken back leaves the need for a spare as it would have been" (
+  days: DailyPages,
+  level: cartridge.Level,
+  back: cartridge.Level,
+) {
+  slots = slots_for([("K", Model { colorant: :black, rated_pages: 3000 })]) else panic("it's black")
+  var straight = Printer { building: "north", floor: 0, papers: [], slots, token_hash: "" }
+  for _ in 0..2 { straight.hear(level) }
+  for printed in days { straight.hear(level, 24h, printed) }
+  if straight.slots[0].cartridge.percent_left() is some(percent)
+      and percent >= 10
+      and 0 < back < 80 {
+    var dipped = copy straight
+    for each in [0, 0, back, back] { dipped.hear(each) }
+    for _ in 0..2 { straight.hear(back) }
+    expect dipped.low_colorants() == straight.low_colorants()
+  }
+}
