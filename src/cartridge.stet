@@ -175,13 +175,20 @@ fn Cartridge.read_gauge(edit self, reading: Mark) {
     @is_confirmed = true
   }
 
-  if @is_taken_back_at(lower.level) { @trend = @before_jump.take() }
+  if @is_fall_taken_back_at(lower.level) { @trend = @before_jump.take() }
   @fall_to(higher)
 }
 
-// Whether two readings in a row, of which this is the lower, undo a sudden fall.
-fn Cartridge.is_taken_back_at(self, level: Level) -> Bool {
-  @before_jump is not none and @believed_level() is some(believed) and level > believed
+pub fn Cartridge.has_sudden_fall(self) -> Bool { @before_jump is not none }
+
+// Whether this report, along with the one before it, undoes a sudden fall.
+pub fn Cartridge.is_fall_taken_back_by(self, report: Report) -> Bool {
+  (first, second) = (@reported_level() else return false, report.level else return false)
+  @is_fall_taken_back_at(min(first, second))
+}
+
+fn Cartridge.is_fall_taken_back_at(self, level: Level) -> Bool {
+  @has_sudden_fall() and @believed_level() is some(believed) and level > believed
 }
 
 fn Cartridge.fall_to(edit self, mark: Mark) {

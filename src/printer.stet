@@ -20,8 +20,9 @@ pub data Slot {
   models: List<Text>,
   fitted_model: Text,
   cartridge: Cartridge,
-  fitted_at: Moment? = none,  // unknown for the cartridge that the printer came with
-  is_low: Bool = false,       // whether it needs a spare, as of the last reading
+  fitted_at: Moment? = none,          // unknown for the cartridge that the printer came with
+  is_low: Bool = false,               // whether it needs a spare, as of the last reading
+  was_low_before_fall: Bool? = none,  // only of use while the cartridge has a sudden fall
 } where models.size >= 1
 
 pub data SlotId { printer: Text, colorant: Colorant }
@@ -111,7 +112,7 @@ fn Slot.take_report(edit self, printed: Size, report: Report, at: Moment) -> Rem
   if @fitted_at is some(fitted_at) and at <= fitted_at { return none }
 
   evidence = @cartridge.change_shown_by(report) else {
-    @cartridge = @cartridge.after(printed, report)
+    @follow_cartridge(printed, report)
     return none
   }
 
@@ -122,6 +123,18 @@ fn Slot.take_report(edit self, printed: Size, report: Report, at: Moment) -> Rem
   removed = @replace_cartridge(evidence, at)
   @cartridge = @cartridge.after(by_new, report)
   removed
+}
+
+// A cartridge that's low tends to stay so. So when a sudden fall is taken back, its need has to be
+// judged from what that was before the fall.
+fn Slot.follow_cartridge(edit self, printed: Size, report: Report) {
+  if not @cartridge.has_sudden_fall() {
+    @was_low_before_fall = @is_low
+  } else if @cartridge.is_fall_taken_back_by(report) and @was_low_before_fall is some(was_low) {
+    @is_low = was_low
+  }
+
+  @cartridge = @cartridge.after(printed, report)
 }
 
 // ## Changes
