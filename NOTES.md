@@ -1,13 +1,12 @@
 # Notes
 
 ## Open questions
-- **What are a printer's "paper and color needs"?** The service never sees a job, so it takes them
-  to be all that the printer can do. A neighbor needs every one of its paper sizes, and color if it
-  has color.
-- **May a promised spare go to a printer that turns out to be more urgent?** Not today, since someone
-  may already be carrying it. The other printer gets an order, and is steered meanwhile.
-- **Should a cupboard be restocked for its own sake?** Not today. Orders are only drafted for
-  printers that are running low.
+- **Is a cartridge still low after a dip that's taken back to 11–20%?** Not unless it was low before,
+  since it's to be as if the gauge had gone straight there. So 15, 15, 0, 0, 15, 15 frees its spare,
+  though a cartridge that's low otherwise stays so up to 20%.
+- **Does rule 9 reach back past a fall that was taken back?** Not today. Each fall is judged by its own
+  old level, so 100, 100, 0, 0, 95, 95, 0, 0, 100, 100 records a change, as it would without the
+  first dip.
 
 ## Rules that must always hold
 1. One spare cartridge is never promised to two printers.
@@ -66,6 +65,8 @@
 ## Spares and orders
 - A free spare goes to the printer with the fewest days left, and then the lowest level. That's so for
   a delivery too, whoever it was ordered for.
+- A promised spare doesn't move to a more urgent printer, which gets an order.
+- A cupboard isn't restocked for its own sake. Orders are only drafted for printers that are low.
 - An order is for one cartridge. A draft that's no longer needed is withdrawn, and a placed order that
   isn't needed serves the next printer that it fits.
 - A draft may be delivered without being placed. Only a placed order can be canceled, and a new one is
@@ -74,6 +75,8 @@
   the delivery adds.
 
 ## Steering
+- A printer's paper and color needs are all that it can do. A neighbor needs every one of its paper
+  sizes, and color if it has color.
 - A printer redirects if a cartridge is empty (`out_of_toner`), if one has under a day left and no
   spare (`nearly_out`), or if it's `down`. With no fit neighbor it economizes, unless it's only down.
 - A printer economizes (`supplies_late`) if it awaits an order that's overdue or won't come in time,

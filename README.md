@@ -67,6 +67,34 @@ if they're known, a `level` from 0 to 100 and a `serial`.
 `models` lists every model that fits the printer, and the first of each colorant is the one that's
 ordered. The papers are `a3`, `a4`, `a5`, `letter`, `legal`, `tabloid`, `envelope` and `labels`.
 
+## What the readings can get wrong
+
+Readings can't always settle what happened, so the service goes by simple rules. A level is believed
+after two readings in a row. A fall to 10 or more points under the estimate is *sudden*, and two
+readings above it take it back, but never past the *old level* that was believed before it. Where both
+serial numbers are known, they settle a change, and the first two mistakes below can't happen.
+
+- **A false rise to 80 or more that lasts two readings is recorded as a change,** if it's 30 above the
+  believed level. After a sudden fall, it also has to be above the old level, if only by a point, or
+  30 above what the pages would have left. A spare that's still on the shelf leaves the cupboard, so
+  add it again with `POST /buildings/:id/spares`. The false change stays in the history, perhaps as an
+  early discard. The estimate follows the gauge again after two true readings.
+- **A real change can be missed.** That happens if the old cartridge read over 70 or the new one reads
+  under 80. It also happens if a nearly full cartridge suddenly fails, and the new one reads no higher
+  than it did. The estimate may then be too low, and the cupboard lists a spare that's gone. Record
+  the change with `POST /printers/:id/replacements`.
+- **A false rise takes back a sudden fall that was real,** as when an empty cartridge is shaken. The
+  estimate is too high, and its spare or order may be given up, until two readings are low again. If
+  the print is fading, change the cartridge and record that.
+- **A false fall can stay.** One that isn't sudden, such as from 9 to 0, is never taken back. Nor is a
+  sudden one, once the gauge has fallen further with use. The printer may then be `out_of_toner` with
+  toner left, so look at its `reported_level` before you throw a cartridge out. To start the estimate
+  again, record a change with `"is_from_cupboard": false`. That takes no spare, but is listed in the
+  history.
+- **A jump down can shorten the forecast,** to as little as a quarter of what the rating gives. A
+  cartridge that really gives less than that runs out sooner than forecast, so lower its model's
+  `rated_pages`.
+
 ## How sure it is
 
 **Proved**
@@ -77,7 +105,13 @@ ordered. The papers are `a3`, `a4`, `a5`, `letter`, `legal`, `tabloid`, `envelop
   of its gauges last read 0.
 - When a gauge is steady, one stray level isn't taken for a cartridge change, either then or in the
   next two readings. A change by level takes two readings of at least 80, both 30 above the old level.
-- The estimated percent left is never above the level that's believed.
+- The estimated percent left is never above the level that's believed. Neither it nor the pages left
+  are lower than if a full cartridge gave a quarter of its rated pages.
+- When a steady gauge falls suddenly for two readings, two above that which aren't a change leave the
+  estimate exactly as if it had gone straight to them.
+- Taking a fall back never leaves a cartridge above its old level.
+- If nothing has been printed since its old level was read, a gauge that falls suddenly, however many
+  times, and comes back no higher than that isn't taken for a change.
 
 **Checked before every save,** which is refused if it would break one of these
 - A promise isn't moved while its printer needs it, and a printer has at most one spare of each
@@ -89,6 +123,8 @@ ordered. The papers are `a3`, `a4`, `a5`, `letter`, `legal`, `tabloid`, `envelop
 **Only tested**
 - That real changes are detected, and how good the forecasts are. One test runs three printers with
   noisy gauges and counter resets for three simulated months.
+- That longer dips, and several falls in a row, are taken back too, and that the spare, the order and
+  the instruction follow. That a dip takes no spare from the cupboard.
 - That every low printer gets a spare or an order, the most urgent first, and that a delivery brings
   exactly one spare, even with crashes, retries and requests at the same time.
 - When a printer is steered, that a neighbor is found if there is one, and that the neighbor isn't

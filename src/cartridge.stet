@@ -2,7 +2,8 @@
 // no reason. It estimates what's left, and tells when the cartridge has really been changed.
 //
 // A level is believed once two readings in a row bear it out. From there the estimate goes down
-// with the pages that are printed, so a gauge that sticks hides nothing.
+// with the pages that are printed, so a gauge that sticks hides nothing. A sudden fall is believed
+// too, but the old level is kept so that the fall can be taken back.
 import json { Json }
 import server/store
 
@@ -142,6 +143,9 @@ spec fn Cartridge.is_idle_since(self, level: Level) -> Bool {
 
 // Returns this cartridge once it has printed more pages and then been reported on.
 pub fn Cartridge.after(self, printed: Size, report: Report) -> Cartridge {
+  // The old level is the one that was believed before the first of the sudden falls.
+  claim if result.before_jump is not none { result.before_jump == (@before_jump else @trend) }
+
   // Taking a fall back never leaves a cartridge above its old level.
   claim if @before_jump is some(before) {
     result.believed_level() is some(level) and level <= before.latest.level
