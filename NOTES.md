@@ -81,8 +81,8 @@
   spare (`nearly_out`), or if it's `down`. With no fit neighbor it economizes, unless it's only down.
 - A printer economizes (`supplies_late`) if it awaits an order that's overdue or won't come in time,
   or while it awaits one and its days left are unknown.
-- A printer that needs to redirect is never a neighbor. Among the others, one that isn't economizing
-  comes first, and then the nearest floor.
+- A printer that needs to redirect is never a neighbor, and nor is one with a cartridge that has no
+  whole page left. Among the others, one that isn't economizing comes first, and then the nearest floor.
 
 ## Limits
 - All staff may manage every building.

@@ -39,11 +39,18 @@ pub fn instruction_for(state: State, id: Str, printer: Printer, now: Moment) -> 
 spec fn is_safe_target(neighbor: Printer, printer: Printer, now: Moment) -> Bool {
   neighbor.building == printer.building
     and (neighbor.last_heard is some(heard) and heard.status == :ready and now - heard.at <= 30m)
-    and (every slot in neighbor.slots { slot.cartridge.reported_level() != 0 })
+    and (every slot in neighbor.slots { has_toner(slot) })
     and (every paper in printer.papers { neighbor.papers.has(paper) })
     and (every slot in printer.slots {
       slot.colorant == :black or any other in neighbor.slots { other.colorant != :black }
     })
+}
+
+// Nothing that staff are shown of this cartridge says that it's empty.
+spec fn has_toner(slot: Slot) -> Bool {
+  slot.cartridge.reported_level() != 0
+    and slot.cartridge.percent_left() != 0
+    and slot.cartridge.pages_left() != 0
 }
 
 // ## Concerns
@@ -111,12 +118,13 @@ fn best_neighbor(state: State, id: Str, printer: Printer, now: Moment) -> Text? 
   best
 }
 
-// One reading of 0 isn't believed for a forecast, but it's enough not to send work there.
+// One reading of 0 isn't believed for a forecast, but it's enough not to send work there. The
+// percent left is rounded up, so it can still be 1 when there's no whole page left.
 fn is_working(printer: Printer, now: Moment) -> Bool {
   heard = printer.last_heard else return false
-  heard.status == :ready
-    and now - heard.at <= max_silence
-    and printer.slots.all(slot => slot.cartridge.reported_level() != 0)
+  heard.status == :ready and now - heard.at <= max_silence and printer.slots.all(slot => {
+    slot.cartridge.reported_level() != 0 and slot.cartridge.pages_left() != 0
+  })
 }
 
 fn can_do_work_of(neighbor: Printer, printer: Printer) -> Bool {

@@ -126,3 +126,16 @@ test "a printer that's down redirects to the nearest neighbor that has toner to 
     expect told(agent) == "redirect down upstairs"
   })
 }
+
+test "a neighbor that has no whole page left gets no work, though it's shown at 1%" {
+  with_office(() => {
+    _ = staff().put("/models/K2", `{"colorant":"black","rated_pages":1050}`)
+    (agent, neighbor) = (add_agent("p1"), add_agent("p2", Kind { models: ["K2"] }))
+    _ = (add_spare("K2"), check_in(agent, 0), check_in(neighbor, 5), check_in(neighbor, 5, 51))
+    expect told(agent) == "redirect out_of_toner p2"
+
+    _ = check_in(neighbor, 5, pages: 52)
+    expect office.black("p2", "pages_left") == "0" and office.black("p2", "percent_left") == "1"
+    expect told(agent) == "economy out_of_toner"
+  })
+}
