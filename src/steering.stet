@@ -23,8 +23,16 @@ pub Instruction is Json { writes_null = true }
 
 pub fn instruction_for(state: State, id: Str, printer: Printer, now: Moment) -> Instruction {
   claim (result.mode == :redirect) == (result.redirect_to is not none)
-  claim if result.redirect_to is some(to) {
-    to != id and state.printers.row(to) is some(neighbor) and is_safe_target(neighbor, printer, now)
+  claim if result.redirect_to is some(to) { can_relieve(state, to, id, printer, now) }
+
+  // A printer that's out of toner is never told to carry on as usual.
+  claim if any slot in printer.slots { slot.cartridge.percent_left() == 0 } {
+    result.reason == :out_of_toner and result.mode != :normal
+  }
+
+  // One that needs relief is redirected if there's any neighbor that could take its work.
+  claim if result.reason?.needs_relief == true and result.mode != :redirect {
+    every other: Text { not can_relieve(state, other, id, printer, now) }
   }
 
   reason = concern(state, id, printer, now) else return Instruction { mode: :normal, reason: none }
@@ -51,6 +59,23 @@ spec fn has_toner(slot: Slot) -> Bool {
   slot.cartridge.reported_level() != 0
     and slot.cartridge.percent_left() != 0
     and slot.cartridge.pages_left() != 0
+}
+
+spec fn can_relieve(state: State, to: Text, id: Str, printer: Printer, now: Moment) -> Bool {
+  to != id
+    and state.printers.row(to) is some(neighbor)
+    and is_safe_target(neighbor, printer, now)
+    and concern(state, to, neighbor, now)?.needs_relief != true
+}
+
+// The neighbor isn't told to redirect too, so work never goes round in a circle.
+pub proof fn work_is_not_passed_on(state: State, id: Str, printer: Printer, now: Moment) {
+  claim if instruction_for(state, id, printer, now) returns first
+      and first.redirect_to is some(to)
+      and state.printers.row(to) is some(neighbor)
+      and instruction_for(state, to, neighbor, now) returns second {
+    second.mode != :redirect
+  }
 }
 
 // ## Concerns
@@ -90,16 +115,18 @@ fn concern_while_waiting(days_left: Int?, wait: Duration) -> Concern? {
 
 // Prefers a printer that has toner to spare, then the nearest floor, and then the first id.
 fn best_neighbor(state: State, id: Str, printer: Printer, now: Moment) -> Text? {
-  claim if result is some(to) {
-    to != id and state.printers.row(to) is some(neighbor) and is_safe_target(neighbor, printer, now)
+  claim if result is some(to) { can_relieve(state, to, id, printer, now) }
+  claim if result is none {
+    every other: Text { not can_relieve(state, other, id, printer, now) }
   }
 
   var best: Text? = none, best_rank = (true, Int.max_value())
   for row in state.printers.all_with_key(it => it.building, printer.building) {
-    invariant if best is some(to) {
-      to != id
-        and state.printers.row(to) is some(neighbor)
-        and is_safe_target(neighbor, printer, now)
+    invariant if best is some(to) { can_relieve(state, to, id, printer, now) }
+    invariant if best is none {
+      best_rank == (true, Int.max_value()) and every other: Text {
+        _rest.rows_left().has(other) or not can_relieve(state, other, id, printer, now)
+      }
     }
 
     (other_id, other) = (row.key(), row.value())
