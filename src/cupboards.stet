@@ -2,13 +2,14 @@
 import error
 import json { Json }
 import server/http { Request, Response }
+import server/saved_state { Tx }
 import server/verbs { Verbs }
 import ./access { Staff }
 import ./ids { Id }
 import ./paging
 import ./planning
 import ./printer { SlotId }
-import ./state { Spare, database }
+import ./state { Spare, State, database }
 
 const max_spares_per_building = 10_000
 
@@ -46,16 +47,28 @@ fn add(caller: Staff, request: Request, id: Id, stock: Stock) -> Response {
       fail error.conflict("That cupboard has too many spares.", code: "cupboard_full")
     }
 
-    var added = List<Text>()
-    for _ in 0..stock.count {
-      spare_id = tx.new_id()
-      state.spares.insert(spare_id, Spare { building: id, model: stock.model })
-      added.push(spare_id)
-    }
-
-    planning.plan(edit state, edit tx, id)
+    added = stock_cupboard(edit state, edit tx, id, stock)
     http.json_of(201, Added { items: added.map(spare_id => view(spare_id, state.spare(spare_id))) })
   })
+}
+
+// Returns the ids of the new spares.
+fn stock_cupboard(edit state: State, edit tx: Tx, building: Str, stock: Stock) -> List<Text> {
+  claim state.may_follow(old state)
+
+  var added = List<Text>()
+  for _ in 0..stock.count {
+    invariant identical(state, State { ..old state, spares: state.spares })
+    invariant every id: Text { state.holder_of(id) == (old state).holder_of(id) }
+    invariant if (old state).is_sound() { state.is_sound_outside(building) }
+
+    id = tx.new_id()
+    state.spares.insert(id, Spare { building, model: stock.model })
+    added.push(id)
+  }
+
+  planning.plan(edit state, edit tx, building)
+  added
 }
 
 // For a spare that's missing or damaged. One that's fitted to a printer is removed by itself.

@@ -53,6 +53,29 @@ pub fn Printer.slot(self, colorant: Colorant) -> edit Slot? {
   @slots.first_where(slot => slot.colorant == colorant)
 }
 
+pub spec fn Printer.is_low_on(self, colorant: Colorant) -> Bool {
+  opaque
+  any slot in @slots { slot.colorant == colorant and slot.is_low }
+}
+
+pub spec fn Printer.takes(self, colorant: Colorant, model: Str) -> Bool {
+  opaque
+  any slot in @slots { slot.colorant == colorant and slot.models.has(model) }
+}
+
+// It's in the same building, and takes the same cartridges.
+pub spec fn Printer.is_built_like(self, other: Printer) -> Bool {
+  claim if result {
+    every colorant: Colorant {
+      every model: Text { @takes(colorant, model) == other.takes(colorant, model) }
+    }
+  }
+
+  @building == other.building and @slots.size == other.slots.size and every i, slot in @slots {
+    slot.colorant == other.slots[i].colorant and slot.models == other.slots[i].models
+  }
+}
+
 // Sorts the models that a printer takes into its slots. Returns none unless that makes a black
 // slot alone, or one for each of the four colorants.
 pub fn slots_for(models: [(Text, Model)]) -> List<Slot>? {
@@ -93,6 +116,8 @@ pub fn Printer.is_news(self, reading: Reading) -> Bool {
 // Returns the cartridges that turn out to have been taken out.
 pub fn Printer.take_reading(edit self, reading: Reading) -> List<Removed> {
   require @is_news(reading)
+
+  claim @is_built_like(old self)
 
   @last_heard = Heard { at: reading.at, status: reading.status }
   pages = @pages.read(reading.pages, reading.at)
@@ -210,6 +235,8 @@ fn needs_spare(percent_left: Int, days_left: Int?, lead_days: Int, was_low: Bool
 }
 
 pub fn Printer.review_needs(edit self, lead_days: Int) {
+  claim @is_built_like(old self)
+
   for i in 0..@slots.size {
     percent = @slots[i].cartridge.percent_left() else continue
     @slots[i].is_low = needs_spare(percent, @days_left(@slots[i]), lead_days, @slots[i].is_low)
@@ -217,5 +244,7 @@ pub fn Printer.review_needs(edit self, lead_days: Int) {
 }
 
 pub fn Printer.low_colorants(self) -> List<Colorant> {
+  claim every colorant: Colorant { result.has(colorant) == @is_low_on(colorant) }
+
   @slots.filter(slot => slot.is_low).map(slot => slot.colorant)
 }

@@ -1,4 +1,6 @@
 // The stored data, and the rules that every change has to follow.
+part soundness
+
 import error
 import server/saved_state { Tx }
 import server/store
@@ -26,6 +28,10 @@ pub PrinterIndexes is store.Indexes<Text, Printer> {
 
 // One cartridge in a cupboard. It has room for just one promise, so it can't be promised twice.
 pub data Spare { building: Text, model: Text, promised_to: SlotId? = none }
+
+pub spec fn Spare.is_free_in(self, building: Str, models: [Text]) -> Bool {
+  @promised_to is none and @building == building and models.has(@model)
+}
 
 pub data SpareIndexes {
   building: store.Index<Text>,
@@ -110,18 +116,30 @@ pub fn State.lead_days(self, building: Str) -> LeadDays {
 
 // It's false if the printer has been retired.
 pub fn State.is_low(self, slot: SlotId) -> Bool {
+  claim result == @needs(slot)
+
   printer = @printers.get(slot.printer) else return false
   printer.slots.any(each => each.colorant == slot.colorant and each.is_low)
 }
 
 // Returns the id of the spare that's promised to this slot.
 pub fn State.spare_for(self, slot: SlotId) -> Text? {
+  claim if result is some(id) { @holder_of(id) == slot } else { @lacks_spare(slot) }
+
   (id, _) = try @spares.find(it => it.promised_to, slot.key())
   id
 }
 
 // Returns the id of a spare that isn't promised, of the earliest of these models that has one.
 pub fn State.free_spare(self, building: Str, models: [Text]) -> Text? {
+  claim if result is some(id) {
+    @spares.row(id) is some(spare) and spare.is_free_in(building, models)
+  } else {
+    every id: Text {
+      not (@spares.row(id) is some(spare) and spare.is_free_in(building, models))
+    }
+  }
+
   for model in models {
     found = @spares.all_with_key(it => it.free, (building, model)).limit(1).keys()
     if found.first() is some(id) { return id }
@@ -149,6 +167,8 @@ pub fn State.free_order(self, building: Str, models: [Text]) -> Text? {
 
 // Whether this slot is in the building, and takes the model.
 fn State.fits(self, slot: SlotId, building: Str, model: Str) -> Bool {
+  claim result == @takes(slot, building, model)
+
   printer = @printers.get(slot.printer) else return false
   printer.building == building
     and printer.slots.any(each => each.colorant == slot.colorant and each.models.has(model))
@@ -220,6 +240,13 @@ pub State is saved_state.Stored {
 
     history_stays = replacements.all_old_rows(before.replacements, _ => false)
     tx.guard_rule("the history of replacements is only added to", history_stays)
+
+    // The proofs of these rules rest on the rows that a change doesn't read.
+    if not tx.skips_proof {
+      proved require if before.is_sound() { after.is_sound() }
+      proved require if before.is_sound() { promises_stand }
+      proved require if before.is_sound() { spares_fit }
+    }
   }
 
   // An agent's token may be replaced, or its printer retired, while its request is waiting.

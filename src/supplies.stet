@@ -9,10 +9,16 @@ import ./state { Replacement, State }
 const max_replacements_per_day = 24
 
 pub fn record_reading(edit state: State, edit tx: Tx, id: Str, reading: Reading) {
+  claim if succeeds { state.may_follow(old state) }
+
   var printer = state.printer(id)
   was_low = printer.low_colorants()
   removed = printer.take_reading(reading)
   for each in removed {
+    invariant only_took_spares(old state, state)
+    invariant if (old state).is_sound() { state.is_sound_outside(printer.building) }
+    invariant (old state).printers.row(id) is some(stored) and printer.is_built_like(stored)
+
     spare = use_spare(edit state, id, edit printer, each.colorant)
     add_to_history(edit state, edit tx, Replacement {
       building: printer.building,
@@ -38,6 +44,8 @@ pub fn record_by_hand(
   colorant: Colorant,
   is_from_cupboard: Bool,
 ) -> Replacement {
+  claim if succeeds { state.may_follow(old state) }
+
   var printer = state.printer(id)
   edit slot = printer.slot(colorant)
     else fail error.bad_request("That printer has no such cartridge.", code: "bad_cartridges")
@@ -58,6 +66,11 @@ pub fn record_by_hand(
 // A new cartridge is taken to be the spare that was promised, or else any free one that fits. It's
 // better to lose count of a spare than to promise one that's gone.
 fn use_spare(edit state: State, id: Str, edit printer: Printer, colorant: Colorant) -> Text? {
+  claim only_took_spares(old state, state) and printer.is_built_like(old printer)
+  claim if (old state).is_sound_outside(printer.building) {
+    state.is_sound_outside(printer.building)
+  }
+
   building = copy printer.building
   edit slot = printer.slot(colorant) else panic("the printer has just had this one changed")
   promised = state.spare_for(SlotId { printer: id, colorant })
@@ -65,6 +78,14 @@ fn use_spare(edit state: State, id: Str, edit printer: Printer, colorant: Colora
   slot.fitted_model = state.spare(spare_id).model
   state.spares.remove(spare_id)
   spare_id
+}
+
+// Nothing has changed, except that the history may be longer and some spares may be gone.
+spec fn only_took_spares(before: State, after: State) -> Bool {
+  identical(after, State { ..before, spares: after.spares, replacements: after.replacements })
+    and every id: Text {
+      after.spares.row(id) is none or after.spares.row(id) == before.spares.row(id)
+    }
 }
 
 fn add_to_history(edit state: State, edit tx: Tx, take replacement: Replacement) {
@@ -77,8 +98,27 @@ fn add_to_history(edit state: State, edit tx: Tx, take replacement: Replacement)
   state.replacements.insert(tx.new_id(), replacement)
 }
 
+spec fn is_as_low_as(printer: Printer, stored: Printer?) -> Bool {
+  stored is some(was)
+    and every colorant: Colorant { printer.is_low_on(colorant) == was.is_low_on(colorant) }
+}
+
 // The ratings are read afresh, so that a correction to the catalog reaches the cartridges in use.
 fn save_printer(edit state: State, id: Str, edit printer: Printer) {
+  proved require state.printers.row(id) is some(stored) and printer.is_built_like(stored)
+
+  claim printer.is_built_like(old printer)
+  claim identical(state, State { ..old state, printers: state.printers })
+  claim state.printers.differs_only_at((old state).printers, id)
+  claim identical(state.printers.row(id), some(printer))
+  claim if (old state).is_sound_outside(printer.building) {
+    state.is_sound_outside(printer.building)
+  }
+
+  claim if (old state).is_sound() and is_as_low_as(printer, (old state).printers.row(id)) {
+    state.is_sound()
+  }
+
   for edit slot in printer.slots {
     model = state.models.get(slot.fitted_model) else panic("a model is never removed")
     slot.cartridge.rated_pages = model.rated_pages
