@@ -29,6 +29,10 @@ pub data Order {
   closed_at: Moment? = none,
 }
 
+pub spec fn Order.is_free_in(self, building: Str, models: [Text]) -> Bool {
+  @status == :placed and @awaited_by is none and @building == building and models.has(@model)
+}
+
 pub fn Order.close(edit self, status: OrderStatus, now: Moment) {
   @status = status
   @awaited_by = none

@@ -2,7 +2,7 @@
 // the stored state and not from what just happened, so running it again changes nothing.
 import server/saved_state { Tx }
 import ./order { Order }
-import ./printer { SlotId }
+import ./printer { Colorant, Printer, SlotId, has_one_of_each }
 import ./state { State }
 
 // A cartridge that's running low, and the models that could replace it.
@@ -14,7 +14,9 @@ type Urgency = (Int, Int)
 // Call this after anything that changes a building's spares, orders or needs.
 pub fn plan(edit state: State, edit tx: Tx, building: Str) {
   claim only_replanned(old state, state)
-  claim if (old state).is_sound_outside(building) { state.is_sound() }
+  claim if (old state).is_sound_outside(building) {
+    state.is_sound() and only_reordered(old state, state)
+  }
 
   needs = needs_in(state, building)
 
@@ -34,25 +36,103 @@ spec fn is_real(need: Need, state: State, building: Str) -> Bool {
   state.needs(need.slot) and every model in need.models { state.takes(need.slot, building, model) }
 }
 
+// Each low cartridge in the building is listed, with every model that it takes.
+spec fn lists_all(needs: [Need], state: State, building: Str) -> Bool {
+  (every slot: SlotId {
+    if is_low_in(state, building, slot) { is_listed(slot, needs) }
+  }) and every need in needs { has_all_models(need, state, building) }
+}
+
+spec fn is_low_in(state: State, building: Str, slot: SlotId) -> Bool {
+  state.needs(slot) and state.printers.row(slot.printer)?.building == building
+}
+
+spec fn is_listed(slot: SlotId, needs: [Need]) -> Bool {
+  any need in needs { need.slot == slot }
+}
+
+spec fn has_all_models(need: Need, state: State, building: Str) -> Bool {
+  every model: Text {
+    if state.takes(need.slot, building, model) { need.models.has(model) }
+  }
+}
+
+// Planning adds drafts and withdraws them, and moves no other order on. It leaves an open order
+// with a cartridge that still waits.
+spec fn only_reordered(before: State, after: State) -> Bool {
+  every id: Text {
+    match (before.orders.row(id), after.orders.row(id)) {
+      (none, now) => now is none or now?.status == :draft
+      (some(_), none) => false
+      (some(was), some(now)) => (now.status == was.status
+          or (was.status == :draft and now.status == :withdrawn))
+        and if was.awaited_by is some(slot) and now.status != :withdrawn and after.waits(slot) {
+          now.awaited_by == slot
+        }
+    }
+  }
+}
+
 // The most urgent come first.
 fn needs_in(state: State, building: Str) -> List<Need> {
   claim every need in result { is_real(need, state, building) }
+  claim if state.slots_are_distinct() { lists_all(result, state, building) }
 
   var needs = List<Need>()
   for row in state.printers.all_with_key(it => it.low_in, building) {
-    printer = row.value()
-    for slot in printer.slots {
-      if not slot.is_low { continue }
-      percent = slot.cartridge.percent_left() else panic("a cartridge that's low has a level")
-      needs.push(Need {
-        slot: SlotId { printer: row.key(), colorant: slot.colorant },
-        models: slot.models,
-        urgency: (printer.days_left(slot) else Int.max_value(), percent),
-      })
+    invariant every need in needs { is_real(need, state, building) }
+    invariant if state.slots_are_distinct() {
+      every need in needs { has_all_models(need, state, building) }
     }
+
+    invariant every slot: SlotId {
+      if is_low_in(state, building, slot) {
+        _rest.rows_left().has(slot.printer) or is_listed(slot, needs)
+      }
+    }
+
+    needs.append(needs_of(row.key(), row.value()))
   }
 
   needs.sorted_by(need => need.urgency)
+}
+
+fn needs_of(id: Str, printer: Printer) -> List<Need> {
+  claim every need in result { is_need_of(need, id, printer) }
+  claim every colorant: Colorant {
+    if printer.is_low_on(colorant) { is_listed(SlotId { printer: id, colorant }, result) }
+  }
+
+  var needs = List<Need>()
+  for done, slot in printer.slots {
+    invariant every need in needs { is_need_of(need, id, printer) }
+    invariant every earlier in printer.slots[..done] {
+      if earlier.is_low {
+        is_listed(SlotId { printer: id, colorant: earlier.colorant }, needs)
+      }
+    }
+
+    if not slot.is_low { continue }
+    percent = slot.cartridge.percent_left() else panic("a cartridge that's low has a level")
+    needs.push(Need {
+      slot: SlotId { printer: id, colorant: slot.colorant },
+      models: slot.models,
+      urgency: (printer.days_left(slot) else Int.max_value(), percent),
+    })
+  }
+
+  needs
+}
+
+spec fn is_need_of(need: Need, id: Str, printer: Printer) -> Bool {
+  need.slot.printer == id
+    and printer.is_low_on(need.slot.colorant)
+    and (every model in need.models { printer.takes(need.slot.colorant, model) })
+    and if has_one_of_each(printer.slots) {
+      every model: Text {
+        if printer.takes(need.slot.colorant, model) { need.models.has(model) }
+      }
+    }
 }
 
 fn release_spares(edit state: State, building: Str) {
@@ -106,8 +186,25 @@ spec fn only_promised(before: State, after: State, building: Str) -> Bool {
 
 fn release_orders(edit state: State, building: Str, now: Moment) {
   claim identical(state, State { ..old state, orders: state.orders })
+  claim every id: Text {
+    state.orders.row(id) == released((old state).orders.row(id), old state, building, now)
+  }
 
-  for (id, order) in state.orders.all_with_key(it => it.awaited_in, building).to_list() {
+  awaited = state.orders.all_with_key(it => it.awaited_in, building).to_list()
+  for done, (id, order) in awaited {
+    invariant identical(state, State { ..old state, orders: state.orders })
+    invariant every other: Text {
+      state.orders.row(other) == (old state).orders.row(other)
+        or state.orders.row(other)
+          == released((old state).orders.row(other), old state, building, now)
+    }
+
+    invariant every i in 0..done {
+      state.orders.row(awaited[i].0) == released(awaited[i].1, old state, building, now)
+    }
+
+    invariant every i in done..awaited.size { state.orders.row(awaited[i].0) == awaited[i].1 }
+
     if order.awaited_by is some(slot) and not state.is_waiting(slot) {
       _ = state.orders.update(id, row => {
         if row.status == :draft { row.close(:withdrawn, now) } else { row.awaited_by = none }
@@ -116,16 +213,77 @@ fn release_orders(edit state: State, building: Str, now: Moment) {
   }
 }
 
-fn cover_with_orders(edit state: State, edit tx: Tx, building: Str, needs: [Need]) {
-  claim identical(state, State { ..old state, orders: state.orders })
+spec fn released(order: Order?, state: State, building: Str, now: Moment) -> Order? {
+  was = try order
+  if was.building != building or not (was.awaited_by is some(slot) and not state.waits(slot)) {
+    return was
+  }
 
-  for need in needs {
+  if was.status != :draft { return Order { ..was, awaited_by: none } }
+  Order { ..was, status: :withdrawn, awaited_by: none, closed_at: now }
+}
+
+fn cover_with_orders(edit state: State, edit tx: Tx, building: Str, needs: [Need]) {
+  proved require every need in needs { is_real(need, state, building) }
+
+  spec is_ready = orders_are_ready(old state, building) and lists_all(needs, old state, building)
+  claim identical(state, State { ..old state, orders: state.orders })
+  claim if is_ready {
+    orders_are_ready(state, building) and only_reordered(old state, state)
+  }
+
+  claim if is_ready { state.drafts_are_needed(none) }
+
+  for done, need in needs {
+    invariant identical(state, State { ..old state, orders: state.orders })
+    invariant if is_ready {
+      orders_are_ready(state, building) and only_reordered(old state, state)
+    }
+
+    invariant if is_ready {
+      every id: Text {
+        if (old state).orders.row(id) is none and state.awaiter_of(id) is some(slot) {
+          state.lacks_free_order(slot)
+        }
+      }
+    }
+
+    invariant if is_ready {
+      every earlier in needs[..done] { draft_is_needed(state, earlier.slot) }
+    }
+
     if state.spare_for(need.slot) is none { cover_with_order(edit state, edit tx, building, need) }
+  }
+}
+
+spec fn orders_are_ready(state: State, building: Str) -> Bool {
+  state.orders_fit()
+    and state.orders_are_single()
+    and state.orders_are_needed(none)
+    and state.drafts_are_needed(building)
+}
+
+spec fn draft_is_needed(state: State, slot: SlotId) -> Bool {
+  every id: Text {
+    if state.awaiter_of(id) == slot and state.orders.row(id)?.status == :draft {
+      state.lacks_free_order(slot)
+    }
   }
 }
 
 // An order that's already on its way is better than a draft, even one that has been made.
 fn cover_with_order(edit state: State, edit tx: Tx, building: Str, need: Need) {
+  proved require is_real(need, state, building) and state.lacks_spare(need.slot)
+
+  spec is_ready =
+    orders_are_ready(old state, building) and has_all_models(need, old state, building)
+  claim identical(state, State { ..old state, orders: state.orders })
+  claim if is_ready { state.orders_fit() }
+  claim if is_ready { state.orders_are_single() }
+  claim if is_ready { state.orders_are_needed(none) }
+  claim if is_ready { draft_is_needed(state, need.slot) }
+  claim if is_ready { only_covered(old state, state, need.slot, building) }
+
   current = state.order_for(need.slot)
   if current is some((_, order)) and order.status == :placed { return }
 
@@ -138,5 +296,26 @@ fn cover_with_order(edit state: State, edit tx: Tx, building: Str, need: Need) {
   } else if current is none {
     draft = Order { building, model: need.models[0], awaited_by: need.slot, drafted_at: tx.now }
     state.orders.insert(tx.new_id(), draft)
+  }
+}
+
+// An order that has changed is this slot's new draft, a free order that it has taken, or the draft
+// that the free one replaces.
+spec fn only_covered(before: State, after: State, slot: SlotId, building: Str) -> Bool {
+  every id: Text {
+    match (before.orders.row(id), after.orders.row(id)) {
+      (was, none) => was is none
+      (none, some(now)) =>
+        now.status == :draft and now.awaited_by == slot and now.building == building
+      (some(was), some(now)) => now == was
+        or (was.status == :placed
+          and was.awaited_by is none
+          and now == Order { ..was, awaited_by: slot })
+        or (was.status == :draft
+          and was.awaited_by == slot
+          and not before.lacks_free_order(slot)
+          and now.status == :withdrawn
+          and now.awaited_by is none)
+    }
   }
 }

@@ -63,6 +63,12 @@ pub spec fn Printer.takes(self, colorant: Colorant, model: Str) -> Bool {
   any slot in @slots { slot.colorant == colorant and slot.models.has(model) }
 }
 
+pub spec fn has_one_of_each(slots: [Slot]) -> Bool {
+  every j in 0..slots.size {
+    every i in 0..j { slots[i].colorant != slots[j].colorant }
+  }
+}
+
 // It's in the same building, and takes the same cartridges.
 pub spec fn Printer.is_built_like(self, other: Printer) -> Bool {
   claim if result {
@@ -79,8 +85,15 @@ pub spec fn Printer.is_built_like(self, other: Printer) -> Bool {
 // Sorts the models that a printer takes into its slots. Returns none unless that makes a black
 // slot alone, or one for each of the four colorants.
 pub fn slots_for(models: [(Text, Model)]) -> List<Slot>? {
+  claim if result is some(slots) {
+    has_one_of_each(slots) and every slot in slots { not slot.is_low }
+  }
+
   var slots = List<Slot>()
-  for colorant in Colorant.all {
+  for done, colorant in Colorant.all {
+    invariant has_one_of_each(slots)
+    invariant every slot in slots { Int(slot.colorant) < done and not slot.is_low }
+
     fitting = models.filter(((_, model)) => model.colorant == colorant)
     (usual_id, usual) = fitting.first() else continue
     slots.push(Slot {

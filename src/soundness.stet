@@ -6,14 +6,23 @@ pub spec fn State.is_sound(self) -> Bool { @is_sound_outside(none) }
 
 // What each change has to show. A function that makes a whole change claims it.
 pub spec fn State.may_follow(self, before: State) -> Bool {
-  if before.is_sound() { @is_sound() and @keeps_promises_of(before) }
+  if before.is_sound() {
+    @is_sound() and @keeps_promises_of(before) and @keeps_orders_of(before)
+  }
 }
 
 pub proof fn new_state_is_sound() { claim State {}.is_sound() }
 
 // A route may leave one building to be put right by `plan`.
 pub spec fn State.is_sound_outside(self, unplanned: Text?) -> Bool {
-  @promises_fit() and @promises_are_single() and @promises_are_needed(unplanned)
+  @slots_are_distinct()
+    and @promises_fit()
+    and @promises_are_single()
+    and @promises_are_needed(unplanned)
+    and @orders_fit()
+    and @orders_are_single()
+    and @orders_are_needed(unplanned)
+    and @drafts_are_needed(unplanned)
 }
 
 // ## Printers
@@ -26,6 +35,12 @@ pub spec fn State.takes(self, slot: SlotId, building: Str, model: Str) -> Bool {
   @printers.row(slot.printer) is some(printer)
     and printer.building == building
     and printer.takes(slot.colorant, model)
+}
+
+pub spec fn State.slots_are_distinct(self) -> Bool {
+  every id: Text {
+    if @printers.row(id) is some(printer) { has_one_of_each(printer.slots) }
+  }
 }
 
 // ## Spares
@@ -77,5 +92,81 @@ pub spec fn State.has_stock_of(self, before: State) -> Bool {
   every id: Text {
     @spares.row(id)?.building == before.spares.row(id)?.building
       and @spares.row(id)?.model == before.spares.row(id)?.model
+  }
+}
+
+// ## Orders
+
+pub spec fn State.waits(self, slot: SlotId) -> Bool { @needs(slot) and @lacks_spare(slot) }
+
+pub spec fn State.awaiter_of(self, order: Text) -> SlotId? { @orders.row(order)?.awaited_by }
+
+pub spec fn State.lacks_order(self, slot: SlotId) -> Bool {
+  every id: Text { @awaiter_of(id) != slot }
+}
+
+// Every draft is awaited. An order that's awaited is open, and fits as a promised spare does.
+pub spec fn State.orders_fit(self) -> Bool {
+  every id: Text {
+    if @orders.row(id) is some(order) {
+      if order.awaited_by is some(slot) {
+        order.status is :draft | :placed
+          and (@printers.row(slot.printer) is none or @takes(slot, order.building, order.model))
+      } else {
+        order.status != :draft
+      }
+    }
+  }
+}
+
+// No cartridge awaits two orders.
+pub spec fn State.orders_are_single(self) -> Bool {
+  every one: Text {
+    every other: Text {
+      if @awaiter_of(one) is some(slot) and @awaiter_of(other) == slot { one == other }
+    }
+  }
+}
+
+// An order is only awaited by a cartridge that's low and has no spare.
+pub spec fn State.orders_are_needed(self, unplanned: Text?) -> Bool {
+  every id: Text {
+    if @orders.row(id) is some(order) and order.awaited_by is some(slot) {
+      order.building == unplanned or @waits(slot)
+    }
+  }
+}
+
+// Nothing is drafted for a cartridge while an order that would do is on its way to nobody.
+pub spec fn State.drafts_are_needed(self, unplanned: Text?) -> Bool {
+  every id: Text {
+    if @orders.row(id) is some(order)
+        and order.status == :draft
+        and order.awaited_by is some(slot) {
+      order.building == unplanned or @lacks_free_order(slot)
+    }
+  }
+}
+
+pub spec fn State.lacks_free_order(self, slot: SlotId) -> Bool {
+  every id: Text {
+    if @orders.row(id) is some(order) and order.status == :placed and order.awaited_by is none {
+      not @takes(slot, order.building, order.model)
+    }
+  }
+}
+
+// An order starts as a draft and only moves forward. While it's open, it stays with a cartridge
+// that still waits.
+pub spec fn State.keeps_orders_of(self, before: State) -> Bool {
+  every id: Text {
+    match (before.orders.row(id), @orders.row(id)) {
+      (none, now) => now is none or now?.status == :draft
+      (some(_), none) => false
+      (some(was), some(now)) => (now.status == was.status or can_move(was.status, now.status))
+        and if was.awaited_by is some(slot) and now.status is :draft | :placed and @waits(slot) {
+          now.awaited_by == slot
+        }
+    }
   }
 }

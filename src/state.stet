@@ -5,7 +5,7 @@ import error
 import server/saved_state { Tx }
 import server/store
 import ./order { Order, can_move }
-import ./printer { Model, Printer, Removed, SlotId }
+import ./printer { Model, Printer, Removed, SlotId, has_one_of_each }
 
 pub type LeadDays = Int where 0 <= it <= 365
 
@@ -149,14 +149,32 @@ pub fn State.free_spare(self, building: Str, models: [Text]) -> Text? {
 }
 
 // Whether this slot needs a cartridge that the cupboard couldn't give it.
-pub fn State.is_waiting(self, slot: SlotId) -> Bool { @is_low(slot) and @spare_for(slot) is none }
+pub fn State.is_waiting(self, slot: SlotId) -> Bool {
+  claim result == @waits(slot)
+
+  @is_low(slot) and @spare_for(slot) is none
+}
 
 pub fn State.order_for(self, slot: SlotId) -> (Text, Order)? {
+  claim if result is some((id, order)) {
+    @orders.row(id) == order and order.awaited_by == slot
+  } else {
+    @lacks_order(slot)
+  }
+
   @orders.find(it => it.awaited_by, slot.key())
 }
 
 // Like `free_spare`, for a placed order that nobody awaits.
 pub fn State.free_order(self, building: Str, models: [Text]) -> Text? {
+  claim if result is some(id) {
+    @orders.row(id) is some(order) and order.is_free_in(building, models)
+  } else {
+    every id: Text {
+      not (@orders.row(id) is some(order) and order.is_free_in(building, models))
+    }
+  }
+
   for model in models {
     found = @orders.all_with_key(it => it.free, (building, model)).limit(1).keys()
     if found.first() is some(id) { return id }
@@ -246,6 +264,9 @@ pub State is saved_state.Stored {
       proved require if before.is_sound() { after.is_sound() }
       proved require if before.is_sound() { promises_stand }
       proved require if before.is_sound() { spares_fit }
+      proved require if before.is_sound() { in_sequence }
+      proved require if before.is_sound() { orders_stand }
+      proved require if before.is_sound() { orders_needed }
     }
   }
 
