@@ -69,6 +69,19 @@ test "the order that a dip drafted is withdrawn when the gauge comes back" {
   })
 }
 
+test "a gauge that dips again and again waits for the one order that was placed" {
+  with_printer(agent => {
+    report(agent, [50, 50, 0, 0])
+    placed = office.move_order("p1", "place").json_at("id")
+    for _ in 0..3 {
+      report(agent, [50, 50])
+      expect black("p1", "order") == "null"
+      report(agent, [0, 0])
+      expect black("p1", "order") == placed and office.orders().int_at("items.size") == 1
+    }
+  })
+}
+
 test "a cartridge that was only low because of a dip isn't low afterward, even at 15%" {
   with_printer(agent => {
     report(agent, [15, 15, 0, 0])

@@ -192,6 +192,17 @@ fn State.fits(self, slot: SlotId, building: Str, model: Str) -> Bool {
     and printer.slots.any(each => each.colorant == slot.colorant and each.models.has(model))
 }
 
+// This doesn't call `free_order`, so that a slip there can't both draft a duplicate and allow it.
+fn State.has_free_order_for(self, slot: SlotId) -> Bool {
+  claim result == not @lacks_free_order(slot)
+
+  printer = @printers.get(slot.printer) else return false
+  printer.slots.any(each => {
+    each.colorant == slot.colorant
+      and each.models.any(model => @orders.count_by(it => it.free, (printer.building, model)) > 0)
+  })
+}
+
 pub State is saved_state.Stored {
   fn rules(before: State, after: State, edit tx: Tx) {
     // A new table won't compile until it's listed here.
@@ -256,6 +267,14 @@ pub State is saved_state.Stored {
 
     tx.guard_rule("an order is only for a printer that's waiting, and that it fits", orders_needed)
 
+    // A placed order that its printer has stopped waiting for is still coming.
+    drafts_needed = orders.all_changes(before.orders, (_, _, now) => {
+      slot = now?.awaited_by else return true
+      now?.status != :draft or not after.has_free_order_for(slot)
+    })
+
+    tx.guard_rule("nothing is drafted while a placed order that fits is free", drafts_needed)
+
     history_stays = replacements.all_old_rows(before.replacements, _ => false)
     tx.guard_rule("the history of replacements is only added to", history_stays)
 
@@ -267,6 +286,7 @@ pub State is saved_state.Stored {
       proved require if before.is_sound() { in_sequence }
       proved require if before.is_sound() { orders_stand }
       proved require if before.is_sound() { orders_needed }
+      proved require if before.is_sound() { drafts_needed }
     }
   }
 

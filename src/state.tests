@@ -35,8 +35,9 @@ fn starting_state() -> State {
 }
 
 // Returns the name of the rule that this edit breaks, or "" if it's allowed.
-fn broken_by(make_edit: fn(edit State)) -> Text {
-  before = starting_state()
+fn broken_by(make_edit: fn(edit State)) -> Text { broken_from(starting_state(), make_edit) }
+
+fn broken_from(before: State, make_edit: fn(edit State)) -> Text {
   var after = copy before, tx = saved_state.fake_tx("fran", Moment.epoch())
   make_edit(edit after)
   saved_state.run_rules(before, after, edit tx)
@@ -80,4 +81,20 @@ test "an order can't be set aside to make room for another" {
   expect save_order("o1", aside).contains("stays with its printer")
   expect save_order("o1", draft_for("ordered")).contains("moves forward")
   expect broken_by(state => state.orders.remove("o1")).contains("moves forward")
+}
+
+test "an order can't be drafted while a placed one that fits is awaited by nobody" {
+  (building, model) = each(("north", "K1"), ("north", "K2"), ("south", "K1"))
+  var before = starting_state()
+  before.orders.put("o2", Order {
+    ..draft_for("", model),
+    building,
+    status: :placed,
+    awaited_by: none,
+  })
+
+  broken = broken_from(before, state => state.orders.put("o3", draft_for("waiting")))
+  is_duplicate = building == "north" and model == "K1"
+  expect broken
+    == if is_duplicate { "nothing is drafted while a placed order that fits is free" } else { "" }
 }
