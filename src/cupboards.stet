@@ -74,9 +74,21 @@ fn stock_cupboard(edit state: State, edit tx: Tx, building: Str, stock: Stock) -
 // For a spare that's missing or damaged. One that's fitted to a printer is removed by itself.
 fn remove(caller: Staff, request: Request, id: Str) -> Response {
   database.write(request, caller, (state, tx) => {
-    spare = state.spare(id)
-    state.spares.remove(id)
-    planning.plan(edit state, edit tx, spare.building)
+    write_off(edit state, edit tx, id)
     http.empty(204)
   })
+}
+
+fn write_off(edit state: State, edit tx: Tx, id: Str) {
+  claim if succeeds { state.may_follow(old state) }
+
+  spare = state.spare(id)
+  state.spares.remove(id)
+  prove every other: Text {
+    other == id or state.holder_of(other) == (old state).holder_of(other)
+  }
+
+  prove if (old state).is_sound() { state.is_sound_outside(spare.building) }
+
+  planning.plan(edit state, edit tx, spare.building)
 }

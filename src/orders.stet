@@ -2,6 +2,7 @@
 import error
 import json { Json }
 import server/http { Request, Response }
+import server/saved_state { Tx }
 import server/verbs { Verbs }
 import ./access { Staff }
 import ./ids { Id }
@@ -77,24 +78,44 @@ fn place(caller: Staff, request: Request, id: Str) -> Response {
   })
 }
 
-// The cartridge goes into the cupboard under its order's id.
 fn deliver(caller: Staff, request: Request, id: Str) -> Response {
   database.write(request, caller, (state, tx) => {
-    var order = order_to_move(state, id, :delivered)
-    order.close(:delivered, tx.now)
-    state.orders.put(id, order)
-    state.spares.insert(id, Spare { building: order.building, model: order.model })
+    http.json_of(200, view(id, confirm_delivery(edit state, edit tx, id)))
+  })
+}
+
+// The cartridge goes into the cupboard under its order's id.
+fn confirm_delivery(edit state: State, edit tx: Tx, id: Str) -> Order {
+  claim if succeeds { state.may_follow(old state) }
+
+  order = close_order(edit state, id, :delivered, tx.now)
+  state.spares.insert(id, Spare { building: order.building, model: order.model })
+  prove every other: Text { state.holder_of(other) == (old state).holder_of(other) }
+  prove if (old state).is_sound() { state.is_sound_outside(order.building) }
+
+  planning.plan(edit state, edit tx, order.building)
+  order
+}
+
+fn cancel(caller: Staff, request: Request, id: Str) -> Response {
+  database.write(request, caller, (state, tx) => {
+    order = close_order(edit state, id, :canceled, tx.now)
     planning.plan(edit state, edit tx, order.building)
     http.json_of(200, view(id, order))
   })
 }
 
-fn cancel(caller: Staff, request: Request, id: Str) -> Response {
-  database.write(request, caller, (state, tx) => {
-    var order = order_to_move(state, id, :canceled)
-    order.close(:canceled, tx.now)
-    state.orders.put(id, order)
-    planning.plan(edit state, edit tx, order.building)
-    http.json_of(200, view(id, order))
-  })
+fn close_order(edit state: State, id: Str, to: OrderStatus, now: Moment) -> Order {
+  proved require not to.is_open()
+
+  claim if succeeds and (old state).is_sound() { state.is_sound_outside(result.building) }
+
+  var order = order_to_move(state, id, to)
+  order.close(to, now)
+  state.orders.put(id, order)
+  prove every other: Text {
+    other == id or state.awaiter_of(other) == (old state).awaiter_of(other)
+  }
+
+  order
 }

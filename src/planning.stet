@@ -13,17 +13,29 @@ type Urgency = (Int, Int)
 
 // Call this after anything that changes a building's spares, orders or needs.
 pub fn plan(edit state: State, edit tx: Tx, building: Str) {
+  spec is_ready = (old state).is_sound_outside(building)
   claim only_replanned(old state, state)
-  claim if (old state).is_sound_outside(building) {
-    state.is_sound() and only_reordered(old state, state)
-  }
+  claim if is_ready { state.is_sound() and only_reordered(old state, state) }
 
   needs = needs_in(state, building)
 
   release_spares(edit state, building)
   promise_spares(edit state, building, needs)
+  prove if is_ready { state.promises_fit() and state.promises_are_needed(none) }
+  prove if is_ready {
+    every slot: SlotId {
+      if state.waits(slot) { is_low_in(state, building, slot) or (old state).waits(slot) }
+    }
+  }
+
+  prove if is_ready { state.cupboards_come_first(none) }
+  prove if is_ready { state.needs_are_met(building) }
+
   release_orders(edit state, building, tx.now)
+  prove if is_ready { state.needs_are_met(building) }
+  prove if is_ready { orders_are_ready(state, building) }
   cover_with_orders(edit state, edit tx, building, needs)
+  prove if is_ready { state.needs_are_met(none) }
 }
 
 spec fn only_replanned(before: State, after: State) -> Bool {
@@ -33,7 +45,8 @@ spec fn only_replanned(before: State, after: State) -> Bool {
 }
 
 spec fn is_real(need: Need, state: State, building: Str) -> Bool {
-  state.needs(need.slot) and every model in need.models { state.takes(need.slot, building, model) }
+  is_low_in(state, building, need.slot)
+    and every model in need.models { state.takes(need.slot, building, model) }
 }
 
 // Each low cartridge in the building is listed, with every model that it takes.
@@ -44,7 +57,7 @@ spec fn lists_all(needs: [Need], state: State, building: Str) -> Bool {
 }
 
 spec fn is_low_in(state: State, building: Str, slot: SlotId) -> Bool {
-  state.needs(slot) and state.printers.row(slot.printer)?.building == building
+  state.needs(slot) and state.building_of(slot) == building
 }
 
 spec fn is_listed(slot: SlotId, needs: [Need]) -> Bool {
@@ -142,6 +155,10 @@ fn release_spares(edit state: State, building: Str) {
     state.holder_of(id) is none or state.holder_of(id) == (old state).holder_of(id)
   }
 
+  claim every id: Text {
+    state.spares.row(id)?.building == building or state.holder_of(id) == (old state).holder_of(id)
+  }
+
   claim if (old state).promises_are_needed(building) { state.promises_are_needed(none) }
 
   for (id, spare) in state.spares.all_with_key(it => it.promised_in, building).to_list() {
@@ -158,8 +175,10 @@ fn promise_spares(edit state: State, building: Str, needs: [Need]) {
   claim state.has_stock_of(old state)
   claim only_promised(old state, state, building)
   claim if (old state).promises_are_single() { state.promises_are_single() }
+  claim every need in needs { had_its_turn(need, state, building) }
 
-  for need in needs {
+  for done, need in needs {
+    invariant every earlier in needs[..done] { had_its_turn(earlier, state, building) }
     invariant identical(state, State { ..old state, spares: state.spares })
     invariant state.has_stock_of(old state)
     invariant only_promised(old state, state, building)
@@ -168,6 +187,12 @@ fn promise_spares(edit state: State, building: Str, needs: [Need]) {
     if state.spare_for(need.slot) is not none { continue }
     id = state.free_spare(building, need.models) else continue
     _ = state.spares.update(id, row => { row.promised_to = need.slot })
+  }
+}
+
+spec fn had_its_turn(need: Need, state: State, building: Str) -> Bool {
+  if has_all_models(need, state, building) and state.lacks_spare(need.slot) {
+    state.lacks_free_spare(need.slot)
   }
 }
 
@@ -233,6 +258,13 @@ fn cover_with_orders(edit state: State, edit tx: Tx, building: Str, needs: [Need
   }
 
   claim if is_ready { state.drafts_are_needed(none) }
+  claim if is_ready {
+    every need in needs {
+      if state.waits(need.slot) { not state.lacks_order(need.slot) }
+    }
+  }
+
+  claim if is_ready { leaves_other_buildings(old state, state, building) }
 
   for done, need in needs {
     invariant identical(state, State { ..old state, orders: state.orders })
@@ -252,6 +284,14 @@ fn cover_with_orders(edit state: State, edit tx: Tx, building: Str, needs: [Need
       every earlier in needs[..done] { draft_is_needed(state, earlier.slot) }
     }
 
+    invariant if is_ready {
+      every earlier in needs[..done] {
+        if state.waits(earlier.slot) { not state.lacks_order(earlier.slot) }
+      }
+    }
+
+    invariant if is_ready { leaves_other_buildings(old state, state, building) }
+
     if state.spare_for(need.slot) is none { cover_with_order(edit state, edit tx, building, need) }
   }
 }
@@ -261,6 +301,14 @@ spec fn orders_are_ready(state: State, building: Str) -> Bool {
     and state.orders_are_single()
     and state.orders_are_needed(none)
     and state.drafts_are_needed(building)
+}
+
+spec fn leaves_other_buildings(before: State, after: State, building: Str) -> Bool {
+  every id: Text {
+    if before.awaiter_of(id) is some(slot) and before.building_of(slot) != building {
+      after.awaiter_of(id) == slot
+    }
+  }
 }
 
 spec fn draft_is_needed(state: State, slot: SlotId) -> Bool {
@@ -281,7 +329,10 @@ fn cover_with_order(edit state: State, edit tx: Tx, building: Str, need: Need) {
   claim if is_ready { state.orders_fit() }
   claim if is_ready { state.orders_are_single() }
   claim if is_ready { state.orders_are_needed(none) }
-  claim if is_ready { draft_is_needed(state, need.slot) }
+  claim if is_ready {
+    draft_is_needed(state, need.slot) and not state.lacks_order(need.slot)
+  }
+
   claim if is_ready { only_covered(old state, state, need.slot, building) }
 
   current = state.order_for(need.slot)

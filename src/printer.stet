@@ -53,14 +53,20 @@ pub fn Printer.slot(self, colorant: Colorant) -> edit Slot? {
   @slots.first_where(slot => slot.colorant == colorant)
 }
 
-pub spec fn Printer.is_low_on(self, colorant: Colorant) -> Bool {
-  opaque
-  any slot in @slots { slot.colorant == colorant and slot.is_low }
-}
+pub spec fn Printer.is_low_on(self, colorant: Colorant) -> Bool { any_is_low(@slots, colorant) }
 
 pub spec fn Printer.takes(self, colorant: Colorant, model: Str) -> Bool {
+  any_takes(@slots, colorant, model)
+}
+
+spec fn any_is_low(slots: [Slot], colorant: Colorant) -> Bool {
   opaque
-  any slot in @slots { slot.colorant == colorant and slot.models.has(model) }
+  any slot in slots { slot.colorant == colorant and slot.is_low }
+}
+
+spec fn any_takes(slots: [Slot], colorant: Colorant, model: Str) -> Bool {
+  opaque
+  any slot in slots { slot.colorant == colorant and slot.models.has(model) }
 }
 
 pub spec fn has_one_of_each(slots: [Slot]) -> Bool {

@@ -23,6 +23,8 @@ pub spec fn State.is_sound_outside(self, unplanned: Text?) -> Bool {
     and @orders_are_single()
     and @orders_are_needed(unplanned)
     and @drafts_are_needed(unplanned)
+    and @cupboards_come_first(unplanned)
+    and @needs_are_met(unplanned)
 }
 
 // ## Printers
@@ -42,6 +44,8 @@ pub spec fn State.slots_are_distinct(self) -> Bool {
     if @printers.row(id) is some(printer) { has_one_of_each(printer.slots) }
   }
 }
+
+pub spec fn State.building_of(self, slot: SlotId) -> Text? { @printers.row(slot.printer)?.building }
 
 // ## Spares
 
@@ -168,5 +172,29 @@ pub spec fn State.keeps_orders_of(self, before: State) -> Bool {
           now.awaited_by == slot
         }
     }
+  }
+}
+
+// ## Needs
+
+// A cartridge is only left waiting if its cupboard has no free spare that fits.
+pub spec fn State.cupboards_come_first(self, unplanned: Text?) -> Bool {
+  every slot: SlotId {
+    if @waits(slot) and @building_of(slot) != unplanned { @lacks_free_spare(slot) }
+  }
+}
+
+pub spec fn State.lacks_free_spare(self, slot: SlotId) -> Bool {
+  every id: Text {
+    if @spares.row(id) is some(spare) and spare.promised_to is none {
+      not @takes(slot, spare.building, spare.model)
+    }
+  }
+}
+
+// Every cartridge that's low has a spare or an order.
+pub spec fn State.needs_are_met(self, unplanned: Text?) -> Bool {
+  every slot: SlotId {
+    if @waits(slot) and @building_of(slot) != unplanned { not @lacks_order(slot) }
   }
 }

@@ -66,6 +66,8 @@ pub fn record_by_hand(
 // A new cartridge is taken to be the spare that was promised, or else any free one that fits. It's
 // better to lose count of a spare than to promise one that's gone.
 fn use_spare(edit state: State, id: Str, edit printer: Printer, colorant: Colorant) -> Text? {
+  proved require state.printers.row(id)?.building == printer.building
+
   claim only_took_spares(old state, state) and printer.is_built_like(old printer)
   claim if (old state).is_sound_outside(printer.building) {
     state.is_sound_outside(printer.building)
