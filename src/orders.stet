@@ -88,6 +88,25 @@ fn deliver(caller: Staff, request: Request, id: Str) -> Response {
 fn confirm_delivery(edit state: State, edit tx: Tx, id: Str) -> Order {
   claim if succeeds { state.may_follow(old state) }
 
+  // Only an open order can be delivered, so confirming it again changes nothing.
+  spec status = (old state).orders.row(id)?.status
+  claim succeeds == (status == :draft or status == :placed)
+  claim if fails { identical(state, old state) }
+  claim if succeeds and (old state).is_sound() { state.orders.row(id)?.status == :delivered }
+
+  // It brings one cartridge, of the model that was ordered, and no other spare comes or goes.
+  claim if succeeds {
+    (old state).orders.row(id) is some(ordered)
+      and (old state).spares.row(id) is none
+      and state.spares.row(id) is some(spare)
+      and spare.building == ordered.building
+      and spare.model == ordered.model
+  }
+
+  claim every other: Text {
+    other == id or (state.spares.row(other) is none) == ((old state).spares.row(other) is none)
+  }
+
   order = close_order(edit state, id, :delivered, tx.now)
   state.spares.insert(id, Spare { building: order.building, model: order.model })
   prove every other: Text { state.holder_of(other) == (old state).holder_of(other) }

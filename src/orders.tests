@@ -63,6 +63,17 @@ test "whatever fails, a delivery that's confirmed several times brings one cartr
   })
 }
 
+test "a delivery that's confirmed again after its cartridge was fitted brings no other" {
+  with_office(() => {
+    agent = add_agent("p1")
+    _ = settle_at(agent, 5)
+    id = move_order("p1", "deliver").text_at("id")
+    _ = settle_at(agent, 100)
+    expect staff().post("/orders/{id}/deliver", "").status() == 409
+    expect spares().int_at("items.size") == 0
+  })
+}
+
 test "a draft is withdrawn when a spare turns up, and can't then be placed" {
   with_office(() => {
     _ = check_in(add_agent("p1"), 5)
