@@ -46,14 +46,22 @@ fn check_in(agent: Agent, request: Request, sent: CheckIn) -> Response {
   database.write(request, rules.caller(agent.caller).ignore_idempotency_key(), (state, tx) => {
     id = agent.printer_id
     reading = checked_reading(sent, state.printer(id), tx.now)
-    is_recorded = state.printer(id).is_news(reading)
-    if is_recorded { supplies.record_reading(edit state, edit tx, id, reading) }
+    is_recorded = supplies.record_reading(edit state, edit tx, id, reading)
     instruction = steering.instruction_for(state, id, state.printer(id), tx.now)
     http.json_of(200, Answer { is_recorded, instruction })
   })
 }
 
 fn checked_reading(sent: CheckIn, printer: Printer, now: Moment) -> Reading {
+  // The reading is what the agent sent.
+  claim if succeeds {
+    result.at == sent.read_at
+      and result.status == sent.status
+      and result.pages == sent.pages
+      and (not printer.has_color() or result.color_pages == sent.color_pages)
+      and has_just(result.reports, sent.cartridges)
+  }
+
   if not (now - max_reading_age <= sent.read_at <= now + max_clock_lead) {
     fail error.bad_request("read_at must be within the last 90 days.", code: "bad_clock")
   }
@@ -65,7 +73,9 @@ fn checked_reading(sent: CheckIn, printer: Printer, now: Moment) -> Reading {
   }
 
   var reports = Map<Colorant, Report>()
-  for each in sent.cartridges {
+  for done, each in sent.cartridges {
+    invariant has_just(reports, sent.cartridges[..done])
+
     if printer.slot(each.colorant) is none or reports.has(each.colorant) {
       fail error.bad_request(
         "List only the printer's own cartridges, once each.",
@@ -77,4 +87,15 @@ fn checked_reading(sent: CheckIn, printer: Printer, now: Moment) -> Reading {
   }
 
   Reading { at: sent.read_at, status: sent.status, pages: sent.pages, color_pages, reports }
+}
+
+spec fn has_just(reports: Map<Colorant, Report>, sent: [SentCartridge]) -> Bool {
+  (every each in sent {
+    reports.get(each.colorant) is some(report)
+      and report.level == each.level
+      and report.serial == each.serial
+  })
+    and every colorant, _ in reports {
+      any each in sent { each.colorant == colorant }
+    }
 }

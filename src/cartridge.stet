@@ -60,6 +60,16 @@ pub fn fresh(rated_pages: RatedPages) -> Cartridge {
 pub fn Cartridge.believed_level(self) -> Level? { @trend?.latest.level }
 pub fn Cartridge.reported_level(self) -> Level? { @last?.level }
 
+// Whether the two are the same, except perhaps for their rating.
+pub spec fn Cartridge.has_readings_of(self, other: Cartridge) -> Bool {
+  @serial == other.serial
+    and @pages == other.pages
+    and @trend == other.trend
+    and @is_confirmed == other.is_confirmed
+    and @before_jump == other.before_jump
+    and @last == other.last
+}
+
 // ## Changes
 
 pub type Evidence = serial | level | staff

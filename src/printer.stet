@@ -125,6 +125,53 @@ pub data Reading {
   reports: Map<Colorant, Report> = Map(),
 }
 
+pub spec fn Reading.report_on(self, colorant: Colorant) -> Report {
+  @reports.get(colorant) else Report {}
+}
+
+pub spec fn Printer.pages_with(self, colorant: Colorant) -> Size {
+  if colorant == :black { @pages.total } else { @color_pages.total }
+}
+
+pub spec fn Slot.was_fitted_before(self, at: Moment) -> Bool {
+  if @fitted_at is some(fitted_at) { fitted_at < at }
+}
+
+pub spec fn Slot.is_changed_by(self, reading: Reading) -> Bool {
+  @was_fitted_before(reading.at)
+    and @cartridge.change_shown_by(reading.report_on(@colorant)) is not none
+}
+
+pub spec fn Printer.shows_change(self, colorant: Colorant, reading: Reading) -> Bool {
+  any slot in @slots { slot.colorant == colorant and slot.is_changed_by(reading) }
+}
+
+// Each cartridge that wasn't changed has been given its own report, and the pages that it printed.
+pub spec fn Printer.has_followed(self, before: Printer, reading: Reading) -> Bool {
+  @slots.size == before.slots.size and every i, was in before.slots {
+    printed = @pages_with(was.colorant) - before.pages_with(was.colorant)
+    printed >= 0
+      and if was.was_fitted_before(reading.at) and not was.is_changed_by(reading) {
+        @slots[i].fitted_at == was.fitted_at
+          and @slots[i].cartridge.has_readings_of(
+            was.cartridge.after(printed, reading.report_on(was.colorant))
+          )
+      }
+  }
+}
+
+// Nothing differs that readings have told of it.
+pub spec fn Printer.has_readings_of(self, other: Printer) -> Bool {
+  @last_heard == other.last_heard
+    and @pages.total == other.pages.total
+    and @color_pages.total == other.color_pages.total
+    and @slots.size == other.slots.size
+    and every i, slot in @slots {
+      slot.fitted_at == other.slots[i].fitted_at
+        and slot.cartridge.has_readings_of(other.slots[i].cartridge)
+    }
+}
+
 // A reading that's sent twice would seem to confirm itself, and one that's overtaken by a later one
 // would look like a counter reset.
 pub fn Printer.is_news(self, reading: Reading) -> Bool {
@@ -136,7 +183,14 @@ pub fn Printer.is_news(self, reading: Reading) -> Bool {
 pub fn Printer.take_reading(edit self, reading: Reading) -> List<Removed> {
   require @is_news(reading)
 
-  claim @is_built_like(old self)
+  claim @is_built_like(old self) and @last_heard == Heard { at: reading.at, status: reading.status }
+  claim @has_followed(old self, reading)
+  claim every one in result { (old self).shows_change(one.colorant, reading) }
+  claim every slot in old @slots {
+    if slot.is_changed_by(reading) {
+      any one in result { one.colorant == slot.colorant }
+    }
+  }
 
   @last_heard = Heard { at: reading.at, status: reading.status }
   pages = @pages.read(reading.pages, reading.at)
@@ -152,6 +206,15 @@ pub fn Printer.take_reading(edit self, reading: Reading) -> List<Removed> {
 }
 
 fn Slot.take_report(edit self, printed: Size, report: Report, at: Moment) -> Removed? {
+  spec was = old self
+  claim @colorant == was.colorant and @models == was.models
+  claim (result is not none)
+    == (was.was_fitted_before(at) and was.cartridge.change_shown_by(report) is not none)
+  claim if result is some(removed) { removed.colorant == @colorant }
+  claim if result is none and was.was_fitted_before(at) {
+    @fitted_at == was.fitted_at and @cartridge == was.cartridge.after(printed, report)
+  }
+
   // Staff may have recorded a change since this was read from the old cartridge.
   if @fitted_at is some(fitted_at) and at <= fitted_at { return none }
 
@@ -254,7 +317,7 @@ fn needs_spare(percent_left: Int, days_left: Int?, lead_days: Int, was_low: Bool
 }
 
 pub fn Printer.review_needs(edit self, lead_days: Int) {
-  claim @is_built_like(old self)
+  claim @is_built_like(old self) and @has_readings_of(old self)
 
   for i in 0..@slots.size {
     percent = @slots[i].cartridge.percent_left() else continue

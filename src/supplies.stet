@@ -2,22 +2,61 @@
 import error
 import server/saved_state { Tx }
 import ./planning
-import ./printer { Colorant, Printer, Reading, SlotId }
+import ./printer { Colorant, Heard, Printer, Reading, SlotId }
 import ./state { Replacement, State }
 
 // This keeps a faulty agent from filling the history without end.
 const max_replacements_per_day = 24
 
-pub fn record_reading(edit state: State, edit tx: Tx, id: Str, reading: Reading) {
+// Returns false if the reading isn't later than the last one.
+pub fn record_reading(edit state: State, edit tx: Tx, id: Str, reading: Reading) -> Bool {
   claim if succeeds { state.may_follow(old state) }
 
+  // A reading that's repeated or overtaken changes nothing, so it can't confirm itself.
+  claim if succeeds and (old state).printers.row(id) is some(was) {
+    result == (if was.last_heard is some(heard) { reading.at > heard.at })
+  }
+
+  claim if succeeds and not result { identical(state, old state) }
+
+  // Any other is saved, for each of the printer's cartridges.
+  claim if succeeds and result {
+    (old state).printers.row(id) is some(was)
+      and state.printers.row(id) is some(now)
+      and now.last_heard == Heard { at: reading.at, status: reading.status }
+      and now.is_built_like(was)
+      and now.has_followed(was, reading)
+  }
+
+  // The history only gains changes that the reading shows.
+  claim if succeeds and (old state).printers.row(id) is some(was) {
+    every key: Text {
+      if added_to_history(old state, state, key) is some(change) {
+        change.printer == id and was.shows_change(change.removed.colorant, reading)
+      }
+    }
+  }
+
+  // A spare only leaves the cupboard with one of those.
+  claim if succeeds { accounts_for_spares(old state, state) }
+
   var printer = state.printer(id)
+  if not printer.is_news(reading) { return false }
+
+  spec stored = printer
   was_low = printer.low_colorants()
   removed = printer.take_reading(reading)
+  spec informed = printer
   for each in removed {
     invariant only_took_spares(old state, state)
+    invariant accounts_for_spares(old state, state)
     invariant if (old state).is_sound() { state.is_sound_outside(printer.building) }
-    invariant (old state).printers.row(id) is some(stored) and printer.is_built_like(stored)
+    invariant printer.is_built_like(stored) and printer.has_readings_of(informed)
+    invariant every key: Text {
+      if added_to_history(old state, state, key) is some(change) {
+        change.printer == id and stored.shows_change(change.removed.colorant, reading)
+      }
+    }
 
     spare = use_spare(edit state, id, edit printer, each.colorant)
     add_to_history(edit state, edit tx, Replacement {
@@ -34,6 +73,25 @@ pub fn record_reading(edit state: State, edit tx: Tx, id: Str, reading: Reading)
   if not removed.is_empty() or printer.low_colorants() != was_low {
     planning.plan(edit state, edit tx, printer.building)
   }
+
+  true
+}
+
+spec fn added_to_history(before: State, after: State, key: Text) -> Replacement? {
+  if before.replacements.row(key) is none { after.replacements.row(key) } else { none }
+}
+
+// The history has lost nothing, and each spare that's gone is named by a change that it has gained.
+spec fn accounts_for_spares(before: State, after: State) -> Bool {
+  (every key: Text {
+    before.replacements.row(key) is none
+      or after.replacements.row(key) == before.replacements.row(key)
+  })
+    and every id: Text {
+      if before.spares.row(id) is not none and after.spares.row(id) is none {
+        any key: Text { added_to_history(before, after, key)?.spare == id }
+      }
+    }
 }
 
 // For a change that the readings can't show, as on a printer whose gauge never moves.
@@ -69,6 +127,14 @@ fn use_spare(edit state: State, id: Str, edit printer: Printer, colorant: Colora
   proved require state.printers.row(id)?.building == printer.building
 
   claim only_took_spares(old state, state) and printer.is_built_like(old printer)
+  claim printer.has_readings_of(old printer)
+  claim identical(state.replacements, (old state).replacements)
+  claim if succeeds {
+    every other: Text {
+      other == result or state.spares.row(other) == (old state).spares.row(other)
+    }
+  }
+
   claim if (old state).is_sound_outside(printer.building) {
     state.is_sound_outside(printer.building)
   }
@@ -109,7 +175,7 @@ spec fn is_as_low_as(printer: Printer, stored: Printer?) -> Bool {
 fn save_printer(edit state: State, id: Str, edit printer: Printer) {
   proved require state.printers.row(id) is some(stored) and printer.is_built_like(stored)
 
-  claim printer.is_built_like(old printer)
+  claim printer.is_built_like(old printer) and printer.has_readings_of(old printer)
   claim identical(state, State { ..old state, printers: state.printers })
   claim state.printers.differs_only_at((old state).printers, id)
   claim identical(state.printers.row(id), some(printer))
