@@ -60,6 +60,10 @@ pub fn fresh(rated_pages: RatedPages) -> Cartridge {
 pub fn Cartridge.believed_level(self) -> Level? { @trend?.latest.level }
 pub fn Cartridge.reported_level(self) -> Level? { @last?.level }
 
+pub spec fn Cartridge.believes_at_least(self, level: Level) -> Bool {
+  @believed_level() is some(believed) and believed >= level
+}
+
 // Whether the two are the same, except perhaps for their rating.
 pub spec fn Cartridge.has_readings_of(self, other: Cartridge) -> Bool {
   @serial == other.serial
@@ -98,6 +102,10 @@ pub fn Cartridge.change_shown_by(self, report: Report) -> Evidence? {
   if @looks_new_at(held) { :level } else { none }
 }
 
+pub spec fn Cartridge.shows_change(self, report: Report) -> Bool {
+  @change_shown_by(report) returns _ and @change_shown_by(report) is not none
+}
+
 fn Cartridge.looks_new_at(self, level: Level) -> Bool {
   if not @is_confirmed { return false }
   believed = @believed_level() else return false
@@ -121,6 +129,25 @@ pub proof fn stray_level_is_no_change(settled: Cartridge, usual: Level, stray: L
       and if during.after(pages, Report { level: usual }) returns afterward {
         afterward.change_shown_by(Report { level: usual }) is none
       }
+  }
+}
+
+// Nor is the very first one. After two true readings, the believed level is no lower than theirs.
+pub proof fn stray_first_level_is_no_change(
+  rated_pages: RatedPages,
+  levels: [Level; 3],
+  pages: [u32; 3],
+) {
+  require levels[1] >= levels[2]
+
+  spec (stray, second, third) =
+    (Report { level: levels[0] }, Report { level: levels[1] }, Report { level: levels[2] })
+  claim if unknown(rated_pages).after(pages[0], stray) returns one
+      and one.after(pages[1], second) returns two
+      and two.after(pages[2], third) returns three {
+    not one.shows_change(second)
+      and not two.shows_change(third)
+      and three.believes_at_least(levels[2])
   }
 }
 
@@ -161,6 +188,15 @@ pub fn Cartridge.after(self, printed: Size, report: Report) -> Cartridge {
     result.believed_level() is some(level) and level <= before.latest.level
   }
 
+  // The believed level only falls as far as two readings in a row bear out.
+  claim result.reported_level() == (report.level else @reported_level())
+  claim if @believed_level() is some(believed) {
+    result.believes_at_least(believed)
+      or (@reported_level() is some(first)
+        and report.level is some(second)
+        and result.believes_at_least(max(first, second)))
+  }
+
   var next = copy self
   next.pages += printed
   if report.level is some(level) { next.read_gauge(Mark { level, pages: next.pages }) }
@@ -169,6 +205,10 @@ pub fn Cartridge.after(self, printed: Size, report: Report) -> Cartridge {
   is_in_doubt = next.reported_level() is some(level) and next.looks_new_at(level)
   if next.serial is none and not is_in_doubt { next.serial = report.serial }
   next
+}
+
+pub spec fn Cartridge.follows(self, before: Cartridge, printed: Size, report: Report) -> Bool {
+  before.after(printed, report) returns _ and @has_readings_of(before.after(printed, report))
 }
 
 fn Cartridge.read_gauge(edit self, reading: Mark) {

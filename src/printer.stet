@@ -138,8 +138,7 @@ pub spec fn Slot.was_fitted_before(self, at: Moment) -> Bool {
 }
 
 pub spec fn Slot.is_changed_by(self, reading: Reading) -> Bool {
-  @was_fitted_before(reading.at)
-    and @cartridge.change_shown_by(reading.report_on(@colorant)) is not none
+  @was_fitted_before(reading.at) and @cartridge.shows_change(reading.report_on(@colorant))
 }
 
 pub spec fn Printer.shows_change(self, colorant: Colorant, reading: Reading) -> Bool {
@@ -153,9 +152,7 @@ pub spec fn Printer.has_followed(self, before: Printer, reading: Reading) -> Boo
     printed >= 0
       and if was.was_fitted_before(reading.at) and not was.is_changed_by(reading) {
         @slots[i].fitted_at == was.fitted_at
-          and @slots[i].cartridge.has_readings_of(
-            was.cartridge.after(printed, reading.report_on(was.colorant))
-          )
+          and @slots[i].cartridge.follows(was.cartridge, printed, reading.report_on(was.colorant))
       }
   }
 }
@@ -208,11 +205,10 @@ pub fn Printer.take_reading(edit self, reading: Reading) -> List<Removed> {
 fn Slot.take_report(edit self, printed: Size, report: Report, at: Moment) -> Removed? {
   spec was = old self
   claim @colorant == was.colorant and @models == was.models
-  claim (result is not none)
-    == (was.was_fitted_before(at) and was.cartridge.change_shown_by(report) is not none)
+  claim (result is not none) == (was.was_fitted_before(at) and was.cartridge.shows_change(report))
   claim if result is some(removed) { removed.colorant == @colorant }
   claim if result is none and was.was_fitted_before(at) {
-    @fitted_at == was.fitted_at and @cartridge == was.cartridge.after(printed, report)
+    @fitted_at == was.fitted_at and @cartridge.follows(was.cartridge, printed, report)
   }
 
   // Staff may have recorded a change since this was read from the old cartridge.

@@ -1,8 +1,11 @@
 // What happens to the stored data when something is learned about a printer's cartridges.
+part gauge_proofs
+
 import error
 import server/saved_state { Tx }
+import ./cartridge { Cartridge, Level }
 import ./planning
-import ./printer { Colorant, Heard, Printer, Reading, SlotId }
+import ./printer { Colorant, Heard, Printer, Reading, Slot, SlotId, has_one_of_each }
 import ./state { Replacement, State }
 
 // This keeps a faulty agent from filling the history without end.

@@ -1,0 +1,105 @@
+// What a faulty gauge can't do to the history and the cupboard. These functions make one check-in
+// after another so that the prover can follow them, and the server never calls them.
+//
+// Each is about one cartridge that reports no serial number. The printer's others may report
+// anything, and may really be changed.
+part of supplies
+
+// `truths` has what a sound gauge would have read at each check-in. It may stick or fall as it
+// likes. Any readings may be wrong, by any amount, as long as no two in a row are.
+pub fn strays_are_no_change(
+  edit state: State,
+  edit tx: Tx,
+  gauge: Gauge,
+  start: Level,
+  readings: [Reading],
+  truths: [Level],
+) {
+  spec applies = gauge.is_read_by(old state, readings)
+    and gauge.cartridge_in(old state) is some(settled)
+    and settled.reported_level() == start
+    and settled.believes_at_least(start)
+    and truths.size == readings.size
+    and every i, truth in truths {
+      truth <= truth_before(i, start, truths)
+        and (i == 0
+          or gauge.level_in(readings[i]) == truth
+          or gauge.level_in(readings[i - 1]) == truths[i - 1])
+    }
+
+  claim if applies and succeeds { gauge.records_no_change(old state, state) }
+
+  for i, reading in readings {
+    invariant if applies { gauge.is_read_by(state, readings[i..]) }
+    invariant if applies { gauge.records_no_change(old state, state) }
+    invariant if applies {
+      gauge.cartridge_in(state) is some(now)
+        and now.believes_at_least(truth_before(i, start, truths))
+        and now.reported_level()
+          == (if i == 0 { some(start) } else { gauge.level_in(readings[i - 1]) })
+    }
+
+    spec before = state
+    check_in(edit state, edit tx, gauge, readings[i..])
+  }
+}
+
+spec fn truth_before(i: Int, start: Level, truths: [Level]) -> Level {
+  if 1 <= i <= truths.size { truths[i - 1] } else { start }
+}
+
+// Makes the first of these check-ins.
+fn check_in(edit state: State, edit tx: Tx, gauge: Gauge, readings: [Reading]) {
+  require readings.size > 0
+
+  spec report = readings[0].report_on(gauge.colorant)
+  claim if succeeds
+      and gauge.is_read_by(old state, readings)
+      and gauge.cartridge_in(old state) is some(was)
+      and not was.shows_change(report) {
+    gauge.is_read_by(state, readings[1..])
+      and gauge.records_no_change(old state, state)
+      and gauge.cartridge_in(state) is some(now)
+      and gauge.pages_in(state) >= gauge.pages_in(old state)
+      and now.follows(was, gauge.pages_in(state) - gauge.pages_in(old state), report)
+  }
+
+  _ = record_reading(edit state, edit tx, gauge.printer, readings[0])
+}
+
+// One of a printer's slots, and its place among them.
+pub data Gauge { printer: Text, colorant: Colorant, position: Size }
+
+spec fn Gauge.slot_in(self, state: State) -> Slot? {
+  (try state.printers.row(@printer)).slots.get(@position)
+}
+
+spec fn Gauge.cartridge_in(self, state: State) -> Cartridge? { @slot_in(state)?.cartridge }
+
+spec fn Gauge.pages_in(self, state: State) -> Size {
+  state.printers.row(@printer)?.pages_with(@colorant) else 0
+}
+
+spec fn Gauge.level_in(self, reading: Reading) -> Level? { reading.report_on(@colorant).level }
+
+// The readings are new and in order, and each has a level for this cartridge.
+spec fn Gauge.is_read_by(self, state: State, readings: [Reading]) -> Bool {
+  state.printers.row(@printer) is some(printer)
+    and has_one_of_each(printer.slots)
+    and @slot_in(state) is some(slot)
+    and slot.colorant == @colorant
+    and every j, reading in readings {
+      @level_in(reading) is not none
+        and reading.report_on(@colorant).serial is none
+        and slot.was_fitted_before(reading.at)
+        and (if printer.last_heard is some(heard) { heard.at < reading.at })
+        and every i in 0..j { readings[i].at < reading.at }
+    }
+}
+
+// The history has gained no change of this cartridge, and so no spare has left the cupboard for it.
+spec fn Gauge.records_no_change(self, before: State, after: State) -> Bool {
+  accounts_for_spares(before, after) and every key: Text {
+    added_to_history(before, after, key)?.removed.colorant != @colorant
+  }
+}
