@@ -168,8 +168,24 @@ pub proof fn idle_dip_is_no_change(idle: Cartridge, old_level: Level, level: Lev
   }
 }
 
+// A reading that's at the old level, or is a sudden fall from it.
+pub spec fn is_at_or_far_below(level: Level?, old_level: Level) -> Bool {
+  level is some(read) and (read == old_level or read <= old_level - 10)
+}
+
+// One step of `idle_dips_are_no_change`, in gauge_proofs.stet.
+pub proof fn stays_idle(was: Cartridge, now: Cartridge, old_level: Level, report: Report) {
+  claim if was.is_idle_since(old_level)
+      and is_at_or_far_below(was.reported_level(), old_level)
+      and now.follows(was, 0, report) {
+    now.is_idle_since(old_level)
+      or (not is_at_or_far_below(report.level, old_level)
+        and now.believes_at_least(max(old_level - 9, 0)))
+  }
+}
+
 // Whether this level is believed, or was before a sudden fall, and nothing's been printed since.
-spec fn Cartridge.is_idle_since(self, level: Level) -> Bool {
+pub spec fn Cartridge.is_idle_since(self, level: Level) -> Bool {
   @is_confirmed
     and (@before_jump else @trend)?.latest == Mark { level, pages: @pages }
     and @trend?.latest.pages == @pages

@@ -29,7 +29,7 @@ pub fn strays_are_no_change(
 
   claim if applies and succeeds { gauge.records_no_change(old state, state) }
 
-  for i, reading in readings {
+  for i in 0..readings.size {
     invariant if applies { gauge.is_read_by(state, readings[i..]) }
     invariant if applies { gauge.records_no_change(old state, state) }
     invariant if applies {
@@ -39,13 +39,58 @@ pub fn strays_are_no_change(
           == (if i == 0 { some(start) } else { gauge.level_in(readings[i - 1]) })
     }
 
-    spec before = state
     check_in(edit state, edit tx, gauge, readings[i..])
   }
 }
 
 spec fn truth_before(i: Int, start: Level, truths: [Level]) -> Level {
   if 1 <= i <= truths.size { truths[i - 1] } else { start }
+}
+
+// With nothing printed since its old level was first read, the gauge falls suddenly and returns to
+// that level any number of times. Its last two readings may stop anywhere short of it.
+pub fn idle_dips_are_no_change(
+  edit state: State,
+  edit tx: Tx,
+  gauge: Gauge,
+  old_level: Level,
+  readings: [Reading],
+) {
+  spec applies = gauge.is_read_by(old state, readings)
+    and gauge.cartridge_in(old state) is some(idle)
+    and idle.is_idle_since(old_level)
+    and idle.reported_level() == old_level
+    and every i, reading in readings {
+      gauge.level_in(reading) is some(level)
+        and level <= old_level
+        and (i >= readings.size - 2 or is_at_or_far_below(level, old_level))
+    }
+
+  claim if applies and succeeds and gauge.pages_in(state) == gauge.pages_in(old state) {
+    gauge.records_no_change(old state, state)
+  }
+
+  for i in 0..readings.size {
+    invariant gauge.pages_in(state) >= gauge.pages_in(old state)
+    invariant if applies and gauge.pages_in(state) == gauge.pages_in(old state) {
+      gauge.is_read_by(state, readings[i..]) and gauge.records_no_change(old state, state)
+    }
+
+    invariant if applies
+        and gauge.pages_in(state) == gauge.pages_in(old state)
+        and i < readings.size {
+      gauge.cartridge_in(state) is some(now)
+        and ((now.is_idle_since(old_level)
+            and (i == readings.size - 1 or is_at_or_far_below(now.reported_level(), old_level)))
+          or (i == readings.size - 1 and now.believes_at_least(max(old_level - 9, 0))))
+    }
+
+    spec before = state
+    check_in(edit state, edit tx, gauge, readings[i..])
+    proof if gauge.cartridge_in(before) is some(was) and gauge.cartridge_in(state) is some(now) {
+      stays_idle(was, now, old_level, readings[i].report_on(gauge.colorant))
+    }
+  }
 }
 
 // Makes the first of these check-ins.
@@ -63,6 +108,8 @@ fn check_in(edit state: State, edit tx: Tx, gauge: Gauge, readings: [Reading]) {
       and gauge.pages_in(state) >= gauge.pages_in(old state)
       and now.follows(was, gauge.pages_in(state) - gauge.pages_in(old state), report)
   }
+
+  claim if succeeds { gauge.pages_in(state) >= gauge.pages_in(old state) }
 
   _ = record_reading(edit state, edit tx, gauge.printer, readings[0])
 }

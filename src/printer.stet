@@ -147,14 +147,16 @@ pub spec fn Printer.shows_change(self, colorant: Colorant, reading: Reading) -> 
 
 // Each cartridge that wasn't changed has been given its own report, and the pages that it printed.
 pub spec fn Printer.has_followed(self, before: Printer, reading: Reading) -> Bool {
-  @slots.size == before.slots.size and every i, was in before.slots {
-    printed = @pages_with(was.colorant) - before.pages_with(was.colorant)
-    printed >= 0
-      and if was.was_fitted_before(reading.at) and not was.is_changed_by(reading) {
+  @pages.total >= before.pages.total
+    and @color_pages.total >= before.color_pages.total
+    and @slots.size == before.slots.size
+    and every i, was in before.slots {
+      printed = @pages_with(was.colorant) - before.pages_with(was.colorant)
+      if was.was_fitted_before(reading.at) and not was.is_changed_by(reading) {
         @slots[i].fitted_at == was.fitted_at
           and @slots[i].cartridge.follows(was.cartridge, printed, reading.report_on(was.colorant))
       }
-  }
+    }
 }
 
 // Nothing differs that readings have told of it.

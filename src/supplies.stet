@@ -3,7 +3,7 @@ part gauge_proofs
 
 import error
 import server/saved_state { Tx }
-import ./cartridge { Cartridge, Level }
+import ./cartridge { Cartridge, Level, is_at_or_far_below, stays_idle }
 import ./planning
 import ./printer { Colorant, Heard, Printer, Reading, Slot, SlotId, has_one_of_each }
 import ./state { Replacement, State }
