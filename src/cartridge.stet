@@ -94,6 +94,17 @@ pub fn Cartridge.change_shown_by(self, report: Report) -> Evidence? {
       and min(first, second) >= max(80, believed + 30)
   }
 
+  // That's enough, if it's above any old level that a sudden fall could be taken back to.
+  claim if @is_confirmed
+      and report.serial is none
+      and @believed_level() is some(believed)
+      and report.level is some(second)
+      and @reported_level() is some(first)
+      and min(first, second) >= max(80, believed + 30)
+      and min(first, second) > (@before_jump?.latest.level else 0) {
+    result == :level
+  }
+
   if @serial is some(known) and report.serial is some(seen) {
     return if known == seen { none } else { :serial }
   }

@@ -146,7 +146,5 @@ spec fn Gauge.is_read_by(self, state: State, readings: [Reading]) -> Bool {
 
 // The history has gained no change of this cartridge, and so no spare has left the cupboard for it.
 spec fn Gauge.records_no_change(self, before: State, after: State) -> Bool {
-  accounts_for_spares(before, after) and every key: Text {
-    added_to_history(before, after, key)?.removed.colorant != @colorant
-  }
+  accounts_for_spares(before, after) and not records_change(before, after, @colorant)
 }

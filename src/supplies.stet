@@ -40,6 +40,13 @@ pub fn record_reading(edit state: State, edit tx: Tx, id: Str, reading: Reading)
     }
   }
 
+  // It gains each of them.
+  claim if succeeds and result and (old state).printers.row(id) is some(was) {
+    every slot in was.slots {
+      if slot.is_changed_by(reading) { records_change(old state, state, slot.colorant) }
+    }
+  }
+
   // A spare only leaves the cupboard with one of those.
   claim if succeeds { accounts_for_spares(old state, state) }
 
@@ -50,7 +57,11 @@ pub fn record_reading(edit state: State, edit tx: Tx, id: Str, reading: Reading)
   was_low = printer.low_colorants()
   removed = printer.take_reading(reading)
   spec informed = printer
-  for each in removed {
+  for done, each in removed {
+    invariant every earlier in removed[..done] {
+      records_change(old state, state, earlier.colorant)
+    }
+
     invariant only_took_spares(old state, state)
     invariant accounts_for_spares(old state, state)
     invariant if (old state).is_sound() { state.is_sound_outside(printer.building) }
@@ -82,6 +93,12 @@ pub fn record_reading(edit state: State, edit tx: Tx, id: Str, reading: Reading)
 
 spec fn added_to_history(before: State, after: State, key: Text) -> Replacement? {
   if before.replacements.row(key) is none { after.replacements.row(key) } else { none }
+}
+
+spec fn records_change(before: State, after: State, colorant: Colorant) -> Bool {
+  any key: Text {
+    added_to_history(before, after, key)?.removed.colorant == colorant
+  }
 }
 
 // The history has lost nothing, and each spare that's gone is named by a change that it has gained.
