@@ -147,6 +147,15 @@ test "a rise past the old level is a change, and so is one that the pages rule o
   })
 }
 
+// This is a mistake that the rules allow, and README.md lists it.
+test "a false fall that isn't sudden lowers the old level, so a later dip can end in a change" {
+  with_printer_and_spare(agent => {
+    report(agent, [90, 90])
+    report(agent, [80, 80, 90, 90, 0, 0, 90, 90], pages: 150)
+    expect changes() == 1
+  })
+}
+
 test "a gauge that jumps down doesn't make the rest of the cartridge vanish" {
   with_printer_and_spare(agent => {
     report(agent, [100, 100])
