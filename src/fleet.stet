@@ -9,7 +9,7 @@ import ./access { Staff }
 import ./ids { Id }
 import ./paging
 import ./planning
-import ./printer { Floor, Paper, Printer, Slot, slots_for }
+import ./printer { Colorant, Floor, Paper, Printer, Slot, SlotId, has_one_of_each, slots_for }
 import ./state { State, database }
 import ./views
 
@@ -69,9 +69,20 @@ fn register(caller: Staff, request: Request, new: NewPrinter) -> Response {
       token_hash: codec.hex(token.hash),
     }
 
-    state.printers.insert(new.id, printer)
+    install(edit state, new.id, printer)
     http.json_of(201, views.of_printer(state, new.id, printer, tx.now)).with_token("token", token)
   })
+}
+
+// A new printer isn't low, so there's nothing to plan.
+fn install(edit state: State, id: Str, printer: Printer) {
+  proved require has_one_of_each(printer.slots) and every slot in printer.slots { not slot.is_low }
+
+  claim state.may_follow(old state)
+
+  state.printers.insert(id, printer)
+  prove every colorant: Colorant { not printer.is_low_on(colorant) }
+  prove every slot: SlotId { state.needs(slot) == (old state).needs(slot) }
 }
 
 fn slots_from_catalog(state: State, ids: [Id]) -> List<Slot> {

@@ -209,16 +209,20 @@ pub State is saved_state.Stored {
     State { buildings, models, printers, spares, orders, replacements } = after
 
     buildings_stay = buildings.all_changes(before.buildings, (_, _, now) => now is not none)
-    tx.guard_rule("a building is never removed", buildings_stay)
+    kept_buildings_stay = tx.keeps_rule("a building is never removed", buildings_stay)
+    proved require kept_buildings_stay
 
     models_stay = models.all_changes(before.models, (_, was, now) => {
       was is none or was?.colorant == now?.colorant
     })
 
-    tx.guard_rule("a model is never removed, and keeps its colorant", models_stay)
+    kept_models_stay =
+      tx.keeps_rule("a model is never removed, and keeps its colorant", models_stay)
+    proved require kept_models_stay
 
     is_housed = printers.all_new_values(before.printers, it => it.building, id => buildings.has(id))
-    tx.guard_rule("a printer is in a known building", is_housed)
+    kept_is_housed = tx.keeps_rule("a printer is in a known building", is_housed)
+    proved require kept_is_housed
 
     usage_only_grows = printers.all_changes(before.printers, (_, was, now) => {
       (earlier, later) = (was else return true, now else return true)
@@ -276,7 +280,9 @@ pub State is saved_state.Stored {
     tx.guard_rule("nothing is drafted while a placed order that fits is free", drafts_needed)
 
     history_stays = replacements.all_old_rows(before.replacements, _ => false)
-    tx.guard_rule("the history of replacements is only added to", history_stays)
+    kept_history_stays =
+      tx.keeps_rule("the history of replacements is only added to", history_stays)
+    proved require kept_history_stays
 
     // The proofs of these rules rest on the rows that a change doesn't read.
     if not tx.skips_proof {

@@ -47,6 +47,8 @@ fn broken_from(before: State, make_edit: fn(edit State)) -> Text {
 test "what other rows refer to stays" {
   expect broken_by(state => state.buildings.remove("south")).contains("never removed")
   expect broken_by(state => state.models.remove("K1")).contains("never removed")
+  cyan = Model { colorant: :cyan, rated_pages: 1000 }
+  expect broken_by(state => state.models.put("K1", cyan)).contains("keeps its colorant")
   stray = new_printer("p", "west", is_low: false)
   expect broken_by(state => state.printers.put("p", stray)).contains("known building")
 }
@@ -54,6 +56,18 @@ test "what other rows refer to stays" {
 test "a printer's pages can't go down" {
   reset = new_printer("full", "north", is_low: false)
   expect broken_by(state => state.printers.put("full", reset)).contains("never go down")
+}
+
+test "a change can't be taken out of the history, or edited" {
+  var before = starting_state(), printer = before.printer("full")
+  removed = printer.slots[0].replace_cartridge(:staff, Moment.epoch())
+  change = Replacement { building: "north", printer: "full", removed, spare: none }
+  before.replacements.put("r1", change)
+  expect broken_from(before, state => state.replacements.put("r2", change)) == ""
+  expect broken_from(before, state => state.replacements.remove("r1")).contains("only added to")
+  edited = Replacement { ..change, spare: "s1" }
+  expect broken_from(before, state => state.replacements.put("r1", edited))
+    .contains("only added to")
 }
 
 fn promise(id: Str, to: Str, model: Str = "K1", building: Str = "north") -> Text {
@@ -65,6 +79,8 @@ test "a spare can't be promised to a second printer, or to one that it doesn't f
   expect promise("s1", to: "waiting").contains("stays promised")
   expect promise("s2", to: "waiting", model: "K2").contains("that it fits")
   expect promise("s2", to: "waiting", building: "south").contains("that it fits")
+  second = Spare { building: "north", model: "K1", promised_to: black_of("served") }
+  expect starting_state().spares.has_conflict("s2", second)
 }
 
 fn save_order(id: Str, order: Order) -> Text { broken_by(state => state.orders.put(id, order)) }
@@ -81,6 +97,13 @@ test "an order can't be set aside to make room for another" {
   expect save_order("o1", aside).contains("stays with its printer")
   expect save_order("o1", draft_for("ordered")).contains("moves forward")
   expect broken_by(state => state.orders.remove("o1")).contains("moves forward")
+}
+
+test "an order that's been delivered can't be opened again" {
+  var before = starting_state()
+  before.orders.put("o2", Order { ..draft_for("waiting"), status: :delivered, awaited_by: none })
+  reopened = Order { ..draft_for("waiting"), status: each(:draft, :placed) }
+  expect broken_from(before, state => state.orders.put("o2", reopened)).contains("moves forward")
 }
 
 test "an order can't be drafted while a placed one that fits is awaited by nobody" {
