@@ -104,7 +104,12 @@ fn release_spares(edit state: State, building: Str) {
 
   claim if (old state).promises_are_needed(building) { state.promises_are_needed(none) }
 
-  for (id, spare) in state.spares.all_with_key(it => it.promised_in, building).to_list() {
+  promised = state.spares.all_with_key(it => it.promised_in, building).to_list()
+  for done, (id, spare) in promised {
+    invariant every i in 0..done {
+      if state.holder_of(promised[i].0) is some(slot) { state.needs(slot) }
+    }
+
     if spare.promised_to is some(slot) and not state.is_low(slot) {
       _ = state.spares.update(id, row => { row.promised_to = none })
     }
