@@ -73,9 +73,7 @@ fn checked_reading(sent: CheckIn, printer: Printer, now: Moment) -> Reading {
   }
 
   var reports = Map<Colorant, Report>()
-  for done, each in sent.cartridges {
-    invariant has_just(reports, sent.cartridges[..done])
-
+  for each in sent.cartridges {
     if printer.slot(each.colorant) is none or reports.has(each.colorant) {
       fail error.bad_request(
         "List only the printer's own cartridges, once each.",

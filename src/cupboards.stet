@@ -58,7 +58,6 @@ fn stock_cupboard(edit state: State, edit tx: Tx, building: Str, stock: Stock) -
 
   var added = List<Text>()
   for _ in 0..stock.count {
-    invariant identical(state, State { ..old state, spares: state.spares })
     invariant every id: Text { state.holder_of(id) == (old state).holder_of(id) }
     invariant if (old state).is_sound() { state.is_sound_outside(building) }
 

@@ -82,7 +82,6 @@ fn install(edit state: State, id: Str, printer: Printer) {
 
   state.printers.insert(id, printer)
   prove every colorant: Colorant { not printer.is_low_on(colorant) }
-  prove every slot: SlotId { state.needs(slot) == (old state).needs(slot) }
 }
 
 fn slots_from_catalog(state: State, ids: [Id]) -> List<Slot> {

@@ -30,8 +30,12 @@ pub fn strays_are_no_change(
   claim if applies and succeeds { gauge.records_no_change(old state, state) }
 
   for i in 0..readings.size {
-    invariant if applies { gauge.is_read_by(state, readings[i..]) }
-    invariant if applies { gauge.records_no_change(old state, state) }
+    // One of any two readings is true, so the believed level never falls under the truth. A change
+    // would take two in a row that are far above it.
+    invariant if applies {
+      gauge.is_read_by(state, readings[i..]) and gauge.records_no_change(old state, state)
+    }
+
     invariant if applies {
       gauge.cartridge_in(state) is some(now)
         and now.believes_at_least(truth_before(i, start, truths))

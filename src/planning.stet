@@ -71,14 +71,7 @@ fn needs_of(id: Str, printer: Printer) -> List<Need> {
   }
 
   var needs = List<Need>()
-  for done, slot in printer.slots {
-    invariant every need in needs { is_need_of(need, id, printer) }
-    invariant every earlier in printer.slots[..done] {
-      if earlier.is_low {
-        is_listed(SlotId { printer: id, colorant: earlier.colorant }, needs)
-      }
-    }
-
+  for slot in printer.slots {
     if not slot.is_low { continue }
     percent = slot.cartridge.percent_left() else panic("a cartridge that's low has a level")
     needs.push(Need {

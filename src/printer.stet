@@ -97,7 +97,6 @@ pub fn slots_for(models: [(Text, Model)]) -> List<Slot>? {
 
   var slots = List<Slot>()
   for done, colorant in Colorant.all {
-    invariant has_one_of_each(slots)
     invariant every slot in slots { Int(slot.colorant) < done and not slot.is_low }
 
     fitting = models.filter(((_, model)) => model.colorant == colorant)

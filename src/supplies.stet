@@ -136,7 +136,15 @@ pub fn record_by_hand(
   spare = if is_from_cupboard { use_spare(edit state, id, edit printer, colorant) } else { none }
   replacement = Replacement { building: printer.building, printer: id, removed, spare }
   add_to_history(edit state, edit tx, replacement)
+  prove only_took_spares(old state, state)
+
   save_printer(edit state, id, edit printer)
+  prove if (old state).is_sound() { state.is_sound_outside(printer.building) }
+  prove every spare_id: Text {
+    state.spares.row(spare_id) is none
+      or state.holder_of(spare_id) == (old state).holder_of(spare_id)
+  }
+
   planning.plan(edit state, edit tx, printer.building)
   replacement
 }
