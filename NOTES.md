@@ -7,11 +7,18 @@
 - **Does rule 9 reach back past a fall that was taken back?** Not today. Each fall is judged by its own
   old level, so 100, 100, 0, 0, 95, 95, 0, 0, 100, 100 records a change, as it would without the
   first dip.
+- **Should a false fall that isn't sudden lower the old level?** It does today. So 90, 90, then 80, 80,
+  90, 90 after some printing, and then 0, 0, 90, 90 records a change. In the simulated months, a gauge
+  that often dips by any amount gave a false change in most runs.
+- **Should a fall ever raise the estimate?** It can today, when a stuck gauge moves late and its new
+  level is counted from then. In 2 of 15 simulated runs, a printer that does 20 pages a day ran dry
+  while it awaited its order.
 
 ## Rules that must always hold
 1. One spare cartridge is never promised to two printers.
 2. A printer is only promised a spare that fits it, from its own building's cupboard.
-3. Repeated low readings never create duplicate orders.
+3. Repeated low readings never create duplicate orders. Nothing is drafted for a printer while a placed
+   order that fits it is awaited by nobody.
 4. A counter reset never produces negative usage.
 5. Work is redirected only to a working printer that supports the same paper and color needs.
 6. One stray toner reading is never taken for a cartridge change.
@@ -19,6 +26,7 @@
 8. Taking a fall back never leaves a cartridge above its old level.
 9. If nothing has been printed since its old level was first read, a gauge that falls suddenly and
    comes back no higher than that never records a change or takes a spare.
+10. Every low cartridge has a spare or an order, and only has an order if no free spare fits.
 
 ## Readings
 - A reading whose `read_at` isn't later than the last one's is answered, but not recorded.

@@ -91,42 +91,81 @@ serial numbers are known, they settle a change, and the first two mistakes below
   toner left, so look at its `reported_level` before you throw a cartridge out. To start the estimate
   again, record a change with `"is_from_cupboard": false`. That takes no spare, but is listed in the
   history.
+- **A small false fall lowers the old level.** If a gauge at 90 reads 80 twice while the printer is in
+  use, and later dips, its return to 90 is recorded as a change. Put it right as for a false rise.
+- **A gauge that sticks and then moves can lengthen the forecast,** since its new level is counted from
+  when it was first read. A printer that takes a week to use one step of its gauge may then run dry
+  before its order comes. Keep a spare for it, or raise the building's `lead_days`.
 - **A jump down can shorten the forecast,** to as little as a quarter of what the rating gives. A
   cartridge that really gives less than that runs out sooner than forecast, so lower its model's
   `rated_pages`.
 
 ## How sure it is
 
-**Proved**
-- A reading never counts as negative usage, or as more pages than the counter rose by. No route can
-  lower the pages that a printer has printed.
-- A redirect only names another printer in the same building that has every paper size of the first,
-  and color if the first has it. That printer said it was ready within the last 30 minutes, and none
-  of its gauges last read 0.
-- When a gauge is steady, one stray level isn't taken for a cartridge change, either then or in the
-  next two readings. A change by level takes two readings of at least 80, both 30 above the old level.
+**Proved of the stored data, for every route**
+- A spare is only promised to a cartridge that's low and that it fits, in its own building. A spare has
+  one promise at most, a cartridge has one spare at most, and a promise isn't moved while it's low.
+- A cartridge awaits one order at most, and only while it's low and has no spare. Every draft is
+  awaited, and there's none for a cartridge while a placed order that fits it is awaited by nobody.
+- Every low cartridge has a spare or an order. It only awaits an order if no free spare fits.
+- An order starts as a draft and only moves forward, so one that's delivered stays so. An open order
+  stays with its cartridge for as long as that waits.
+- The pages that a printer has printed never go down, the history is only added to, and buildings and
+  models are never removed.
+
+The first four are proved by showing that they hold of an empty store, and that each change keeps them
+(src/soundness.stet). Nothing checks data that was saved before these proofs, beyond the checks below.
+
+**Proved of a delivery**
+- Confirming a draft or a placed order adds one spare of its model to its building, and no other.
+  Confirming any other order, such as one that's been delivered, is refused and changes nothing.
+
+**Proved of a check-in**
+- A reading never counts as negative usage, or as more pages than the counter rose by. One that's no
+  later than the last changes nothing.
+- The history gains a change for each cartridge whose reading shows one, and for no other. A spare only
+  leaves the cupboard with one of those. The check-in may be refused instead, as at 24 changes a day.
+- Where both serial numbers are known, they settle a change. A change by level takes two readings of at
+  least 80, both 30 above the believed level. With no serial number that's enough, once a level has
+  been borne out, if they're also above any old level.
+- Stray levels record no change and take no spare, over any number of check-ins. The gauge may stick or
+  fall, and be wrong by any amount, as long as it's never wrong twice in a row.
+- Nor do dips, if nothing has been printed since the old level was first read. The gauge may fall 10
+  or more under that level and return to it any number of times, and then stop anywhere short of it.
+
+The last two are in src/gauge_proofs.stet. They follow a cartridge that has no serial number, from a
+true reading, through check-ins that each have its level. No other request comes between those.
+
+**Proved of one cartridge's estimate**
+- A stray first reading, followed by two true ones, shows no change.
 - The estimated percent left is never above the level that's believed. Neither it nor the pages left
   are lower than if a full cartridge gave a quarter of its rated pages.
 - When a steady gauge falls suddenly for two readings, two above that which aren't a change leave the
   estimate exactly as if it had gone straight to them.
 - Taking a fall back never leaves a cartridge above its old level.
-- If nothing has been printed since its old level was read, a gauge that falls suddenly, however many
-  times, and comes back no higher than that isn't taken for a change.
 
-**Checked before every save,** which is refused if it would break one of these
-- A promise isn't moved while its printer needs it, and a printer has at most one spare of each
-  colorant. A spare's row only has room for one promise.
-- A spare is only promised to a printer that it fits, in its own building.
-- A printer awaits at most one order for each colorant, and one is only drafted if it's low and has no
-  spare. An order that's been delivered stays so.
+**Proved of an instruction**
+- A redirect only names another printer in the same building that has every paper size of the first,
+  and color if the first has it. That printer said it was ready within the last 30 minutes, and isn't
+  told to redirect too. None of its cartridges last read 0, or is estimated at 0% or 0 pages.
+- A printer with a cartridge at 0% is told to redirect or economize. One that needs to redirect is
+  given a neighbor, if there's such a printer that doesn't need to itself.
+
+The proofs take the store's own code on trust, and say nothing of a request that panics.
+
+**Also checked before every save,** on the rows that it changes
+- The rules about stored data above, with two exceptions: that every low cartridge has a spare or an
+  order, the cupboard first, and that a promise is given up once it isn't needed. A save that would
+  break one is refused.
 
 **Only tested**
-- That real changes are detected, and how good the forecasts are. One test runs three printers with
-  noisy gauges and counter resets for three simulated months.
-- That longer dips, and several falls in a row, are taken back too, and that the spare, the order and
-  the instruction follow. That a dip takes no spare from the cupboard.
-- That every low printer gets a spare or an order, the most urgent first, and that a delivery brings
-  exactly one spare, even with crashes, retries and requests at the same time.
-- When a printer is steered, that a neighbor is found if there is one, and that the neighbor isn't
-  itself forecast to be out of toner.
+- Which cartridges count as low, and how good the forecasts are. Three printers are run for three
+  simulated months, with counter resets and gauges that stray, stick, dip and are shaken. Each change
+  is recorded once, and no printer runs dry, except the slowest if its gauge sticks. With gauges that
+  show anything at all, no more than one cartridge for each printer is ever in stock or on its way.
+- That dips with pages printed meanwhile record no change. That longer dips, and several falls in a
+  row, are taken back too, and that the need for a spare and the instruction follow.
+- That the most urgent printer is served first, and which spare a change takes.
+- When a printer that still has toner is steered, and which of several neighbors it gets.
+- Crashes, retries and requests at the same time, and that each reply shows what's stored.
 - Which cartridges count as discarded early, and who may call each route.

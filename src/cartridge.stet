@@ -2,7 +2,7 @@
 // no reason. It estimates what's left, and tells when the cartridge has really been changed.
 //
 // A level is believed once two readings in a row bear it out. From there the estimate goes down
-// with the pages that are printed, so a gauge that sticks hides nothing. A sudden fall is believed
+// with the pages that are printed, so a gauge that sticks can't stop it. A sudden fall is believed
 // too, but the old level is kept so that the fall can be taken back.
 import json { Json }
 import server/store
