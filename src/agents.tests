@@ -105,3 +105,17 @@ test "only a printer's current token can check in, and it can do nothing else" {
     expect second.post(path, reading(now(), 50)).status() == 401
   })
 }
+
+test "a counter that falls twice and comes back uses no toner" {
+  counters: List<Int> =
+    each([4000, 4_294_967_295, 4000, 0, 4000], [4000, 3999, 0, 3999], [50_000, 2000, 0, 2000])
+  with_office(() => {
+    agent = add_agent("p1")
+    for pages in counters {
+      move_clock(15m)
+      expect office.check_in(agent, 90, pages).text_at("instruction.mode") == "normal"
+    }
+
+    expect staff().get("/printers/p1").int_at("pages_printed") == 0
+  })
+}
