@@ -27,6 +27,30 @@ test "a rise that no printer could make isn't counted" {
   expect meter_after([0, 601], 1m).total == 0
 }
 
+// What a counter that's never really reset shows at one reading. While it has dropped out, it may
+// show anything that's no higher than before.
+type Showing = true_after(printed: u8) | dropped_to(u16) | garbled
+type Showings = List<Showing> where it.size <= 16
+
+test "a counter that drops out or is garbled never counts pages that weren't printed" (
+  start: u16,
+  showings: Showings,
+) {
+  var truth: Counter = start, counters: List<Counter> = [start]
+  for showing in showings + [Showing.true_after(0)] {
+    if showing is :true_after(printed) { truth += printed }
+    counters.push(match showing {
+      :true_after(_) => truth
+      :dropped_to(low) => min(Counter(low), min(truth, counters[counters.size - 1]))
+      :garbled => 4_294_967_295
+    })
+  }
+
+  counted = meter_after(counters, 24h).total
+  expect counted <= truth - start
+  expect counted == truth - start or showings.has(:garbled)
+}
+
 test "a pace takes a day of readings" {
   expect meter_after([0, 500], 23h).pace() is none
   pace = meter_after([0, 40, 100], 12h).pace() else panic("a day has passed")
