@@ -31,9 +31,10 @@
 ## Readings
 - A reading whose `read_at` isn't later than the last one's is answered, but not recorded.
 - `read_at` may be up to 90 days old, or 5 minutes ahead. Anything else gets 400.
-- When a counter falls, the pages since the reading before count as none. If its next rise takes it
-  back to where it fell from, only the pages beyond that count.
-- A rise of more than 5 pages a second, with a minute's grace, counts as none.
+- When a counter falls, the pages since the reading before count as none. So does a rise of more than
+  5 pages a second, with a minute's grace.
+- If it rises back to anywhere that it has fallen or leapt from since it last counted pages, only the
+  pages beyond the highest of those count. The first such place is remembered, and the latest 15.
 - A level is believed once two readings in a row bear it out. A printer's very first level is used at
   once, but can't be the start of a change until it's borne out.
 - A believed fall is *sudden* if its level is 10 or more points under the estimated percent left. The

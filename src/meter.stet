@@ -10,17 +10,36 @@ const max_pages_per_second = 5
 // Two whole weeks, so that weekends weigh the same whichever day it is.
 const pace_window = 24h * 14
 
+// This keeps a counter that only ever falls from growing its row without end.
+const max_left_at = 16
+
 data Reading { at: Moment, counter: Counter }
 data Sample { at: Moment, total: Size }
 
 pub type Meter {
   pub readonly total: Size = 0,  // pages printed since the first reading
   last: Reading? = none,
-  before_reset: Counter? = none,  // what the counter fell from, until it rises again
-  samples: List<Sample> = [],     // at most one a day, oldest first
+  left_at: List<Counter> = [],  // what it has fallen or leapt from, since it last counted pages
+  samples: List<Sample> = [],   // at most one a day, oldest first
 }
 
-pub Meter is store.Row
+pub Meter is store.Row {
+  version = 2
+
+  fn upgrade(take old: MeterV1) -> Meter {
+    left_at: List<Counter> = if old.before_reset is some(counter) { [counter] } else { [] }
+    Meter { total: old.total, last: old.last, left_at, samples: old.samples }
+  }
+}
+
+data MeterV1 {
+  total: Size = 0,
+  last: Reading? = none,
+  before_reset: Counter? = none,
+  samples: List<Sample> = [],
+}
+
+pub MeterV1 is store.Row
 
 pub fn Meter.new() -> Meter { Meter {} }
 
@@ -32,18 +51,20 @@ pub fn Meter.read(edit self, counter: Counter, at: Moment) -> Size {
 
   // It's never more than the counter moved, and an ordinary rise is counted in full.
   claim result <= max(counter - ((old @last)?.counter else counter), 0)
-  claim if old @last is some(last) and old @before_reset is none and at >= last.at {
-    if 0 <= counter - last.counter <= 300 { result == counter - last.counter }
+  claim if old @last is some(last) and at >= last.at and 0 <= counter - last.counter <= 300 {
+    result == counter - last.counter
+      or any earlier in old @left_at { last.counter < earlier <= counter }
   }
 
   var printed: Size = 0
-  if @last is some(last) {
-    if counter < last.counter {
-      @before_reset = @before_reset else last.counter
-    } else if counter > last.counter {
-      rise = counter - resume_point(last.counter, @before_reset, counter)
-      if is_possible(rise, at - last.at) { printed = rise }
-      @before_reset = none
+  if @last is some(last) and counter != last.counter {
+    rise = counter - resume_point(last.counter, @left_at, counter)
+    if rise > 0 and is_possible(rise, at - last.at) {
+      printed = rise
+      @left_at.clear()
+    } else {
+      @left_at.push_unique(last.counter)
+      if @left_at.size > max_left_at { _ = @left_at.remove(1) }
     }
   }
 
@@ -54,8 +75,15 @@ pub fn Meter.read(edit self, counter: Counter, at: Moment) -> Size {
 }
 
 // A counter that reads 50000, 0 and 50010 wasn't reset at all, and has printed ten pages.
-fn resume_point(last: Counter, before_reset: Counter?, counter: Counter) -> Counter {
-  if before_reset is some(high) and last <= high <= counter { high } else { last }
+fn resume_point(last: Counter, left_at: [Counter], counter: Counter) -> Counter {
+  claim result == last or (left_at.has(result) and last < result <= counter)
+
+  var point = last
+  for earlier in left_at {
+    if point < earlier <= counter { point = earlier }
+  }
+
+  point
 }
 
 // The extra minute allows for a counter that's only updated when a job ends.

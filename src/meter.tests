@@ -23,6 +23,7 @@ test "a counter that drops out and comes back isn't counted again from zero" {
 
 test "a rise that no printer could make isn't counted" {
   expect meter_after([5000, 4_294_967_295, 5010, 5030], 1h).total == 20
+  expect meter_after([5000, 4_294_967_295, 0, 4_294_967_295, 0, 5010], 1h).total == 10
   expect meter_after([0, 600], 1m).total == 600
   expect meter_after([0, 601], 1m).total == 0
 }
@@ -49,6 +50,12 @@ test "a counter that drops out or is garbled never counts pages that weren't pri
   counted = meter_after(counters, 24h).total
   expect counted <= truth - start
   expect counted == truth - start or showings.has(:garbled)
+}
+
+test "a counter that keeps falling takes no more room, and may still come back" {
+  falling = List.filled_by(100, i => Counter(5000 - i))
+  expect meter_after(falling, 1h).left_at.size == max_left_at
+  expect meter_after(falling + [5010], 1h).total == 10
 }
 
 test "a pace takes a day of readings" {
