@@ -139,3 +139,16 @@ test "a neighbor that has no whole page left gets no work, though it's shown at 
     expect told(agent) == "economy out_of_toner"
   })
 }
+
+test "a printer that's short of toner goes on economizing while it's down" {
+  with_office(() => {
+    agent = add_agent("p1")
+    _ = settle_at(agent, 5)
+    expect told(agent) == "economy supplies_late"
+    _ = check_in(agent, 5, status: "down")
+    expect told(agent) == "economy down"
+
+    _ = add_spare()
+    expect told(agent) == "normal down"
+  })
+}
