@@ -30,6 +30,11 @@ pub fn instruction_for(state: State, id: Str, printer: Printer, now: Moment) -> 
     result.reason == :out_of_toner and result.mode != :normal
   }
 
+  // Nor is one whose toner may not last until its order comes, whatever else is wrong with it.
+  claim if any slot in printer.slots { may_run_dry_waiting(state, id, printer, slot, now) } {
+    result.mode != :normal
+  }
+
   // One that needs relief is redirected if there's any neighbor that could take its work.
   claim if result.reason?.needs_relief == true and result.mode != :redirect {
     every other: Text { not can_relieve(state, other, id, printer, now) }
@@ -41,6 +46,19 @@ pub fn instruction_for(state: State, id: Str, printer: Printer, now: Moment) -> 
   }
 
   Instruction { mode: if reason == :down { :normal } else { :economy }, reason }
+}
+
+// It awaits an order that's overdue, or that it isn't forecast to outlast.
+spec fn may_run_dry_waiting(
+  state: State,
+  id: Str,
+  printer: Printer,
+  slot: Slot,
+  now: Moment,
+) -> Bool {
+  (_, order) = state.order_for(SlotId { printer: id, colorant: slot.colorant }) else return false
+  due = order.expected_at else (now + 24h * state.lead_days(printer.building))
+  due < now or not (printer.days_left(slot) is some(days) and 24h * days > due - now)
 }
 
 // The rule about redirects, in the words of whoever sent the job.
