@@ -88,6 +88,8 @@
   sizes, and color if it has color.
 - A printer redirects if a cartridge is empty (`out_of_toner`), if one has under a day left and no
   spare (`nearly_out`), or if it's `down`. With no fit neighbor it economizes, unless it's only down.
+- An instruction's `reason` is the worst that applies: `out_of_toner`, `nearly_out`, `down` and then
+  `supplies_late`.
 - A printer economizes (`supplies_late`) if it awaits an order that's overdue or won't come in time,
   or while it awaits one and its days left are unknown.
 - A printer that needs to redirect is never a neighbor, and nor is one with a cartridge that has no

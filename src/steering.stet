@@ -45,7 +45,8 @@ pub fn instruction_for(state: State, id: Str, printer: Printer, now: Moment) -> 
     return Instruction { mode: :redirect, reason, redirect_to: to }
   }
 
-  Instruction { mode: if reason == :down { :normal } else { :economy }, reason }
+  is_only_down = concerns_of(state, id, printer, now).all(each => each == :down)
+  Instruction { mode: if is_only_down { :normal } else { :economy }, reason }
 }
 
 // It awaits an order that's overdue, or that it isn't forecast to outlast.
@@ -99,13 +100,17 @@ pub proof fn work_is_not_passed_on(state: State, id: Str, printer: Printer, now:
 // ## Concerns
 
 fn concern(state: State, id: Str, printer: Printer, now: Moment) -> Concern? {
+  concerns_of(state, id, printer, now).min_by(each => Int(each))
+}
+
+fn concerns_of(state: State, id: Str, printer: Printer, now: Moment) -> List<Concern> {
   var concerns = printer.slots.filter_map(slot => {
     order = state.order_for(SlotId { printer: id, colorant: slot.colorant })
     slot_concern(state, printer, slot, order.map(((_, row)) => copy row), now)
   })
 
   if printer.last_heard?.status == :down { concerns.push(:down) }
-  concerns.min_by(each => Int(each))
+  concerns
 }
 
 // A slot that has no order either isn't low, or has a spare in the cupboard.
