@@ -13,6 +13,17 @@
 - **Should a fall ever raise the estimate?** It can today, when a stuck gauge moves late and its new
   level is counted from then. In 2 of 15 simulated runs, a printer that does 20 pages a day ran dry
   while it awaited its order.
+- **Should a new cartridge's first reading help to take back the old one's fall?** It does today, so one
+  stray level can hide a change: 80, 80, 20, 20, 30, 100, 100 records none.
+- **Should a change take a spare that's promised to another printer, if none is free?** Not today. If
+  staff did use it, that printer keeps a promise of a spare that's gone, and gets no order.
+- **Should one reading of a new serial number be enough?** It is today, so A, "unknown", A takes two
+  spares. And a cartridge that had no number is given the first one seen, which may be its successor's.
+- **Is 5 pages a second too generous?** It lets one garbled counter add 4,800 pages in 15 minutes.
+- **Should a check-in that isn't recorded still say that its printer is down?** Not today, so that
+  printer may be sent work for up to 30 minutes more.
+
+REVIEWS.md has the cases, and some smaller questions.
 
 ## Rules that must always hold
 1. One spare cartridge is never promised to two printers.

@@ -38,7 +38,8 @@ staff /printers/lobby   # It's been promised the new spare, and is back to norma
 
 Every route but `GET /healthz` takes a bearer token. An error is `{"error": code, "message": …}`. A
 list is `{"items": […], "next": cursor}`, and takes `?from=cursor&limit=50`. A staff write can be
-retried safely under an `Idempotency-Key` header.
+retried safely under an `Idempotency-Key` header. A repeat of one that gave a token gets 409, so replace
+the token if you never saw it.
 
 | For agents, with their printer's token | |
 |-|-|
@@ -81,8 +82,9 @@ serial numbers are known, they settle a change, and the first two mistakes below
   early discard. The estimate follows the gauge again after two true readings.
 - **A real change can be missed.** That happens if the old cartridge read over 70 or the new one reads
   under 80. It also happens if a nearly full cartridge suddenly fails, and the new one reads no higher
-  than it did. The estimate may then be too low, and the cupboard lists a spare that's gone. Record
-  the change with `POST /printers/:id/replacements`.
+  than it did, or if a false rise comes between a sudden fall and the change. The estimate may then be
+  too low, and the cupboard lists a spare that's gone. Record the change with
+  `POST /printers/:id/replacements`.
 - **A false rise takes back a sudden fall that was real,** as when an empty cartridge is shaken. The
   estimate is too high, and its spare or order may be given up, until two readings are low again. If
   the print is fading, change the cartridge and record that.
@@ -99,6 +101,13 @@ serial numbers are known, they settle a change, and the first two mistakes below
 - **A jump down can shorten the forecast,** to as little as a quarter of what the rating gives. A
   cartridge that really gives less than that runs out sooner than forecast, so lower its model's
   `rated_pages`.
+- **A serial number is believed at once.** A wrong one records a change, and the right one then records
+  another. Put each right as for a false rise. If the old cartridge had no number, and the new one's
+  is reported before its level, the change is missed.
+- **A garbled counter can use up a cartridge,** if it rises by no more than 5 pages a second. Start the
+  estimate again as for a false fall.
+- **Nothing shows which spare was fitted.** If you use one that's promised to another printer, write it
+  off with `DELETE /spares/:id`, so that one is ordered for that printer.
 
 ## How sure it is
 

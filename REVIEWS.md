@@ -10,7 +10,7 @@ every promise and order right. `stet test --for 2m` passed, and no input reached
 Unless it says otherwise, a case has one black printer with no serial numbers, rated for 3,000 pages,
 that checks in every 15 minutes. A number in brackets is its counter, or the pages printed.
 
-### Bugs
+### Bugs, both since fixed
 1. **A counter that falls twice before it rises can use up a good cartridge.** At level 90, the counter
    reads 4000, 4294967295, 4000, 0, 4000. Nothing was printed, and NOTES.md says that a rise back to
    where the counter fell from isn't counted. The program counted 4,000 pages, promised a spare and
