@@ -130,20 +130,22 @@ The first four are proved by showing that they hold of an empty store, and that 
   Confirming any other order, such as one that's been delivered, is refused and changes nothing.
 
 **Proved of a check-in**
-- A reading never counts as negative usage, or as more pages than the counter rose by. One that's no
-  later than the last changes nothing.
-- The history gains a change for each cartridge whose reading shows one, and for no other. A spare only
-  leaves the cupboard with one of those. The check-in may be refused instead, as at 24 changes a day.
-- Where both serial numbers are known, they settle a change. A change by level takes two readings of at
-  least 80, both 30 above the believed level. With no serial number that's enough, once a level has
-  been borne out, if they're also above any old level.
+- A counter never counts negative usage, or more pages than it rose by.
+- A reading that's no later than the last changes nothing.
+- Where both serial numbers are known, a reading shows a change just when they differ.
+- Otherwise a change takes two readings of at least 80, both 30 above the believed level. With no
+  serial number, two such readings always show one, if they're above any old level and an earlier level
+  has been borne out.
+- A change is recorded for each cartridge whose reading shows one, and for no other. A spare only
+  leaves the cupboard with a recorded change.
 - Stray levels record no change and take no spare, over any number of check-ins. The gauge may stick or
   fall, and be wrong by any amount, as long as it's never wrong twice in a row.
 - Nor do dips, if nothing has been printed since the old level was first read. The gauge may fall 10
   or more under that level and return to it any number of times, and then stop anywhere short of it.
 
-The last two are in src/gauge_proofs.stet. They follow a cartridge that has no serial number, from a
-true reading, through check-ins that each have its level. No other request comes between those.
+These are about check-ins that are accepted, and don't say that every real change is seen. The last two
+(src/gauge_proofs.stet) follow a cartridge with no serial number, whose level is in every check-in. It
+starts from a true reading with no false fall believed, and no other request comes between.
 
 **Proved of one cartridge's estimate**
 - A stray first reading, followed by two true ones, shows no change.
@@ -155,26 +157,33 @@ true reading, through check-ins that each have its level. No other request comes
 
 **Proved of an instruction**
 - A redirect only names another printer in the same building that has every paper size of the first,
-  and color if the first has it. That printer said it was ready within the last 30 minutes, and isn't
-  told to redirect too. None of its cartridges last read 0, or is estimated at 0% or 0 pages.
-- A printer with a cartridge at 0% is told to redirect or economize. One that needs to redirect is
-  given a neighbor, if there's such a printer that doesn't need to itself.
+  and color if the first has it.
+- That printer's last recorded reading says `ready`, and is at most 30 minutes old by its `read_at`.
+  None of its cartridges last read 0, or is estimated at 0% or 0 pages. It isn't told to redirect too.
+- A printer is told to redirect or economize if a cartridge is at 0%, or if it awaits an order that's
+  overdue or that it isn't forecast to outlast.
+- If its `reason` is `out_of_toner`, `nearly_out` or `down`, it's redirected whenever there's such a
+  neighbor that has none of those reasons itself.
 
 The proofs take the store's own code on trust, and say nothing of a request that panics.
 
 **Also checked before every save,** on the rows that it changes
-- The rules about stored data above, with two exceptions: that every low cartridge has a spare or an
-  order, the cupboard first, and that a promise is given up once it isn't needed. A save that would
-  break one is refused.
+- A save that would break a rule about stored data is refused. Three of them are proved but not checked:
+  that a spare is only promised to a low cartridge, that every low cartridge has a spare or an order,
+  and that a free spare comes before an order.
 
 **Only tested**
 - Which cartridges count as low, and how good the forecasts are. Three printers are run for three
   simulated months, with counter resets and gauges that stray, stick, dip and are shaken. Each change
   is recorded once, and no printer runs dry, except the slowest if its gauge sticks. With gauges that
   show anything at all, no more than one cartridge for each printer is ever in stock or on its way.
+- That each counter is charged to the right cartridges, and that one which drops out and comes back
+  isn't counted twice.
+- Which serial number is remembered for a cartridge, and that a sound check-in is accepted.
 - That dips with pages printed meanwhile record no change. That longer dips, and several falls in a
   row, are taken back too, and that the need for a spare and the instruction follow.
 - That the most urgent printer is served first, and which spare a change takes.
-- When a printer that still has toner is steered, and which of several neighbors it gets.
+- That a printer that's down or nearly out is given that reason, that one with nothing wrong is left
+  alone, and which of several neighbors it gets.
 - Crashes, retries and requests at the same time, and that each reply shows what's stored.
 - Which cartridges count as discarded early, and who may call each route.
