@@ -1,4 +1,4 @@
-import server/scenarios { TestClient, day, move_clock }
+import server/scenarios { TestClient, day, kill, move_clock, start }
 import ./office {
   Kind, add_agent, add_spare, check_in, move_order, now, settle_at, staff, with_office,
 }
@@ -150,5 +150,49 @@ test "a printer that's short of toner goes on economizing while it's down" {
 
     _ = add_spare()
     expect told(agent) == "normal down"
+  })
+}
+
+// ## A neighbor that says it's down
+
+// p1 is empty, and is redirected to p2. The scene is given both agents.
+fn with_redirect(scene: fn(TestClient, TestClient)) {
+  with_office(() => {
+    kind = Kind { models: ["K1-XL"] }
+    (agent, neighbor) = (add_agent("p1", kind), add_agent("p2", kind))
+    _ = (settle_at(agent, 0), check_in(neighbor, 90))
+    move_clock(1m)
+    expect told(agent) == "redirect out_of_toner p2"
+    scene(agent, neighbor)
+  })
+}
+
+// Leaves the printer with 24 changes today, and one reading of 100 short of another.
+fn reach_change_limit(agent: TestClient) {
+  for done in 0..=24 {
+    for level in [95, 95, 50, 50, 100] { _ = check_in(agent, level) }
+    if done < 24 { _ = check_in(agent, 100) }
+  }
+}
+
+test "a neighbor that says it's down gets no work, even if that check-in isn't recorded" {
+  (age, status, answer) = each(
+    (5m, 200, `"is_recorded":false`),
+    (day * 100, 400, "bad_clock"),
+    (0s, 429, "too_many_changes"),
+  )
+  with_redirect((agent, neighbor) => {
+    if status == 429 { reach_change_limit(neighbor) }
+    shown = staff().get("/printers/p2").body
+    move_clock(1s)
+    reply = neighbor.post("/agent/check-in", office.reading(now() - age, 100, status: "down"))
+    expect reply.status() == status and reply.contains(answer)
+    expect told(agent) == "economy out_of_toner"
+
+    kill()
+    start([])
+    expect told(agent) == "economy out_of_toner" and staff().get("/printers/p2").body == shown
+    _ = check_in(neighbor, 50)
+    expect told(agent) == "redirect out_of_toner p2"
   })
 }
