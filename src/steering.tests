@@ -1,3 +1,4 @@
+import time
 import server/scenarios { TestClient, day, kill, move_clock, start }
 import ./office {
   Kind, add_agent, add_spare, check_in, move_order, now, settle_at, staff, with_office,
@@ -194,5 +195,53 @@ test "a neighbor that says it's down gets no work, even if that check-in isn't r
     expect told(agent) == "economy out_of_toner" and staff().get("/printers/p2").body == shown
     _ = check_in(neighbor, 50)
     expect told(agent) == "redirect out_of_toner p2"
+  })
+}
+
+// What's wrong with a check-in. One that lists a cartridge twice is malformed, whatever its clock.
+type Flaw = sound | repeated | overtaken | too_old | too_far_ahead | change_too_many
+data Said { status: printer.Status, flaw: Flaw, is_malformed: Bool }
+type Sayings = List<Said> where it.size <= 12
+
+fn say(agent: TestClient, said: Said) {
+  move_clock(1s)
+  last = time.parse(staff().get("/printers/p2").text_at("read_at")) else panic("it has checked in")
+  (read_at, status) = match said.flaw {
+    :sound => (now(), 200)
+    :repeated => (last, 200)
+    :overtaken => (last - 4m, 200)
+    :too_old => (now() - day * 100, 400)
+    :too_far_ahead => (now() + 6m, 400)
+    :change_too_many => (now(), 429)
+  }
+
+  var body = office.reading(read_at, 100, status: said.status.name)
+  if said.flaw != :change_too_many { body = body.replace(`,"level":100`, "") }
+  if said.is_malformed { body = body.replace("[", `[{"colorant":"black"},`) }
+  reply = agent.post("/agent/check-in", body)
+  expect reply.status() == if said.is_malformed { 400 } else { status }
+  expect reply.contains("bad_clock") == (status == 400) and not reply.contains("partly-done")
+}
+
+test "a printer gets work just when it hasn't said `down` since its last recorded `ready`" (
+  sayings: Sayings,
+) {
+  set_time_limit(5m)
+  with_redirect((agent, neighbor) => {
+    reach_change_limit(neighbor)
+    var is_down = false
+    for said in sayings {
+      shown = staff().get("/printers/p2").body
+      say(neighbor, said)
+      if said.flaw == :sound and not said.is_malformed {
+        is_down = said.status == :down
+      } else {
+        is_down = is_down or (said.status == :down and not said.is_malformed)
+        expect staff().get("/printers/p2").body == shown
+      }
+
+      expect told(agent)
+        == if is_down { "economy out_of_toner" } else { "redirect out_of_toner p2" }
+    }
   })
 }
