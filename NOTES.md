@@ -20,8 +20,6 @@
 - **Should one reading of a new serial number be enough?** It is today, so A, "unknown", A takes two
   spares. And a cartridge that had no number is given the first one seen, which may be its successor's.
 - **Is 5 pages a second too generous?** It lets one garbled counter add 4,800 pages in 15 minutes.
-- **Should a check-in that isn't recorded still say that its printer is down?** Not today, so that
-  printer may be sent work for up to 30 minutes more.
 
 REVIEWS.md has the cases, and some smaller questions.
 
@@ -38,10 +36,15 @@ REVIEWS.md has the cases, and some smaller questions.
 9. If nothing has been printed since its old level was first read, a gauge that falls suddenly and
    comes back no higher than that never records a change or takes a spare.
 10. Every low cartridge has a spare or an order, and only has an order if no free spare fits.
+11. A printer that has said `down` gets no work until it's recorded as `ready`.
 
 ## Readings
 - A reading whose `read_at` isn't later than the last one's is answered, but not recorded.
 - `read_at` may be up to 90 days old, or 5 minutes ahead. Anything else gets 400.
+- A `down` that's out of date, or is refused with `bad_clock` or `too_many_changes`, still keeps work
+  away from its printer. It changes nothing else, so that printer's own view and instruction stay as
+  they were. Such a refusal has the header `x-partly-done`.
+- A malformed check-in is ignored, even if it's answered `bad_clock`.
 - When a counter falls, the pages since the reading before count as none. So does a rise of more than
   5 pages a second, with a minute's grace.
 - If it rises back to anywhere that it has fallen or leapt from since it last counted pages, only the

@@ -1,14 +1,15 @@
 // The routes for printers' agents. The token says which printer is calling.
 import error
 import json { Json }
-import server/http { Request, Response }
+import server/http { Request }
 import server/rules
+import server/saved_state { Tx }
 import server/verbs { Verbs }
 import ./access { Agent }
 import ./cartridge { Level, Report }
 import ./meter { Counter }
 import ./printer { Colorant, Printer, Reading, Status }
-import ./state { database }
+import ./state { State, database }
 import ./steering { Instruction }
 import ./supplies
 
@@ -41,18 +42,70 @@ data CheckIn is Json {
 
 data Answer is Json { is_recorded: Bool, instruction: Instruction }
 
-fn check_in(agent: Agent, request: Request, sent: CheckIn) -> Response {
-  // A repeat is known by its `read_at`, so there's no need to store a response for each key.
-  database.write(request, rules.caller(agent.caller).ignore_idempotency_key(), (state, tx) => {
-    id = agent.printer_id
-    reading = checked_reading(sent, state.printer(id), tx.now)
-    is_recorded = supplies.record_reading(edit state, edit tx, id, reading)
-    instruction = steering.instruction_for(state, id, state.printer(id), tx.now)
-    http.json_of(200, Answer { is_recorded, instruction })
+// A refusal is returned, since failing would also undo the note that the printer is down.
+type Outcome = answered(Answer) | refused(error.Error)
+
+// A repeat is known by its `read_at`, so there's no need to store a response for each key.
+fn check_in(agent: Agent, sent: CheckIn) -> Answer {
+  outcome = database.change(rules.caller(agent.caller), (state, tx) => {
+    take_check_in(edit state, edit tx, agent.printer_id, sent)
   })
+
+  match outcome {
+    :answered(answer) => answer
+    :refused(failure) => fail failure
+  }
 }
 
-fn checked_reading(sent: CheckIn, printer: Printer, now: Moment) -> Reading {
+fn take_check_in(edit state: State, edit tx: Tx, id: Str, sent: CheckIn) -> Outcome {
+  claim if succeeds { state.may_follow(old state) }
+
+  // A `down` that's well formed is always noted, whatever becomes of its reading.
+  claim if succeeds and sent.status == :down and (old state).printers.row(id) is some(was) {
+    if is_well_formed(sent, was) { state.printers.row(id)?.has_said_down == true }
+  }
+
+  // A check-in that isn't recorded changes nothing else.
+  claim if succeeds and not (result is :answered(answer) and answer.is_recorded) {
+    identical(state, old state) or (sent.status == :down and only_noted_down(old state, state, id))
+  }
+
+  if sent.status == :down and is_well_formed(sent, state.printer(id)) { note_down(edit state, id) }
+
+  is_recorded = {
+    check_clock(sent.read_at, tx.now)
+    supplies.record_reading(edit state, edit tx, id, checked_reading(sent, state.printer(id)))
+  } catch failure {
+    return :refused(failure)
+  }
+
+  instruction = steering.instruction_for(state, id, state.printer(id), tx.now)
+  :answered(Answer { is_recorded, instruction })
+}
+
+fn note_down(edit state: State, id: Str) {
+  _ = state.printers.update(id, row => { row.has_said_down = true })
+}
+
+spec fn only_noted_down(before: State, after: State, id: Str) -> Bool {
+  identical(after, State { ..before, printers: after.printers })
+    and after.printers.differs_only_at(before.printers, id)
+    and before.printers.row(id) is some(was)
+    and identical(after.printers.row(id), some(Printer { ..was, has_said_down: true }))
+}
+
+fn check_clock(read_at: Moment, now: Moment) {
+  if not (now - max_reading_age <= read_at <= now + max_clock_lead) {
+    fail error.bad_request("read_at must be within the last 90 days.", code: "bad_clock")
+  }
+}
+
+fn is_well_formed(sent: CheckIn, printer: Printer) -> Bool {
+  _ = checked_reading(sent, printer) catch _ { return false }
+  true
+}
+
+fn checked_reading(sent: CheckIn, printer: Printer) -> Reading {
   // The reading is what the agent sent.
   claim if succeeds {
     result.at == sent.read_at
@@ -60,10 +113,6 @@ fn checked_reading(sent: CheckIn, printer: Printer, now: Moment) -> Reading {
       and result.pages == sent.pages
       and (not printer.has_color() or result.color_pages == sent.color_pages)
       and has_just(result.reports, sent.cartridges)
-  }
-
-  if not (now - max_reading_age <= sent.read_at <= now + max_clock_lead) {
-    fail error.bad_request("read_at must be within the last 90 days.", code: "bad_clock")
   }
 
   color_pages = if printer.has_color() {

@@ -43,6 +43,7 @@ pub data Printer {
   slots: List<Slot>,
   token_hash: Text,  // of the token that its agent signs in with
   last_heard: Heard? = none,
+  has_said_down: Bool = false,  // since its last recorded `ready`, in any check-in
   pages: Meter = Meter(),
   color_pages: Meter = Meter(),
 }
@@ -191,6 +192,7 @@ pub fn Printer.take_reading(edit self, reading: Reading) -> List<Removed> {
   }
 
   @last_heard = Heard { at: reading.at, status: reading.status }
+  if reading.status == :ready { @has_said_down = false }
   pages = @pages.read(reading.pages, reading.at)
   color_pages = @color_pages.read(reading.color_pages, reading.at)
   var removed = List<Removed>()

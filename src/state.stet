@@ -234,6 +234,16 @@ pub State is saved_state.Stored {
       tx.keeps_rule("the pages that a printer has printed never go down", usage_only_grows)
     proved require kept_usage_only_grows
 
+    stays_down = printers.all_changes(before.printers, (_, was, now) => {
+      (earlier, later) = (was else return true, now else return true)
+      not earlier.has_said_down
+        or later.has_said_down
+        or (later.last_heard != earlier.last_heard and later.last_heard?.status == :ready)
+    })
+
+    kept_stays_down = tx.keeps_rule("only a recorded `ready` ends a `down`", stays_down)
+    proved require kept_stays_down
+
     promises_stand = spares.all_changes(before.spares, (_, was, now) => {
       slot = was?.promised_to else return true
       now is none or now?.promised_to == slot or not after.is_low(slot)

@@ -1,7 +1,7 @@
 // These tests break each rule in `State.rules` on purpose. The routes never do, so nothing else
 // would notice if a rule were weakened or removed.
 import ./meter { Counter }
-import ./printer { slots_for }
+import ./printer { Heard, Status, slots_for }
 
 fn black_of(printer: Str) -> SlotId { SlotId { printer, colorant: :black } }
 
@@ -56,6 +56,22 @@ test "what other rows refer to stays" {
 test "a printer's pages can't go down" {
   reset = new_printer("full", "north", is_low: false)
   expect broken_by(state => state.printers.put("full", reset)).contains("never go down")
+}
+
+test "a printer that has said `down` stays so until a `ready` is recorded" {
+  var before = starting_state()
+  _ = before.printers.update("full", row => {
+    row.last_heard = Heard { at: Moment.epoch(), status: :ready }
+    row.has_said_down = true
+  })
+
+  (wait, status) = (each(0s, 1s), each(Status.all))
+  var cleared = before.printer("full")
+  cleared.last_heard = Heard { at: Moment.epoch() + wait, status }
+  cleared.has_said_down = false
+  broken = broken_from(before, state => state.printers.put("full", cleared))
+  expect broken
+    == if wait > 0s and status == :ready { "" } else { "only a recorded `ready` ends a `down`" }
 }
 
 test "a change can't be taken out of the history, or edited" {

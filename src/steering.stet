@@ -66,6 +66,7 @@ spec fn may_run_dry_waiting(
 spec fn is_safe_target(neighbor: Printer, printer: Printer, now: Moment) -> Bool {
   neighbor.building == printer.building
     and (neighbor.last_heard is some(heard) and heard.status == :ready and now - heard.at <= 30m)
+    and not neighbor.has_said_down
     and (every slot in neighbor.slots { has_toner(slot) })
     and (every paper in printer.papers { neighbor.papers.has(paper) })
     and (every slot in printer.slots {
@@ -171,6 +172,7 @@ fn best_neighbor(state: State, id: Str, printer: Printer, now: Moment) -> Text? 
 // One reading of 0 isn't believed for a forecast, but it's enough not to send work there. The
 // percent left is rounded up, so it can still be 1 when there's no whole page left.
 fn is_working(printer: Printer, now: Moment) -> Bool {
+  if printer.has_said_down { return false }
   heard = printer.last_heard else return false
   heard.status == :ready and now - heard.at <= max_silence and printer.slots.all(slot => {
     slot.cartridge.reported_level() != 0 and slot.cartridge.pages_left() != 0

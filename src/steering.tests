@@ -220,7 +220,8 @@ fn say(agent: TestClient, said: Said) {
   if said.is_malformed { body = body.replace("[", `[{"colorant":"black"},`) }
   reply = agent.post("/agent/check-in", body)
   expect reply.status() == if said.is_malformed { 400 } else { status }
-  expect reply.contains("bad_clock") == (status == 400) and not reply.contains("partly-done")
+  expect reply.contains("bad_clock") == (status == 400)
+  expect not reply.contains("partly-done") or (said.status == :down and not said.is_malformed)
 }
 
 test "a printer gets work just when it hasn't said `down` since its last recorded `ready`" (

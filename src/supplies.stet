@@ -22,6 +22,9 @@ pub fn record_reading(edit state: State, edit tx: Tx, id: Str, reading: Reading)
 
   claim if succeeds and not result { identical(state, old state) }
 
+  // Nor does one that's refused.
+  claim if fails { identical(state, old state) }
+
   // Any other is saved, for each of the printer's cartridges.
   claim if succeeds and result {
     (old state).printers.row(id) is some(was)
@@ -56,6 +59,7 @@ pub fn record_reading(edit state: State, edit tx: Tx, id: Str, reading: Reading)
   spec stored = printer
   was_low = printer.low_colorants()
   removed = printer.take_reading(reading)
+  if not removed.is_empty() { check_change_limit(state, id, reading.at, removed.size) }
   spec informed = printer
   for done, each in removed {
     invariant every earlier in removed[..done] {
@@ -73,7 +77,7 @@ pub fn record_reading(edit state: State, edit tx: Tx, id: Str, reading: Reading)
     }
 
     spare = use_spare(edit state, id, edit printer, each.colorant)
-    add_to_history(edit state, edit tx, Replacement {
+    state.replacements.insert(tx.new_id(), Replacement {
       building: printer.building,
       printer: id,
       removed: each,
@@ -132,10 +136,11 @@ pub fn record_by_hand(
     fail error.conflict("That change has already been recorded.", code: "already_replaced")
   }
 
+  check_change_limit(state, id, tx.now, 1)
   removed = slot.replace_cartridge(:staff, tx.now)
   spare = if is_from_cupboard { use_spare(edit state, id, edit printer, colorant) } else { none }
   replacement = Replacement { building: printer.building, printer: id, removed, spare }
-  add_to_history(edit state, edit tx, replacement)
+  state.replacements.insert(tx.new_id(), replacement)
   prove only_took_spares(old state, state)
 
   save_printer(edit state, id, edit printer)
@@ -184,14 +189,12 @@ spec fn only_took_spares(before: State, after: State) -> Bool {
     }
 }
 
-fn add_to_history(edit state: State, edit tx: Tx, take replacement: Replacement) {
-  (printer, at) = (copy replacement.printer, replacement.removed.at)
-  recent = state.replacements.all_by(it => it.printer).under(printer).after((printer, at - 24h))
-  if recent.count() >= max_replacements_per_day {
+// Fails unless the printer may have `count` more changes at that time.
+fn check_change_limit(state: State, id: Str, at: Moment, count: Size) {
+  recent = state.replacements.all_by(it => it.printer).under(id).after((id, at - 24h))
+  if recent.count() + count > max_replacements_per_day {
     fail error.new(429, "That printer has had too many changes today.", code: "too_many_changes")
   }
-
-  state.replacements.insert(tx.new_id(), replacement)
 }
 
 spec fn is_as_low_as(printer: Printer, stored: Printer?) -> Bool {
