@@ -1,6 +1,8 @@
 import tasks
-import server/scenarios { day, move_clock }
-import ./office { add_agent, add_spare, black, check_in, settle_at, spares, staff, with_office }
+import server/scenarios { TestClient, day, move_clock }
+import ./office {
+  Kind, add_agent, add_spare, black, check_in, settle_at, spares, staff, with_office,
+}
 
 with scenarios
 
@@ -97,5 +99,59 @@ test "spares need a known building and model" {
     expect staff().post("/buildings/north/spares", `{"model":"K1","count":0}`).status() == 400
     expect staff().post("/buildings/north/spares", `{"model":"K1","count":3}`).status() == 201
     expect spares().int_at("items.size") == 3
+  })
+}
+
+// ## A spare that was promised to another printer
+
+// Registers a printer whose model is rated for 3000 pages, and has it settle at the level.
+fn add_at(id: Str, level: Int) -> TestClient {
+  agent = add_agent(id, Kind { models: ["K1-XL"] })
+  _ = settle_at(agent, level)
+  agent
+}
+
+fn record_change(id: Str, is_from_cupboard: Bool = true) {
+  body = json.object().put("colorant", "black").put("is_from_cupboard", is_from_cupboard).finish()
+  expect staff().post("/printers/{id}/replacements", body).status() == 201
+}
+
+fn spare_last_fitted() -> Text {
+  staff().get("/buildings/north/replacements").json_at("items.0.spare")
+}
+
+test "a change takes the least urgent printer's spare if none is free, and that gets an order" {
+  with_office(() => {
+    _ = (add_spare("K1-XL"), add_spare("K1-XL"), add_at("p", 5), add_at("q", 8))
+    (kept, taken, agent) = (black("p", "spare"), black("q", "spare"), add_at("r", 30))
+    if each(true, false) { _ = settle_at(agent, 100) } else { record_change("r") }
+
+    expect spare_last_fitted() == taken and spares().int_at("items.size") == 1
+    expect black("p", "spare") == kept and black("q", "spare") == "null"
+    expect office.orders().int_at("items.size") == 1
+    expect black("q", "order") == office.orders("draft").json_at("items.0.id")
+  })
+}
+
+test "a change that isn't from the cupboard takes nobody's spare" {
+  with_office(() => {
+    _ = (add_spare("K1-XL"), add_spare("K1-XL"), add_at("p", 5), add_at("q", 8), add_at("r", 30))
+    record_change("r", is_from_cupboard: false)
+    expect black("p", "spare") != "null" and black("q", "spare") != "null"
+    expect office.orders().int_at("items.size") == 0
+  })
+}
+
+test "a printer whose spare is taken awaits the order that its taker had placed" {
+  with_office(() => {
+    _ = (add_spare("K1-XL"), add_at("p", 5))
+    agent = add_at("q", 5)
+    placed = office.move_order("q", "place").json_at("id")
+    _ = settle_at(agent, 100)
+    expect spares().int_at("items.size") == 0
+    expect black("p", "order") == placed and office.orders().int_at("items.size") == 1
+
+    _ = office.move_order("p", "deliver")
+    expect spares().int_at("items.size") == 1 and black("p", "spare") == placed
   })
 }
