@@ -101,3 +101,41 @@ test "every low printer has exactly one cartridge coming, whatever happens" (ste
     }
   })
 }
+
+const level_of = [8, 5, 30]
+type Shelf = List<Few> where 1 <= it.size <= 4
+
+test "a change takes one spare if any fits, and the one that will be missed least" (
+  levels: [Few; 3],
+  shelf: Shelf,
+  is_by_hand: Bool,
+) with scenarios {
+  set_time_limit(5m)
+  changed = each(0, 1, 2)
+  with_office(() => {
+    agents = List.filled_by(3, i => add_numbered(i))
+    for i, agent in agents { _ = settle_at(agent, level_of[levels[i]]) }
+    for i in shelf { _ = add_spare(stocked[i]) }
+    before = listed<ShownSpare>("spares")
+    if is_by_hand {
+      _ = staff().post("/printers/p{changed}/replacements", `{"colorant":"black"}`)
+    } else {
+      _ = settle_at(agents[changed], 100)
+    }
+
+    after = listed<ShownSpare>("spares")
+    gone = before.filter(spare => not after.any(kept => kept.id == spare.id))
+    fitting = before.filter(spare => models_of[changed].has(spare.model))
+    expect gone.size == min(fitting.size, 1) and gone.all(spare => fitting.has(spare))
+
+    // Its own comes first, then a free one, then that of the fullest printer with the last id.
+    fullest_first = [0, 1, 2].sorted_by(i => (-level_of[levels[i]], -i))
+    var holders: List<Holder?> = [Holder { printer: "p{changed}" }, none]
+    for i in fullest_first { holders.push(Holder { printer: "p{i}" }) }
+    if holders.first_where(it => fitting.any(spare => spare.promised_to == it)) is some(holder) {
+      expect gone[0].promised_to == holder
+    }
+
+    check_building()
+  })
+}
