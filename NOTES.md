@@ -15,8 +15,6 @@
   while it awaited its order.
 - **Should a new cartridge's first reading help to take back the old one's fall?** It does today, so one
   stray level can hide a change: 80, 80, 20, 20, 30, 100, 100 records none.
-- **Should a change take a spare that's promised to another printer, if none is free?** Not today. If
-  staff did use it, that printer keeps a promise of a spare that's gone, and gets no order.
 - **Should one reading of a new serial number be enough?** It is today, so A, "unknown", A takes two
   spares. And a cartridge that had no number is given the first one seen, which may be its successor's.
 - **Is 5 pages a second too generous?** It lets one garbled counter add 4,800 pages in 15 minutes.
@@ -37,6 +35,7 @@ REVIEWS.md has the cases, and some smaller questions.
    comes back no higher than that never records a change or takes a spare.
 10. Every low cartridge has a spare or an order, and only has an order if no free spare fits.
 11. A printer that has said `down` gets no work until it's recorded as `ready`.
+12. After a change from the cupboard, the cupboard has one spare fewer if it had any that fits.
 
 ## Readings
 - A reading whose `read_at` isn't later than the last one's is answered, but not recorded.
@@ -68,7 +67,9 @@ REVIEWS.md has the cases, and some smaller questions.
 - Staff have to record any other change. They should do that after fitting the cartridge.
 - A new cartridge is believed to be at 100 when it's fitted, so a used one starts with a fall from 100.
 - Staff get 409 if a change was recorded in the last 24 hours and that cartridge is still 80% full.
-- A change takes the promised spare out of the cupboard, or else a free one that fits.
+- A change takes the promised spare out of the cupboard, or else a free one that fits, or else a fitting
+  one from the printer that would be served last. That printer is then like any low one with no spare.
+  A change with `"is_from_cupboard": false` takes none.
 - A cartridge was discarded early if it's estimated to have had more than 20% left.
 - A printer may have 24 changes in a day. A check-in that shows another gets 429.
 
@@ -86,8 +87,8 @@ REVIEWS.md has the cases, and some smaller questions.
 - A change to `lead_days` or `rated_pages` reaches a printer's forecast at its next check-in.
 
 ## Spares and orders
-- A free spare goes to the printer with the fewest days left, and then the lowest level. That's so for
-  a delivery too, whoever it was ordered for.
+- A free spare goes to the printer with the fewest days left, then the lowest level, and then the first
+  id. That's so for a delivery too, whoever it was ordered for.
 - A promised spare doesn't move to a more urgent printer, which gets an order.
 - A cupboard isn't restocked for its own sake. Orders are only drafted for printers that are low.
 - An order is for one cartridge. A draft that's no longer needed is withdrawn, and a placed order that

@@ -106,8 +106,13 @@ serial numbers are known, they settle a change, and the first two mistakes below
   is reported before its level, the change is missed.
 - **A garbled counter can use up a cartridge,** if it rises by no more than 5 pages a second. Start the
   estimate again as for a false fall.
-- **Nothing shows which spare was fitted.** If you use one that's promised to another printer, write it
-  off with `DELETE /spares/:id`, so that one is ordered for that printer.
+- **Nothing shows where a cartridge came from.** A change that the readings show takes a spare off the
+  books, even another printer's, which then gets an order. If the cartridge came from elsewhere, record
+  the change with `"is_from_cupboard": false` as soon as it's fitted, before the agent's second reading.
+  If it's too late for that, add the spare again with `POST /buildings/:id/spares`. That withdraws a
+  draft that's no longer needed, but you have to cancel an order that's been placed.
+- **Nor does anything show which spare was fitted.** If it wasn't of the model that the service took off
+  the books, write it off with `DELETE /spares/:id`, and add the other again.
 
 ## How sure it is
 

@@ -69,7 +69,7 @@ test "a spare is passed on once its printer turns out not to need it, or is reti
   })
 }
 
-test "a change that wasn't foreseen uses a free spare, and never another printer's" {
+test "a change that wasn't foreseen uses a free spare before another printer's" {
   with_office(() => {
     agent = add_agent("p1")
     _ = settle_at(add_agent("p2"), 5)
@@ -153,5 +153,35 @@ test "a printer whose spare is taken awaits the order that its taker had placed"
 
     _ = office.move_order("p", "deliver")
     expect spares().int_at("items.size") == 1 and black("p", "spare") == placed
+  })
+}
+
+test "the spare that's taken is that of the printer with the most days left, whatever its level" {
+  with_office(() => {
+    (slow, busy) = (add_at("a-slow", 8), add_at("b-busy", 60))
+    move_clock(day)
+    _ = (check_in(slow, 8, pages: 5), check_in(busy, 60, pages: 600))
+    _ = (add_spare("K1-XL"), add_spare("K1-XL"), add_at("r", 30))
+    record_change("r")
+    expect black("a-slow", "spare") == "null" and black("b-busy", "spare") != "null"
+  })
+}
+
+test "a change takes no spare from another building" {
+  with_office(() => {
+    _ = settle_at(add_agent("far", Kind { building: "south" }), 5)
+    _ = (add_spare("K1-XL", building: "south"), add_at("r", 30))
+    record_change("r")
+    expect spare_last_fitted() == "null" and black("far", "spare") != "null"
+  })
+}
+
+test "when three printers are changed at once, each promised spare is taken once" {
+  with_office(() => {
+    _ = (add_spare("K1-XL"), add_spare("K1-XL"), add_at("p", 5), add_at("q", 8))
+    agents = [add_at("r0", 30), add_at("r1", 30), add_at("r2", 30)]
+    _ = simulate(only: [], () => tasks.map_index(3, i => settle_at(agents[i], 100)))
+    expect spares().int_at("items.size") == 0 and spare_last_fitted() == "null"
+    expect office.orders("draft").int_at("items.size") == 2
   })
 }

@@ -40,6 +40,16 @@ pub fn plan(edit state: State, edit tx: Tx, building: Str) {
   prove if is_ready { state.needs_are_met(none) }
 }
 
+// Of the promised spares of these models, returns the one whose printer would be served last.
+pub fn least_urgent_spare(state: State, building: Str, models: [Text]) -> Text? {
+  for need in reverse needs_in(state, building) {
+    id = state.spare_for(need.slot) else continue
+    if models.has(state.spare(id).model) { return id }
+  }
+
+  none
+}
+
 // The most urgent come first.
 fn needs_in(state: State, building: Str) -> List<Need> {
   claim every need in result { is_real(need, state, building) }

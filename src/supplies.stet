@@ -154,8 +154,8 @@ pub fn record_by_hand(
   replacement
 }
 
-// A new cartridge is taken to be the spare that was promised, or else any free one that fits. It's
-// better to lose count of a spare than to promise one that's gone.
+// A new cartridge is taken to be the spare that was promised, or else a free one that fits, or else
+// another printer's. It's better to lose count of a spare than to promise one that's gone.
 fn use_spare(edit state: State, id: Str, edit printer: Printer, colorant: Colorant) -> Text? {
   proved require state.printers.row(id)?.building == printer.building
 
@@ -175,7 +175,10 @@ fn use_spare(edit state: State, id: Str, edit printer: Printer, colorant: Colora
   building = copy printer.building
   edit slot = printer.slot(colorant) else panic("the printer has just had this one changed")
   promised = state.spare_for(SlotId { printer: id, colorant })
-  spare_id = try (promised else state.free_spare(building, slot.models))
+  spare_id = promised
+    else state.free_spare(building, slot.models)
+    else planning.least_urgent_spare(state, building, slot.models)
+    else return none
   slot.fitted_model = state.spare(spare_id).model
   state.spares.remove(spare_id)
   spare_id
