@@ -147,6 +147,27 @@ test "a rise past the old level is a change, and so is one that the pages rule o
   })
 }
 
+test "a stray level before a change doesn't hide it, or put toner back in the old cartridge" {
+  (level, pages, low, stray) = each((100, 1800, 10, 20), (60, 300, 0, 10))
+  with_printer_and_spare(agent => {
+    report(agent, [level, level])
+    report(agent, [level, low, low, stray, 100, 100], pages)
+    expect outlook() == "100% 3000 normal" and changes() == 1
+    history = staff().get("/buildings/north/replacements")
+    expect history.int_at("items.0.percent_left") == low
+    expect history.json_at("items.0.is_early") == "false"
+  })
+}
+
+test "a level that looks new doesn't help to take a fall back when it comes first, either" {
+  with_printer_and_spare(agent => {
+    report(agent, [50, 50, 0, 0, 100, 40])
+    expect outlook() == "0% 0 economy"
+    report(agent, [40])
+    expect outlook() == "40% 1200 normal" and changes() == 0
+  })
+}
+
 // This is a mistake that the rules allow, and README.md lists it.
 test "a false fall that isn't sudden lowers the old level, so a later dip can end in a change" {
   with_printer_and_spare(agent => {
