@@ -143,7 +143,29 @@ pub proof fn stray_level_is_no_change(settled: Cartridge, usual: Level, stray: L
   }
 }
 
-// Nor is the very first one. After two true readings, the believed level is no lower than theirs.
+// Nor does a lower one that comes just before a change hide it, or alter what's recorded of the old
+// cartridge. The change is seen at the new level's second reading, if not already at its first.
+pub proof fn stray_level_hides_no_change(
+  settled: Cartridge,
+  stray: Level,
+  new: Level,
+  pages: [u32; 2],
+) {
+  require settled.is_confirmed and settled.reported_level() == settled.believed_level()
+  require stray < new
+
+  spec report = Report { level: new }
+  claim if settled.after(pages[0], Report {}).after(pages[1], report) returns straight
+      and straight.shows_change(report)
+      and settled.after(pages[0], Report { level: stray }) returns during
+      and not during.shows_change(report)
+      and during.after(pages[1], report) returns strayed {
+    strayed == straight
+  }
+}
+
+// The very first level may be stray too. After two true readings, the believed level is no lower
+// than theirs.
 pub proof fn stray_first_level_is_no_change(
   rated_pages: RatedPages,
   levels: [Level; 3],
