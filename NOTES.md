@@ -13,8 +13,6 @@
 - **Should a fall ever raise the estimate?** It can today, when a stuck gauge moves late and its new
   level is counted from then. In 2 of 15 simulated runs, a printer that does 20 pages a day ran dry
   while it awaited its order.
-- **Should a new cartridge's first reading help to take back the old one's fall?** It does today, so one
-  stray level can hide a change: 80, 80, 20, 20, 30, 100, 100 records none.
 - **Should one reading of a new serial number be enough?** It is today, so A, "unknown", A takes two
   spares. And a cartridge that had no number is given the first one seen, which may be its successor's.
 - **Is 5 pages a second too generous?** It lets one garbled counter add 4,800 pages in 15 minutes.
@@ -57,6 +55,9 @@ REVIEWS.md has the cases, and some smaller questions.
 - After a sudden fall, two readings in a row above the believed level take it back, unless they show
   a change. The cartridge is then as if the gauge had gone straight from its old level to those two,
   and the pages printed meanwhile count.
+- A level that would show a change if it were read twice doesn't help to take a fall back, whether it's
+  the first or the second of the two. The higher of them is judged, by the pages printed when it was
+  read. If the second reading gives the cartridge's own serial number, no level would show a change.
 - Any other rise that isn't a change is ignored.
 
 ## Changes

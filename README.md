@@ -82,7 +82,7 @@ serial numbers are known, they settle a change, and the first two mistakes below
   early discard. The estimate follows the gauge again after two true readings.
 - **A real change can be missed.** That happens if the old cartridge read over 70 or the new one reads
   under 80. It also happens if a nearly full cartridge suddenly fails, and the new one reads no higher
-  than it did, or if a false rise comes between a sudden fall and the change. The estimate may then be
+  than it did, or if two false readings take back a sudden fall before the change. The estimate may then be
   too low, and the cupboard lists a spare that's gone. Record the change with
   `POST /printers/:id/replacements`.
 - **A false rise takes back a sudden fall that was real,** as when an empty cartridge is shaken. The

@@ -248,6 +248,7 @@ pub fn Cartridge.after(self, printed: Size, report: Report) -> Cartridge {
 
   var next = copy self
   next.pages += printed
+  if @is_fall_taken_back_by(printed, report) { next.trend = next.before_jump.take() }
   if report.level is some(level) { next.read_gauge(Mark { level, pages: next.pages }) }
 
   // While the gauge hints at a change, the serial number may be the next cartridge's.
@@ -278,20 +279,21 @@ fn Cartridge.read_gauge(edit self, reading: Mark) {
     @is_confirmed = true
   }
 
-  if @is_fall_taken_back_at(lower.level) { @trend = @before_jump.take() }
   @fall_to(higher)
 }
 
 pub fn Cartridge.has_sudden_fall(self) -> Bool { @before_jump is not none }
 
 // Whether this report, along with the one before it, undoes a sudden fall.
-pub fn Cartridge.is_fall_taken_back_by(self, report: Report) -> Bool {
+pub fn Cartridge.is_fall_taken_back_by(self, printed: Size, report: Report) -> Bool {
   (first, second) = (@reported_level() else return false, report.level else return false)
-  @is_fall_taken_back_at(min(first, second))
-}
+  believed = @believed_level() else return false
+  if not @has_sudden_fall() or min(first, second) <= believed { return false }
+  if @serial is not none and report.serial == @serial { return true }
 
-fn Cartridge.is_fall_taken_back_at(self, level: Level) -> Bool {
-  @has_sudden_fall() and @believed_level() is some(believed) and level > believed
+  // The higher level may be the next cartridge's. It's judged as it would be at a second reading.
+  pages = if second > first { @pages + printed } else { @pages }
+  not Cartridge { ..self, pages }.looks_new_at(max(first, second))
 }
 
 fn Cartridge.fall_to(edit self, mark: Mark) {
@@ -310,7 +312,7 @@ fn Cartridge.fall_to(edit self, mark: Mark) {
 }
 
 // Two readings above a sudden fall leave the cartridge as if the gauge had gone straight to them,
-// whatever was printed meanwhile.
+// whatever was printed meanwhile, unless the higher one would show a change if it were read twice.
 pub proof fn dip_leaves_no_trace(
   settled: Cartridge,
   dip: Level,
@@ -327,8 +329,15 @@ pub proof fn dip_leaves_no_trace(
   spec dipped = settled.after(pages[0], low).after(pages[1], low)
   claim if steady.percent_left() returns some(estimate)
       and dip <= estimate - 10
+      and dipped.after(pages[2], first) returns after_first
+      and dipped.after(pages[2], Report {}).after(pages[3], second) returns after_second
+      and not (if back[0] >= back[1] {
+        after_first.shows_change(first)
+      } else {
+        after_second.shows_change(second)
+      })
       and steady.after(pages[2], first).after(pages[3], second) returns straight
-      and dipped.after(pages[2], first).after(pages[3], second) returns restored {
+      and after_first.after(pages[3], second) returns restored {
     restored == straight
   }
 }

@@ -100,6 +100,14 @@ test "after a sudden fall, a change has to be above the old level, or 30 above w
   expect run([100, 100, 0, 0, 89, 89], 100).changes == 0
 }
 
+test "a level that's been read twice and shown no change takes a fall back, as the pages go on" {
+  expect run([100, 100, 0, 0, 89, 89, 89], 100).changes == 0
+}
+
+test "a stray doesn't hide a change that only the latest pages tell from a dip" {
+  expect run([100, 100, 0, 0, 10, 90, 90], 80).changes == 1
+}
+
 test "a gauge that stays full until it's empty still shows a change" {
   expect run([100, 100, 100, 0, 0, 100, 100], 200).changes == 1
   expect run([90, 0, 0, 100, 100]).changes == 1

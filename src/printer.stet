@@ -236,7 +236,8 @@ fn Slot.take_report(edit self, printed: Size, report: Report, at: Moment) -> Rem
 fn Slot.follow_cartridge(edit self, printed: Size, report: Report) {
   if not @cartridge.has_sudden_fall() {
     @was_low_before_fall = @is_low
-  } else if @cartridge.is_fall_taken_back_by(report) and @was_low_before_fall is some(was_low) {
+  } else if @cartridge.is_fall_taken_back_by(printed, report)
+      and @was_low_before_fall is some(was_low) {
     @is_low = was_low
   }
 
