@@ -1,4 +1,4 @@
-import server/scenarios { Reply, TestClient, day, move_clock }
+import server/scenarios { Reply, TestClient, day, kill, move_clock, start }
 import ./office { add_agent, add_spare, check_in, now, reading, settle_at, staff, with_office }
 
 with scenarios
@@ -48,6 +48,51 @@ test "a new serial number shows a change that the gauge can't" {
     shown = history("early=true")
     expect shown.text_at("items.0.known_by") == "serial"
     expect shown.int_at("items.0.percent_left") == 90
+  })
+}
+
+// One printer whose model is rated for 3000 pages, and two spares.
+fn with_printer_and_spares(scene: fn(TestClient)) {
+  with_office(() => {
+    _ = (add_spare("K1-XL"), add_spare("K1-XL"))
+    scene(add_agent("p1", office.Kind { models: ["K1-XL"] }))
+  })
+}
+
+// The changes, the spares and what's left, such as "1 changed, 1 spare, 99%".
+fn books() -> Text {
+  (changes, spares) = (history().int_at("items.size"), office.spares().int_at("items.size"))
+  "{changes} changed, {spares} spare, {office.black("p1", "percent_left")}%"
+}
+
+test "a serial number shows a change at its second reading, and the pages between are the new one's" {
+  with_printer_and_spares(agent => {
+    for serial in ["A", "A", "unknown", "A"] { _ = send_serial(agent, serial, 50) }
+    expect books() == "0 changed, 2 spare, 50%"
+    _ = send_serial(agent, "B", 100, pages: 300)
+    expect books() == "0 changed, 2 spare, 40%"
+
+    kill()
+    start([])
+    _ = send_serial(agent, "B", 100, pages: 330)
+    expect books() == "1 changed, 1 spare, 99%"
+    expect history().text_at("items.0.known_by") == "serial"
+    expect history().int_at("items.0.percent_left") == 40
+  })
+}
+
+test "a cartridge's first serial number may be the wrong one" {
+  with_printer_and_spares(agent => {
+    for serial in ["unknown", "A", "A"] { _ = send_serial(agent, serial, 50) }
+    expect books() == "0 changed, 2 spare, 50%"
+  })
+}
+
+test "a new cartridge's serial number isn't given to the old one, if it comes before its level" {
+  with_printer_and_spares(agent => {
+    _ = settle_at(agent, 5)
+    for level in [5, 100, 100] { _ = send_serial(agent, "B", level) }
+    expect books() == "1 changed, 1 spare, 100%" and history().int_at("items.0.percent_left") == 5
   })
 }
 
