@@ -40,3 +40,44 @@ test "a dip that's taken back leaves the need for a spare as it would have been"
     expect dipped.low_colorants() == straight.low_colorants()
   }
 }
+
+// ## Serial numbers
+
+// What one reading gives of a cartridge whose gauge is sound.
+data Glimpse { has_level: Bool, has_serial: Bool, is_spent: Bool }
+type Glimpses = List<Glimpse> where it.size <= 4
+type Place = Int where 0 <= it <= 7
+
+// Three cartridges are fitted in turn, and each is read at 100 until it's spent. If they're well
+// read, each one's number is also given four more times, so that two in a row are right.
+test "one wrong serial number never adds a change, or hides one that's well read" (
+  lives: [Glimpses; 3],
+  is_well_read: Bool,
+  wrong_at: Place,
+) {
+  (wrong_in, wrong) = (each(0..3), each("0", "1", "2", "unknown"))
+  slots = slots_for([("K", Model { colorant: :black, rated_pages: 3000 })]) else panic("it's black")
+  var printer = Printer { building: "north", floor: 0, papers: [], slots, token_hash: "" }
+  var changes = 0
+  for fitted, life in lives {
+    last = Glimpse { has_level: true, has_serial: true, is_spent: true }
+    var level: cartridge.Level = 100
+    for i, glimpse in life + List.filled(if is_well_read { 4 } else { 0 }, last) {
+      if glimpse.is_spent { level = 5 }
+      var report = Report {}
+      if glimpse.has_level { report.level = level }
+      if glimpse.has_serial { report.serial = "{fitted}" }
+      if fitted == wrong_in and i == wrong_at { report.serial = wrong }
+      changes += printer.take_reading(Reading {
+        at: (printer.last_heard?.at else Moment.epoch()) + 15m,
+        status: :ready,
+        pages: printer.pages.total + 200,
+        reports: Map.of_pairs([(Colorant.black, report)]),
+      }).size
+
+      expect changes <= fitted
+    }
+
+    expect changes == fitted or not is_well_read
+  }
+}
