@@ -13,8 +13,6 @@
 - **Should a fall ever raise the estimate?** It can today, when a stuck gauge moves late and its new
   level is counted from then. In 2 of 15 simulated runs, a printer that does 20 pages a day ran dry
   while it awaited its order.
-- **Should one reading of a new serial number be enough?** It is today, so A, "unknown", A takes two
-  spares. And a cartridge that had no number is given the first one seen, which may be its successor's.
 - **Is 5 pages a second too generous?** It lets one garbled counter add 4,800 pages in 15 minutes.
 
 REVIEWS.md has the cases, and some smaller questions.
@@ -34,6 +32,7 @@ REVIEWS.md has the cases, and some smaller questions.
 10. Every low cartridge has a spare or an order, and only has an order if no free spare fits.
 11. A printer that has said `down` gets no work until it's recorded as `ready`.
 12. After a change from the cupboard, the cupboard has one spare fewer if it had any that fits.
+13. One wrong serial number never records a change or takes a spare.
 
 ## Readings
 - A reading whose `read_at` isn't later than the last one's is answered, but not recorded.
@@ -61,8 +60,14 @@ REVIEWS.md has the cases, and some smaller questions.
 - Any other rise that isn't a change is ignored.
 
 ## Changes
-- Where both serial numbers are known, they alone say whether a cartridge was changed.
-- Without them, a change is two readings in a row that are at least 80, and 30 above the believed
+- A serial number is believed once two readings in a row give it, skipping those that give none. That
+  goes for a cartridge's first number too, which it isn't given while its gauge hints at a change.
+- Where the cartridge has a number and the reading gives one, the numbers alone decide. The change is
+  recorded at the new number's second reading. The pages since its first are the new cartridge's, and
+  so are the levels from that one on.
+- After a change that the gauge shows, an earlier reading only counts toward the new cartridge's number
+  if it came during the rise. After one that staff record, none does.
+- Without numbers, a change is two readings in a row that are at least 80, and 30 above the believed
   level. After a sudden fall, the lower of them must also be above the old level, or at least 30 above
   what the pages alone would have left of it.
 - Staff have to record any other change. They should do that after fitting the cartridge.

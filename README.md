@@ -73,7 +73,8 @@ ordered. The papers are `a3`, `a4`, `a5`, `letter`, `legal`, `tabloid`, `envelop
 Readings can't always settle what happened, so the service goes by simple rules. A level is believed
 after two readings in a row. A fall to 10 or more points under the estimate is *sudden*, and two
 readings above it take it back, but never past the *old level* that was believed before it. Where both
-serial numbers are known, they settle a change, and the first two mistakes below can't happen.
+the cartridge and the reading have a serial number, the numbers settle a change, and the first two
+mistakes below can't happen. A number is also believed after two readings in a row.
 
 - **A false rise to 80 or more that lasts two readings is recorded as a change,** if it's 30 above the
   believed level. After a sudden fall, it also has to be above the old level, if only by a point, or
@@ -101,9 +102,11 @@ serial numbers are known, they settle a change, and the first two mistakes below
 - **A jump down can shorten the forecast,** to as little as a quarter of what the rating gives. A
   cartridge that really gives less than that runs out sooner than forecast, so lower its model's
   `rated_pages`.
-- **A serial number is believed at once.** A wrong one records a change, and the right one then records
-  another. Put each right as for a false rise. If the old cartridge had no number, and the new one's
-  is reported before its level, the change is missed.
+- **A wrong serial number that's read twice is believed,** even with readings that give none between.
+  It records a change, unless it's the cartridge's first number, and the right one then records another.
+  Put each right as for a false rise, and have the agent leave out a number that it can't read.
+- **A new cartridge's number can go to an old one that had none,** if it's read twice before the gauge
+  rises. The change is then missed, so record it.
 - **A garbled counter can use up a cartridge,** if it rises by no more than 5 pages a second. Start the
   estimate again as for a false fall.
 - **Nothing shows where a cartridge came from.** A change that the readings show takes a spare off the

@@ -3,7 +3,8 @@
 //
 // A level is believed once two readings in a row bear it out. From there the estimate goes down
 // with the pages that are printed, so a gauge that sticks can't stop it. A sudden fall is believed
-// too, but the old level is kept so that the fall can be taken back.
+// too, but the old level is kept so that the fall can be taken back. A serial number also takes two
+// readings in a row, skipping those that give none.
 import json { Json }
 import server/store
 
@@ -27,6 +28,16 @@ data Mark { level: Level, pages: Size }
 // how far into its first step the gauge was.
 data Trend { latest: Mark, first_fall: Mark? = none }
 
+// A serial number that's been read, but isn't believed. It may be the next cartridge's, so this
+// keeps what it takes to part the two at that reading.
+data Sighting {
+  serial: Text,
+  pages: Size,           // printed up to that reading
+  trend: Trend?,         // as it was before that reading
+  last: Mark? = none,    // the latest level, from that reading on
+  is_during_hint: Bool,  // whether the gauge has hinted at a change ever since
+}
+
 pub type Cartridge {
   pub rated_pages: RatedPages,
   pub readonly serial: Text? = none,
@@ -35,6 +46,7 @@ pub type Cartridge {
   is_confirmed: Bool = false,  // false while the trend rests on the very first reading alone
   before_jump: Trend? = none,  // the old level, while a sudden fall may still be taken back
   last: Mark? = none,          // the latest reading, believed or not
+  sighting: Sighting? = none,
 }
   claim if @before_jump is some(before) {
     @is_confirmed and @trend is some(now) and before.latest.level >= now.latest.level + jump
@@ -60,6 +72,8 @@ pub fn fresh(rated_pages: RatedPages) -> Cartridge {
 pub fn Cartridge.believed_level(self) -> Level? { @trend?.latest.level }
 pub fn Cartridge.reported_level(self) -> Level? { @last?.level }
 
+pub spec fn Cartridge.reported_serial(self) -> Text? { @sighting?.serial else @serial }
+
 pub spec fn Cartridge.believes_at_least(self, level: Level) -> Bool {
   @believed_level() is some(believed) and believed >= level
 }
@@ -72,6 +86,7 @@ pub spec fn Cartridge.has_readings_of(self, other: Cartridge) -> Bool {
     and @is_confirmed == other.is_confirmed
     and @before_jump == other.before_jump
     and @last == other.last
+    and @sighting == other.sighting
 }
 
 // ## Changes
@@ -81,9 +96,11 @@ pub Evidence is Json
 
 // Returns why this report must be of another cartridge, or none if it's still this one.
 pub fn Cartridge.change_shown_by(self, report: Report) -> Evidence? {
-  // Where there are serial numbers, they settle it.
+  // Where there are serial numbers, they settle it, at a new one's second reading.
   claim if @serial is some(known) and report.serial is some(seen) {
-    result == if known == seen { none } else { some(:serial) }
+    result == if seen != known and @reported_serial() == seen { some(:serial) } else { none }
+  } else {
+    result != :serial
   }
 
   // Without them, it takes two readings in a row that are nearly full, and far above the old level.
@@ -106,11 +123,33 @@ pub fn Cartridge.change_shown_by(self, report: Report) -> Evidence? {
   }
 
   if @serial is some(known) and report.serial is some(seen) {
-    return if known == seen { none } else { :serial }
+    return if seen != known and @sighting?.serial == seen { :serial } else { none }
   }
 
   held = min(try report.level, try @reported_level())
   if @looks_new_at(held) { :level } else { none }
+}
+
+// Given a report that shows a change, returns the old cartridge as it was taken out, and the new
+// one as it is now. A change shows at its second reading, so the pages since its first are the new
+// cartridge's.
+pub fn Cartridge.split_by(self, printed: Size, report: Report) -> (Cartridge, Cartridge) {
+  var new = fresh(@rated_pages)
+  if @change_shown_by(report) == :level {
+    if @sighting is some(seen) and seen.is_during_hint {
+      new = new.after(0, Report { serial: seen.serial })
+    }
+
+    return (self, new.after(printed, report))
+  }
+
+  seen = @sighting else panic("a new number has been read before")
+  read_at = seen.last?.pages else seen.pages
+  new = new.after(read_at - seen.pages, Report { level: seen.last?.level, serial: seen.serial })
+  (
+    Cartridge { rated_pages: @rated_pages, pages: seen.pages, trend: seen.trend, sighting: none },
+    new.after(@pages - read_at + printed, report),
+  )
 }
 
 pub spec fn Cartridge.shows_change(self, report: Report) -> Bool {
@@ -246,14 +285,16 @@ pub fn Cartridge.after(self, printed: Size, report: Report) -> Cartridge {
         and result.believes_at_least(max(first, second)))
   }
 
+  // It's only given a number that two readings in a row bear out, and then keeps it.
+  claim result.reported_serial() == (report.serial else @reported_serial())
+  claim result.serial == @serial
+    or (@serial is none and result.serial == report.serial and result.serial == @reported_serial())
+
   var next = copy self
   next.pages += printed
   if @is_fall_taken_back_by(printed, report) { next.trend = next.before_jump.take() }
   if report.level is some(level) { next.read_gauge(Mark { level, pages: next.pages }) }
-
-  // While the gauge hints at a change, the serial number may be the next cartridge's.
-  is_in_doubt = next.reported_level() is some(level) and next.looks_new_at(level)
-  if next.serial is none and not is_in_doubt { next.serial = report.serial }
+  next.read_serial(report, @trend)
   next
 }
 
@@ -280,6 +321,24 @@ fn Cartridge.read_gauge(edit self, reading: Mark) {
   }
 
   @fall_to(higher)
+}
+
+// Call this once the report's level has been read. `trend` is what it was before that.
+fn Cartridge.read_serial(edit self, report: Report, trend: Trend?) {
+  // While the gauge hints at a change, the serial number may be the next cartridge's.
+  is_hinting = @reported_level() is some(level) and @looks_new_at(level)
+  if report.serial is some(serial) {
+    if @serial is none and @sighting?.serial == serial and not is_hinting { @serial = serial }
+    @sighting = if @serial == serial {
+      none
+    } else {
+      Sighting { serial, pages: @pages, trend, is_during_hint: true }
+    }
+  }
+
+  edit seen = @sighting else return
+  if report.level is not none { seen.last = @last }
+  if not is_hinting { seen.is_during_hint = false }
 }
 
 pub fn Cartridge.has_sudden_fall(self) -> Bool { @before_jump is not none }

@@ -7,10 +7,10 @@ fn run_reports(reports: [Report], pages_each: Size) -> Run {
   for report in reports {
     if cartridge.change_shown_by(report) is not none {
       changes += 1
-      cartridge = fresh(1000)
+      cartridge = cartridge.split_by(pages_each, report).1
+    } else {
+      cartridge = cartridge.after(pages_each, report)
     }
-
-    cartridge = cartridge.after(pages_each, report)
   }
 
   Run { cartridge, changes }
@@ -116,7 +116,7 @@ test "a gauge that stays full until it's empty still shows a change" {
 fn numbered(level: Level, serial: Str) -> Report { Report { level, serial } }
 
 test "a serial number outweighs the gauge" {
-  expect run_reports([numbered(90, "A"), numbered(90, "B")], 0).changes == 1
+  expect run_reports(["A", "A", "B", "B"].map(serial => numbered(90, serial)), 0).changes == 1
   expect run_reports(
     [numbered(5, "A"), numbered(5, "A"), numbered(100, "A"), numbered(100, "A")],
     0,
@@ -137,8 +137,35 @@ test "a cartridge with no serial number can be followed by one that has one" {
 }
 
 test "a used cartridge that's put in is soon seen to be one" {
-  swapped = run_reports([numbered(5, "A"), numbered(40, "B"), numbered(40, "B")], 0)
-  expect swapped.cartridge.percent_left() == 40
+  swapped =
+    run_reports([numbered(5, "A"), numbered(5, "A"), numbered(40, "B"), numbered(40, "B")], 0)
+  expect swapped.changes == 1 and swapped.cartridge.percent_left() == 40
+}
+
+test "readings with no serial number are skipped, and their pages go to the new cartridge" {
+  (a, b, bare) = (numbered(50, "A"), numbered(20, "B"), Report { level: 20 })
+  (taken_out, put_in) = run_reports([a, bare, a, a, b, bare, bare], 10).cartridge.split_by(10, b)
+  expect taken_out.pages == 50 and taken_out.percent_left() == 46
+  expect put_in.pages == 30 and put_in.percent_left() == 19 and put_in.serial == "B"
+  expect run_reports([a, bare, a, b, bare, b], 0).changes == 1
+}
+
+test "the level that comes with a wrong serial number still counts" {
+  wrong = run_reports([numbered(50, "A"), numbered(50, "A"), numbered(5, "?"), numbered(5, "A")], 0)
+  expect wrong.changes == 0 and wrong.cartridge.percent_left() == 5
+}
+
+test "a stray level before a new serial number puts no toner back in the old cartridge" {
+  new = numbered(Level(each(40, 100)), "B")
+  reports = [60, 60, 0, 0, 10].map(level => numbered(level, "A")) + [new]
+  expect run_reports(reports, 0).cartridge.split_by(0, new).0.percent_left() == 0
+}
+
+test "the old cartridge's number doesn't help a wrong reading of it to number the new one" {
+  (spent, full) = (Report { level: 5 }, Report { level: 100 })
+  before = [spent, spent, numbered(Level(each(5, 100)), "A"), spent, full]
+  after = ["A", "B", "B"].map(serial => numbered(100, serial))
+  expect run_reports(before + after, 0).changes == 1
 }
 
 test "a gauge that never rises shows no change" (levels: List<Level>, pages_each: u16) {

@@ -222,12 +222,10 @@ fn Slot.take_report(edit self, printed: Size, report: Report, at: Moment) -> Rem
     return none
   }
 
-  // A gauge shows a change one reading late, so these pages were the new cartridge's. A serial
-  // number shows it at once, and the old one gets the benefit of the doubt.
-  (by_old, by_new) = if evidence == :level { (0, printed) } else { (printed, 0) }
-  @cartridge = @cartridge.after(by_old, Report {})
+  (taken_out, put_in) = @cartridge.split_by(printed, report)
+  @cartridge = taken_out
   removed = @replace_cartridge(evidence, at)
-  @cartridge = @cartridge.after(by_new, report)
+  @cartridge = put_in
   removed
 }
 

@@ -44,7 +44,8 @@ test "a cartridge that was used up behind a stuck gauge wasn't discarded early" 
 test "a new serial number shows a change that the gauge can't" {
   with_office(() => {
     agent = add_agent("p1")
-    _ = (send_serial(agent, "A", 100), send_serial(agent, "B", 100, pages: 100))
+    for _ in 0..2 { _ = send_serial(agent, "A", 100) }
+    for _ in 0..2 { _ = send_serial(agent, "B", 100, pages: 100) }
     shown = history("early=true")
     expect shown.text_at("items.0.known_by") == "serial"
     expect shown.int_at("items.0.percent_left") == 90
@@ -99,7 +100,7 @@ test "a new cartridge's serial number isn't given to the old one, if it comes be
 test "an agent that reports changes without end is refused for the day" {
   with_office(() => {
     agent = add_agent("p1")
-    for i in 0..=24 { expect send_serial(agent, "{i}", 100).status() == 200 }
+    for i in 0..=50 { expect send_serial(agent, "{i / 2}", 100).status() == 200 }
     expect send_serial(agent, "25", 100).status() == 429
     expect history().int_at("items.size") == 24
     move_clock(day)
@@ -114,7 +115,7 @@ fn record_black(more: Str = "") -> Reply {
 test "a change that staff record isn't counted again when the agent sees it" {
   with_office(() => {
     (agent, spare, _) = (add_agent("p1"), add_spare(), add_spare())
-    _ = send_serial(agent, "A", 5)
+    _ = (send_serial(agent, "A", 5), send_serial(agent, "A", 5))
     move_clock(1m)
     delayed = reading(now(), 5).replace(`"level"`, `"serial":"A","level"`)
     move_clock(1m)
