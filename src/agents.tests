@@ -119,3 +119,22 @@ test "a counter that falls twice and comes back uses no toner" {
     expect staff().get("/printers/p1").int_at("pages_printed") == 0
   })
 }
+
+test "a rise of more than 300 pages, and 2 for each second, uses no toner" {
+  (counters, printed, percent): (List<Int>, Int, Text) = each(
+    ([5000, 9000, 5010], 0, "90"),
+    ([4000, 0, 3999], 0, "90"),
+    ([5000, 7101], 0, "90"),
+    ([5000, 7100], 2100, "20"),
+  )
+  with_office(() => {
+    agent = add_agent("p1", Kind { models: ["K1-XL"] })
+    first_at = now() - 1h
+    for i, pages in counters {
+      expect agent.post(path, reading(first_at + 15m * i, 90, pages)).status() == 200
+    }
+
+    expect staff().get("/printers/p1").int_at("pages_printed") == printed
+    expect black("p1", "percent_left") == percent
+  })
+}
