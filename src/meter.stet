@@ -56,6 +56,11 @@ pub fn Meter.read(edit self, counter: Counter, at: Moment) -> Size {
       or any earlier in old @left_at { last.counter < earlier <= counter }
   }
 
+  // However it's garbled, it's never more than could have been printed since the reading before.
+  claim if old @last is some(last) and at >= last.at {
+    result <= 300 + 2 * (at - last.at).seconds()
+  }
+
   var printed: Size = 0
   if @last is some(last) and counter != last.counter {
     rise = counter - resume_point(last.counter, @left_at, counter)

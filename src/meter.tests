@@ -52,6 +52,13 @@ test "a counter that drops out or is garbled never counts pages that weren't pri
   expect counted == truth - start or showings.has(:garbled)
 }
 
+test "one garbled counter between two check-ins never uses up 90% of 3000 pages" (
+  start: u16,
+  garbled: u16,
+) {
+  expect meter_after([start, garbled, Counter(start) + 10], 15m).total < 2700
+}
+
 test "a counter that keeps falling takes no more room, and may still come back" {
   falling = List.filled_by(100, i => Counter(5000 - i))
   expect meter_after(falling, 1h).left_at.size == max_left_at
