@@ -13,7 +13,6 @@
 - **Should a fall ever raise the estimate?** It can today, when a stuck gauge moves late and its new
   level is counted from then. In 2 of 15 simulated runs, a printer that does 20 pages a day ran dry
   while it awaited its order.
-- **Is 5 pages a second too generous?** It lets one garbled counter add 4,800 pages in 15 minutes.
 
 REVIEWS.md has the cases, and some smaller questions.
 
@@ -42,7 +41,7 @@ REVIEWS.md has the cases, and some smaller questions.
   they were. Such a refusal has the header `x-partly-done`.
 - A malformed check-in is ignored, even if it's answered `bad_clock`.
 - When a counter falls, the pages since the reading before count as none. So does a rise of more than
-  5 pages a second, with a minute's grace.
+  300 pages, plus 2 for each second since the reading before.
 - If it rises back to anywhere that it has fallen or leapt from since it last counted pages, only the
   pages beyond the highest of those count. The first such place is remembered, and the latest 15.
 - A level is believed once two readings in a row bear it out. A printer's very first level is used at

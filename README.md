@@ -107,8 +107,9 @@ mistakes below can't happen. A number is also believed after two readings in a r
   Put each right as for a false rise, and have the agent leave out a number that it can't read.
 - **A new cartridge's number can go to an old one that had none,** if it's read twice before the gauge
   rises. The change is then missed, so record it.
-- **A garbled counter can use up a cartridge,** if it rises by no more than 5 pages a second. Start the
-  estimate again as for a false fall.
+- **A garbled counter can use up a cartridge,** if it rises by no more than 300 pages plus 2 a second.
+  That's 2,100 pages in 15 minutes, and more after a silence. Start the estimate again as for a false
+  fall. A real rise past that limit counts as none, so the estimate is too high until the gauge falls.
 - **Nothing shows where a cartridge came from.** A change that the readings show takes a spare off the
   books, even another printer's, which then gets an order. If the cartridge came from elsewhere, record
   the change with `"is_from_cupboard": false` as soon as it's fitted, before the agent's second reading.

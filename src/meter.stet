@@ -5,7 +5,10 @@ import server/store
 pub type Counter = Int where 0 <= it <= 4_294_967_295
 
 // No office printer is faster than this, so a counter that rises faster has been garbled.
-const max_pages_per_second = 5
+const max_pages_per_second = 2
+
+// This allows for a counter that's only updated when a job ends.
+const max_pages_at_once = 300
 
 // Two whole weeks, so that weekends weigh the same whichever day it is.
 const pace_window = 24h * 14
@@ -51,7 +54,9 @@ pub fn Meter.read(edit self, counter: Counter, at: Moment) -> Size {
 
   // It's never more than the counter moved, and an ordinary rise is counted in full.
   claim result <= max(counter - ((old @last)?.counter else counter), 0)
-  claim if old @last is some(last) and at >= last.at and 0 <= counter - last.counter <= 300 {
+  claim if old @last is some(last)
+      and at >= last.at
+      and 0 <= counter - last.counter <= 300 + 2 * (at - last.at).seconds() {
     result == counter - last.counter
       or any earlier in old @left_at { last.counter < earlier <= counter }
   }
@@ -91,9 +96,8 @@ fn resume_point(last: Counter, left_at: [Counter], counter: Counter) -> Counter 
   point
 }
 
-// The extra minute allows for a counter that's only updated when a job ends.
 fn is_possible(pages: Int, elapsed: Duration) -> Bool {
-  pages <= (elapsed.seconds() + 60) * max_pages_per_second
+  pages <= max_pages_at_once + elapsed.seconds() * max_pages_per_second
 }
 
 // Keeps one sample from before the window, so that the samples always span all of it.

@@ -24,8 +24,8 @@ test "a counter that drops out and comes back isn't counted again from zero" {
 test "a rise that no printer could make isn't counted" {
   expect meter_after([5000, 4_294_967_295, 5010, 5030], 1h).total == 20
   expect meter_after([5000, 4_294_967_295, 0, 4_294_967_295, 0, 5010], 1h).total == 10
-  expect meter_after([0, 600], 1m).total == 600
-  expect meter_after([0, 601], 1m).total == 0
+  expect meter_after([0, 420], 1m).total == 420
+  expect meter_after([0, 421], 1m).total == 0
 }
 
 // What a counter that's never really reset shows at one reading. While it has dropped out, it may
