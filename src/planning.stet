@@ -44,7 +44,8 @@ pub fn plan(edit state: State, edit tx: Tx, building: Str) {
 pub fn least_urgent_spare(state: State, building: Str, models: [Text]) -> Text? {
   for need in reverse needs_in(state, building) {
     id = state.spare_for(need.slot) else continue
-    if models.has(state.spare(id).model) { return id }
+    spare = state.spares.get(id) else panic("it has just been found")
+    if models.has(spare.model) { return id }
   }
 
   none

@@ -162,6 +162,7 @@ pub spec fn Printer.has_followed(self, before: Printer, reading: Reading) -> Boo
 // Nothing differs that readings have told of it.
 pub spec fn Printer.has_readings_of(self, other: Printer) -> Bool {
   @last_heard == other.last_heard
+    and @has_said_down == other.has_said_down
     and @pages.total == other.pages.total
     and @color_pages.total == other.color_pages.total
     and @slots.size == other.slots.size
@@ -183,6 +184,7 @@ pub fn Printer.take_reading(edit self, reading: Reading) -> List<Removed> {
   require @is_news(reading)
 
   claim @is_built_like(old self) and @last_heard == Heard { at: reading.at, status: reading.status }
+  claim @has_said_down == (old @has_said_down and reading.status == :down)
   claim @has_followed(old self, reading)
   claim every one in result { (old self).shows_change(one.colorant, reading) }
   claim every slot in old @slots {

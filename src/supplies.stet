@@ -30,6 +30,7 @@ pub fn record_reading(edit state: State, edit tx: Tx, id: Str, reading: Reading)
     (old state).printers.row(id) is some(was)
       and state.printers.row(id) is some(now)
       and now.last_heard == Heard { at: reading.at, status: reading.status }
+      and now.has_said_down == (was.has_said_down and reading.status == :down)
       and now.is_built_like(was)
       and now.has_followed(was, reading)
   }
@@ -162,10 +163,8 @@ fn use_spare(edit state: State, id: Str, edit printer: Printer, colorant: Colora
   claim only_took_spares(old state, state) and printer.is_built_like(old printer)
   claim printer.has_readings_of(old printer)
   claim identical(state.replacements, (old state).replacements)
-  claim if succeeds {
-    every other: Text {
-      other == result or state.spares.row(other) == (old state).spares.row(other)
-    }
+  claim every other: Text {
+    other == result or state.spares.row(other) == (old state).spares.row(other)
   }
 
   claim if (old state).is_sound_outside(printer.building) {
@@ -179,7 +178,7 @@ fn use_spare(edit state: State, id: Str, edit printer: Printer, colorant: Colora
     else state.free_spare(building, slot.models)
     else planning.least_urgent_spare(state, building, slot.models)
     else return none
-  slot.fitted_model = state.spare(spare_id).model
+  slot.fitted_model = state.spares.get(spare_id)?.model else panic("it has just been found")
   state.spares.remove(spare_id)
   spare_id
 }
