@@ -42,7 +42,28 @@ pub fn plan(edit state: State, edit tx: Tx, building: Str) {
 
 // Of the promised spares of these models, returns the one whose printer would be served last.
 pub fn least_urgent_spare(state: State, building: Str, models: [Text]) -> Text? {
-  for need in reverse needs_in(state, building) {
+  claim if result is some(id) and state.promises_fit() {
+    state.spares.row(id) is some(spare) and spare.building == building and models.has(spare.model)
+  }
+
+  claim if result is none and state.promises_are_sound() {
+    every id: Text {
+      if state.spares.row(id) is some(spare) and spare.promised_to is not none {
+        spare.building != building or not models.has(spare.model)
+      }
+    }
+  }
+
+  needs = needs_in(state, building)
+  for left, need in reverse needs {
+    invariant if state.promises_are_single() {
+      every id: Text {
+        if state.spares.row(id) is some(spare) and models.has(spare.model) {
+          every passed in needs[left..] { spare.promised_to != passed.slot }
+        }
+      }
+    }
+
     id = state.spare_for(need.slot) else continue
     spare = state.spares.get(id) else panic("it has just been found")
     if models.has(spare.model) { return id }

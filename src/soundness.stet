@@ -82,6 +82,19 @@ pub spec fn State.promises_are_single(self) -> Bool {
   }
 }
 
+// Each promised spare can be found from the low cartridge that holds it.
+pub spec fn State.promises_are_sound(self) -> Bool {
+  @slots_are_distinct()
+    and @promises_fit()
+    and @promises_are_single()
+    and @promises_are_needed(none)
+}
+
+// The spare is in this slot's cupboard and fits it, whoever it's promised to.
+pub spec fn State.can_fit(self, slot: SlotId, spare: Spare?) -> Bool {
+  spare is some(row) and @takes(slot, row.building, row.model)
+}
+
 // A spare that's still in the cupboard is still promised to the same cartridge, if that's low.
 pub spec fn State.keeps_promises_of(self, before: State) -> Bool {
   every id: Text {

@@ -54,6 +54,9 @@ pub fn record_reading(edit state: State, edit tx: Tx, id: Str, reading: Reading)
   // A spare only leaves the cupboard with one of those.
   claim if succeeds { accounts_for_spares(old state, state) }
 
+  // Each of them takes one, if any fits.
+  claim if succeeds and (old state).is_sound() { took_spares_for_changes(old state, state) }
+
   var printer = state.printer(id)
   if not printer.is_news(reading) { return false }
 
@@ -69,6 +72,7 @@ pub fn record_reading(edit state: State, edit tx: Tx, id: Str, reading: Reading)
 
     invariant only_took_spares(old state, state)
     invariant accounts_for_spares(old state, state)
+    invariant if (old state).is_sound() { took_spares_for_changes(old state, state) }
     invariant if (old state).is_sound() { state.is_sound_outside(printer.building) }
     invariant printer.is_built_like(stored) and printer.has_readings_of(informed)
     invariant every key: Text {
@@ -129,6 +133,19 @@ pub fn record_by_hand(
 ) -> Replacement {
   claim if succeeds { state.may_follow(old state) }
 
+  // It takes one spare if it's from the cupboard and any fits, and no other leaves.
+  claim if succeeds and is_from_cupboard and (old state).is_sound() {
+    took_one_if_any(old state, state, SlotId { printer: id, colorant }, result.spare)
+  }
+
+  claim if succeeds and not is_from_cupboard { result.spare is none }
+  claim if succeeds {
+    every other: Text {
+      other == result.spare
+        or state.spares.row(other)?.model == (old state).spares.row(other)?.model
+    }
+  }
+
   var printer = state.printer(id)
   edit slot = printer.slot(colorant)
     else fail error.bad_request("That printer has no such cartridge.", code: "bad_cartridges")
@@ -158,7 +175,11 @@ pub fn record_by_hand(
 // A new cartridge is taken to be the spare that was promised, or else a free one that fits, or else
 // another printer's. It's better to lose count of a spare than to promise one that's gone.
 fn use_spare(edit state: State, id: Str, edit printer: Printer, colorant: Colorant) -> Text? {
-  proved require state.printers.row(id)?.building == printer.building
+  proved require state.printers.row(id) is some(stored) and printer.is_built_like(stored)
+
+  claim if (old state).promises_are_sound() {
+    took_one_if_any(old state, state, SlotId { printer: id, colorant }, result)
+  }
 
   claim only_took_spares(old state, state) and printer.is_built_like(old printer)
   claim printer.has_readings_of(old printer)
@@ -181,6 +202,24 @@ fn use_spare(edit state: State, id: Str, edit printer: Printer, colorant: Colora
   slot.fitted_model = state.spares.get(spare_id)?.model else panic("it has just been found")
   state.spares.remove(spare_id)
   spare_id
+}
+
+// The spare that's named fitted this slot, and is gone. If none is named, none that fits is there.
+spec fn took_one_if_any(before: State, after: State, slot: SlotId, taken: Text?) -> Bool {
+  if taken is some(id) {
+    before.can_fit(slot, before.spares.row(id)) and after.spares.row(id) is none
+  } else {
+    every id: Text { not before.can_fit(slot, after.spares.row(id)) }
+  }
+}
+
+spec fn took_spares_for_changes(before: State, after: State) -> Bool {
+  every key: Text {
+    if added_to_history(before, after, key) is some(change) {
+      slot = SlotId { printer: change.printer, colorant: change.removed.colorant }
+      took_one_if_any(before, after, slot, change.spare)
+    }
+  }
 }
 
 // Nothing has changed, except that the history may be longer and some spares may be gone.
