@@ -1,8 +1,7 @@
-// What a faulty gauge can't do to the history and the cupboard. These functions make one check-in
+// What faulty readings can't do to the history and the cupboard. These functions make one check-in
 // after another so that the prover can follow them, and the server never calls them.
 //
-// Each is about one cartridge that reports no serial number. The printer's others may report
-// anything, and may really be changed.
+// Each is about one cartridge. The printer's others may report anything, and may really be changed.
 part of supplies
 
 // `truths` has what a sound gauge would have read at each check-in. It may stick or fall as it
@@ -16,6 +15,7 @@ pub fn strays_are_no_change(
   truths: [Level],
 ) {
   spec applies = gauge.is_read_by(old state, readings)
+    and gauge.gives_only_levels(readings)
     and gauge.cartridge_in(old state) is some(settled)
     and settled.reported_level() == start
     and settled.believes_at_least(start)
@@ -61,6 +61,7 @@ pub fn idle_dips_are_no_change(
   readings: [Reading],
 ) {
   spec applies = gauge.is_read_by(old state, readings)
+    and gauge.gives_only_levels(readings)
     and gauge.cartridge_in(old state) is some(idle)
     and idle.is_idle_since(old_level)
     and idle.reported_level() == old_level
@@ -94,6 +95,42 @@ pub fn idle_dips_are_no_change(
     proof if gauge.cartridge_in(before) is some(was) and gauge.cartridge_in(state) is some(now) {
       stays_idle(was, now, old_level, readings[i].report_on(gauge.colorant))
     }
+  }
+}
+
+// The cartridge's number is known, and every reading gives one. Any of them may be wrong, as long
+// as no two in a row are wrong in the same way. The gauge may show anything.
+pub fn wrong_serials_are_no_change(
+  edit state: State,
+  edit tx: Tx,
+  gauge: Gauge,
+  serial: Text,
+  readings: [Reading],
+) {
+  spec applies = gauge.is_read_by(old state, readings)
+    and gauge.cartridge_in(old state) is some(known)
+    and known.serial == serial
+    and known.reported_serial() == serial
+    and every i, reading in readings {
+      gauge.serial_in(reading) is some(seen)
+        and (seen == serial or i == 0 or gauge.serial_in(readings[i - 1]) != seen)
+    }
+
+  claim if applies and succeeds { gauge.records_no_change(old state, state) }
+
+  for i in 0..readings.size {
+    invariant if applies {
+      gauge.is_read_by(state, readings[i..]) and gauge.records_no_change(old state, state)
+    }
+
+    invariant if applies {
+      gauge.cartridge_in(state) is some(now)
+        and now.serial == serial
+        and now.reported_serial()
+          == (if i == 0 { some(serial) } else { gauge.serial_in(readings[i - 1]) })
+    }
+
+    check_in(edit state, edit tx, gauge, readings[i..])
   }
 }
 
@@ -133,16 +170,22 @@ spec fn Gauge.pages_in(self, state: State) -> Size {
 
 spec fn Gauge.level_in(self, reading: Reading) -> Level? { reading.report_on(@colorant).level }
 
-// The readings are new and in order, and each has a level for this cartridge.
+spec fn Gauge.serial_in(self, reading: Reading) -> Text? { reading.report_on(@colorant).serial }
+
+spec fn Gauge.gives_only_levels(self, readings: [Reading]) -> Bool {
+  every reading in readings {
+    @level_in(reading) is not none and @serial_in(reading) is none
+  }
+}
+
+// The readings are new and in order.
 spec fn Gauge.is_read_by(self, state: State, readings: [Reading]) -> Bool {
   state.printers.row(@printer) is some(printer)
     and has_one_of_each(printer.slots)
     and @slot_in(state) is some(slot)
     and slot.colorant == @colorant
     and every j, reading in readings {
-      @level_in(reading) is not none
-        and reading.report_on(@colorant).serial is none
-        and slot.was_fitted_before(reading.at)
+      slot.was_fitted_before(reading.at)
         and (if printer.last_heard is some(heard) { heard.at < reading.at })
         and every i in 0..j { readings[i].at < reading.at }
     }
