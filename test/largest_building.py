@@ -50,15 +50,20 @@ def register(n, status=201):
     return call("POST", "/printers", {**printer, "models": MODELS}, status).get("token")
 
 
-def check_in(token, pages, ago=timedelta()):
+def check_in(token, pages, ago=timedelta(), serial=None):
     reading = {
         "read_at": (datetime.now(timezone.utc) - ago).isoformat(),
         "status": "ready",
         "pages": pages,
         "color_pages": pages,
-        "cartridges": [{"colorant": colorant, "level": 10} for colorant in COLORANTS],
+        "cartridges": [{"colorant": each, "level": 10, "serial": serial} for each in COLORANTS],
     }
     return call("POST", "/agent/check-in", reading, token=token)["instruction"]
+
+
+def number_cartridges(token, serials):
+    for serial in serials:
+        check_in(token, 90, serial=serial)
 
 
 def stock(model, count, status=201):
@@ -88,14 +93,22 @@ try:
     call("POST", "/orders/{id}/place", id=drafts[0]["id"])
     call("POST", "/orders/{id}/deliver", id=drafts[0]["id"])
 
-    for model in ["black-7", "cyan-7", "magenta-7", "yellow-7"] + ["black-0"] * 5:
+    # One of these four changes takes that spare, and the rest search the whole building in vain.
+    number_cartridges(tokens[2], "AABB")
+    assert everything("spares?") == []
+
+    for model in ["black-7", "cyan-7", "magenta-7", "yellow-7"] + ["black-0"] * 6:
         stock(model, 1000)
-    stock("black-0", 999)
     stock("black-0", 1, status=409)
     spares = everything("spares?")
     holders = [tuple(spare["promised_to"].values()) for spare in spares if spare["promised_to"]]
     assert len(spares) == SPARES and len(holders) == len(set(holders)) == PRINTERS * 4
     assert everything("orders?status=draft&") == []
+
+    # Its first new set is its own spares. Of the second, only the black is free.
+    number_cartridges(tokens[2], "CCDD")
+    assert len(everything("spares?")) == SPARES - 8
+    assert len(everything("orders?status=draft&")) == 6
 
     call("POST", "/printers/p0/replacements", {"colorant": "black"}, status=201)
     call("DELETE", "/printers/p1", status=204)
