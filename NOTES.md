@@ -1,20 +1,7 @@
 # Notes
 
 ## Open questions
-- **Is a cartridge still low after a dip that's taken back to 11–20%?** Not unless it was low before,
-  since it's to be as if the gauge had gone straight there. So 15, 15, 0, 0, 15, 15 frees its spare,
-  though a cartridge that's low otherwise stays so up to 20%.
-- **Does rule 9 reach back past a fall that was taken back?** Not today. Each fall is judged by its own
-  old level, so 100, 100, 0, 0, 95, 95, 0, 0, 100, 100 records a change, as it would without the
-  first dip.
-- **Should a false fall that isn't sudden lower the old level?** It does today. So 90, 90, then 80, 80,
-  90, 90 after some printing, and then 0, 0, 90, 90 records a change. In the simulated months, a gauge
-  that often dips by any amount gave a false change in most runs.
-- **Should a fall ever raise the estimate?** It can today, when a stuck gauge moves late and its new
-  level is counted from then. In 2 of 15 simulated runs, a printer that does 20 pages a day ran dry
-  while it awaited its order.
-
-REVIEWS.md has the cases, and some smaller questions.
+None.
 
 ## Rules that must always hold
 1. One spare cartridge is never promised to two printers.
@@ -53,6 +40,8 @@ REVIEWS.md has the cases, and some smaller questions.
 - After a sudden fall, two readings in a row above the believed level take it back, unless they show
   a change. The cartridge is then as if the gauge had gone straight from its old level to those two,
   and the pages printed meanwhile count.
+- Each fall is judged by its own old level, and not by that of an earlier one that was taken back. So
+  100, 100, 0, 0, 95, 95, 0, 0, 100, 100 records a change.
 - A level that would show a change if it were read twice doesn't help to take a fall back, whether it's
   the first or the second of the two. The higher of them is judged, by the pages printed when it was
   read. If the second reading gives the cartridge's own serial number, no level would show a change.
@@ -75,7 +64,8 @@ REVIEWS.md has the cases, and some smaller questions.
 - A change takes the promised spare out of the cupboard, or else a free one that fits, or else a fitting
   one from the printer that would be served last. That printer is then like any low one with no spare.
   A change with `"is_from_cupboard": false` takes none.
-- A cartridge was discarded early if it's estimated to have had more than 20% left.
+- A cartridge was discarded early if it's estimated to have had more than 20% left. One that last read
+  0 twice wasn't, even if that's because it was out of the printer.
 - A printer may have 24 changes in a day. A check-in that shows another gets 429.
 
 ## Forecasts
@@ -97,7 +87,7 @@ REVIEWS.md has the cases, and some smaller questions.
 - A promised spare doesn't move to a more urgent printer, which gets an order.
 - A cupboard isn't restocked for its own sake. Orders are only drafted for printers that are low.
 - An order is for one cartridge. A draft that's no longer needed is withdrawn, and a placed order that
-  isn't needed serves the next printer that it fits.
+  isn't needed serves the next printer that it fits. Withdrawn drafts stay in the list.
 - A draft may be delivered without being placed. Only a placed order can be canceled, and a new one is
   drafted if its printer still waits.
 - If a cartridge was fitted before its delivery was confirmed, staff have to write off the spare that

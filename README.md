@@ -83,12 +83,15 @@ mistakes below can't happen. A number is also believed after two readings in a r
   early discard. The estimate follows the gauge again after two true readings.
 - **A real change can be missed.** That happens if the old cartridge read over 70 or the new one reads
   under 80. It also happens if a nearly full cartridge suddenly fails, and the new one reads no higher
-  than it did, or if two false readings take back a sudden fall before the change. The estimate may then be
-  too low, and the cupboard lists a spare that's gone. Record the change with
+  than it did, or if two false readings take back a sudden fall before the change. The estimate may
+  then be too low, and the cupboard lists a spare that's gone. Record the change with
   `POST /printers/:id/replacements`.
 - **A false rise takes back a sudden fall that was real,** as when an empty cartridge is shaken. The
   estimate is too high, and its spare or order may be given up, until two readings are low again. If
   the print is fading, change the cartridge and record that.
+- **A level that looks like a new cartridge's holds a false fall in place.** The printer may be
+  `out_of_toner` until two lower readings in a row take the fall back. If its gauge keeps flicking that
+  high, start the estimate again as below.
 - **A false fall can stay.** One that isn't sudden, such as from 9 to 0, is never taken back. Nor is a
   sudden one, once the gauge has fallen further with use. The printer may then be `out_of_toner` with
   toner left, so look at its `reported_level` before you throw a cartridge out. To start the estimate
@@ -110,6 +113,10 @@ mistakes below can't happen. A number is also believed after two readings in a r
 - **A garbled counter can use up a cartridge,** if it rises by no more than 300 pages plus 2 a second.
   That's 2,100 pages in 15 minutes, and more after a silence. Start the estimate again as for a false
   fall. A real rise past that limit counts as none, so the estimate is too high until the gauge falls.
+- **A `down` that comes late or twice keeps work from a printer that's fine,** until its next recorded
+  `ready`, though it's shown as `ready` meanwhile. If that lasts, put its agent's clock right, or wait
+  out its limit of 24 changes. A `down` that's malformed is ignored, so the printer may get work for up
+  to 30 minutes more. Mend an agent that gets 400.
 - **Nothing shows where a cartridge came from.** A change that the readings show takes a spare off the
   books, even another printer's, which then gets an order. If the cartridge came from elsewhere, record
   the change with `"is_from_cupboard": false` as soon as it's fitted, before the agent's second reading.
@@ -130,6 +137,7 @@ mistakes below can't happen. A number is also believed after two readings in a r
   stays with its cartridge for as long as that waits.
 - The pages that a printer has printed never go down, the history is only added to, and buildings and
   models are never removed.
+- Once a printer is noted as having said `down`, only a recorded `ready` clears that.
 
 The first four are proved by showing that they hold of an empty store, and that each change keeps them
 (src/soundness.stet). Nothing checks data that was saved before these proofs, beyond the checks below.
@@ -139,36 +147,50 @@ The first four are proved by showing that they hold of an empty store, and that 
   Confirming any other order, such as one that's been delivered, is refused and changes nothing.
 
 **Proved of a check-in**
-- A counter never counts negative usage, or more pages than it rose by.
-- A reading that's no later than the last changes nothing.
-- Where both serial numbers are known, a reading shows a change just when they differ.
+- A well-formed `down` is noted, even if its reading is out of date or refused. Such a reading changes
+  nothing else.
+- A counter never counts negative usage, more pages than it rose by, or more than 300 plus 2 for each
+  second since the reading before.
+- A check-in that shows no change only gives a cartridge a serial number that two readings in a row
+  gave, skipping those with none.
+- Where the cartridge has a number and the reading gives one, it shows a change just when that's a new
+  number's second reading in a row.
 - Otherwise a change takes two readings of at least 80, both 30 above the believed level. With no
   serial number, two such readings always show one, if they're above any old level and an earlier level
   has been borne out.
 - A change is recorded for each cartridge whose reading shows one, and for no other. A spare only
   leaves the cupboard with a recorded change.
+- Each change takes a spare that fits from its building, unless none is left there. So does one that
+  staff record, if it's from the cupboard, and otherwise it takes none.
+- Wrong serial numbers record no change and take no spare, over any number of check-ins, as long as the
+  same one never comes twice in a row. That's for a cartridge whose number is known and was the last
+  one given, while every check-in gives a number.
 - Stray levels record no change and take no spare, over any number of check-ins. The gauge may stick or
   fall, and be wrong by any amount, as long as it's never wrong twice in a row.
 - Nor do dips, if nothing has been printed since the old level was first read. The gauge may fall 10
   or more under that level and return to it any number of times, and then stop anywhere short of it.
 
-These are about check-ins that are accepted, and don't say that every real change is seen. The last two
-(src/gauge_proofs.stet) follow a cartridge with no serial number, whose level is in every check-in. It
-starts from a true reading with no false fall believed, and no other request comes between.
+All but the first are about check-ins that are accepted, and they don't say that every real change is
+seen. The last three (src/gauge_proofs.stet) suppose that no other request comes between. The last two
+follow a cartridge whose level is in every check-in, with no serial number. It starts from a true
+reading with no false fall believed.
 
 **Proved of one cartridge's estimate**
 - A stray first reading, followed by two true ones, shows no change.
 - The estimated percent left is never above the level that's believed. Neither it nor the pages left
   are lower than if a full cartridge gave a quarter of its rated pages.
-- When a steady gauge falls suddenly for two readings, two above that which aren't a change leave the
-  estimate exactly as if it had gone straight to them.
+- When a steady gauge falls suddenly for two readings, two above that leave the estimate exactly as if
+  it had gone straight to them, unless the higher would show a change if it were read twice.
+- If a steady gauge is about to show a change with no serial number, one lower stray level just before
+  that doesn't hide it. Unless the stray helps to show the change, it leaves the old cartridge as it was.
 - Taking a fall back never leaves a cartridge above its old level.
 
 **Proved of an instruction**
 - A redirect only names another printer in the same building that has every paper size of the first,
   and color if the first has it.
-- That printer's last recorded reading says `ready`, and is at most 30 minutes old by its `read_at`.
-  None of its cartridges last read 0, or is estimated at 0% or 0 pages. It isn't told to redirect too.
+- That printer's last recorded reading says `ready`, and is at most 30 minutes old by its `read_at`. It
+  hasn't been noted as `down` since. None of its cartridges last read 0, or is estimated at 0% or 0
+  pages. It isn't told to redirect too.
 - A printer is told to redirect or economize if a cartridge is at 0%, or if it awaits an order that's
   overdue or that it isn't forecast to outlast.
 - If its `reason` is `out_of_toner`, `nearly_out` or `down`, it's redirected whenever there's such a
@@ -188,10 +210,14 @@ The proofs take the store's own code on trust, and say nothing of a request that
   show anything at all, no more than one cartridge for each printer is ever in stock or on its way.
 - That each counter is charged to the right cartridges, and that one which drops out and comes back
   isn't counted twice.
-- Which serial number is remembered for a cartridge, and that a sound check-in is accepted.
+- That one wrong serial number records no change when it's a cartridge's first, or among readings that
+  give none. That a cartridge does get its number, and which pages, levels and number a new one starts
+  with.
+- Which check-ins count as malformed, and that a sound one is accepted.
+- That a level which looks new doesn't take a fall back when it's the first of the two readings.
 - That dips with pages printed meanwhile record no change. That longer dips, and several falls in a
   row, are taken back too, and that the need for a spare and the instruction follow.
-- That the most urgent printer is served first, and which spare a change takes.
+- That the most urgent printer is served first, and which of the fitting spares a change takes.
 - That a printer that's down or nearly out is given that reason, that one with nothing wrong is left
   alone, and which of several neighbors it gets.
 - Crashes, retries and requests at the same time, and that each reply shows what's stored.

@@ -19,8 +19,9 @@ that checks in every 15 minutes. A number in brackets is its counter, or the pag
    `economy`. It then reports `down`. NOTES.md says that it economizes unless it's only down, but it
    was told `normal`.
 
-### For the owner to decide
-Each of these follows the rules as they're written, and could hurt a user.
+### Put to the owner, and since settled
+Each of these followed the rules as they were then written, and could hurt a user. The owner changed
+the rules for the first seven rows, and kept everything else as it is. NOTES.md has today's rules.
 
 | What happens | Seen with | The alternative |
 |-|-|-|
@@ -37,7 +38,7 @@ Each of these follows the rules as they're written, and could hurt a user.
 | A gauge that flaps adds a withdrawn order each time, without limit | 50, 50, 0, 0, five times, with no spare | Reuse or remove withdrawn drafts |
 
 The gaps that the author named all happen as README.md and NOTES.md say. They follow from the rules
-that the owner set for readings, so they're the owner's to decide too.
+that the owner set for readings, and the owner has kept them.
 
 | What happens | Seen with |
 |-|-|
