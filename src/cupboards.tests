@@ -180,7 +180,8 @@ test "when three printers are changed at once, each promised spare is taken once
   with_office(() => {
     _ = (add_spare("K1-XL"), add_spare("K1-XL"), add_at("p", 5), add_at("q", 8))
     agents = [add_at("r0", 30), add_at("r1", 30), add_at("r2", 30)]
-    _ = simulate(only: [], () => tasks.map_index(3, i => settle_at(agents[i], 100)))
+    for agent in agents { _ = check_in(agent, 100) }
+    _ = simulate(only: [], () => tasks.map_index(3, i => check_in(agents[i], 100)))
     expect spares().int_at("items.size") == 0 and spare_last_fitted() == "null"
     expect office.orders("draft").int_at("items.size") == 2
   })
