@@ -1,7 +1,9 @@
 # Notes
 
 ## Open questions
-None.
+- Should a low printer await the placed order that's expected soonest? It takes the oldest that's free,
+  and keeps it while it waits. So if that purchase is late, it economizes even though another is due in
+  time. Whichever is delivered first still goes to it.
 
 ## Rules that must always hold
 1. One spare cartridge is never promised to two printers.
@@ -19,6 +21,12 @@ None.
 11. A printer that has said `down` gets no work until it's recorded as `ready`.
 12. After a change from the cupboard, the cupboard has one spare fewer if it had any that fits.
 13. One wrong serial number never records a change or takes a spare.
+14. A reserve's drafts always equal its shortfall, and it never keeps a spare or a placed order from a
+    low printer.
+15. On each line of a purchase, `ordered` never changes, and equals `delivered` plus `canceled` plus
+    `outstanding`.
+16. A purchase puts exactly as many spares in the cupboard as it shows delivered, and one delivery note
+    never counts twice.
 
 ## Readings
 - A reading whose `read_at` isn't later than the last one's is answered, but not recorded.
@@ -85,13 +93,31 @@ None.
 - A free spare goes to the printer with the fewest days left, then the lowest level, and then the first
   id. That's so for a delivery too, whoever it was ordered for.
 - A promised spare doesn't move to a more urgent printer, which gets an order.
-- A cupboard isn't restocked for its own sake. Orders are only drafted for printers that are low.
+- Orders are only drafted for printers that are low, and for reserves.
 - An order is for one cartridge. A draft that's no longer needed is withdrawn, and a placed order that
   isn't needed serves the next printer that it fits. Withdrawn drafts stay in the list.
 - A draft may be delivered without being placed. Only a placed order can be canceled, and a new one is
-  drafted if its printer still waits.
+  drafted if its printer or the reserve still needs it.
 - If a cartridge was fitted before its delivery was confirmed, staff have to write off the spare that
   the delivery adds.
+
+## Reserves
+- A model's *shortfall* is its reserve, less its free spares and its placed orders that nobody awaits,
+  and never under 0. Only that very model counts, even if another fits the same printers.
+- No printer awaits a reserve's draft, and surplus ones are withdrawn newest first. A low printer takes
+  the reserve's spares and placed orders like any others, and otherwise gets a draft of its own.
+
+## Purchases
+- A line places its model's drafts: first those that printers await, in the order that they'd be served,
+  and then the reserve's, oldest first. Any more become new placed orders.
+- A delivery takes each model's outstanding orders oldest first, by when they were drafted.
+- Each request is all or nothing, and spares and orders are only shared out after all its lines.
+- A purchase shows its lines in the order that they were sent. It counts an order that's delivered or
+  canceled alone.
+- A reference stays used once its purchase is closed. A refused request uses up no reference or note.
+- A malformed request gets 400 before any 409. A delivery then gets `note_taken`, `wrong_status` or
+  `too_many`, in that order. A known model that the purchase doesn't have is `too_many`.
+- A `PATCH` has to give `expected_at`. Orders that are already closed keep their old one.
 
 ## Steering
 - A printer's paper and color needs are all that it can do. A neighbor needs every one of its paper
@@ -107,6 +133,8 @@ None.
 
 ## Limits
 - All staff may manage every building.
-- A building may have 1,000 printers, and staff may stock its cupboard up to 10,000 spares.
+- A building may have 1,000 printers, and staff may stock its cupboard up to 10,000 spares. A delivery
+  is never refused for lack of room.
+- A purchase or a delivery may have 1,000 cartridges, and a body of 256 KiB. Other bodies may have 64 KiB.
 - Buildings and models can't be removed, and a model's colorant can't be changed.
 - To move a printer to another building, or change its models, retire it and register it again.
