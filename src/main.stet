@@ -18,6 +18,7 @@ import ./models
 import ./orders
 import ./replacements
 import ./state { database }
+import ./stock
 
 fn add_routes(edit router: http.Router<Text>) {
   buildings.add_routes(edit router)
@@ -25,6 +26,7 @@ fn add_routes(edit router: http.Router<Text>) {
   fleet.add_routes(edit router)
   agents.add_routes(edit router)
   cupboards.add_routes(edit router)
+  stock.add_routes(edit router)
   orders.add_routes(edit router)
   replacements.add_routes(edit router)
   router.health("/healthz", () => true)

@@ -35,8 +35,9 @@ pub spec fn Spare.is_free_in(self, building: Str, models: [Text]) -> Bool {
 
 pub data SpareIndexes {
   building: store.Index<Text>,
-  free: store.Index<(Text, Text)>,  // by building and model
-  promised_in: store.Index<Text>,   // by building
+  free: store.Index<(Text, Text)>,      // by building and model
+  promised: store.Index<(Text, Text)>,  // by building and model
+  promised_in: store.Index<Text>,       // by building
   promised_to: store.Index<(Text, Text)>,
 }
 
@@ -44,6 +45,7 @@ pub SpareIndexes is store.Indexes<Text, Spare> {
   fn add_keys(edit self, _id: Text, spare: Spare) {
     @building.add(spare.building)
     if spare.promised_to is some(slot) {
+      @promised.add((spare.building, spare.model))
       @promised_in.add(spare.building)
       @promised_to.add_unique(slot.key())
     } else {
@@ -54,9 +56,10 @@ pub SpareIndexes is store.Indexes<Text, Spare> {
 
 pub data OrderIndexes {
   building: store.Index<Text>,
-  status: store.Index<(Text, Text)>,  // by building and status
-  free: store.Index<(Text, Text)>,    // by building and model
-  awaited_in: store.Index<Text>,      // by building
+  status: store.Index<(Text, Text)>,      // by building and status
+  open: store.Index<(Text, Text, Text)>,  // by building, model and status
+  free: store.Index<(Text, Text)>,        // by building and model
+  awaited_in: store.Index<Text>,          // by building
   awaited_by: store.Index<(Text, Text)>,
 }
 
@@ -64,6 +67,7 @@ pub OrderIndexes is store.Indexes<Text, Order> {
   fn add_keys(edit self, _id: Text, order: Order) {
     @building.add(order.building)
     @status.add((order.building, order.status.name))
+    if order.status.is_open() { @open.add((order.building, order.model, order.status.name)) }
     if order.awaited_by is some(slot) {
       @awaited_in.add(order.building)
       @awaited_by.add_unique(slot.key())  // So no slot can have two open orders.
