@@ -1,7 +1,7 @@
 import tasks
-import server/scenarios { TestClient, day, move_clock }
+import server/scenarios { day, move_clock }
 import ./office {
-  Kind, add_agent, add_spare, black, check_in, settle_at, spares, staff, with_office,
+  Kind, add_agent, add_at, add_spare, black, check_in, settle_at, spares, staff, with_office,
 }
 
 with scenarios
@@ -103,13 +103,6 @@ test "spares need a known building and model" {
 }
 
 // ## A spare that was promised to another printer
-
-// Registers a printer whose model is rated for 3000 pages, and has it settle at the level.
-fn add_at(id: Str, level: Int) -> TestClient {
-  agent = add_agent(id, Kind { models: ["K1-XL"] })
-  _ = settle_at(agent, level)
-  agent
-}
 
 fn record_change(id: Str, is_from_cupboard: Bool = true) {
   body = json.object().put("colorant", "black").put("is_from_cupboard", is_from_cupboard).finish()

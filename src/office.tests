@@ -112,3 +112,38 @@ pub fn move_order(printer: Str, step: Str) -> Reply {
   id = staff().get("/printers/{printer}").text_at("cartridges.0.order")
   staff().post("/orders/{id}/{step}", "")
 }
+
+// The ids of the orders with this status, oldest first.
+pub fn order_ids(status: Str) -> List<Text> {
+  listed = orders(status)
+  List.filled_by(listed.int_at("items.size"), i => listed.text_at("items.{i}.id")).reversed()
+}
+
+// Registers a printer that only takes K1-XL, which is rated for 3000 pages, and has it settle at
+// the level.
+pub fn add_at(id: Str, level: Int) -> TestClient {
+  agent = add_agent(id, Kind { models: ["K1-XL"] })
+  _ = settle_at(agent, level)
+  agent
+}
+
+pub fn set_reserve(count: Int, model: Str = "K1-XL", building: Str = "north") -> Reply {
+  staff().put("/buildings/{building}/reserves/{model}", json.object().put("count", count).finish())
+}
+
+data Stock is json.Json {
+  model: Text,
+  reserve: Int,
+  free: Int,
+  promised: Int,
+  coming: Int,
+  to_buy: Int,
+}
+
+// Returns a model's reserve, free, promised, coming and to_buy.
+pub fn stock_of(model: Str = "K1-XL") -> [Int; 5] {
+  items = staff().get("/buildings/north/stock").json_at("items")
+  rows = json.decode<List<Stock>>(items) catch e { panic("{e}") }
+  row = rows.first_where(row => row.model == model) else return [0; 5]
+  [row.reserve, row.free, row.promised, row.coming, row.to_buy]
+}

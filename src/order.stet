@@ -19,11 +19,12 @@ claim every to: OrderStatus {
   not can_move(:delivered, to) and not can_move(:canceled, to) and not can_move(:withdrawn, to)
 }
 
+// If nobody awaits it, a draft is for the reserve, and a placed order is free for the next printer.
 pub data Order {
   building: Text,
   model: Text,
   status: OrderStatus = :draft,
-  awaited_by: SlotId?,  // A placed order that nobody awaits is free for the next printer.
+  awaited_by: SlotId?,
   drafted_at: Moment,
   expected_at: Moment? = none,  // set when it's placed
   closed_at: Moment? = none,

@@ -60,7 +60,7 @@ fn list(_: Staff, request: Request, id: Id, wanted: Wanted) -> Response {
 }
 
 fn order_to_move(state: State, id: Str, to: OrderStatus) -> Order {
-  order = error.found(state.orders.get(id))
+  order = state.order(id)
   if not can_move(order.status, to) {
     fail error.conflict("That order's status is {order.status}.", code: "wrong_status")
   }
@@ -74,7 +74,10 @@ fn place(caller: Staff, request: Request, id: Str) -> Response {
     order.status = :placed
     order.expected_at = tx.now + 24h * state.lead_days(order.building)
     state.orders.put(id, order)
-    http.json_of(200, view(id, order))
+
+    // A reserve's draft is now free for any printer. Another stays with the one that awaits it.
+    if order.awaited_by is none { planning.plan(edit state, edit tx, order.building) }
+    http.json_of(200, view(id, state.order(id)))
   })
 }
 

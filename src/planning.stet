@@ -1,11 +1,12 @@
-// Matches a building's spares and orders to the cartridges that are running low. It works from
-// the stored state and not from what just happened, so running it again changes nothing.
+// Matches a building's spares and orders to the cartridges that are running low, and then to its
+// reserves. It works from the stored state and not from what just happened, so running it again
+// changes nothing.
 part planning_terms
 
 import server/saved_state { Tx }
 import ./order { Order }
 import ./printer { Colorant, Printer, SlotId, has_one_of_each }
-import ./state { State }
+import ./state { Reserve, State }
 
 // A cartridge that's running low, and the models that could replace it.
 data Need { slot: SlotId, models: List<Text>, urgency: Urgency }
@@ -38,6 +39,22 @@ pub fn plan(edit state: State, edit tx: Tx, building: Str) {
   prove if is_ready { orders_are_ready(state, building) }
   cover_with_orders(edit state, edit tx, building, needs)
   prove if is_ready { state.needs_are_met(none) }
+
+  // The reserves come last, so they only count what no printer needs.
+  for (_, model) in state.reserves.all().under(building).keys() {
+    draft_shortfall(edit state, edit tx, building, model)
+  }
+}
+
+pub fn set_reserve(edit state: State, edit tx: Tx, building: Str, model: Str, count: Reserve) {
+  // A reserve of 0 has no row, so that `plan` doesn't visit it.
+  if count == 0 {
+    state.reserves.remove((building, model))
+  } else {
+    state.reserves.put((building, model), count)
+  }
+
+  draft_shortfall(edit state, edit tx, building, model)
 }
 
 // Of the promised spares of these models, returns the one whose printer would be served last.
@@ -268,5 +285,24 @@ fn cover_with_order(edit state: State, edit tx: Tx, building: Str, need: Need) {
   } else if current is none {
     draft = Order { building, model: need.models[0], awaited_by: need.slot, drafted_at: tx.now }
     state.orders.insert(tx.new_id(), draft)
+  }
+}
+
+// Leaves the reserve with one draft for each cartridge that it's short of.
+fn draft_shortfall(edit state: State, edit tx: Tx, building: Str, model: Str) {
+  shortfall = state.shortfall(building, model)
+  while state.reserve_drafts(building, model) > shortfall {
+    newest =
+      state.orders.all_with_key(it => it.for_reserve, (building, model)).reversed().limit(1).keys()
+    _ = state.orders.update(newest[0], row => row.close(:withdrawn, tx.now))
+  }
+
+  while state.reserve_drafts(building, model) < shortfall {
+    state.orders.insert(tx.new_id(), Order {
+      building,
+      model,
+      awaited_by: none,
+      drafted_at: tx.now,
+    })
   }
 }

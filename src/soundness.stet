@@ -122,16 +122,12 @@ pub spec fn State.lacks_order(self, slot: SlotId) -> Bool {
   every id: Text { @awaiter_of(id) != slot }
 }
 
-// Every draft is awaited. An order that's awaited is open, and fits as a promised spare does.
+// An order that's awaited is open, and fits as a promised spare does.
 pub spec fn State.orders_fit(self) -> Bool {
   every id: Text {
-    if @orders.row(id) is some(order) {
-      if order.awaited_by is some(slot) {
-        order.status is :draft | :placed
-          and (@printers.row(slot.printer) is none or @takes(slot, order.building, order.model))
-      } else {
-        order.status != :draft
-      }
+    if @orders.row(id) is some(order) and order.awaited_by is some(slot) {
+      order.status is :draft | :placed
+        and (@printers.row(slot.printer) is none or @takes(slot, order.building, order.model))
     }
   }
 }

@@ -12,6 +12,9 @@ pub type LeadDays = Int where 0 <= it <= 365
 // `lead_days` is how long an order takes to arrive once it's placed.
 pub data Building { lead_days: LeadDays }
 
+// How many cartridges of one model a building keeps beyond what its low printers need.
+pub type Reserve = Int where 0 <= it <= 100
+
 pub data PrinterIndexes {
   building: store.Index<Text>,
   low_in: store.Index<Text>,  // by building, if any of its cartridges is low
@@ -56,10 +59,11 @@ pub SpareIndexes is store.Indexes<Text, Spare> {
 
 pub data OrderIndexes {
   building: store.Index<Text>,
-  status: store.Index<(Text, Text)>,      // by building and status
-  open: store.Index<(Text, Text, Text)>,  // by building, model and status
-  free: store.Index<(Text, Text)>,        // by building and model
-  awaited_in: store.Index<Text>,          // by building
+  status: store.Index<(Text, Text)>,       // by building and status
+  open: store.Index<(Text, Text, Text)>,   // by building, model and status
+  free: store.Index<(Text, Text)>,         // by building and model
+  for_reserve: store.Index<(Text, Text)>,  // by building and model
+  awaited_in: store.Index<Text>,           // by building
   awaited_by: store.Index<(Text, Text)>,
 }
 
@@ -73,6 +77,8 @@ pub OrderIndexes is store.Indexes<Text, Order> {
       @awaited_by.add_unique(slot.key())  // So no slot can have two open orders.
     } else if order.status == :placed {
       @free.add((order.building, order.model))
+    } else if order.status == :draft {
+      @for_reserve.add((order.building, order.model))
     }
   }
 }
@@ -102,6 +108,7 @@ pub type State {
   pub orders: store.Table<Text, Order, store.InMemory, OrderIndexes> = store.Table(),
   pub replacements: store.Table<Text, Replacement, store.InMemory, ReplacementIndexes> =
     store.Table(),
+  pub reserves: store.Table<(Text, Text), Reserve> = store.Table(),  // by building and model
 }
 
 pub State is store.Tables
@@ -112,6 +119,7 @@ pub const database = saved_state.Database<State>.new()
 pub fn State.building(self, id: Str) -> Building { error.found(@buildings.get(id)) }
 pub fn State.printer(self, id: Str) -> Printer { error.found(@printers.get(id)) }
 pub fn State.spare(self, id: Str) -> Spare { error.found(@spares.get(id)) }
+pub fn State.order(self, id: Str) -> Order { error.found(@orders.get(id)) }
 
 // For a building that's named in another row.
 pub fn State.lead_days(self, building: Str) -> LeadDays {
@@ -187,6 +195,25 @@ pub fn State.free_order(self, building: Str, models: [Text]) -> Text? {
   none
 }
 
+pub fn State.reserve(self, building: Str, model: Str) -> Reserve {
+  @reserves.get((building, model)) else 0
+}
+
+// How many more would have to be bought to fill the reserve.
+pub fn State.shortfall(self, building: Str, model: Str) -> Int {
+  free_spares = @spares.count_by(it => it.free, (building, model))
+  free_orders = @orders.count_by(it => it.free, (building, model))
+  max(@reserve(building, model) - free_spares - free_orders, 0)
+}
+
+pub fn State.reserve_drafts(self, building: Str, model: Str) -> Int {
+  @orders.count_by(it => it.for_reserve, (building, model))
+}
+
+fn State.drafts_match_shortfall(self, building: Str, model: Str) -> Bool {
+  @reserve_drafts(building, model) == @shortfall(building, model)
+}
+
 // Whether this slot is in the building, and takes the model.
 fn State.fits(self, slot: SlotId, building: Str, model: Str) -> Bool {
   claim result == @takes(slot, building, model)
@@ -210,7 +237,7 @@ fn State.has_free_order_for(self, slot: SlotId) -> Bool {
 pub State is saved_state.Stored {
   fn rules(before: State, after: State, edit tx: Tx) {
     // A new table won't compile until it's listed here.
-    State { buildings, models, printers, spares, orders, replacements } = after
+    State { buildings, models, printers, spares, orders, replacements, reserves } = after
 
     buildings_stay = buildings.all_changes(before.buildings, (_, _, now) => now is not none)
     kept_buildings_stay = tx.keeps_rule("a building is never removed", buildings_stay)
@@ -279,11 +306,14 @@ pub State is saved_state.Stored {
 
     orders_needed = orders.all_changes(before.orders, (_, _, now) => {
       order = now else return true
-      slot = order.awaited_by else return order.status != :draft
+      slot = order.awaited_by else return true
       after.is_waiting(slot) and after.fits(slot, order.building, order.model)
     })
 
-    tx.guard_rule("an order is only for a printer that's waiting, and that it fits", orders_needed)
+    tx.guard_rule(
+      "an order is only awaited by a printer that's waiting, and that it fits",
+      orders_needed,
+    )
 
     // A placed order that its printer has stopped waiting for is still coming.
     drafts_needed = orders.all_changes(before.orders, (_, _, now) => {
@@ -292,6 +322,23 @@ pub State is saved_state.Stored {
     })
 
     tx.guard_rule("nothing is drafted while a placed order that fits is free", drafts_needed)
+
+    reserves_match = reserves.all_changes(before.reserves, (key, _, _) => {
+      after.drafts_match_shortfall(key.0, key.1)
+    })
+
+    spares_match = spares.all_changes(before.spares, (_, was, now) => {
+      spare = now else was else return true
+      after.drafts_match_shortfall(spare.building, spare.model)
+    })
+
+    orders_match = orders.all_changes(before.orders, (_, _, now) => {
+      order = now else return true
+      after.drafts_match_shortfall(order.building, order.model)
+    })
+
+    shortfalls_drafted = reserves_match and spares_match and orders_match
+    tx.guard_rule("a reserve's drafts equal its shortfall", shortfalls_drafted)
 
     history_stays = replacements.all_old_rows(before.replacements, _ => false)
     kept_history_stays =

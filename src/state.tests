@@ -137,3 +137,24 @@ test "an order can't be drafted while a placed one that fits is awaited by nobod
   expect broken
     == if is_duplicate { "nothing is drafted while a placed order that fits is free" } else { "" }
 }
+
+test "a reserve can't be left with more or fewer drafts than it's short of" {
+  (draft, spare) =
+    (Order { ..draft_for(""), awaited_by: none }, Spare { building: "north", model: "K1" })
+  var before = starting_state()
+  before.reserves.put(("north", "K1"), 2)
+  before.spares.put("s2", spare)
+  before.orders.put("o2", draft)
+
+  rule = "a reserve's drafts equal its shortfall"
+  expect broken_from(before, state => state.reserves.put(("north", "K1"), each(1, 3))) == rule
+  expect broken_from(before, state => state.reserves.remove(("north", "K1"))) == rule
+  expect broken_from(before, state => state.spares.put("s3", spare)) == rule
+  expect broken_from(before, state => state.spares.remove("s2")) == rule
+  expect broken_from(before, state => state.orders.put("o3", draft)) == rule
+  expect broken_from(before, state => state.orders.put("o2", Order { ..draft, status: :withdrawn }))
+    == rule
+  expect broken_from(before, state => state.orders.put("o2", Order { ..draft, status: :placed }))
+    == ""
+  expect save_order("o2", draft) == rule
+}
