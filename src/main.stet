@@ -16,6 +16,7 @@ import ./cupboards
 import ./fleet
 import ./models
 import ./orders
+import ./purchases
 import ./replacements
 import ./state { database }
 import ./stock
@@ -28,6 +29,7 @@ fn add_routes(edit router: http.Router<Text>) {
   cupboards.add_routes(edit router)
   stock.add_routes(edit router)
   orders.add_routes(edit router)
+  purchases.add_routes(edit router)
   replacements.add_routes(edit router)
   router.health("/healthz", () => true)
 }

@@ -31,10 +31,14 @@ fn set_up_printer(name: Str) -> Customer {
   _ = (settle_at(agent, 100), settle_at(agent, 5))
   _ = office.add_spare("K2", name)
   add_color_printer(name)
+  _ = office.set_reserve(2, "K1", name)
+  _ = office.buy(name, [("K1", 2), ("K2", 2)], name)
   Customer {
     people: [agent],
     staff: [staff()],
-    staff_only: ["/buildings/*", "/models/*", "/printers/*", "/spares/*", "/orders/*"],
+    staff_only: [
+      "/buildings/*", "/models/*", "/printers/*", "/spares/*", "/orders/*", "/purchases/*",
+    ],
   }
 }
 

@@ -147,3 +147,21 @@ pub fn stock_of(model: Str = "K1-XL") -> [Int; 5] {
   row = rows.first_where(row => row.model == model) else return [0; 5]
   [row.reserve, row.free, row.promised, row.coming, row.to_buy]
 }
+
+data Line is json.Json { model: Text, count: Int }
+
+// Starts a body with a line for each model and count.
+pub fn lines_of(counts: [(Text, Int)]) -> json.Writer {
+  json.object().put("lines", counts.map(((model, count)) => Line { model, count }))
+}
+
+pub fn buy(
+  reference: Str,
+  counts: [(Text, Int)],
+  building: Str = "north",
+  expected_at: Moment? = none,
+) -> Reply {
+  var body = lines_of(counts).put("reference", reference)
+  if expected_at is some(at) { body = body.put("expected_at", at) }
+  staff().post("/buildings/{building}/purchases", body.finish())
+}

@@ -1,4 +1,5 @@
-// An order for one cartridge. The service drafts it, and staff take it from there.
+// An order for one cartridge. The service drafts it or a purchase adds it, and staff take it from
+// there.
 import json { Json }
 import ./printer { SlotId }
 
@@ -28,10 +29,19 @@ pub data Order {
   drafted_at: Moment,
   expected_at: Moment? = none,  // set when it's placed
   closed_at: Moment? = none,
+  purchase: Text? = none,  // the id of the one that placed it
 }
 
 pub spec fn Order.is_free_in(self, building: Str, models: [Text]) -> Bool {
   @status == :placed and @awaited_by is none and @building == building and models.has(@model)
+}
+
+pub fn Order.first_status(self) -> OrderStatus {
+  if @purchase is none { :draft } else { :placed }
+}
+
+pub fn Order.placed_on(self, purchase: Str, expected_at: Moment) -> Order {
+  Order { ..self, status: :placed, expected_at, purchase }
 }
 
 pub fn Order.close(edit self, status: OrderStatus, now: Moment) {

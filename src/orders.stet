@@ -27,6 +27,7 @@ data OrderView {
   drafted_at: Moment,
   expected_at: Moment?,
   closed_at: Moment?,
+  purchase: Text?,
 }
 
 OrderView is Json { writes_null = true }
@@ -40,6 +41,7 @@ fn view(id: Str, order: Order) -> OrderView {
     drafted_at: order.drafted_at,
     expected_at: order.expected_at,
     closed_at: order.closed_at,
+    purchase: order.purchase,
   }
 }
 

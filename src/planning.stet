@@ -57,6 +57,11 @@ pub fn set_reserve(edit state: State, edit tx: Tx, building: Str, model: Str, co
   draft_shortfall(edit state, edit tx, building, model)
 }
 
+// Returns the building's low cartridges, in the order that they'd be served.
+pub fn serving_order(state: State, building: Str) -> List<SlotId> {
+  needs_in(state, building).map(need => need.slot)
+}
+
 // Of the promised spares of these models, returns the one whose printer would be served last.
 pub fn least_urgent_spare(state: State, building: Str, models: [Text]) -> Text? {
   claim if result is some(id) and state.promises_fit() {

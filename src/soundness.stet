@@ -169,12 +169,13 @@ pub spec fn State.lacks_free_order(self, slot: SlotId) -> Bool {
   }
 }
 
-// An order starts as a draft and only moves forward. While it's open, it stays with a cartridge
-// that still waits.
+// An order starts as a draft, or placed if a purchase adds it, and only moves forward. While it's
+// open, it stays with a cartridge that still waits.
 pub spec fn State.keeps_orders_of(self, before: State) -> Bool {
   every id: Text {
     match (before.orders.row(id), @orders.row(id)) {
-      (none, now) => now is none or now?.status == :draft
+      (none, now) =>
+        now is none or now?.status == (if now?.purchase is none { :draft } else { :placed })
       (some(_), none) => false
       (some(was), some(now)) => (now.status == was.status or can_move(was.status, now.status))
         and if was.awaited_by is some(slot) and now.status is :draft | :placed and @waits(slot) {

@@ -4,8 +4,9 @@ part soundness
 import error
 import server/saved_state { Tx }
 import server/store
-import ./order { Order, can_move }
+import ./order { Order, OrderStatus, can_move }
 import ./printer { Model, Printer, Removed, SlotId, has_one_of_each }
+import ./purchase { Purchase }
 
 pub type LeadDays = Int where 0 <= it <= 365
 
@@ -65,6 +66,8 @@ pub data OrderIndexes {
   for_reserve: store.Index<(Text, Text)>,  // by building and model
   awaited_in: store.Index<Text>,           // by building
   awaited_by: store.Index<(Text, Text)>,
+  line: store.Index<(Text, Text, Text)>,  // by purchase, model and status
+  outstanding_on: store.Index<Text>,      // by purchase
 }
 
 pub OrderIndexes is store.Indexes<Text, Order> {
@@ -80,6 +83,23 @@ pub OrderIndexes is store.Indexes<Text, Order> {
     } else if order.status == :draft {
       @for_reserve.add((order.building, order.model))
     }
+
+    if order.purchase is some(purchase) {
+      @line.add((purchase, order.model, order.status.name))
+      if order.status == :placed { @outstanding_on.add(purchase) }
+    }
+  }
+}
+
+pub data PurchaseIndexes {
+  building: store.Index<Text>,
+  reference: store.Index<(Text, Text)>,  // by building and reference
+}
+
+pub PurchaseIndexes is store.Indexes<Text, Purchase> {
+  fn add_keys(edit self, _id: Text, purchase: Purchase) {
+    @building.add(purchase.building)
+    @reference.add_unique((purchase.building, purchase.reference))
   }
 }
 
@@ -109,6 +129,7 @@ pub type State {
   pub replacements: store.Table<Text, Replacement, store.InMemory, ReplacementIndexes> =
     store.Table(),
   pub reserves: store.Table<(Text, Text), Reserve> = store.Table(),  // by building and model
+  pub purchases: store.Table<Text, Purchase, store.InMemory, PurchaseIndexes> = store.Table(),
 }
 
 pub State is store.Tables
@@ -120,6 +141,7 @@ pub fn State.building(self, id: Str) -> Building { error.found(@buildings.get(id
 pub fn State.printer(self, id: Str) -> Printer { error.found(@printers.get(id)) }
 pub fn State.spare(self, id: Str) -> Spare { error.found(@spares.get(id)) }
 pub fn State.order(self, id: Str) -> Order { error.found(@orders.get(id)) }
+pub fn State.purchase(self, id: Str) -> Purchase { error.found(@purchases.get(id)) }
 
 // For a building that's named in another row.
 pub fn State.lead_days(self, building: Str) -> LeadDays {
@@ -214,6 +236,24 @@ fn State.drafts_match_shortfall(self, building: Str, model: Str) -> Bool {
   @reserve_drafts(building, model) == @shortfall(building, model)
 }
 
+// How many of a purchase's orders of this model have the status.
+pub fn State.count_on(self, purchase: Str, model: Str, status: OrderStatus) -> Int {
+  @orders.count_by(it => it.line, (purchase, model, status.name))
+}
+
+// Whether the purchase is open.
+pub fn State.has_outstanding(self, purchase: Str) -> Bool {
+  @orders.count_by(it => it.outstanding_on, purchase) > 0
+}
+
+fn State.line_adds_up(self, purchase: Str, model: Str) -> Bool {
+  ordered = @purchases.read(purchase, row => row.ordered.get(model) else 0) else 0
+  ordered
+    == @count_on(purchase, model, :delivered)
+      + @count_on(purchase, model, :canceled)
+      + @count_on(purchase, model, :placed)
+}
+
 // Whether this slot is in the building, and takes the model.
 fn State.fits(self, slot: SlotId, building: Str, model: Str) -> Bool {
   claim result == @takes(slot, building, model)
@@ -237,7 +277,7 @@ fn State.has_free_order_for(self, slot: SlotId) -> Bool {
 pub State is saved_state.Stored {
   fn rules(before: State, after: State, edit tx: Tx) {
     // A new table won't compile until it's listed here.
-    State { buildings, models, printers, spares, orders, replacements, reserves } = after
+    State { buildings, models, printers, spares, orders, replacements, reserves, purchases } = after
 
     buildings_stay = buildings.all_changes(before.buildings, (_, _, now) => now is not none)
     kept_buildings_stay = tx.keeps_rule("a building is never removed", buildings_stay)
@@ -291,11 +331,14 @@ pub State is saved_state.Stored {
 
     in_sequence = orders.all_changes(before.orders, (_, was, now) => {
       order = now else return false
-      earlier = was?.status else return order.status == :draft
+      earlier = was?.status else return order.status == order.first_status()
       order.status == earlier or can_move(earlier, order.status)
     })
 
-    tx.guard_rule("an order starts as a draft, and only moves forward", in_sequence)
+    tx.guard_rule(
+      "an order starts as a draft or on a purchase, and only moves forward",
+      in_sequence,
+    )
 
     orders_stand = orders.all_changes(before.orders, (_, was, now) => {
       (slot, order) = (was?.awaited_by else return true, now else return true)
@@ -339,6 +382,30 @@ pub State is saved_state.Stored {
 
     shortfalls_drafted = reserves_match and spares_match and orders_match
     tx.guard_rule("a reserve's drafts equal its shortfall", shortfalls_drafted)
+
+    purchases_stand = purchases.all_changes(before.purchases, (_, was, now) => {
+      purchase = now else return false
+      earlier = was else return true
+      purchase == Purchase { ..earlier, expected_at: purchase.expected_at }
+    })
+
+    tx.guard_rule("a purchase stays as it was made, but for when it's expected", purchases_stand)
+
+    new_lines_add_up = purchases.all_changes(before.purchases, (id, _, now) => {
+      purchase = now else return true
+      purchase.ordered.all((model, _) => after.line_adds_up(id, model))
+    })
+
+    lines_still_add_up = orders.all_changes(before.orders, (_, was, now) => {
+      order = now else return true
+      if was?.purchase is some(id) and order.purchase != id { return false }
+      after.line_adds_up(order.purchase else return true, order.model)
+    })
+
+    tx.guard_rule(
+      "a purchase has one order for each cartridge",
+      new_lines_add_up and lines_still_add_up,
+    )
 
     history_stays = replacements.all_old_rows(before.replacements, _ => false)
     kept_history_stays =

@@ -2,6 +2,7 @@
 // would notice if a rule were weakened or removed.
 import ./meter { Counter }
 import ./printer { Heard, Status, slots_for }
+import ./purchase { Count }
 
 fn black_of(printer: Str) -> SlotId { SlotId { printer, colorant: :black } }
 
@@ -157,4 +158,49 @@ test "a reserve can't be left with more or fewer drafts than it's short of" {
   expect broken_from(before, state => state.orders.put("o2", Order { ..draft, status: :placed }))
     == ""
   expect save_order("o2", draft) == rule
+}
+
+// ## Purchases
+
+fn purchase_of(count: Count) -> Purchase {
+  ordered = Map.of_pairs<Text, Count>([("K1", count)])
+  Purchase { building: "north", reference: "PO", expected_at: Moment.epoch(), ordered }
+}
+
+fn order_on(purchase: Text?, status: OrderStatus = :placed) -> Order {
+  Order { ..draft_for(""), awaited_by: none, status, purchase }
+}
+
+// The purchase "b1" is of one cartridge, whose order is "o2".
+fn add_purchase(edit state: State) {
+  state.purchases.put("b1", purchase_of(1))
+  state.orders.put("o2", order_on("b1"))
+}
+
+fn broken_after_purchase(make_edit: fn(edit State)) -> Text {
+  var before = starting_state()
+  add_purchase(edit before)
+  broken_from(before, make_edit)
+}
+
+test "a purchase can't have more or fewer orders than it ordered" {
+  expect broken_by(add_purchase) == ""
+  expect save_order("o2", order_on(none)).contains("starts as a draft")
+
+  rule = "a purchase has one order for each cartridge"
+  expect broken_by(state => state.purchases.put("b1", purchase_of(1))) == rule
+  expect save_order("o2", order_on("b1")) == rule
+  expect broken_after_purchase(state => state.orders.put("o3", order_on("b1"))) == rule
+  expect broken_after_purchase(state => state.orders.put("o2", order_on(none))) == rule
+  expect broken_after_purchase(state => state.orders.put("o2", order_on("b1", :canceled))) == ""
+}
+
+test "a purchase can't be removed or edited, but for when it's expected" {
+  later = Purchase { ..purchase_of(1), expected_at: Moment.epoch() + 1h }
+  expect broken_after_purchase(state => state.purchases.put("b1", later)) == ""
+  expect broken_after_purchase(state => state.purchases.remove("b1")).contains("as it was made")
+  expect broken_after_purchase(state => {
+    state.purchases.put("b1", purchase_of(2))
+    state.orders.put("o3", order_on("b1"))
+  }).contains("as it was made")
 }

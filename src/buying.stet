@@ -1,0 +1,49 @@
+// What happens to the stored data when staff make a purchase.
+import error
+import server/saved_state { Tx }
+import ./order { Order }
+import ./planning
+import ./purchase { Purchase }
+import ./state { State }
+
+// Places one order for each cartridge, and returns the purchase's id.
+pub fn buy(edit state: State, edit tx: Tx, purchase: Purchase) -> Text {
+  id = tx.new_id()
+  if state.purchases.has_conflict(id, purchase) {
+    fail error.conflict("That building has used that reference.", code: "reference_taken")
+  }
+
+  state.purchases.insert(id, purchase)
+  place_awaited_drafts(edit state, id, purchase)
+  for model in purchase.ordered.keys() { fill_line(edit state, edit tx, id, purchase, model) }
+  planning.plan(edit state, edit tx, purchase.building)
+  id
+}
+
+fn place_awaited_drafts(edit state: State, id: Str, purchase: Purchase) {
+  for slot in planning.serving_order(state, purchase.building) {
+    (order_id, order) = state.order_for(slot) else continue
+    if order.status == :draft and has_room(state, id, purchase, order.model) {
+      state.orders.put(order_id, order.placed_on(id, purchase.expected_at))
+    }
+  }
+}
+
+// Places the reserve's drafts, oldest first, and then new orders.
+fn fill_line(edit state: State, edit tx: Tx, id: Str, purchase: Purchase, model: Str) {
+  building = purchase.building
+  while has_room(state, id, purchase, model) {
+    drafts = state.orders.all_with_key(it => it.for_reserve, (building, model)).limit(1).to_list()
+    if drafts.first() is some((order_id, draft)) {
+      state.orders.put(order_id, draft.placed_on(id, purchase.expected_at))
+    } else {
+      extra = Order { building, model, awaited_by: none, drafted_at: tx.now }
+      state.orders.insert(tx.new_id(), extra.placed_on(id, purchase.expected_at))
+    }
+  }
+}
+
+// Whether a new purchase has more of this model than it has placed orders for.
+fn has_room(state: State, id: Str, purchase: Purchase, model: Str) -> Bool {
+  purchase.ordered.get(model) is some(count) and state.count_on(id, model, :placed) < count
+}

@@ -1,0 +1,148 @@
+import json
+import tasks
+import server/scenarios { Reply, day, move_clock }
+import ./office {
+  add_agent, add_at, black, buy, lines_of, now, order_ids, orders, set_reserve, settle_at, staff,
+  stock_of, with_office,
+}
+
+with scenarios
+
+// Two black models, of which `add_at` gives a printer the first.
+const k = "K1-XL"
+const l = "K2"
+
+fn listed(filter: Str = "") -> List<Text> {
+  page = staff().get("/buildings/north/purchases?{filter}")
+  List.filled_by(page.int_at("items.size"), i => page.text_at("items.{i}.reference"))
+}
+
+// Leaves "PO 1" with p's order, and "PO 2" with q's, the reserve's two and two more.
+fn buy_for_two_printers() -> (Text, Text) {
+  _ = (set_reserve(2), add_at("q", 8), add_at("p", 5))
+  expect stock_of() == [2, 0, 0, 0, 4]
+  first = buy("PO 1", [(k, 1)]).text_at("id")
+  expect order_ids("placed").map(id => json.quote(id)) == [black("p", "order")]
+  (first, buy("PO 2", [(k, 5)]).text_at("id"))
+}
+
+test "a purchase places the most urgent printer's draft first, and adds orders past the drafts" {
+  with_office(() => {
+    (first, second) = buy_for_two_printers()
+    expect stock_of() == [2, 0, 0, 6, 0] and order_ids("").size == 6
+    for i, id in [second, second, first, second, second, second] {
+      expect orders().text_at("items.{i}.purchase") == id
+    }
+
+    again = buy("PO 1", [(k, 1)])
+    expect again.status() == 409 and again.text_at("error") == "reference_taken"
+    expect buy("PO 1", [(k, 1)], building: "south").status() == 201
+    for reference in ["po 1", "PO 1 "] { expect buy(reference, [(l, 1)]).status() == 201 }
+    expect stock_of() == [2, 0, 0, 6, 0]
+  })
+}
+
+test "a purchase places the reserve's drafts oldest first, after a printer's" {
+  with_office(() => {
+    _ = (set_reserve(3), add_at("p", 5))
+    drafts = order_ids("draft")
+    _ = buy("PO", [(k, 2)])
+    expect order_ids("placed") == [drafts[0], drafts[3]] and order_ids("") == drafts
+    expect orders("draft").json_at("items.0.purchase") == "null"
+  })
+}
+
+test "orders are only shared out after all of a purchase's lines" {
+  with_office(() => {
+    _ = (settle_at(add_agent("p"), 5), settle_at(add_agent("q"), 8))
+    drafted = black("p", "order")
+    _ = buy("PO", [(k, 1), ("K1", 1)])
+    expect black("p", "order") == drafted and order_ids("draft") == []
+    expect orders().text_at("items.0.model") == k
+    expect orders().text_at("items.0.awaited_by.printer") == "q"
+  })
+}
+
+test "a purchase is shown as it was made, and is overdue once its lead days have passed" {
+  with_office(() => {
+    began = now()
+    made = buy("PO", [(l, 2), (k, 1)])
+    path = "/purchases/{made.text_at("id")}"
+    expect made.status() == 201 and staff().get(path).body == made.body
+    expect made.json_at("lines")
+      == `[{"model":"K2","ordered":2,"delivered":0,"canceled":0,"outstanding":2},`
+        + `{"model":"K1-XL","ordered":1,"delivered":0,"canceled":0,"outstanding":1}]`
+    expect orders().json_at("items.0.expected_at") == made.json_at("expected_at")
+
+    move_clock(began + day * 5 - 1s - now())
+    expect staff().get(path).json_at("is_overdue") == "false"
+    move_clock(1m)
+    expect staff().get(path).json_at("is_overdue") == "true"
+    expect staff().get("/purchases/unknown").status() == 404
+  })
+}
+
+test "a purchase counts its orders that are delivered or canceled alone" {
+  with_office(() => {
+    path = "/purchases/{buy("PO", [(k, 2)], expected_at: now() - day).text_at("id")}"
+    ids = order_ids("placed")
+    _ = staff().post("/orders/{ids[0]}/deliver", "")
+    expect tally(staff().get(path)) == [2, 1, 0, 1] and listed("open=true") == ["PO"]
+
+    _ = staff().post("/orders/{ids[1]}/cancel", "")
+    closed = staff().get(path)
+    expect tally(closed) == [2, 1, 1, 0] and listed("open=true") == [] and listed() == ["PO"]
+    expect closed.json_at("is_open") == "false" and closed.json_at("is_overdue") == "false"
+  })
+}
+
+// Returns the first line's ordered, delivered, canceled and outstanding.
+fn tally(purchase: Reply) -> List<Int> {
+  ["ordered", "delivered", "canceled", "outstanding"].map(
+    field => purchase.int_at("lines.0.{field}")
+  )
+}
+
+test "a building's purchases are listed newest first, in pages" {
+  with_office(() => {
+    for reference in ["b", "c", "a"] { _ = buy(reference, [(k, 1)]) }
+    _ = buy("d", [(k, 1)], building: "south")
+    expect listed("limit=2") == ["a", "c"]
+    expect listed("from={staff().get("/buildings/north/purchases?limit=2").text_at("next")}")
+      == ["b"]
+    expect staff().get("/buildings/west/purchases").status() == 404
+  })
+}
+
+const bad_lines: List<List<(Text, Int)>> = [
+  [],
+  [(k, 1), (k, 1)],
+  [(k, 1), ("K9", 1)],
+  [(k, 2), (l, 0)],
+  [(k, 2), (l, -1)],
+  [(k, 600), (l, 401)],
+]
+
+test "a malformed purchase gets 400, and doesn't use up its reference" {
+  with_office(() => {
+    longest = "é".repeat(64)
+    for lines in bad_lines { expect buy(longest, lines).status() == 400 }
+    for reference in ["", "a".repeat(65)] { expect buy(reference, [(k, 1)]).status() == 400 }
+    for wait in [day * 365 + 1m, day * -365 - 1m] {
+      expect buy(longest, [(k, 1)], expected_at: now() + wait).status() == 400
+    }
+
+    expect buy(longest, [(k, 1)], building: "west").status() == 404
+    expect listed() == [] and order_ids("") == []
+    expect buy(longest, [(k, 600), (l, 400)], expected_at: now() + day * 365).status() == 201
+  })
+}
+
+test "whatever fails, a purchase that's sent several times is made once, and whole" {
+  with_office(() => {
+    _ = set_reserve(1)
+    _ = simulate(() => tasks.map_index(2, _ => buy("PO", [(k, 2), (l, 1)])))
+    _ = buy("PO", [(k, 2), (l, 1)])
+    expect listed() == ["PO"] and stock_of() == [1, 0, 0, 2, 0] and stock_of(l) == [0, 0, 0, 1, 0]
+  })
+}
