@@ -1,9 +1,10 @@
-// What happens to the stored data when staff make a purchase.
+// What happens to the stored data when staff make a purchase, and as it's delivered.
 import error
 import server/saved_state { Tx }
-import ./order { Order }
+import ./order { Order, OrderStatus }
+import ./orders
 import ./planning
-import ./purchase { Purchase }
+import ./purchase { Count, Delivery, Purchase }
 import ./state { State }
 
 // Places one order for each cartridge, and returns the purchase's id.
@@ -46,4 +47,37 @@ fn fill_line(edit state: State, edit tx: Tx, id: Str, purchase: Purchase, model:
 // Whether a new purchase has more of this model than it has placed orders for.
 fn has_room(state: State, id: Str, purchase: Purchase, model: Str) -> Bool {
   purchase.ordered.get(model) is some(count) and state.count_on(id, model, :placed) < count
+}
+
+// Delivers this many outstanding orders of each model. If it fails, the store undoes its edits.
+pub fn receive(edit state: State, edit tx: Tx, id: Str, note: Str, counts: Map<Text, Count>) {
+  if state.deliveries.has((id, note)) {
+    fail error.conflict("That delivery note has already been counted.", code: "note_taken")
+  }
+
+  purchase = open_purchase(state, id)
+  state.deliveries.insert((id, note), Delivery { at: tx.now })
+  for model, count in counts {
+    for _ in 0..count {
+      order_id = oldest_outstanding(state, id, model)
+        else fail error.conflict("That's more than is outstanding.", code: "too_many")
+      _ = orders.take_in(edit state, order_id, tx.now)
+    }
+  }
+
+  planning.plan(edit state, edit tx, purchase.building)
+}
+
+fn open_purchase(state: State, id: Str) -> Purchase {
+  purchase = state.purchase(id)
+  if not state.has_outstanding(id) {
+    fail error.conflict("That purchase is closed.", code: "wrong_status")
+  }
+
+  purchase
+}
+
+fn oldest_outstanding(state: State, id: Str, model: Str) -> Text? {
+  rows = state.orders.all_with_key(it => it.line, (id, model, OrderStatus.placed.name))
+  rows.limit(1).keys().first()
 }

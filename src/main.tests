@@ -32,7 +32,8 @@ fn set_up_printer(name: Str) -> Customer {
   _ = office.add_spare("K2", name)
   add_color_printer(name)
   _ = office.set_reserve(2, "K1", name)
-  _ = office.buy(name, [("K1", 2), ("K2", 2)], name)
+  purchase = office.buy(name, [("K1", 2), ("K2", 2)], name).text_at("id")
+  _ = office.receive(purchase, name, [("K1", 1), ("K2", 1)])
   Customer {
     people: [agent],
     staff: [staff()],

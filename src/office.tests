@@ -165,3 +165,7 @@ pub fn buy(
   if expected_at is some(at) { body = body.put("expected_at", at) }
   staff().post("/buildings/{building}/purchases", body.finish())
 }
+
+pub fn receive(purchase: Str, note: Str, counts: [(Text, Int)]) -> Reply {
+  staff().post("/purchases/{purchase}/deliveries", lines_of(counts).put("note", note).finish())
+}

@@ -89,7 +89,6 @@ fn deliver(caller: Staff, request: Request, id: Str) -> Response {
   })
 }
 
-// The cartridge goes into the cupboard under its order's id.
 fn confirm_delivery(edit state: State, edit tx: Tx, id: Str) -> Order {
   claim if succeeds { state.may_follow(old state) }
 
@@ -112,12 +111,18 @@ fn confirm_delivery(edit state: State, edit tx: Tx, id: Str) -> Order {
     other == id or (state.spares.row(other) is none) == ((old state).spares.row(other) is none)
   }
 
-  order = close_order(edit state, id, :delivered, tx.now)
+  order = take_in(edit state, id, tx.now)
+  planning.plan(edit state, edit tx, order.building)
+  order
+}
+
+// The cartridge goes into the cupboard under its order's id. The caller has to plan afterward.
+pub fn take_in(edit state: State, id: Str, now: Moment) -> Order {
+  order = close_order(edit state, id, :delivered, now)
   state.spares.insert(id, Spare { building: order.building, model: order.model })
   prove every other: Text { state.holder_of(other) == (old state).holder_of(other) }
   prove if (old state).is_sound() { state.is_sound_outside(order.building) }
 
-  planning.plan(edit state, edit tx, order.building)
   order
 }
 

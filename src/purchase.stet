@@ -15,3 +15,6 @@ pub data Purchase {
   expected_at: Moment,
   ordered: Map<Text, Count>,  // by model, in the order of its lines
 }
+
+// A delivery note that a purchase has accepted.
+pub data Delivery { at: Moment }

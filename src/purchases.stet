@@ -20,6 +20,7 @@ pub fn add_routes(edit router: http.Router<Text>) {
   router.read("GET /purchases/:id", show)
   router.with(http.Options { max_body: max_body_with_lines }, group => {
     group.write("POST /buildings/:id/purchases", record)
+    group.write("POST /purchases/:id/deliveries", deliver)
   })
 }
 
@@ -86,6 +87,16 @@ fn record(caller: Staff, request: Request, id: Id, new: NewPurchase) -> Response
 
     purchase_id = buying.buy(edit state, edit tx, purchase)
     http.json_of(201, view(state, purchase_id, purchase, tx.now))
+  })
+}
+
+data NewDelivery is Json { note: Reference, lines: List<Line> }
+
+fn deliver(caller: Staff, request: Request, id: Str, new: NewDelivery) -> Response {
+  database.write(request, caller, (state, tx) => {
+    purchase = state.purchase(id)
+    buying.receive(edit state, edit tx, id, new.note, checked_counts(state, new.lines))
+    http.json_of(200, view(state, id, purchase, tx.now))
   })
 }
 

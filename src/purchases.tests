@@ -1,9 +1,9 @@
 import json
 import tasks
-import server/scenarios { Reply, day, move_clock }
+import server/scenarios { Reply, day, kill, move_clock, start }
 import ./office {
-  add_agent, add_at, black, buy, lines_of, now, order_ids, orders, set_reserve, settle_at, staff,
-  stock_of, with_office,
+  add_agent, add_at, black, buy, lines_of, now, order_ids, orders, receive, spares, set_reserve,
+  settle_at, staff, stock_of, with_office,
 }
 
 with scenarios
@@ -15,6 +15,11 @@ const l = "K2"
 fn listed(filter: Str = "") -> List<Text> {
   page = staff().get("/buildings/north/purchases?{filter}")
   List.filled_by(page.int_at("items.size"), i => page.text_at("items.{i}.reference"))
+}
+
+fn conflict(reply: Reply) -> Text {
+  expect reply.status() == 409
+  reply.text_at("error")
 }
 
 // Leaves "PO 1" with p's order, and "PO 2" with q's, the reserve's two and two more.
@@ -34,8 +39,7 @@ test "a purchase places the most urgent printer's draft first, and adds orders p
       expect orders().text_at("items.{i}.purchase") == id
     }
 
-    again = buy("PO 1", [(k, 1)])
-    expect again.status() == 409 and again.text_at("error") == "reference_taken"
+    expect conflict(buy("PO 1", [(k, 1)])) == "reference_taken"
     expect buy("PO 1", [(k, 1)], building: "south").status() == 201
     for reference in ["po 1", "PO 1 "] { expect buy(reference, [(l, 1)]).status() == 201 }
     expect stock_of() == [2, 0, 0, 6, 0]
@@ -144,5 +148,91 @@ test "whatever fails, a purchase that's sent several times is made once, and who
     _ = simulate(() => tasks.map_index(2, _ => buy("PO", [(k, 2), (l, 1)])))
     _ = buy("PO", [(k, 2), (l, 1)])
     expect listed() == ["PO"] and stock_of() == [1, 0, 0, 2, 0] and stock_of(l) == [0, 0, 0, 1, 0]
+  })
+}
+
+// ## Deliveries
+
+test "a purchase is delivered in parts, oldest first, and a note counts once" {
+  with_office(() => {
+    (first, second) = buy_for_two_printers()
+    placed = order_ids("placed")
+    expect tally(receive(second, "DN/1", [(k, 2)])) == [5, 2, 0, 3]
+    expect order_ids("delivered") == [placed[0], placed[1]]
+    expect black("p", "spare") != "null" and black("q", "spare") != "null"
+    expect stock_of() == [2, 0, 2, 4, 0]
+
+    expect conflict(receive(second, "DN/1", [(k, 2)])) == "note_taken"
+    kill()
+    start([])
+    expect conflict(receive(second, "DN/1", [(k, 2)])) == "note_taken"
+    expect conflict(receive(second, "DN/2", [(k, 4)])) == "too_many"
+    expect conflict(receive(second, "DN/2", [(l, 1)])) == "too_many"
+    expect stock_of() == [2, 0, 2, 4, 0]
+    expect tally(receive(first, "DN/1", [(k, 1)])) == [1, 1, 0, 0]
+  })
+}
+
+test "a delivery is all or nothing, and sixteen copies of it count once" {
+  with_office(() => {
+    id = buy("PO", [(k, 2), (l, 2)]).text_at("id")
+    expect conflict(receive(id, "A", [(k, 2), (l, 3)])) == "too_many"
+    expect spares().int_at("items.size") == 0
+
+    replies = tasks.map_index(16, _ => receive(id, "A", [(k, 1), (l, 2)]))
+    refused = replies.filter(reply => reply.status() != 200)
+    expect refused.size == 15 and refused.all(reply => conflict(reply) == "note_taken")
+    expect spares().int_at("items.size") == 3 and listed("open=true") == ["PO"]
+
+    expect receive(id, "B", [(k, 1)]).json_at("is_open") == "false" and listed("open=true") == []
+    expect conflict(receive(id, "B", [(k, 1)])) == "note_taken"
+    expect conflict(receive(id, "b", [(k, 1)])) == "wrong_status"
+  })
+}
+
+test "whatever fails, a note that's sent several times brings its cartridges once" {
+  with_office(() => {
+    id = buy("PO", [(k, 4), (l, 4)]).text_at("id")
+    replies = simulate(() => tasks.map_index(2, _ => receive(id, "A", [(k, 1), (l, 2)])))
+    last = receive(id, "A", [(k, 1), (l, 2)])
+    expect (replies + [last]).count(reply => reply.end is :status(200)) <= 1
+    expect stock_of() == [0, 1, 0, 3, 0] and stock_of(l) == [0, 2, 0, 2, 0]
+  })
+}
+
+test "spares are only shared out after all of a delivery's lines" {
+  with_office(() => {
+    _ = (settle_at(add_agent("p"), 5), add_at("q", 8))
+    id = buy("PO", [(k, 1), ("K1", 1)]).text_at("id")
+    _ = receive(id, "A", [(k, 1), ("K1", 1)])
+    expect black("p", "spare") != "null" and black("q", "spare") != "null"
+  })
+}
+
+test "a malformed delivery gets 400, and doesn't use up its note" {
+  with_office(() => {
+    id = buy("PO", [(k, 2)]).text_at("id")
+    for lines in bad_lines { expect receive(id, "A", lines).status() == 400 }
+    for note in ["", "a".repeat(65)] { expect receive(id, note, [(k, 1)]).status() == 400 }
+    expect receive("unknown", "A", [(k, 1)]).status() == 404
+    expect tally(receive(id, "A", [(k, 1)])) == [2, 1, 0, 1]
+  })
+}
+
+test "a purchase or a delivery that's retried under its key gets the first answer" {
+  with_office(() => {
+    (buyer, receiver) =
+      (staff().with_header("idempotency-key", "one"), staff().with_header("idempotency-key", "two"))
+    purchase = lines_of([(k, 2)]).put("reference", "PO").finish()
+    made = buyer.post("/buildings/north/purchases", purchase)
+    expect buyer.post("/buildings/north/purchases", purchase).body == made.body
+
+    path = "/purchases/{made.text_at("id")}/deliveries"
+    for _ in 0..2 {
+      expect tally(receiver.post(path, lines_of([(k, 1)]).put("note", "A").finish()))
+        == [2, 1, 0, 1]
+    }
+
+    expect stock_of() == [0, 1, 0, 1, 0]
   })
 }

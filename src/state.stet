@@ -6,7 +6,7 @@ import server/saved_state { Tx }
 import server/store
 import ./order { Order, OrderStatus, can_move }
 import ./printer { Model, Printer, Removed, SlotId, has_one_of_each }
-import ./purchase { Purchase }
+import ./purchase { Delivery, Purchase }
 
 pub type LeadDays = Int where 0 <= it <= 365
 
@@ -130,6 +130,7 @@ pub type State {
     store.Table(),
   pub reserves: store.Table<(Text, Text), Reserve> = store.Table(),  // by building and model
   pub purchases: store.Table<Text, Purchase, store.InMemory, PurchaseIndexes> = store.Table(),
+  pub deliveries: store.Table<(Text, Text), Delivery> = store.Table(),  // by purchase and note
 }
 
 pub State is store.Tables
@@ -277,7 +278,17 @@ fn State.has_free_order_for(self, slot: SlotId) -> Bool {
 pub State is saved_state.Stored {
   fn rules(before: State, after: State, edit tx: Tx) {
     // A new table won't compile until it's listed here.
-    State { buildings, models, printers, spares, orders, replacements, reserves, purchases } = after
+    State {
+      buildings,
+      models,
+      printers,
+      spares,
+      orders,
+      replacements,
+      reserves,
+      purchases,
+      deliveries,
+    } = after
 
     buildings_stay = buildings.all_changes(before.buildings, (_, _, now) => now is not none)
     kept_buildings_stay = tx.keeps_rule("a building is never removed", buildings_stay)
@@ -406,6 +417,19 @@ pub State is saved_state.Stored {
       "a purchase has one order for each cartridge",
       new_lines_add_up and lines_still_add_up,
     )
+
+    deliveries_stock = orders.all_changes(before.orders, (id, was, now) => {
+      order = now else return true
+      if order.status != :delivered or was?.status == :delivered { return true }
+      spare = spares.get(id) else return false
+      not before.spares.has(id) and spare.building == order.building and spare.model == order.model
+    })
+
+    tx.guard_rule("an order that's delivered puts its spare in the cupboard", deliveries_stock)
+
+    notes_stay = deliveries.all_old_rows(before.deliveries, _ => false)
+    kept_notes_stay = tx.keeps_rule("a delivery note is never forgotten", notes_stay)
+    proved require kept_notes_stay
 
     history_stays = replacements.all_old_rows(before.replacements, _ => false)
     kept_history_stays =

@@ -204,3 +204,21 @@ test "a purchase can't be removed or edited, but for when it's expected" {
     state.orders.put("o3", order_on("b1"))
   }).contains("as it was made")
 }
+
+test "an order can't be delivered without its spare" {
+  model = each("K1", "K2")
+  expect broken_after_purchase(state => {
+    state.orders.put("o2", order_on("b1", :delivered))
+    state.spares.put("o2", Spare { building: "north", model })
+  }) == if model == "K1" { "" } else { "an order that's delivered puts its spare in the cupboard" }
+
+  expect broken_after_purchase(state => state.orders.put("o2", order_on("b1", :delivered)))
+    .contains("puts its spare")
+}
+
+test "a delivery note can't be forgotten" {
+  var before = starting_state()
+  before.deliveries.put(("b1", "A"), Delivery { at: Moment.epoch() })
+  expect broken_from(before, state => state.deliveries.remove(("b1", "A")))
+    .contains("never forgotten")
+}
