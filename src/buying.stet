@@ -1,4 +1,4 @@
-// What happens to the stored data when staff make a purchase, and as it's delivered.
+// What happens to the stored data when staff make a purchase, and as it's delivered or changed.
 import error
 import server/saved_state { Tx }
 import ./order { Order, OrderStatus }
@@ -68,6 +68,23 @@ pub fn receive(edit state: State, edit tx: Tx, id: Str, note: Str, counts: Map<T
   planning.plan(edit state, edit tx, purchase.building)
 }
 
+pub fn cancel(edit state: State, edit tx: Tx, id: Str) {
+  purchase = open_purchase(state, id)
+  for order_id in outstanding(state, id) {
+    _ = orders.close_order(edit state, order_id, :canceled, tx.now)
+  }
+
+  planning.plan(edit state, edit tx, purchase.building)
+}
+
+// The planner doesn't go by dates, and instructions are worked out when they're asked for.
+pub fn reschedule(edit state: State, id: Str, expected_at: Moment) {
+  state.purchases.put(id, Purchase { ..open_purchase(state, id), expected_at })
+  for order_id in outstanding(state, id) {
+    _ = state.orders.update(order_id, row => { row.expected_at = expected_at })
+  }
+}
+
 fn open_purchase(state: State, id: Str) -> Purchase {
   purchase = state.purchase(id)
   if not state.has_outstanding(id) {
@@ -75,6 +92,10 @@ fn open_purchase(state: State, id: Str) -> Purchase {
   }
 
   purchase
+}
+
+fn outstanding(state: State, id: Str) -> List<Text> {
+  state.orders.all_with_key(it => it.outstanding_on, id).keys()
 }
 
 fn oldest_outstanding(state: State, id: Str, model: Str) -> Text? {

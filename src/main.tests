@@ -34,6 +34,8 @@ fn set_up_printer(name: Str) -> Customer {
   _ = office.set_reserve(2, "K1", name)
   purchase = office.buy(name, [("K1", 2), ("K2", 2)], name).text_at("id")
   _ = office.receive(purchase, name, [("K1", 1), ("K2", 1)])
+  _ = office.move_purchase(purchase, now())
+  _ = office.cancel_purchase(office.buy("{name} again", [("K1", 1)], name).text_at("id"))
   Customer {
     people: [agent],
     staff: [staff()],

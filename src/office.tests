@@ -169,3 +169,9 @@ pub fn buy(
 pub fn receive(purchase: Str, note: Str, counts: [(Text, Int)]) -> Reply {
   staff().post("/purchases/{purchase}/deliveries", lines_of(counts).put("note", note).finish())
 }
+
+pub fn cancel_purchase(id: Str) -> Reply { staff().post("/purchases/{id}/cancel", "") }
+
+pub fn move_purchase(id: Str, expected_at: Moment) -> Reply {
+  staff().patch("/purchases/{id}", json.object().put("expected_at", expected_at).finish())
+}

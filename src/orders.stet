@@ -134,7 +134,7 @@ fn cancel(caller: Staff, request: Request, id: Str) -> Response {
   })
 }
 
-fn close_order(edit state: State, id: Str, to: OrderStatus, now: Moment) -> Order {
+pub fn close_order(edit state: State, id: Str, to: OrderStatus, now: Moment) -> Order {
   proved require not to.is_open()
 
   claim if succeeds and (old state).is_sound() { state.is_sound_outside(result.building) }

@@ -18,6 +18,8 @@ const max_time_from_now = 24h * 365
 pub fn add_routes(edit router: http.Router<Text>) {
   router.read("GET /buildings/:id/purchases", list)
   router.read("GET /purchases/:id", show)
+  router.write("PATCH /purchases/:id", reschedule)
+  router.write("POST /purchases/:id/cancel", cancel)
   router.with(http.Options { max_body: max_body_with_lines }, group => {
     group.write("POST /buildings/:id/purchases", record)
     group.write("POST /purchases/:id/deliveries", deliver)
@@ -97,6 +99,22 @@ fn deliver(caller: Staff, request: Request, id: Str, new: NewDelivery) -> Respon
     purchase = state.purchase(id)
     buying.receive(edit state, edit tx, id, new.note, checked_counts(state, new.lines))
     http.json_of(200, view(state, id, purchase, tx.now))
+  })
+}
+
+fn cancel(caller: Staff, request: Request, id: Str) -> Response {
+  database.write(request, caller, (state, tx) => {
+    buying.cancel(edit state, edit tx, id)
+    http.json_of(200, view(state, id, state.purchase(id), tx.now))
+  })
+}
+
+data NewTime is Json { expected_at: Moment }
+
+fn reschedule(caller: Staff, request: Request, id: Str, new: NewTime) -> Response {
+  database.write(request, caller, (state, tx) => {
+    buying.reschedule(edit state, id, checked_time(new.expected_at, tx.now))
+    http.json_of(200, view(state, id, state.purchase(id), tx.now))
   })
 }
 

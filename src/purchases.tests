@@ -2,8 +2,8 @@ import json
 import tasks
 import server/scenarios { Reply, day, kill, move_clock, start }
 import ./office {
-  add_agent, add_at, black, buy, lines_of, now, order_ids, orders, receive, spares, set_reserve,
-  settle_at, staff, stock_of, with_office,
+  add_agent, add_at, black, buy, cancel_purchase, lines_of, move_purchase, reading, now, order_ids,
+  orders, receive, spares, set_reserve, settle_at, staff, stock_of, with_office,
 }
 
 with scenarios
@@ -234,5 +234,101 @@ test "a purchase or a delivery that's retried under its key gets the first answe
     }
 
     expect stock_of() == [0, 1, 0, 1, 0]
+  })
+}
+
+// ## Cancellations and new dates
+
+test "canceling a purchase closes it, and what's still needed is drafted again" {
+  with_office(() => {
+    (first, second) = buy_for_two_printers()
+    _ = receive(second, "DN/1", [(k, 2)])
+    expect staff().post("/orders/{orders().text_at("items.0.id")}/deliver", "").status() == 200
+
+    canceled = cancel_purchase(second)
+    expect canceled.json_at("is_open") == "false" and tally(canceled) == [5, 3, 2, 0]
+    expect stock_of() == [2, 1, 2, 1, 0]
+    expect conflict(receive(second, "DN/2", [(k, 1)])) == "wrong_status"
+    expect conflict(cancel_purchase(second)) == "wrong_status"
+    expect conflict(move_purchase(second, now())) == "wrong_status"
+    expect conflict(buy("PO 2", [(k, 1)])) == "reference_taken"
+
+    expect cancel_purchase(first).status() == 200 and stock_of() == [2, 1, 2, 0, 1]
+    expect cancel_purchase("unknown").status() == 404
+  })
+}
+
+test "when a purchase is delivered and canceled at once, its spares are those that it shows" {
+  with_office(() => {
+    _ = (set_reserve(2), add_at("p", 5))
+    id = buy("PO", [(k, 3)]).text_at("id")
+    alone = order_ids("placed")[0]
+    _ = simulate(only: [], () => {
+      tasks.map_index(3, i => match i {
+        0 => receive(id, "A", [(k, 1)])
+        1 => staff().post("/orders/{alone}/deliver", "")
+        else => cancel_purchase(id)
+      })
+    })
+
+    delivered = spares().int_at("items.size")
+    expect tally(staff().get("/purchases/{id}")) == [3, delivered, 3 - delivered, 0]
+    expect order_ids("draft").size == 3 - delivered
+  })
+}
+
+test "a printer's instruction follows its purchase's date at once" {
+  with_office(() => {
+    agent = add_agent("p", office.Kind { models: [k] })
+    at = now()
+    _ = agent.post("/agent/check-in", reading(at - day * 2, 10, pages: 0))
+    _ = agent.post("/agent/check-in", reading(at, 10, pages: 40))
+    expect black("p", "days_left") == "13"
+
+    id = buy("PO", [(k, 1)]).text_at("id")
+    expect agent.get("/agent/instruction").text_at("mode") == "normal"
+    for (days, mode) in [(20, "economy"), (3, "normal"), (-1, "economy")] {
+      moved = move_purchase(id, at + day * days)
+      expect moved.json_at("is_overdue") == "{days < 0}"
+      told = agent.get("/agent/instruction")
+      expect told.text_at("mode") == mode
+      expect mode == "normal" or told.text_at("reason") == "supplies_late"
+    }
+  })
+}
+
+test "a new date is within a year, and is only given to the purchase's outstanding orders" {
+  with_office(() => {
+    (other, made) = (buy("other", [(k, 1)]), buy("PO", [(k, 2)]))
+    id = made.text_at("id")
+    _ = receive(id, "A", [(k, 1)])
+    for days in [366, -366] { expect move_purchase(id, now() + day * days).status() == 400 }
+    expect staff().patch("/purchases/{id}", "\{}").status() == 400
+    expect move_purchase("unknown", now()).status() == 404
+
+    at = now() + day * 365
+    moved = move_purchase(id, at)
+    expect moved.json_at("expected_at") == json.encode(at)
+    for i, source in [moved, made, other] {
+      expect orders().json_at("items.{i}.expected_at") == source.json_at("expected_at")
+    }
+  })
+}
+
+test "an agent gets 403 from each route for reserves and purchases" {
+  with_office(() => {
+    (agent, id) = (add_agent("p"), buy("PO", [(k, 1)]).text_at("id"))
+    for reply in [
+      agent.get("/buildings/north/stock"),
+      agent.put("/buildings/north/reserves/{k}", `{"count":1}`),
+      agent.get("/buildings/north/purchases"),
+      agent.post("/buildings/north/purchases", lines_of([(k, 1)]).put("reference", "A").finish()),
+      agent.get("/purchases/{id}"),
+      agent.patch("/purchases/{id}", json.object().put("expected_at", now()).finish()),
+      agent.post("/purchases/{id}/deliveries", lines_of([(k, 1)]).put("note", "A").finish()),
+      agent.post("/purchases/{id}/cancel", ""),
+    ] {
+      expect reply.status() == 403
+    }
   })
 }
