@@ -1,5 +1,6 @@
 // Drives the server with generated steps, and checks the whole building after each one. The checks
 // use only what the API shows, and none of the planner's code.
+import arrays
 import json { Json }
 import server/scenarios { TestClient, day, move_clock }
 import ./office { Kind, add_agent, add_spare, settle_at, staff, with_office }
@@ -25,20 +26,36 @@ const stocked: List<Text> = ["K1", "K1-XL", "K2"]
 
 data Holder is Json { printer: Text }
 data ShownSpare is Json { id: Text, model: Text, promised_to: Holder? }
-data ShownOrder is Json { id: Text, model: Text, status: Text, awaited_by: Holder? }
+
+data ShownOrder is Json {
+  id: Text,
+  model: Text,
+  status: Text,
+  awaited_by: Holder?,
+  purchase: Text?,
+}
 
 fn listed<T: Json + Owned>(what: Str) -> List<T> {
-  items = staff().get("/buildings/north/{what}?limit=200").json_at("items")
-  json.decode<List<T>>(items) catch e { panic("{e}") }
+  page = staff().get("/buildings/north/{what}?limit=200")
+  expect page.json_at("next") == "null"
+  json.decode<List<T>>(page.json_at("items")) catch e { panic("{e}") }
 }
 
 fn open_orders() -> List<ShownOrder> {
   listed<ShownOrder>("orders").filter(order => order.status == "draft" or order.status == "placed")
 }
 
-fn check_building() {
+// `reserves` has the reserve of each model in `stocked`.
+fn check_building(reserves: [Int; 3] = [0; 3]) {
   (spares, orders) = (listed<ShownSpare>("spares"), open_orders())
-  expect orders.all(order => order.status == "placed" or order.awaited_by is not none)
+  unawaited = orders.filter(order => order.awaited_by is none)
+  for i, model in stocked {
+    free = spares.count(spare => spare.model == model and spare.promised_to is none)
+    placed = unawaited.count(order => order.model == model and order.status == "placed")
+    drafts = unawaited.count(order => order.model == model and order.status == "draft")
+    expect drafts == max(reserves[i] - free - placed, 0)
+  }
+
   for i, models in models_of {
     holder = some(Holder { printer: "p{i}" })
     promised = spares.filter(spare => spare.promised_to == holder)
@@ -54,7 +71,7 @@ fn check_building() {
     if awaited.first() is some(order) {
       expect not spares.any(spare => spare.promised_to is none and models.has(spare.model))
       expect order.status == "placed"
-        or not orders.any(other => other.awaited_by is none and models.has(other.model))
+        or not unawaited.any(other => other.status == "placed" and models.has(other.model))
     }
   }
 }
@@ -137,5 +154,128 @@ test "a change takes one spare if any fits, and the one that will be missed leas
     }
 
     check_building()
+  })
+}
+
+// ## Reserves and purchases
+
+// A count for each model in `stocked`. A model whose count is 0 gets no line.
+type Counts = [Few; 3]
+
+// A purchase is picked by its place in the list, and a note by its number.
+type Errand =
+  | other(Step)
+  | reserve(Few, Few)
+  | buy(Counts)
+  | receive(Few, Few, Counts)
+  | cancel(Few)
+
+type Errands = List<Errand> where it.size <= 20
+
+data ShownLine is Json {
+  model: Text,
+  ordered: Int,
+  delivered: Int,
+  canceled: Int,
+  outstanding: Int,
+}
+
+data ShownPurchase is Json { id: Text, is_open: Bool, lines: List<ShownLine> }
+
+// What staff would have on paper.
+data Books {
+  reserves: [Int; 3] = [0; 3],
+  bought: Map<Text, Counts> = Map(),
+  notes: Set<(Text, Int)> = Set(),
+}
+
+fn lines_for(counts: Counts) -> List<(Text, Int)> {
+  List.filled_by(3, i => (copy stocked[i], Int(counts[i]))).filter(((_, count)) => count > 0)
+}
+
+// Their ids, oldest first.
+fn on_line(orders: [ShownOrder], purchase: Str, model: Str, status: Str) -> List<Text> {
+  orders.reversed()
+    .filter(order => order.purchase == purchase and order.model == model and order.status == status)
+    .map(order => copy order.id)
+}
+
+fn check_books(books: Books) {
+  check_building(books.reserves)
+  (orders, purchases) = (listed<ShownOrder>("orders"), listed<ShownPurchase>("purchases"))
+  expect purchases.map(purchase => copy purchase.id) == books.bought.keys().reversed()
+  for purchase in purchases {
+    expect purchase.lines.map(line => (copy line.model, line.ordered))
+      == lines_for(books.bought[purchase.id])
+    expect purchase.is_open == purchase.lines.any(line => line.outstanding > 0)
+    for line in purchase.lines {
+      expect line.ordered == line.delivered + line.canceled + line.outstanding
+      expect [line.delivered, line.canceled, line.outstanding] == arrays.map(
+        ["delivered", "canceled", "placed"],
+        status => on_line(orders, purchase.id, line.model, status).size,
+      )
+    }
+  }
+}
+
+fn check_delivery(edit books: Books, purchase: ShownPurchase, note: Int, counts: Counts) {
+  (spares, orders, lines) = (listed<ShownSpare>("spares"), open_orders(), lines_for(counts))
+  due = lines.flat_map(
+    ((model, count)) => copy on_line(orders, purchase.id, model, "placed").first_items(count)
+  )
+  refusal = if lines.is_empty() {
+    "bad_request"
+  } else if books.notes.has((purchase.id, note)) {
+    "note_taken"
+  } else if not purchase.is_open {
+    "wrong_status"
+  } else if due.size < counts.sum(count => Int(count)) {
+    "too_many"
+  } else {
+    ""
+  }
+
+  reply = office.receive(purchase.id, "{note}", lines)
+  if refusal != "" {
+    expect reply.text_at("error") == refusal
+    expect listed<ShownSpare>("spares") == spares and open_orders() == orders
+    return
+  }
+
+  expect reply.status() == 200
+  expect listed<ShownSpare>("spares").map(spare => copy spare.id)
+    == (spares.map(spare => copy spare.id) + due).sorted()
+  books.notes.add((purchase.id, note))
+}
+
+test "reserves, purchases and low printers all add up, whatever happens" (errands: Errands)
+    with scenarios {
+  set_time_limit(5m)
+  with_office(() => {
+    var agents = List.filled_by(3, i => add_numbered(i)), pages = [0; 3], books = Books {}
+    for agent in agents { _ = settle_at(agent, 10) }
+    for errand in [Errand.reserve(0, 2), :buy([2, 1, 2])] + errands {
+      purchases = listed<ShownPurchase>("purchases")
+      match errand {
+        :other(step) => take_step(edit agents, edit pages, step)
+        :reserve(i, count) => {
+          expect office.set_reserve(count, stocked[i]).status() == 200
+          books.reserves[i] = count
+        }
+        :buy(counts) => if counts != [0; 3] {
+          books.bought[office.buy("PO {purchases.size}", lines_for(counts)).text_at("id")] = counts
+        }
+        :receive(i, note, counts) =>
+          check_delivery(edit books, purchases[i % purchases.size], note, counts)
+        :cancel(i) => {
+          purchase = purchases[i % purchases.size]
+          expect office.cancel_purchase(purchase.id).status()
+            == if purchase.is_open { 200 } else { 409 }
+          expect open_orders().all(order => order.purchase != purchase.id)
+        }
+      }
+
+      check_books(books)
+    }
   })
 }
