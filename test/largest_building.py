@@ -9,9 +9,10 @@ from concurrent.futures import ThreadPoolExecutor
 from datetime import datetime, timedelta, timezone
 
 STAFF = "a-long-token-for-the-script"
-PRINTERS, SPARES = 1000, 10_000
+PRINTERS, SPARES, RESERVE, PURCHASE = 1000, 10_000, 100, 1000
 COLORANTS = ["black", "cyan", "magenta", "yellow"]
 MODELS = [f"{colorant}-{n}" for colorant in COLORANTS for n in range(8)]
+LONG_MODELS = [f"{n:064}" for n in range(PURCHASE)]
 slowest = {}
 
 
@@ -70,6 +71,27 @@ def stock(model, count, status=201):
     call("POST", "/buildings/hq/spares", {"model": model, "count": count}, status)
 
 
+def lines_of(counts):
+    return [{"model": model, "count": count} for model, count in counts.items()]
+
+
+def buy_and_cancel(reference, counts):
+    id = buy(reference, counts)
+    call("PATCH", "/purchases/{id}", {"expected_at": datetime.now(timezone.utc).isoformat()}, id=id)
+    canceled = call("POST", "/purchases/{id}/cancel", id=id)
+    assert {line["model"]: line["canceled"] for line in canceled["lines"]} == counts
+
+
+def buy(reference, counts):
+    purchase = {"reference": reference, "lines": lines_of(counts)}
+    return call("POST", "/buildings/hq/purchases", purchase, 201)["id"]
+
+
+def keep_reserve(model):
+    row = call("PUT", "/buildings/hq/reserves/{model}", {"count": RESERVE}, model=model)
+    assert row["to_buy"] == RESERVE
+
+
 server = start()
 try:
     call("PUT", "/buildings/hq", {"lead_days": 5})
@@ -88,7 +110,9 @@ try:
     server.kill()
     server.wait()
     server = start()
-    drafts = everything("orders?")
+    assert len(everything("orders?")) == PRINTERS * 4
+    buy_and_cancel("for printers", {"black-0": PURCHASE})
+    drafts = everything("orders?status=draft&")
     assert len(drafts) == PRINTERS * 4
     call("POST", "/orders/{id}/place", id=drafts[0]["id"])
     call("POST", "/orders/{id}/deliver", id=drafts[0]["id"])
@@ -109,6 +133,20 @@ try:
     number_cartridges(tokens[2], "CCDD")
     assert len(everything("spares?")) == SPARES - 8
     assert len(everything("orders?status=draft&")) == 6
+
+    # The longest purchase has a line for each cartridge, whose model has the largest reserve.
+    for model in LONG_MODELS:
+        call("PUT", "/models/{id}", {"colorant": "black", "rated_pages": 1000}, id=model)
+        keep_reserve(model)
+    one_of_each = dict.fromkeys(LONG_MODELS, 1)
+    buy_and_cancel("for reserves", one_of_each)
+    id = buy("delivered", one_of_each)
+    delivery = {"note": "all", "lines": lines_of(one_of_each)}
+    call("POST", "/purchases/{id}/deliveries", delivery, id=id)
+    assert len(everything("spares?")) == SPARES - 8 + PURCHASE
+    assert len(everything("purchases?")) == 3 and everything("purchases?open=true&") == []
+    rows = everything("stock?")[:PURCHASE]
+    assert [(row["free"], row["to_buy"]) for row in rows] == [(1, RESERVE - 1)] * PURCHASE
 
     call("POST", "/printers/p0/replacements", {"colorant": "black"}, status=201)
     call("DELETE", "/printers/p1", status=204)
