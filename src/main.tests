@@ -53,3 +53,26 @@ test "an agent can use none of the staff's routes, and can't reach another print
 test "no sequence of requests breaks a rule" (seed: request_search.Seed) with scenarios {
   request_search.run(with_office, seed, set_up_printer)
 }
+
+// The last build without reserves or purchases wrote this. The building "hq" has three low printers
+// that take K, whose orders are a delivered one, a placed one and a draft.
+const old_data: [(Str, [u8])] = embed "../test/old_data/"
+
+test "data from before reserves and purchases opens with none, and can be given them"
+    with scenarios {
+  paths = old_data.map(((name, _)) => "data/{name}")
+  var files = List<(Str, [u8])>()
+  for i, (_, bytes) in old_data { files.push((paths[i], bytes)) }
+  office.with_files(files, () => {
+    expect staff().get("/buildings/hq/stock").json_at("items")
+      == `[{"model":"K","reserve":0,"free":0,"promised":1,"coming":1,"to_buy":1}]`
+    expect staff().get("/buildings/hq/purchases").json_at("items") == "[]"
+    for i in 0..3 {
+      expect staff().get("/buildings/hq/orders").json_at("items.{i}.purchase") == "null"
+    }
+
+    expect office.set_reserve(1, "K", "hq").int_at("to_buy") == 2
+    expect office.buy("PO", [("K", 2)], "hq").status() == 201
+    expect staff().get("/buildings/hq/stock").int_at("items.0.coming") == 3
+  })
+}

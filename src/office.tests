@@ -5,8 +5,10 @@ import ./main
 
 const staff_token = "a-long-token-for-the-tests"
 
-pub fn with_server(scene: fn()) {
-  scenarios.run(main.main, settings: ["STAFF_TOKENS=fran:{staff_token}"], scene)
+pub fn with_server(scene: fn()) { with_files([], scene) }
+
+pub fn with_files(files: [(Str, [u8])], scene: fn()) {
+  scenarios.run(main.main, settings: ["STAFF_TOKENS=fran:{staff_token}"], files: files, scene)
 }
 
 pub fn staff() -> TestClient {

@@ -1,0 +1,2 @@
+
+2312736123 5510 15 2 3149
