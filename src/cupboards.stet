@@ -61,8 +61,10 @@ fn stock_cupboard(edit state: State, edit tx: Tx, building: Str, stock: Stock) -
     invariant every id: Text { state.holder_of(id) == (old state).holder_of(id) }
     invariant if (old state).is_sound() { state.is_sound_outside(building) }
 
+    spec before = state
     id = tx.new_id()
     state.spares.insert(id, Spare { building, model: stock.model })
+    prove state.has_counts_of(before, building)
     added.push(id)
   }
 
@@ -87,6 +89,7 @@ fn write_off(edit state: State, edit tx: Tx, id: Str) {
     other == id or state.holder_of(other) == (old state).holder_of(other)
   }
 
+  prove state.has_counts_of(old state, spare.building)
   prove if (old state).is_sound() { state.is_sound_outside(spare.building) }
 
   planning.plan(edit state, edit tx, spare.building)

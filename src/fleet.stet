@@ -4,6 +4,7 @@ import error
 import json { Json }
 import server/auth
 import server/http { Request, Response }
+import server/saved_state { Tx }
 import server/verbs { Verbs }
 import ./access { Staff }
 import ./ids { Id }
@@ -120,9 +121,17 @@ fn replace_token(caller: Staff, request: Request, id: Id) -> Response {
 
 fn retire(caller: Staff, request: Request, id: Id) -> Response {
   database.write(request, caller, (state, tx) => {
-    printer = state.printer(id)
-    state.printers.remove(id)
-    planning.plan(edit state, edit tx, printer.building)
+    uninstall(edit state, edit tx, id)
     http.empty(204)
   })
+}
+
+fn uninstall(edit state: State, edit tx: Tx, id: Str) {
+  claim if succeeds { state.may_follow(old state) }
+
+  printer = state.printer(id)
+  state.printers.remove(id)
+  prove if (old state).is_sound() { state.is_sound_outside(printer.building) }
+
+  planning.plan(edit state, edit tx, printer.building)
 }

@@ -30,11 +30,13 @@ pub data Order {
   expected_at: Moment? = none,  // set when it's placed
   closed_at: Moment? = none,
   purchase: Text? = none,  // the id of the one that placed it
-}
+} where purchase is none or status is :placed | :delivered | :canceled
 
 pub spec fn Order.is_free_in(self, building: Str, models: [Text]) -> Bool {
   @status == :placed and @awaited_by is none and @building == building and models.has(@model)
 }
+
+pub spec fn Order.is_for_reserve(self) -> Bool { @status == :draft and @awaited_by is none }
 
 pub fn Order.first_status(self) -> OrderStatus {
   if @purchase is none { :draft } else { :placed }

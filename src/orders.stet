@@ -72,15 +72,27 @@ fn order_to_move(state: State, id: Str, to: OrderStatus) -> Order {
 
 fn place(caller: Staff, request: Request, id: Str) -> Response {
   database.write(request, caller, (state, tx) => {
-    var order = order_to_move(state, id, :placed)
-    order.status = :placed
-    order.expected_at = tx.now + 24h * state.lead_days(order.building)
-    state.orders.put(id, order)
-
-    // A reserve's draft is now free for any printer. Another stays with the one that awaits it.
-    if order.awaited_by is none { planning.plan(edit state, edit tx, order.building) }
+    place_order(edit state, edit tx, id)
     http.json_of(200, view(id, state.order(id)))
   })
+}
+
+fn place_order(edit state: State, edit tx: Tx, id: Str) {
+  claim if succeeds { state.may_follow(old state) }
+
+  var order = order_to_move(state, id, :placed)
+  order.status = :placed
+  order.expected_at = tx.now + 24h * state.lead_days(order.building)
+  state.orders.put(id, order)
+  prove every other: Text { state.awaiter_of(other) == (old state).awaiter_of(other) }
+  prove state.has_counts_of(
+    old state,
+    if order.awaited_by is none { some(order.building) } else { none },
+  )
+  prove if (old state).is_sound() { state.is_sound_outside(order.building) }
+
+  // A reserve's draft is now free for any printer. Another stays with the one that awaits it.
+  if order.awaited_by is none { planning.plan(edit state, edit tx, order.building) }
 }
 
 fn deliver(caller: Staff, request: Request, id: Str) -> Response {
@@ -112,32 +124,48 @@ fn confirm_delivery(edit state: State, edit tx: Tx, id: Str) -> Order {
   }
 
   order = take_in(edit state, id, tx.now)
+  prove if (old state).is_sound() { state.is_sound_outside(order.building) }
+  prove state.stocks_deliveries_since(old state)
+
   planning.plan(edit state, edit tx, order.building)
   order
 }
 
 // The cartridge goes into the cupboard under its order's id. The caller has to plan afterward.
 pub fn take_in(edit state: State, id: Str, now: Moment) -> Order {
+  claim if succeeds and (old state).is_sound_outside(result.building) {
+    state.is_sound_outside(result.building)
+  }
+
   order = close_order(edit state, id, :delivered, now)
+  spec closed = state
   state.spares.insert(id, Spare { building: order.building, model: order.model })
   prove every other: Text { state.holder_of(other) == (old state).holder_of(other) }
-  prove if (old state).is_sound() { state.is_sound_outside(order.building) }
+  prove state.has_counts_of(closed, order.building)
 
   order
 }
 
 fn cancel(caller: Staff, request: Request, id: Str) -> Response {
   database.write(request, caller, (state, tx) => {
-    order = close_order(edit state, id, :canceled, tx.now)
-    planning.plan(edit state, edit tx, order.building)
-    http.json_of(200, view(id, order))
+    http.json_of(200, view(id, cancel_order(edit state, edit tx, id)))
   })
+}
+
+fn cancel_order(edit state: State, edit tx: Tx, id: Str) -> Order {
+  claim if succeeds { state.may_follow(old state) }
+
+  order = close_order(edit state, id, :canceled, tx.now)
+  planning.plan(edit state, edit tx, order.building)
+  order
 }
 
 pub fn close_order(edit state: State, id: Str, to: OrderStatus, now: Moment) -> Order {
   proved require not to.is_open()
 
-  claim if succeeds and (old state).is_sound() { state.is_sound_outside(result.building) }
+  claim if succeeds and (old state).is_sound_outside(result.building) {
+    state.is_sound_outside(result.building)
+  }
 
   var order = order_to_move(state, id, to)
   order.close(to, now)
@@ -146,5 +174,6 @@ pub fn close_order(edit state: State, id: Str, to: OrderStatus, now: Moment) -> 
     other == id or state.awaiter_of(other) == (old state).awaiter_of(other)
   }
 
+  prove state.has_counts_of(old state, order.building)
   order
 }

@@ -6,7 +6,7 @@ part planning_terms
 import server/saved_state { Tx }
 import ./order { Order }
 import ./printer { Colorant, Printer, SlotId, has_one_of_each }
-import ./state { Reserve, State }
+import ./state { Reserve, Bin, State, one_more_at_most, bin_stays }
 
 // A cartridge that's running low, and the models that could replace it.
 data Need { slot: SlotId, models: List<Text>, urgency: Urgency }
@@ -19,6 +19,24 @@ pub fn plan(edit state: State, edit tx: Tx, building: Str) {
   spec is_ready = (old state).is_sound_outside(building)
   claim only_replanned(old state, state)
   claim if is_ready { state.is_sound() and only_reordered(old state, state) }
+  claim if is_ready { state.has_lines_of(old state) }
+
+  // The reserves come last, so they only count what no printer needs.
+  serve_printers(edit state, edit tx, building)
+  spec served = state
+  draft_for_reserves(edit state, edit tx, building)
+  prove state.has_lines_of(served)
+}
+
+fn serve_printers(edit state: State, edit tx: Tx, building: Str) {
+  spec is_ready = (old state).serves_printers(building)
+  claim only_replanned(old state, state)
+  claim if is_ready {
+    state.serves_printers(none) and only_reordered(old state, state)
+  }
+
+  claim if is_ready { awaits_new_orders(old state, state) }
+  claim if is_ready { state.has_counts_of(old state, building) }
 
   needs = needs_in(state, building)
 
@@ -39,14 +57,11 @@ pub fn plan(edit state: State, edit tx: Tx, building: Str) {
   prove if is_ready { orders_are_ready(state, building) }
   cover_with_orders(edit state, edit tx, building, needs)
   prove if is_ready { state.needs_are_met(none) }
-
-  // The reserves come last, so they only count what no printer needs.
-  for (_, model) in state.reserves.all().under(building).keys() {
-    draft_shortfall(edit state, edit tx, building, model)
-  }
 }
 
 pub fn set_reserve(edit state: State, edit tx: Tx, building: Str, model: Str, count: Reserve) {
+  claim state.may_follow(old state)
+
   // A reserve of 0 has no row, so that `plan` doesn't visit it.
   if count == 0 {
     state.reserves.remove((building, model))
@@ -54,11 +69,20 @@ pub fn set_reserve(edit state: State, edit tx: Tx, building: Str, model: Str, co
     state.reserves.put((building, model), count)
   }
 
+  prove every bin: Bin {
+    bin == (building, model) or state.is_drafted(bin) == (old state).is_drafted(bin)
+  } by {
+    bin_stays(old state, state, bin)
+  }
+
   draft_shortfall(edit state, edit tx, building, model)
+  prove state.has_lines_of(old state)
 }
 
 // Returns the building's low cartridges, in the order that they'd be served.
 pub fn serving_order(state: State, building: Str) -> List<SlotId> {
+  claim every slot in result { state.building_of(slot) == building }
+
   needs_in(state, building).map(need => need.slot)
 }
 
@@ -231,6 +255,8 @@ fn cover_with_orders(edit state: State, edit tx: Tx, building: Str, needs: [Need
   }
 
   claim if is_ready { leaves_other_buildings(old state, state, building) }
+  claim if is_ready { state.has_counts_of(old state, building) }
+  claim if is_ready { awaits_new_orders(old state, state) }
 
   for done, need in needs {
     invariant identical(state, State { ..old state, orders: state.orders })
@@ -257,6 +283,8 @@ fn cover_with_orders(edit state: State, edit tx: Tx, building: Str, needs: [Need
     }
 
     invariant if is_ready { leaves_other_buildings(old state, state, building) }
+    invariant if is_ready { awaits_new_orders(old state, state) }
+    invariant if is_ready { state.has_counts_of(old state, building) }
 
     if state.spare_for(need.slot) is none { cover_with_order(edit state, edit tx, building, need) }
   }
@@ -277,6 +305,7 @@ fn cover_with_order(edit state: State, edit tx: Tx, building: Str, need: Need) {
   }
 
   claim if is_ready { only_covered(old state, state, need.slot, building) }
+  claim if is_ready { state.has_counts_of(old state, building) }
 
   current = state.order_for(need.slot)
   if current is some((_, order)) and order.status == :placed { return }
@@ -293,21 +322,68 @@ fn cover_with_order(edit state: State, edit tx: Tx, building: Str, need: Need) {
   }
 }
 
+fn draft_for_reserves(edit state: State, edit tx: Tx, building: Str) {
+  claim only_redrafted(old state, state)
+  claim if (old state).reserves_are_drafted(building) { state.reserves_are_drafted(none) }
+
+  bins = state.reserves.all().under(building).keys()
+  for done, (_, model) in bins {
+    invariant only_redrafted(old state, state)
+    invariant every bin: Bin {
+      if (old state).is_drafted(bin) { state.is_drafted(bin) }
+    }
+
+    invariant every i in 0..done { state.is_drafted(bins[i]) }
+
+    // A reserve that has been given a draft is right, so that draft isn't withdrawn again.
+    invariant every id: Text {
+      if (old state).orders.row(id) is none and state.orders.row(id) is some(draft) {
+        state.is_drafted((draft.building, draft.model))
+      }
+    }
+
+    draft_shortfall(edit state, edit tx, building, model)
+  }
+}
+
 // Leaves the reserve with one draft for each cartridge that it's short of.
 fn draft_shortfall(edit state: State, edit tx: Tx, building: Str, model: Str) {
+  spec own = (Text(building), Text(model))
+  claim only_redrafted(old state, state) and only_touched(old state, state, own)
+  claim state.is_drafted(own)
+  claim if (old state).is_drafted(own) { identical(state, old state) }
+  claim every bin: Bin {
+    bin == own or state.is_drafted(bin) == (old state).is_drafted(bin)
+  }
+
   shortfall = state.shortfall(building, model)
   while state.reserve_drafts(building, model) > shortfall {
+    invariant only_redrafted(old state, state) and only_touched(old state, state, own)
+    invariant if (old state).is_drafted(own) { identical(state, old state) }
+    invariant every id: Text {
+      (old state).orders.row(id) is not none or state.orders.row(id) is none
+    }
+
     newest =
       state.orders.all_with_key(it => it.for_reserve, (building, model)).reversed().limit(1).keys()
     _ = state.orders.update(newest[0], row => row.close(:withdrawn, tx.now))
   }
 
   while state.reserve_drafts(building, model) < shortfall {
-    state.orders.insert(tx.new_id(), Order {
-      building,
-      model,
-      awaited_by: none,
-      drafted_at: tx.now,
-    })
+    invariant only_redrafted(old state, state) and only_touched(old state, state, own)
+    invariant if (old state).is_drafted(own) { identical(state, old state) }
+    invariant state.drafts_for(own).size() <= shortfall
+
+    spec drafts = state.drafts_for(own)
+    id = tx.new_id()
+    state.orders.insert(id, Order { building, model, awaited_by: none, drafted_at: tx.now })
+    proof one_more_at_most(drafts, state.drafts_for(own), id)
+  }
+
+  proof bin_stays(old state, state, own)
+  prove every bin: Bin {
+    bin == own or state.is_drafted(bin) == (old state).is_drafted(bin)
+  } by {
+    bin_stays(old state, state, bin)
   }
 }

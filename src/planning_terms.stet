@@ -17,9 +17,19 @@ spec fn only_reordered(before: State, after: State) -> Bool {
       (some(_), none) => false
       (some(was), some(now)) => (now.status == was.status
           or (was.status == :draft and now.status == :withdrawn))
+        and now.model == was.model
+        and now.purchase == was.purchase
         and if was.awaited_by is some(slot) and now.status != :withdrawn and after.waits(slot) {
           now.awaited_by == slot
         }
+    }
+  }
+}
+
+spec fn awaits_new_orders(before: State, after: State) -> Bool {
+  every id: Text {
+    if before.orders.row(id) is none and after.orders.row(id) is some(order) {
+      order.awaited_by is not none
     }
   }
 }
@@ -140,6 +150,30 @@ spec fn only_covered(before: State, after: State, slot: SlotId, building: Str) -
           and not before.lacks_free_order(slot)
           and now.status == :withdrawn
           and now.awaited_by is none)
+    }
+  }
+}
+
+// ## Reserves
+
+// Only drafts that nobody awaits have been added or withdrawn.
+spec fn only_redrafted(before: State, after: State) -> Bool {
+  identical(after, State { ..before, orders: after.orders }) and every id: Text {
+    match (before.orders.row(id), after.orders.row(id)) {
+      (was, none) => was is none
+      (none, some(now)) => now.is_for_reserve()
+      (some(was), some(now)) => now == was
+        or (was.is_for_reserve()
+          and now == Order { ..was, status: :withdrawn, closed_at: now.closed_at })
+    }
+  }
+}
+
+// No order of another building or model has changed.
+spec fn only_touched(before: State, after: State, bin: Bin) -> Bool {
+  every id: Text {
+    if after.orders.row(id) is some(order) and before.orders.row(id) != order {
+      (order.building, order.model) == bin
     }
   }
 }

@@ -8,7 +8,7 @@ import ./buying
 import ./ids { Id }
 import ./paging { PageSize }
 import ./purchase { Count, Purchase, Reference, max_total }
-import ./state { State, database }
+import ./state { State, database, statuses_add_up }
 
 // The usual limit is too small for 1,000 lines whose models have long ids.
 const max_body_with_lines = 256 * 1024
@@ -38,6 +38,10 @@ data PurchaseView is Json {
 }
 
 fn view(state: State, id: Str, purchase: Purchase, now: Moment) -> PurchaseView {
+  claim if state.is_sound() and identical(state.purchases.row(id), some(purchase)) {
+    every line in result.lines { is_true_of(line, state, id) }
+  }
+
   is_open = state.has_outstanding(id)
   PurchaseView {
     id,
@@ -45,14 +49,32 @@ fn view(state: State, id: Str, purchase: Purchase, now: Moment) -> PurchaseView 
     expected_at: purchase.expected_at,
     is_open,
     is_overdue: is_open and now > purchase.expected_at,
-    lines: purchase.ordered.map((model, ordered) => LineView {
-      model,
-      ordered,
-      delivered: state.count_on(id, model, :delivered),
-      canceled: state.count_on(id, model, :canceled),
-      outstanding: state.count_on(id, model, :placed),
-    }),
+    lines: purchase.ordered.map((model, ordered) => line_view(state, id, model, ordered)),
   }
+}
+
+fn line_view(state: State, id: Str, model: Str, ordered: Count) -> LineView {
+  claim if state.lines_add_up() and ordered == state.ordered_on((id, model)) {
+    is_true_of(result, state, id)
+  }
+
+  proof statuses_add_up(state, (id, model))
+  LineView {
+    model,
+    ordered,
+    delivered: state.count_on(id, model, :delivered),
+    canceled: state.count_on(id, model, :canceled),
+    outstanding: state.count_on(id, model, :placed),
+  }
+}
+
+// It shows what was ordered and what has become of those orders, and that adds up.
+spec fn is_true_of(shown: LineView, state: State, id: Text) -> Bool {
+  line = (id, shown.model)
+  shown.ordered == state.ordered_on(line)
+    and shown.ordered == shown.delivered + shown.canceled + shown.outstanding
+    and shown.delivered == state.orders_with(line, :delivered).size()
+    and shown.canceled == state.orders_with(line, :canceled).size()
 }
 
 data Wanted is http.Query { open: Bool = false, from: Text = "", limit: PageSize = 50 }

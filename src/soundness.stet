@@ -7,7 +7,10 @@ pub spec fn State.is_sound(self) -> Bool { @is_sound_outside(none) }
 // What each change has to show. A function that makes a whole change claims it.
 pub spec fn State.may_follow(self, before: State) -> Bool {
   if before.is_sound() {
-    @is_sound() and @keeps_promises_of(before) and @keeps_orders_of(before)
+    @is_sound()
+      and @keeps_promises_of(before)
+      and @keeps_orders_of(before)
+      and @stocks_deliveries_since(before)
   }
 }
 
@@ -15,6 +18,10 @@ pub proof fn new_state_is_sound() { claim State {}.is_sound() }
 
 // A route may leave one building to be put right by `plan`.
 pub spec fn State.is_sound_outside(self, unplanned: Text?) -> Bool {
+  @serves_printers(unplanned) and @counts_agree(unplanned)
+}
+
+pub spec fn State.serves_printers(self, unplanned: Text?) -> Bool {
   @slots_are_distinct()
     and @promises_fit()
     and @promises_are_single()
@@ -178,9 +185,25 @@ pub spec fn State.keeps_orders_of(self, before: State) -> Bool {
         now is none or now?.status == (if now?.purchase is none { :draft } else { :placed })
       (some(_), none) => false
       (some(was), some(now)) => (now.status == was.status or can_move(was.status, now.status))
+        and (was.purchase is none or now.purchase == was.purchase)
         and if was.awaited_by is some(slot) and now.status is :draft | :placed and @waits(slot) {
           now.awaited_by == slot
         }
+    }
+  }
+}
+
+pub spec fn State.has_delivered_since(self, before: State, id: Text) -> Bool {
+  @orders.row(id)?.status == :delivered and before.orders.row(id)?.status != :delivered
+}
+
+// Each order that has been delivered has put a new spare of its model in its building's cupboard.
+pub spec fn State.stocks_deliveries_since(self, before: State) -> Bool {
+  every id: Text {
+    if @has_delivered_since(before, id) {
+      before.spares.row(id) is none
+        and @spares.row(id)?.building == @orders.row(id)?.building
+        and @spares.row(id)?.model == @orders.row(id)?.model
     }
   }
 }

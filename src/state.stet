@@ -1,5 +1,5 @@
 // The stored data, and the rules that every change has to follow.
-part soundness
+part soundness, counts
 
 import error
 import server/saved_state { Tx }
@@ -224,21 +224,37 @@ pub fn State.reserve(self, building: Str, model: Str) -> Reserve {
 
 // How many more would have to be bought to fill the reserve.
 pub fn State.shortfall(self, building: Str, model: Str) -> Int {
+  claim result == @short_of((building, model))
+
   free_spares = @spares.count_by(it => it.free, (building, model))
   free_orders = @orders.count_by(it => it.free, (building, model))
+  proof same_size(
+    @free_spares((building, model)),
+    @spares.rows_with(it => it.free, (building, model)),
+  )
+  proof same_size(
+    @free_orders((building, model)),
+    @orders.rows_with(it => it.free, (building, model)),
+  )
   max(@reserve(building, model) - free_spares - free_orders, 0)
 }
 
 pub fn State.reserve_drafts(self, building: Str, model: Str) -> Int {
+  claim result == min(@drafts_for((building, model)).size(), 1 << 50)
+
   @orders.count_by(it => it.for_reserve, (building, model))
 }
 
 fn State.drafts_match_shortfall(self, building: Str, model: Str) -> Bool {
+  claim if @reserves_are_drafted(none) { result }
+
   @reserve_drafts(building, model) == @shortfall(building, model)
 }
 
 // How many of a purchase's orders of this model have the status.
 pub fn State.count_on(self, purchase: Str, model: Str, status: OrderStatus) -> Int {
+  claim result == min(@orders_with((purchase, model), status).size(), 1 << 50)
+
   @orders.count_by(it => it.line, (purchase, model, status.name))
 }
 
@@ -247,12 +263,20 @@ pub fn State.has_outstanding(self, purchase: Str) -> Bool {
   @orders.count_by(it => it.outstanding_on, purchase) > 0
 }
 
+pub fn State.total_on(self, purchase: Str, model: Str) -> Int {
+  claim min(result, 1 << 50) == min(@orders_on((purchase, model)).size(), 1 << 50)
+
+  proof statuses_add_up(self, (purchase, model))
+  @count_on(purchase, model, :delivered)
+    + @count_on(purchase, model, :canceled)
+    + @count_on(purchase, model, :placed)
+}
+
 fn State.line_adds_up(self, purchase: Str, model: Str) -> Bool {
+  claim if @lines_add_up() { result }
+
   ordered = @purchases.read(purchase, row => row.ordered.get(model) else 0) else 0
-  ordered
-    == @count_on(purchase, model, :delivered)
-      + @count_on(purchase, model, :canceled)
-      + @count_on(purchase, model, :placed)
+  @total_on(purchase, model) == ordered
 }
 
 // Whether this slot is in the building, and takes the model.
@@ -400,7 +424,9 @@ pub State is saved_state.Stored {
       purchase == Purchase { ..earlier, expected_at: purchase.expected_at }
     })
 
-    tx.guard_rule("a purchase stays as it was made, but for when it's expected", purchases_stand)
+    kept_purchases_stand =
+      tx.keeps_rule("a purchase stays as it was made, but for when it's expected", purchases_stand)
+    proved require kept_purchases_stand
 
     new_lines_add_up = purchases.all_changes(before.purchases, (id, _, now) => {
       purchase = now else return true
@@ -445,6 +471,9 @@ pub State is saved_state.Stored {
       proved require if before.is_sound() { orders_stand }
       proved require if before.is_sound() { orders_needed }
       proved require if before.is_sound() { drafts_needed }
+      proved require if before.is_sound() { deliveries_stock }
+      proved require if before.is_sound() { shortfalls_drafted }
+      proved require if before.is_sound() { new_lines_add_up and lines_still_add_up }
     }
   }
 

@@ -201,6 +201,7 @@ fn use_spare(edit state: State, id: Str, edit printer: Printer, colorant: Colora
     else return none
   slot.fitted_model = state.spares.get(spare_id)?.model else panic("it has just been found")
   state.spares.remove(spare_id)
+  prove if (old state).promises_fit() { state.has_counts_of(old state, building) }
   spare_id
 }
 
