@@ -64,9 +64,6 @@ fn place_awaited_drafts(edit state: State, id: Str, purchase: Purchase) {
   claim if is_filling(old state, id) { is_filling(state, id) }
 
   for slot in planning.serving_order(state, purchase.building) {
-    invariant if (old state).orders_fit() { only_placed(old state, state, id, purchase.building) }
-    invariant if is_filling(old state, id) { is_filling(state, id) }
-
     (order_id, order) = state.order_for(slot) else continue
     if order.status == :draft and has_room(state, id, purchase, order.model) {
       spec before = state

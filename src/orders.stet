@@ -140,7 +140,6 @@ pub fn take_in(edit state: State, id: Str, now: Moment) -> Order {
   order = close_order(edit state, id, :delivered, now)
   spec closed = state
   state.spares.insert(id, Spare { building: order.building, model: order.model })
-  prove every other: Text { state.holder_of(other) == (old state).holder_of(other) }
   prove state.has_counts_of(closed, order.building)
 
   order

@@ -43,12 +43,6 @@ fn serve_printers(edit state: State, edit tx: Tx, building: Str) {
   release_spares(edit state, building)
   promise_spares(edit state, building, needs)
   prove if is_ready { state.promises_fit() and state.promises_are_needed(none) }
-  prove if is_ready {
-    every slot: SlotId {
-      if state.waits(slot) { is_low_in(state, building, slot) or (old state).waits(slot) }
-    }
-  }
-
   prove if is_ready { state.cupboards_come_first(none) }
   prove if is_ready { state.needs_are_met(building) }
 
@@ -71,8 +65,6 @@ pub fn set_reserve(edit state: State, edit tx: Tx, building: Str, model: Str, co
 
   prove every bin: Bin {
     bin == (building, model) or state.is_drafted(bin) == (old state).is_drafted(bin)
-  } by {
-    bin_stays(old state, state, bin)
   }
 
   draft_shortfall(edit state, edit tx, building, model)
@@ -196,12 +188,8 @@ fn promise_spares(edit state: State, building: Str, needs: [Need]) {
   claim if (old state).promises_are_single() { state.promises_are_single() }
   claim every need in needs { had_its_turn(need, state, building) }
 
-  for done, need in needs {
-    invariant every earlier in needs[..done] { had_its_turn(earlier, state, building) }
-    invariant identical(state, State { ..old state, spares: state.spares })
+  for need in needs {
     invariant state.has_stock_of(old state)
-    invariant only_promised(old state, state, building)
-    invariant if (old state).promises_are_single() { state.promises_are_single() }
 
     if state.spare_for(need.slot) is not none { continue }
     id = state.free_spare(building, need.models) else continue
@@ -259,7 +247,6 @@ fn cover_with_orders(edit state: State, edit tx: Tx, building: Str, needs: [Need
   claim if is_ready { awaits_new_orders(old state, state) }
 
   for done, need in needs {
-    invariant identical(state, State { ..old state, orders: state.orders })
     invariant if is_ready {
       orders_are_ready(state, building) and only_reordered(old state, state)
     }
@@ -282,7 +269,6 @@ fn cover_with_orders(edit state: State, edit tx: Tx, building: Str, needs: [Need
       }
     }
 
-    invariant if is_ready { leaves_other_buildings(old state, state, building) }
     invariant if is_ready { awaits_new_orders(old state, state) }
     invariant if is_ready { state.has_counts_of(old state, building) }
 

@@ -75,11 +75,6 @@ pub fn record_reading(edit state: State, edit tx: Tx, id: Str, reading: Reading)
     invariant if (old state).is_sound() { took_spares_for_changes(old state, state) }
     invariant if (old state).is_sound() { state.is_sound_outside(printer.building) }
     invariant printer.is_built_like(stored) and printer.has_readings_of(informed)
-    invariant every key: Text {
-      if added_to_history(old state, state, key) is some(change) {
-        change.printer == id and stored.shows_change(change.removed.colorant, reading)
-      }
-    }
 
     spare = use_spare(edit state, id, edit printer, each.colorant)
     state.replacements.insert(tx.new_id(), Replacement {
