@@ -36,6 +36,12 @@ fn set_up_printer(name: Str) -> Customer {
   _ = office.receive(purchase, name, [("K1", 1), ("K2", 1)])
   _ = office.move_purchase(purchase, now())
   _ = office.cancel_purchase(office.buy("{name} again", [("K1", 1)], name).text_at("id"))
+  _ = office.set_reserve(4, "K1", name)
+  drafts = staff().get("/buildings/{name}/orders?status=draft")
+  for (i, step) in [(0, "place"), (0, "cancel"), (1, "deliver")] {
+    _ = staff().post("/orders/{drafts.text_at("items.{i}.id")}/{step}", "")
+  }
+
   Customer {
     people: [agent],
     staff: [staff()],
