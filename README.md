@@ -3,7 +3,8 @@
 An HTTP service that forecasts when office printers will run dry. Each printer's agent checks in with
 toner levels and page counters. The service detects real cartridge changes, promises spares from the
 building's cupboard, drafts orders, and tells printers to economize or redirect work until supplies
-arrive. NOTES.md has the thresholds that it goes by.
+arrive. Staff can keep a reserve of each model, and buy and receive cartridges by the purchase.
+NOTES.md has the thresholds that it goes by.
 
 ## Running it
 
@@ -32,6 +33,14 @@ order=$(staff '/buildings/hq/orders?status=draft' | field id)
 staff /orders/$order/place -X POST
 staff /orders/$order/deliver -X POST
 staff /printers/lobby   # It's been promised the new spare, and is back to normal.
+
+# Keep three more in reserve, buy them together, and take in the first two.
+staff /buildings/hq/reserves/TN-24 -X PUT --json '{"count": 3}'
+purchase=$(staff /buildings/hq/purchases --json \
+  '{"reference": "PO 1", "lines": [{"model": "TN-24", "count": 3}]}' | field id)
+staff /purchases/$purchase/deliveries --json \
+  '{"note": "DN/1", "lines": [{"model": "TN-24", "count": 2}]}'
+staff /buildings/hq/stock   # Two are free, one is promised and one is coming.
 ```
 
 ## Routes
@@ -60,13 +69,25 @@ if they're known, a `level` from 0 to 100 and a `serial`.
 | `POST /printers/:id/token` | Replaces the agent's token |
 | `GET /buildings/:id/spares`, `POST /buildings/:id/spares` | Shows the cupboard, or adds `{model, count}` |
 | `DELETE /spares/:id` | Writes off a spare that's missing or damaged |
-| `GET /buildings/:id/orders?status=` | Newest first. The statuses are `draft`, `placed`, `delivered`, `canceled` and `withdrawn` |
+| `GET /buildings/:id/stock` | `{model, reserve, free, promised, coming, to_buy}` in order of model, without rows that are all 0. `coming` counts placed orders, and `to_buy` drafts |
+| `PUT /buildings/:id/reserves/:model` | `{count}`, from 0 to 100, is how many to keep beyond what low printers need. The shortfall is drafted |
+| `GET /buildings/:id/orders?status=` | Newest first, each with its `purchase` or null. The statuses are `draft`, `placed`, `delivered`, `canceled` and `withdrawn` |
 | `POST /orders/:id/place`, `…/deliver`, `…/cancel` | A delivery puts a spare in the cupboard, under the order's id |
+| `POST /buildings/:id/purchases` | `{reference, lines, expected_at}` places one order for each cartridge, starting with the drafts. It's expected after `lead_days` unless it says otherwise |
+| `GET /buildings/:id/purchases?open=true`, `GET /purchases/:id` | Newest first, or just the open ones |
+| `POST /purchases/:id/deliveries` | `{note, lines}` delivers outstanding orders. `note` is the delivery note's number |
+| `POST /purchases/:id/cancel`, `PATCH /purchases/:id` | Cancels all that's outstanding, or gives it a new `expected_at` |
 | `GET /buildings/:id/replacements?early=true` | Cartridge changes, newest first, or just those discarded early |
 | `POST /printers/:id/replacements` | `{colorant, is_from_cupboard}` records a change that the readings can't show |
 
 `models` lists every model that fits the printer, and the first of each colorant is the one that's
 ordered. The papers are `a3`, `a4`, `a5`, `letter`, `legal`, `tabloid`, `envelope` and `labels`.
+
+`lines` is a list of `{model, count}`, with each model once and 1 to 1,000 cartridges in all. A reference
+or a note has 1 to 64 characters and is compared exactly, and `expected_at` is within 365 days of now.
+A purchase is shown as `{id, reference, expected_at, is_open, is_overdue, lines}`, where each line has
+`{model, ordered, delivered, canceled, outstanding}`. It's open while anything is outstanding. The 409s
+are `reference_taken`, `note_taken`, `too_many` and, once it's closed, `wrong_status`.
 
 ## What the readings can get wrong
 
@@ -101,7 +122,7 @@ mistakes below can't happen. A number is also believed after two readings in a r
   use, and later dips, its return to 90 is recorded as a change. Put it right as for a false rise.
 - **A gauge that sticks and then moves can lengthen the forecast,** since its new level is counted from
   when it was first read. A printer that takes a week to use one step of its gauge may then run dry
-  before its order comes. Keep a spare for it, or raise the building's `lead_days`.
+  before its order comes. Keep a reserve of its model, or raise the building's `lead_days`.
 - **A jump down can shorten the forecast,** to as little as a quarter of what the rating gives. A
   cartridge that really gives less than that runs out sooner than forecast, so lower its model's
   `rated_pages`.
@@ -130,21 +151,36 @@ mistakes below can't happen. A number is also believed after two readings in a r
 **Proved of the stored data, for every route**
 - A spare is only promised to a cartridge that's low and that it fits, in its own building. A spare has
   one promise at most, a cartridge has one spare at most, and a promise isn't moved while it's low.
-- A cartridge awaits one order at most, and only while it's low and has no spare. Every draft is
-  awaited, and there's none for a cartridge while a placed order that fits it is awaited by nobody.
-- Every low cartridge has a spare or an order. It only awaits an order if no free spare fits.
-- An order starts as a draft and only moves forward, so one that's delivered stays so. An open order
-  stays with its cartridge for as long as that waits.
+- A cartridge awaits one order at most, and only while it's low and has no spare. It awaits no draft
+  while a placed order that fits it is awaited by nobody.
+- Every low cartridge has a spare or an order. It only awaits an order if no free spare fits. So a
+  reserve never keeps a spare or a placed order from it.
+- An order starts as a draft, or placed on a purchase, and only moves forward, so one that's delivered
+  stays so. An open order stays with its cartridge for as long as that waits.
+- In each building, the drafts of a model that nobody awaits are exactly as many as its shortfall.
+- Each line of a purchase has exactly as many orders as it ordered, and each of those is delivered,
+  canceled or outstanding. An order never leaves its purchase.
+- An order that becomes delivered puts a new spare of its model in its building's cupboard.
+- A purchase is never removed, and only its `expected_at` changes. A note that it has accepted is never
+  forgotten.
 - The pages that a printer has printed never go down, the history is only added to, and buildings and
   models are never removed.
 - Once a printer is noted as having said `down`, only a recorded `ready` clears that.
 
-The first four are proved by showing that they hold of an empty store, and that each change keeps them
-(src/soundness.stet). Nothing checks data that was saved before these proofs, beyond the checks below.
+The first seven are proved by showing that they hold of an empty store, and that each change keeps them
+(src/soundness.stet and src/counts.stet). Nothing checks data that was saved before these proofs, beyond
+the checks below.
 
 **Proved of a delivery**
 - Confirming a draft or a placed order adds one spare of its model to its building, and no other.
   Confirming any other order, such as one that's been delivered, is refused and changes nothing.
+
+**Proved of a purchase**
+- A delivery whose note the purchase has accepted is refused, and changes nothing. One that's accepted
+  saves its note, and brings no spare but those of the purchase's orders that it delivers.
+- Making or canceling a purchase adds no spare and takes none away.
+- Each line that's shown has what was ordered, and the true counts of its delivered, canceled and
+  outstanding orders, which add up to that.
 
 **Proved of a check-in**
 - A well-formed `down` is noted, even if its reading is out of date or refused. Such a reading changes
@@ -220,5 +256,10 @@ The proofs take the store's own code on trust, and say nothing of a request that
 - That the most urgent printer is served first, and which of the fitting spares a change takes.
 - That a printer that's down or nearly out is given that reason, that one with nothing wrong is left
   alone, and which of several neighbors it gets.
+- Which drafts a purchase places, which orders a delivery takes and how many, and which of a reserve's
+  drafts are withdrawn. That canceling or moving a purchase reaches all its outstanding orders.
+- Which purchases and deliveries are refused, and that sound ones are accepted. That a purchase is stored
+  as it was sent, when it's open or overdue, and the counts in the stock list.
+- That data from before reserves and purchases opens.
 - Crashes, retries and requests at the same time, and that each reply shows what's stored.
 - Which cartridges count as discarded early, and who may call each route.
