@@ -1,6 +1,5 @@
 // Drives the server with generated steps, and checks the whole building after each one. The checks
 // use only what the API shows, and none of the planner's code.
-import arrays
 import json { Json }
 import server/scenarios { TestClient, day, move_clock }
 import ./office { Kind, add_agent, add_spare, settle_at, staff, with_office }
@@ -210,10 +209,9 @@ fn check_books(books: Books) {
     expect purchase.is_open == purchase.lines.any(line => line.outstanding > 0)
     for line in purchase.lines {
       expect line.ordered == line.delivered + line.canceled + line.outstanding
-      expect [line.delivered, line.canceled, line.outstanding] == arrays.map(
-        ["delivered", "canceled", "placed"],
-        status => on_line(orders, purchase.id, line.model, status).size,
-      )
+      expect line.delivered == on_line(orders, purchase.id, line.model, "delivered").size
+      expect line.canceled == on_line(orders, purchase.id, line.model, "canceled").size
+      expect line.outstanding == on_line(orders, purchase.id, line.model, "placed").size
     }
   }
 }
