@@ -1,9 +1,9 @@
 # Notes
 
 ## Open questions
-- Should a low printer await the placed order that's expected soonest? It takes the oldest that's free,
-  and keeps it while it waits. So if that purchase is late, it economizes even though another is due in
-  time. Whichever is delivered first still goes to it.
+- Should a low printer's promised spare travel with it when it's moved? The ticket doesn't say. Today
+  the spare stays in the old cupboard, and the printer is served afresh in its new building. If staff
+  carry the spare over, they have to write it off in one building and add it in the other.
 
 ## Rules that must always hold
 1. One spare cartridge is never promised to two printers.
@@ -27,6 +27,10 @@
     `outstanding`.
 16. A purchase puts exactly as many spares in the cupboard as it shows delivered, and one delivery note
     never counts twice.
+17. A move never loses what's known of a printer's cartridges or pages, and never records a cartridge
+    change.
+18. A printer is listed in exactly one building, and no building ever has more than 1,000.
+19. A request that's refused changes nothing, except that a check-in's `down` is still noted.
 
 ## Readings
 - A reading whose `read_at` isn't later than the last one's is answered, but not recorded.
@@ -93,6 +97,7 @@
 - A free spare goes to the printer with the fewest days left, then the lowest level, and then the first
   id. That's so for a delivery too, whoever it was ordered for.
 - A promised spare doesn't move to a more urgent printer, which gets an order.
+- A low printer awaits the oldest placed order that's free, and keeps it even if another is due sooner.
 - Orders are only drafted for printers that are low, and for reserves.
 - An order is for one cartridge. A draft that's no longer needed is withdrawn, and a placed order that
   isn't needed serves the next printer that it fits. Withdrawn drafts stay in the list.
@@ -119,6 +124,16 @@
   `too_many`, in that order. A known model that the purchase doesn't have is `too_many`.
 - A `PATCH` has to give `expected_at`. Orders that are already closed keep their old one.
 
+## Moves
+- Spares and orders stay in their building. A printer that's moved gives up its own as a retired one
+  does: its draft is withdrawn, and its spare or placed order serves the next printer or the reserve.
+- A cartridge that was low is still low, and gets a spare or an order in the new building at once. It
+  takes none that another printer there holds. The new `lead_days` only counts from its next check-in.
+- A change goes in the history, and takes its spare, in the building where the printer is when it's
+  recorded, even if its readings were taken before the move.
+- A move doesn't clear a `down`, or start the day's count of changes again.
+- A malformed `PATCH` gets 400 before `building_full`.
+
 ## Steering
 - A printer's paper and color needs are all that it can do. A neighbor needs every one of its paper
   sizes, and color if it has color.
@@ -137,4 +152,4 @@
   is never refused for lack of room.
 - A purchase or a delivery may have 1,000 cartridges, and a body of 256 KiB. Other bodies may have 64 KiB.
 - Buildings and models can't be removed, and a model's colorant can't be changed.
-- To move a printer to another building, or change its models, retire it and register it again.
+- To change a printer's models, retire it and register it again.

@@ -89,6 +89,10 @@ A purchase is shown as `{id, reference, expected_at, is_open, is_overdue, lines}
 `{model, ordered, delivered, canceled, outstanding}`. It's open while anything is outstanding. The 409s
 are `reference_taken`, `note_taken`, `too_many` and, once it's closed, `wrong_status`.
 
+A low printer keeps the order that it awaits, and doesn't switch to the one that's expected soonest. So
+if its purchase is late, it may economize though another purchase is due in time. Whichever cartridge is
+delivered first still goes to the most urgent printer.
+
 ## What the readings can get wrong
 
 Readings can't always settle what happened, so the service goes by simple rules. A level is believed
