@@ -1,4 +1,4 @@
-// The routes with which staff register printers and look them over.
+// The routes with which staff register printers, move them and look them over.
 import codec
 import error
 import json { Json }
@@ -58,10 +58,7 @@ fn register(caller: Staff, request: Request, new: NewPrinter) -> Response {
       fail error.conflict("A printer already has that id.", code: "id_taken")
     }
 
-    if state.printers.count_by(it => it.building, new.building) >= max_printers_per_building {
-      fail error.conflict("That building has too many printers.", code: "building_full")
-    }
-
+    check_room(state, new.building)
     printer = Printer {
       building: new.building,
       floor: new.floor,
@@ -73,6 +70,12 @@ fn register(caller: Staff, request: Request, new: NewPrinter) -> Response {
     install(edit state, new.id, printer)
     http.json_of(201, views.of_printer(state, new.id, printer, tx.now)).with_token("token", token)
   })
+}
+
+fn check_room(state: State, building: Str) {
+  if state.printers.count_by(it => it.building, building) >= max_printers_per_building {
+    fail error.conflict("That building has too many printers.", code: "building_full")
+  }
 }
 
 // A new printer isn't low, so there's nothing to plan.
@@ -96,17 +99,30 @@ fn slots_from_catalog(state: State, ids: [Id]) -> List<Slot> {
   error.check_field("models", slots_for(models), "must cover black alone, or all four colorants")
 }
 
-data Placement is Json { floor: Floor, papers: Papers }
+data Placement is Json { building: Id, floor: Floor, papers: Papers }
 
 fn update(caller: Staff, request: Request, id: Id, patch: http.Patch<Placement>) -> Response {
   database.write(request, caller, (state, tx) => {
-    var printer = state.printer(id)
-    placement = patch.applied_to(Placement { floor: printer.floor, papers: printer.papers })
-    printer.floor = placement.floor
-    printer.papers = placement.papers
-    state.printers.put(id, printer)
-    http.json_of(200, views.of_printer(state, id, printer, tx.now))
+    was = state.printer(id)
+    current = Placement { building: was.building, floor: was.floor, papers: was.papers }
+    place(edit state, edit tx, id, patch.applied_to(current))
+    http.json_of(200, views.of_printer(state, id, state.printer(id), tx.now))
   })
+}
+
+fn place(edit state: State, edit tx: Tx, id: Str, to: Placement) {
+  was = state.printer(id)
+  printer = Printer { ..was, building: to.building, floor: to.floor, papers: to.papers }
+  if to.building == was.building { return state.printers.put(id, printer) }
+
+  _ = error.check_field("building", state.buildings.get(to.building), "isn't a known building")
+  check_room(state, to.building)
+
+  // Its spares and orders stay behind for the other printers, and the new building serves it
+  // afresh.
+  uninstall(edit state, edit tx, id)
+  state.printers.insert(id, printer)
+  planning.plan(edit state, edit tx, to.building)
 }
 
 fn replace_token(caller: Staff, request: Request, id: Id) -> Response {

@@ -66,6 +66,10 @@ pub fn add_agent(id: Str, kind: Kind = Kind {}) -> TestClient {
   as_user(id).with_login(add_printer(id, kind))
 }
 
+pub fn move_printer(id: Str, building: Str) -> Reply {
+  staff().patch("/printers/{id}", json.object().put("building", building).finish())
+}
+
 pub fn now() -> Moment { Moment.from_ms(checkpoint().at) }
 
 data Gauge is json.Json { colorant: Text, level: Int }
@@ -92,6 +96,12 @@ pub fn check_in(agent: TestClient, level: Int, pages: Int = 0, status: Str = "re
 pub fn settle_at(agent: TestClient, level: Int, pages: Int = 0) -> Reply {
   _ = check_in(agent, level, pages)
   check_in(agent, level, pages)
+}
+
+pub fn send_serial(agent: TestClient, serial: Str, level: Int, pages: Int = 0) -> Reply {
+  move_clock(1m)
+  body = reading(now(), level, pages).replace(`"level"`, "\"serial\":\"{serial}\",\"level\"")
+  agent.post("/agent/check-in", body)
 }
 
 // A field of the printer's black cartridge, as JSON.

@@ -1,15 +1,11 @@
 import server/scenarios { Reply, TestClient, day, kill, move_clock, start }
-import ./office { add_agent, add_spare, check_in, now, reading, settle_at, staff, with_office }
+import ./office {
+  add_agent, add_spare, check_in, now, reading, send_serial, settle_at, staff, with_office,
+}
 
 with scenarios
 
 fn history(query: Str = "") -> Reply { staff().get("/buildings/north/replacements?{query}") }
-
-fn send_serial(agent: TestClient, serial: Str, level: Int, pages: Int = 0) -> Reply {
-  move_clock(1m)
-  body = reading(now(), level, pages).replace(`"level"`, "\"serial\":\"{serial}\",\"level\"")
-  agent.post("/agent/check-in", body)
-}
 
 test "staff see which cartridges were discarded with more than a fifth left" {
   with_office(() => {

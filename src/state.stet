@@ -157,6 +157,13 @@ pub fn State.is_low(self, slot: SlotId) -> Bool {
   printer.slots.any(each => each.colorant == slot.colorant and each.is_low)
 }
 
+// Whether this slot's printer has gone to another building.
+fn State.has_moved_since(self, before: State, slot: SlotId) -> Bool {
+  was = before.printers.read(slot.printer, row => copy row.building) else return false
+  now = @printers.read(slot.printer, row => copy row.building) else return false
+  now != was
+}
+
 // Returns the id of the spare that's promised to this slot.
 pub fn State.spare_for(self, slot: SlotId) -> Text? {
   claim if result is some(id) { @holder_of(id) == slot } else { @lacks_spare(slot) }
@@ -288,6 +295,13 @@ fn State.fits(self, slot: SlotId, building: Str, model: Str) -> Bool {
     and printer.slots.any(each => each.colorant == slot.colorant and each.models.has(model))
 }
 
+// Whether this slot's spare and its order, if it has them, are in the building.
+fn State.is_supplied_in(self, slot: SlotId, building: Str) -> Bool {
+  if @spare_for(slot) is some(id) and @spares.get(id)?.building != building { return false }
+  (_, order) = @order_for(slot) else return true
+  order.building == building
+}
+
 // This doesn't call `free_order`, so that a slip there can't both draft a duplicate and allow it.
 fn State.has_free_order_for(self, slot: SlotId) -> Bool {
   claim result == not @lacks_free_order(slot)
@@ -352,10 +366,16 @@ pub State is saved_state.Stored {
 
     promises_stand = spares.all_changes(before.spares, (_, was, now) => {
       slot = was?.promised_to else return true
-      now is none or now?.promised_to == slot or not after.is_low(slot)
+      now is none
+        or now?.promised_to == slot
+        or not after.is_low(slot)
+        or after.has_moved_since(before, slot)
     })
 
-    tx.guard_rule("a spare stays promised for as long as its printer needs it", promises_stand)
+    tx.guard_rule(
+      "a spare stays promised for as long as its printer needs it there",
+      promises_stand,
+    )
 
     spares_fit = spares.all_changes(before.spares, (_, _, now) => {
       spare = now else return true
@@ -377,10 +397,16 @@ pub State is saved_state.Stored {
 
     orders_stand = orders.all_changes(before.orders, (_, was, now) => {
       (slot, order) = (was?.awaited_by else return true, now else return true)
-      not order.status.is_open() or order.awaited_by == slot or not after.is_waiting(slot)
+      not order.status.is_open()
+        or order.awaited_by == slot
+        or not after.is_waiting(slot)
+        or after.has_moved_since(before, slot)
     })
 
-    tx.guard_rule("an open order stays with its printer for as long as that waits", orders_stand)
+    tx.guard_rule(
+      "an open order stays with its printer for as long as that waits there",
+      orders_stand,
+    )
 
     orders_needed = orders.all_changes(before.orders, (_, _, now) => {
       order = now else return true
@@ -392,6 +418,15 @@ pub State is saved_state.Stored {
       "an order is only awaited by a printer that's waiting, and that it fits",
       orders_needed,
     )
+
+    supplies_stay = printers.all_changes(before.printers, (id, was, now) => {
+      (earlier, later) = (was else return true, now else return true)
+      later.building == earlier.building or later.slots.all(slot => {
+        after.is_supplied_in(SlotId { printer: id, colorant: slot.colorant }, later.building)
+      })
+    })
+
+    tx.guard_rule("a printer that's moved leaves its spares and orders behind", supplies_stay)
 
     // A placed order that its printer has stopped waiting for is still coming.
     drafts_needed = orders.all_changes(before.orders, (_, _, now) => {

@@ -116,6 +116,31 @@ test "an order can't be set aside to make room for another" {
   expect broken_by(state => state.orders.remove("o1")).contains("moves forward")
 }
 
+fn move_south(edit state: State, id: Str) {
+  _ = state.printers.update(id, row => { row.building = "south" })
+}
+
+test "a printer can't take its spare or its order to another building, and may give them up" {
+  expect broken_by(state => move_south(edit state, each("served", "ordered")))
+    == "a printer that's moved leaves its spares and orders behind"
+  expect broken_by(state => {
+    for id in ["served", "ordered"] { move_south(edit state, id) }
+    _ = state.spares.update("s1", row => { row.promised_to = none })
+    _ = state.orders.update("o1", row => { row.awaited_by = none })
+  }) == ""
+
+  // One printer's move frees nothing of another's.
+  expect broken_by(state => {
+    move_south(edit state, "full")
+    _ = state.spares.update("s1", row => { row.promised_to = none })
+  }).contains("stays promised")
+
+  expect broken_by(state => {
+    move_south(edit state, "full")
+    _ = state.orders.update("o1", row => { row.awaited_by = none })
+  }).contains("stays with its printer")
+}
+
 test "an order that's been delivered can't be opened again" {
   var before = starting_state()
   before.orders.put("o2", Order { ..draft_for("waiting"), status: :delivered, awaited_by: none })
