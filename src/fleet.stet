@@ -11,11 +11,8 @@ import ./ids { Id }
 import ./paging
 import ./planning
 import ./printer { Colorant, Floor, Paper, Printer, Slot, SlotId, has_one_of_each, slots_for }
-import ./state { State, database }
+import ./state { State, database, max_printers_per_building }
 import ./views
-
-// Supplies and steering are worked out over a whole building, so this bounds one request's work.
-const max_printers_per_building = 1000
 
 pub fn add_routes(edit router: http.Router<Text>) {
   router.read("GET /buildings/:id/printers", list)

@@ -1,3 +1,4 @@
+import tasks
 import server/scenarios { Reply, TestClient, day, kill, move_clock, start }
 import ./office {
   Kind, add_agent, add_at, add_printer, add_spare, black, check_in, move_order, move_printer, now,
@@ -212,5 +213,34 @@ test "a move that's retried under its key gets the first answer, and isn't made 
     expect first.status() == 200 and move_printer("p", "north").status() == 200
     expect mover.patch("/printers/p", `{"building":"south"}`).body == first.body
     expect printers_in("north") == ["p", "q"]
+  })
+}
+
+test "of two printers that are moved at once to a building's last place, one gets it" {
+  set_time_limit(5m)
+  with_p_and_q((p, q) => {
+    _ = (settle_at(p, 5), settle_at(q, 5))
+    for i in 0..999 {
+      expect add_printer("s{i}", Kind { building: "south" }).status() == 201
+    }
+
+    ids: List<Text> = ["p", "q"]
+    before = ids.map(id => copy staff().get("/printers/{id}").body)
+
+    replies = tasks.map_index(2, i => move_printer(ids[i], "south"))
+    expect replies.map(reply => reply.status()).sorted() == [200, 409]
+    (moved, left) = if replies[0].status() == 200 { (0, 1) } else { (1, 0) }
+    expect replies[left].text_at("error") == "building_full"
+    expect printers_in("north") == [copy ids[left]]
+    expect staff().patch("/printers/{ids[left]}", `{"building":"south","floor":3}`).status() == 409
+    expect staff().get("/printers/{ids[left]}").body == before[left]
+    expect add_printer("extra", Kind { building: "south" }).text_at("error") == "building_full"
+
+    stayed = staff().patch("/printers/{ids[moved]}", `{"building":"south","floor":3}`)
+    expect stayed.status() == 200 and stayed.int_at("floor") == 3
+
+    // Its place is free again once it has left.
+    expect move_printer(ids[moved], "north").status() == 200
+    expect move_printer(ids[left], "south").status() == 200
   })
 }

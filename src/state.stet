@@ -13,6 +13,9 @@ pub type LeadDays = Int where 0 <= it <= 365
 // `lead_days` is how long an order takes to arrive once it's placed.
 pub data Building { lead_days: LeadDays }
 
+// Supplies and steering are worked out over a whole building, so this bounds one request's work.
+pub const max_printers_per_building = 1000
+
 // How many cartridges of one model a building keeps beyond what its low printers need.
 pub type Reserve = Int where 0 <= it <= 100
 
@@ -343,6 +346,17 @@ pub State is saved_state.Stored {
     is_housed = printers.all_new_values(before.printers, it => it.building, id => buildings.has(id))
     kept_is_housed = tx.keeps_rule("a printer is in a known building", is_housed)
     proved require kept_is_housed
+
+    has_room = printers.all_new_values(
+      before.printers,
+      it => it.building,
+      id => {
+        printers.count_by(it => it.building, id) <= max_printers_per_building
+      },
+    )
+
+    kept_has_room = tx.keeps_rule("a building never has too many printers", has_room)
+    proved require kept_has_room
 
     usage_only_grows = printers.all_changes(before.printers, (_, was, now) => {
       (earlier, later) = (was else return true, now else return true)

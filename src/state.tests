@@ -141,6 +141,19 @@ test "a printer can't take its spare or its order to another building, and may g
   }).contains("stays with its printer")
 }
 
+test "a building can't be given more than 1,000 printers" {
+  count = each(999, 1000)
+  var before = starting_state()
+  for i in 0..count {
+    before.printers.put("p{i}", new_printer("p{i}", "south", is_low: false))
+  }
+
+  broken = if count == 999 { "" } else { "a building never has too many printers" }
+  extra = new_printer("extra", "south", is_low: false)
+  expect broken_from(before, state => state.printers.put("extra", extra)) == broken
+  expect broken_from(before, state => move_south(edit state, "full")) == broken
+}
+
 test "an order that's been delivered can't be opened again" {
   var before = starting_state()
   before.orders.put("o2", Order { ..draft_for("waiting"), status: :delivered, awaited_by: none })
