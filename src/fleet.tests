@@ -244,3 +244,33 @@ test "of two printers that are moved at once to a building's last place, one get
     expect move_printer(ids[left], "south").status() == 200
   })
 }
+
+test "a change that's seen during a move is recorded once, in the building whose spare it takes" {
+  with_p_and_q((p, _) => {
+    _ = (add_spare("K1-XL"), add_spare("K1-XL", "south"), settle_at(p, 5), check_in(p, 100))
+    _ = simulate(only: [], () => {
+      tasks.map_index(2, i => if i == 0 { move_printer("p", "south") } else { check_in(p, 100) })
+    })
+
+    expect black("p", "percent_left") == "100" and black("p", "spare") == "null"
+    changes = ["north", "south"].map(it => listed(it, "replacements").int_at("items.size"))
+    expect changes.sum() == 1
+    for i, building in ["north", "south"] {
+      expect listed(building, "spares").int_at("items.size") == 1 - changes[i]
+    }
+  })
+}
+
+test "whatever fails, a move that's sent several times is made once, and whole" {
+  with_p_and_q((p, _) => {
+    _ = (add_spare("K1-XL"), settle_at(p, 5))
+    _ = simulate(() => tasks.map_index(2, _ => move_printer("p", "south")))
+    if printers_in("south").is_empty() {
+      expect printers_in("north") == ["p", "q"] and stock_of() == [0, 0, 1, 0, 0]
+      expect listed("south", "orders").int_at("items.size") == 0
+    } else {
+      expect printers_in("north") == ["q"] and stock_of() == [0, 1, 0, 0, 0]
+      expect listed("south", "orders").int_at("items.size") == 1
+    }
+  })
+}

@@ -34,19 +34,20 @@ data ShownOrder is Json {
   purchase: Text?,
 }
 
-fn listed<T: Json + Owned>(what: Str) -> List<T> {
-  page = staff().get("/buildings/north/{what}?limit=200")
+fn listed<T: Json + Owned>(what: Str, building: Str = "north") -> List<T> {
+  page = staff().get("/buildings/{building}/{what}?limit=200")
   expect page.json_at("next") == "null"
   json.decode<List<T>>(page.json_at("items")) catch e { panic("{e}") }
 }
 
-fn open_orders() -> List<ShownOrder> {
-  listed<ShownOrder>("orders").filter(order => order.status == "draft" or order.status == "placed")
+fn open_orders(building: Str = "north") -> List<ShownOrder> {
+  listed<ShownOrder>("orders", building)
+    .filter(order => order.status == "draft" or order.status == "placed")
 }
 
 // `reserves` has the reserve of each model in `stocked`.
-fn check_building(reserves: [Int; 3] = [0; 3]) {
-  (spares, orders) = (listed<ShownSpare>("spares"), open_orders())
+fn check_building(reserves: [Int; 3] = [0; 3], building: Str = "north") {
+  (spares, orders) = (listed<ShownSpare>("spares", building), open_orders(building))
   unawaited = orders.filter(order => order.awaited_by is none)
   for i, model in stocked {
     free = spares.count(spare => spare.model == model and spare.promised_to is none)
@@ -60,9 +61,11 @@ fn check_building(reserves: [Int; 3] = [0; 3]) {
     promised = spares.filter(spare => spare.promised_to == holder)
     awaited = orders.filter(order => order.awaited_by == holder)
 
-    // A printer that's low has exactly one cartridge coming, and any other has none.
-    expect promised.size + awaited.size
-      == if office.black("p{i}", "is_low") == "true" { 1 } else { 0 }
+    // A printer that's low here has exactly one cartridge coming, and any other has none.
+    shown = staff().get("/printers/p{i}")
+    is_low_here =
+      shown.text_at("building") == building and shown.json_at("cartridges.0.is_low") == "true"
+    expect promised.size + awaited.size == if is_low_here { 1 } else { 0 }
     expect promised.all(spare => models.has(spare.model))
       and awaited.all(order => models.has(order.model))
 
@@ -274,6 +277,76 @@ test "reserves, purchases and low printers all add up, whatever happens" (errand
       }
 
       check_books(books)
+    }
+  })
+}
+
+// ## Moves
+
+type Site = north | south
+
+// A `Step` only handles north's spares and orders.
+type Upheaval =
+  | other(Step)
+  | relocate(Few, Site)
+  | reserve(Site, Few, Few)
+  | stock_south(Few)
+  | place_south(Few)
+
+type Upheavals = List<Upheaval> where it.size <= 20
+
+data ShownPrinter is Json { id: Text }
+data ShownChange is Json { printer: Text, at: Moment }
+
+// What a move has to leave as it was: the printer's readings and forecast, and each building's
+// spares, placed orders and history.
+fn kept_by_move(id: Str) -> List<Text> {
+  shown = staff().get("/printers/{id}")
+  var kept = ["floor", "papers", "status", "read_at", "pages_printed"].map(it => shown.json_at(it))
+  for field in [
+    "models", "reported_level", "percent_left", "pages_per_day", "days_left", "is_low",
+  ] {
+    kept.push(shown.json_at("cartridges.0.{field}"))
+  }
+
+  for site in Site.all {
+    placed = open_orders(site.name).filter(order => order.status == "placed")
+    kept.push(json.encode(placed.map(order => copy order.id)))
+    kept.push(json.encode(listed<ShownSpare>("spares", site.name).map(spare => copy spare.id)))
+    kept.push(json.encode(listed<ShownChange>("replacements", site.name)))
+  }
+
+  kept
+}
+
+test "both buildings add up, however printers move between them" (upheavals: Upheavals)
+    with scenarios {
+  set_time_limit(5m)
+  with_office(() => {
+    var agents = List.filled_by(3, i => add_numbered(i)), pages = [0; 3], reserves = [[0; 3]; 2]
+    for agent in agents { _ = settle_at(agent, 10) }
+    for upheaval in upheavals {
+      match upheaval {
+        :other(step) => take_step(edit agents, edit pages, step)
+        :relocate(i, site) => {
+          before = kept_by_move("p{i}")
+          expect office.move_printer("p{i}", site.name).text_at("building") == site.name
+          expect kept_by_move("p{i}") == before
+        }
+        :reserve(site, i, count) => {
+          expect office.set_reserve(count, stocked[i], site.name).status() == 200
+          reserves[Int(site)][i] = count
+        }
+        :stock_south(i) => _ = add_spare(stocked[i], "south")
+        :place_south(i) => if open_orders("south").get(i) is some(order) {
+          expect staff().post("/orders/{order.id}/place", "").status()
+            == if order.status == "draft" { 200 } else { 409 }
+        }
+      }
+
+      for site in Site.all { check_building(reserves[Int(site)], site.name) }
+      everywhere = Site.all.flat_map(site => listed<ShownPrinter>("printers", site.name))
+      expect everywhere.map(printer => copy printer.id).sorted() == ["p0", "p1", "p2"]
     }
   })
 }
