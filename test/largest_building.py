@@ -67,6 +67,10 @@ def number_cartridges(token, serials):
         check_in(token, 90, serial=serial)
 
 
+def move(n, building, status=200):
+    return call("PATCH", "/printers/{id}", {"building": building}, status, id=f"p{n}")
+
+
 def stock(model, count, status=201):
     call("POST", "/buildings/hq/spares", {"model": model, "count": count}, status)
 
@@ -111,6 +115,16 @@ try:
     server.wait()
     server = start()
     assert len(everything("orders?")) == PRINTERS * 4
+
+    # A low printer leaves the full building and comes back, and is drafted for in each.
+    call("PUT", "/buildings/annex", {"lead_days": 5})
+    assert all(each["order"] for each in move(3, "annex")["cartridges"])
+    assert len(everything("orders?status=draft&")) == (PRINTERS - 1) * 4
+    register(PRINTERS)
+    move(3, "hq", status=409)
+    move(PRINTERS, "annex")
+    assert all(each["order"] for each in move(3, "hq")["cartridges"])
+
     buy_and_cancel("for printers", {"black-0": PURCHASE})
     drafts = everything("orders?status=draft&")
     assert len(drafts) == PRINTERS * 4
@@ -147,6 +161,12 @@ try:
     assert len(everything("purchases?")) == 3 and everything("purchases?open=true&") == []
     rows = everything("stock?")[:PURCHASE]
     assert [(row["free"], row["to_buy"]) for row in rows] == [(1, RESERVE - 1)] * PURCHASE
+
+    # Its color spares go to printers that were waiting, so only a black one is free on its return.
+    move(3, "annex")
+    returned = move(3, "hq")["cartridges"]
+    assert [bool(each["spare"]) for each in returned] == [True, False, False, False]
+    assert [bool(each["order"]) for each in returned] == [False, True, True, True]
 
     call("POST", "/printers/p0/replacements", {"colorant": "black"}, status=201)
     call("DELETE", "/printers/p1", status=204)
