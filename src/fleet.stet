@@ -108,6 +108,27 @@ fn update(caller: Staff, request: Request, id: Id, patch: http.Patch<Placement>)
 }
 
 fn place(edit state: State, edit tx: Tx, id: Str, to: Placement) {
+  claim if succeeds { state.may_follow(old state) }
+
+  // It's only refused for an unknown printer, or a new building that's unknown or full.
+  claim succeeds
+    == ((old state).printers.row(id) is some(stored)
+      and (stored.building == to.building or has_room(old state, to.building)))
+  claim if fails { identical(state, old state) }
+
+  // The printer keeps all else that's known of it, and no other printer changes.
+  claim if succeeds {
+    (old state).printers.row(id) is some(stored)
+      and identical(
+        state.printers.row(id),
+        some(Printer { ..stored, building: to.building, floor: to.floor, papers: to.papers }),
+      )
+      and state.printers.differs_only_at((old state).printers, id)
+  }
+
+  // No change is recorded, and each cupboard has the same spares.
+  claim identical(state.replacements, (old state).replacements) and state.has_stock_of(old state)
+
   was = state.printer(id)
   printer = Printer { ..was, building: to.building, floor: to.floor, papers: to.papers }
   if to.building == was.building { return state.printers.put(id, printer) }
@@ -118,8 +139,30 @@ fn place(edit state: State, edit tx: Tx, id: Str, to: Placement) {
   // Its spares and orders stay behind for the other printers, and the new building serves it
   // afresh.
   uninstall(edit state, edit tx, id)
+  spec left = state
   state.printers.insert(id, printer)
+  prove if (old state).is_sound() {
+    every other: Text {
+      state.holder_of(other)?.printer != id and state.awaiter_of(other)?.printer != id
+    }
+  }
+
+  prove state.has_counts_of(left, to.building)
+  prove if (old state).is_sound() { state.is_sound_outside(to.building) }
+
   planning.plan(edit state, edit tx, to.building)
+  prove if (old state).is_sound() {
+    every slot: SlotId {
+      if slot.printer != id and state.waits(slot) { left.waits(slot) }
+    }
+  }
+
+  prove if (old state).is_sound() { state.keeps_orders_of(old state) }
+}
+
+spec fn has_room(state: State, building: Text) -> Bool {
+  state.buildings.row(building) is not none
+    and state.printers.rows_with(it => it.building, building).size() < 1000
 }
 
 fn replace_token(caller: Staff, request: Request, id: Id) -> Response {
@@ -141,6 +184,12 @@ fn retire(caller: Staff, request: Request, id: Id) -> Response {
 
 fn uninstall(edit state: State, edit tx: Tx, id: Str) {
   claim if succeeds { state.may_follow(old state) }
+  claim state.has_stock_of(old state)
+  claim if succeeds and (old state).is_sound() {
+    (old state).printers.row(id) is some(was)
+      and planning.only_ordered_in(old state, state, was.building)
+      and every other: Text { not state.has_delivered_since(old state, other) }
+  }
 
   printer = state.printer(id)
   state.printers.remove(id)

@@ -20,6 +20,7 @@ pub fn plan(edit state: State, edit tx: Tx, building: Str) {
   claim only_replanned(old state, state)
   claim if is_ready { state.is_sound() and only_reordered(old state, state) }
   claim if is_ready { state.has_lines_of(old state) }
+  claim if is_ready { only_ordered_in(old state, state, building) }
 
   // The reserves come last, so they only count what no printer needs.
   serve_printers(edit state, edit tx, building)
@@ -37,6 +38,7 @@ fn serve_printers(edit state: State, edit tx: Tx, building: Str) {
 
   claim if is_ready { awaits_new_orders(old state, state) }
   claim if is_ready { state.has_counts_of(old state, building) }
+  claim if is_ready { only_ordered_in(old state, state, building) }
 
   needs = needs_in(state, building)
 
@@ -244,6 +246,7 @@ fn cover_with_orders(edit state: State, edit tx: Tx, building: Str, needs: [Need
 
   claim if is_ready { leaves_other_buildings(old state, state, building) }
   claim if is_ready { state.has_counts_of(old state, building) }
+  claim if is_ready { only_ordered_in(old state, state, building) }
   claim if is_ready { awaits_new_orders(old state, state) }
 
   for done, need in needs {
@@ -271,6 +274,7 @@ fn cover_with_orders(edit state: State, edit tx: Tx, building: Str, needs: [Need
 
     invariant if is_ready { awaits_new_orders(old state, state) }
     invariant if is_ready { state.has_counts_of(old state, building) }
+    invariant if is_ready { only_ordered_in(old state, state, building) }
 
     if state.spare_for(need.slot) is none { cover_with_order(edit state, edit tx, building, need) }
   }
@@ -292,6 +296,7 @@ fn cover_with_order(edit state: State, edit tx: Tx, building: Str, need: Need) {
 
   claim if is_ready { only_covered(old state, state, need.slot, building) }
   claim if is_ready { state.has_counts_of(old state, building) }
+  claim if is_ready { only_ordered_in(old state, state, building) }
 
   current = state.order_for(need.slot)
   if current is some((_, order)) and order.status == :placed { return }
@@ -309,12 +314,12 @@ fn cover_with_order(edit state: State, edit tx: Tx, building: Str, need: Need) {
 }
 
 fn draft_for_reserves(edit state: State, edit tx: Tx, building: Str) {
-  claim only_redrafted(old state, state)
+  claim only_redrafted(old state, state) and only_ordered_in(old state, state, building)
   claim if (old state).reserves_are_drafted(building) { state.reserves_are_drafted(none) }
 
   bins = state.reserves.all().under(building).keys()
   for done, (_, model) in bins {
-    invariant only_redrafted(old state, state)
+    invariant only_redrafted(old state, state) and only_ordered_in(old state, state, building)
     invariant every bin: Bin {
       if (old state).is_drafted(bin) { state.is_drafted(bin) }
     }

@@ -26,6 +26,15 @@ spec fn only_reordered(before: State, after: State) -> Bool {
   }
 }
 
+// No order of another building has been added or changed.
+pub spec fn only_ordered_in(before: State, after: State, building: Str) -> Bool {
+  every id: Text {
+    if after.orders.row(id) is some(order) and before.orders.row(id) != order {
+      order.building == building
+    }
+  }
+}
+
 spec fn awaits_new_orders(before: State, after: State) -> Bool {
   every id: Text {
     if before.orders.row(id) is none and after.orders.row(id) is some(order) {

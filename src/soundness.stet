@@ -54,6 +54,10 @@ pub spec fn State.slots_are_distinct(self) -> Bool {
 
 pub spec fn State.building_of(self, slot: SlotId) -> Text? { @printers.row(slot.printer)?.building }
 
+pub spec fn State.has_moved(self, before: State, slot: SlotId) -> Bool {
+  before.building_of(slot) is some(was) and @building_of(slot) is some(now) and now != was
+}
+
 // ## Spares
 
 pub spec fn State.holder_of(self, spare: Text) -> SlotId? { @spares.row(spare)?.promised_to }
@@ -102,10 +106,14 @@ pub spec fn State.can_fit(self, slot: SlotId, spare: Spare?) -> Bool {
   spare is some(row) and @takes(slot, row.building, row.model)
 }
 
-// A spare that's still in the cupboard is still promised to the same cartridge, if that's low.
+// A spare that's still in the cupboard is still promised to the same cartridge, if that's low and
+// hasn't been moved.
 pub spec fn State.keeps_promises_of(self, before: State) -> Bool {
   every id: Text {
-    if before.holder_of(id) is some(slot) and @needs(slot) and @spares.row(id) is some(spare) {
+    if before.holder_of(id) is some(slot)
+        and @needs(slot)
+        and not @has_moved(before, slot)
+        and @spares.row(id) is some(spare) {
       spare.promised_to == slot
     }
   }
@@ -177,7 +185,7 @@ pub spec fn State.lacks_free_order(self, slot: SlotId) -> Bool {
 }
 
 // An order starts as a draft, or placed if a purchase adds it, and only moves forward. While it's
-// open, it stays with a cartridge that still waits.
+// open, it stays with a cartridge that still waits and hasn't been moved.
 pub spec fn State.keeps_orders_of(self, before: State) -> Bool {
   every id: Text {
     match (before.orders.row(id), @orders.row(id)) {
@@ -186,9 +194,12 @@ pub spec fn State.keeps_orders_of(self, before: State) -> Bool {
       (some(_), none) => false
       (some(was), some(now)) => (now.status == was.status or can_move(was.status, now.status))
         and (was.purchase is none or now.purchase == was.purchase)
-        and if was.awaited_by is some(slot) and now.status is :draft | :placed and @waits(slot) {
-          now.awaited_by == slot
-        }
+        and if was.awaited_by is some(slot)
+            and now.status is :draft | :placed
+            and @waits(slot)
+            and not @has_moved(before, slot) {
+              now.awaited_by == slot
+            }
     }
   }
 }

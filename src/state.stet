@@ -162,6 +162,8 @@ pub fn State.is_low(self, slot: SlotId) -> Bool {
 
 // Whether this slot's printer has gone to another building.
 fn State.has_moved_since(self, before: State, slot: SlotId) -> Bool {
+  claim result == @has_moved(before, slot)
+
   was = before.printers.read(slot.printer, row => copy row.building) else return false
   now = @printers.read(slot.printer, row => copy row.building) else return false
   now != was
@@ -300,6 +302,8 @@ fn State.fits(self, slot: SlotId, building: Str, model: Str) -> Bool {
 
 // Whether this slot's spare and its order, if it has them, are in the building.
 fn State.is_supplied_in(self, slot: SlotId, building: Str) -> Bool {
+  claim if @building_of(slot) == building and @promises_fit() and @orders_fit() { result }
+
   if @spare_for(slot) is some(id) and @spares.get(id)?.building != building { return false }
   (_, order) = @order_for(slot) else return true
   order.building == building
@@ -519,6 +523,7 @@ pub State is saved_state.Stored {
       proved require if before.is_sound() { in_sequence }
       proved require if before.is_sound() { orders_stand }
       proved require if before.is_sound() { orders_needed }
+      proved require if before.is_sound() { supplies_stay }
       proved require if before.is_sound() { drafts_needed }
       proved require if before.is_sound() { deliveries_stock }
       proved require if before.is_sound() { shortfalls_drafted }
