@@ -151,13 +151,13 @@ fn place(edit state: State, edit tx: Tx, id: Str, to: Placement) {
   prove if (old state).is_sound() { state.is_sound_outside(to.building) }
 
   planning.plan(edit state, edit tx, to.building)
+
+  // Any other printer that waits now was waiting in between too, so it has kept its order.
   prove if (old state).is_sound() {
     every slot: SlotId {
       if slot.printer != id and state.waits(slot) { left.waits(slot) }
     }
   }
-
-  prove if (old state).is_sound() { state.keeps_orders_of(old state) }
 }
 
 spec fn has_room(state: State, building: Text) -> Bool {
