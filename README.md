@@ -65,7 +65,7 @@ if they're known, a `level` from 0 to 100 and a `serial`.
 | `GET /models`, `PUT /models/:id` | The cartridge catalog: `{colorant, rated_pages}` |
 | `POST /printers` | `{id, building, floor, papers, models}`. The answer has the agent's `token`, which is only shown once |
 | `GET /buildings/:id/printers`, `GET /printers/:id` | Each cartridge's forecast, spare and order, and the printer's instruction |
-| `PATCH /printers/:id`, `DELETE /printers/:id` | Changes its `floor` or `papers`, or retires it |
+| `PATCH /printers/:id`, `DELETE /printers/:id` | Changes any of its `building`, `floor` and `papers`, or retires it |
 | `POST /printers/:id/token` | Replaces the agent's token |
 | `GET /buildings/:id/spares`, `POST /buildings/:id/spares` | Shows the cupboard, or adds `{model, count}` |
 | `DELETE /spares/:id` | Writes off a spare that's missing or damaged |
@@ -82,6 +82,12 @@ if they're known, a `level` from 0 to 100 and a `serial`.
 
 `models` lists every model that fits the printer, and the first of each colorant is the one that's
 ordered. The papers are `a3`, `a4`, `a5`, `letter`, `legal`, `tabloid`, `envelope` and `labels`.
+
+A printer that's moved to another building keeps its token, its pages and its forecast. Its spares, orders
+and past changes stay in the old building, and if it's low, the new one gives it a spare or an order at
+once. So if you carry a spare over with it, write that off in one building and add it in the other. The
+new `lead_days` reaches its forecast at its next check-in. An unknown building gets 400, and one that has
+1,000 printers gets 409 `building_full`, unless the printer is already there.
 
 `lines` is a list of `{model, count}`, with each model once and 1 to 1,000 cartridges in all. A reference
 or a note has 1 to 64 characters and is compared exactly, and `expected_at` is within 365 days of now.
@@ -147,20 +153,23 @@ mistakes below can't happen. A number is also believed after two readings in a r
   the change with `"is_from_cupboard": false` as soon as it's fitted, before the agent's second reading.
   If it's too late for that, add the spare again with `POST /buildings/:id/spares`. That withdraws a
   draft that's no longer needed, but you have to cancel an order that's been placed.
-- **Nor does anything show which spare was fitted.** If it wasn't of the model that the service took off
+- **A change that's recorded after a move takes the new building's spare,** even if the cartridge was
+  fitted before it. Let the change be recorded before you move the printer, or put both cupboards right.
+- **Nothing shows which spare was fitted.** If it wasn't of the model that the service took off
   the books, write it off with `DELETE /spares/:id`, and add the other again.
 
 ## How sure it is
 
 **Proved of the stored data, for every route**
 - A spare is only promised to a cartridge that's low and that it fits, in its own building. A spare has
-  one promise at most, a cartridge has one spare at most, and a promise isn't moved while it's low.
+  one promise at most, a cartridge has one spare at most, and a promise isn't moved while it's low
+  and its printer stays in the building.
 - A cartridge awaits one order at most, and only while it's low and has no spare. It awaits no draft
   while a placed order that fits it is awaited by nobody.
 - Every low cartridge has a spare or an order. It only awaits an order if no free spare fits. So a
   reserve never keeps a spare or a placed order from it.
 - An order starts as a draft, or placed on a purchase, and only moves forward, so one that's delivered
-  stays so. An open order stays with its cartridge for as long as that waits.
+  stays so. An open order stays with its cartridge for as long as that waits in the same building.
 - In each building, the drafts of a model that nobody awaits are exactly as many as its shortfall.
 - Each line of a purchase has exactly as many orders as it ordered, and each of those is delivered,
   canceled or outstanding. An order never leaves its purchase.
@@ -170,10 +179,18 @@ mistakes below can't happen. A number is also believed after two readings in a r
 - The pages that a printer has printed never go down, the history is only added to, and buildings and
   models are never removed.
 - Once a printer is noted as having said `down`, only a recorded `ready` clears that.
+- A printer is in one known building, and is never added or moved to one that then has over 1,000.
 
 The first seven are proved by showing that they hold of an empty store, and that each change keeps them
 (src/soundness.stet and src/counts.stet). Nothing checks data that was saved before these proofs, beyond
 the checks below.
+
+**Proved of a move**
+- The printer gets its new building, floor and papers, and keeps all else that's stored of it, such as
+  its token, its pages and what's known of its cartridges. No other printer's record changes.
+- No change is recorded, the history stays as it was, and each cupboard keeps the same spares.
+- A well-formed move is refused just when the printer is unknown, or the building is another one that's
+  unknown or has 1,000 printers. It then changes nothing.
 
 **Proved of a delivery**
 - Confirming a draft or a placed order adds one spare of its model to its building, and no other.
@@ -264,6 +281,8 @@ The proofs take the store's own code on trust, and say nothing of a request that
   drafts are withdrawn. That canceling or moving a purchase reaches all its outstanding orders.
 - Which purchases and deliveries are refused, and that sound ones are accepted. That a purchase is stored
   as it was sent, when it's open or overdue, and the counts in the stock list.
+- That a `PATCH` keeps the fields that it leaves out, which ones are malformed, and that a moved printer
+  is listed in its new building alone. That its later changes go in that building's history.
 - That data from before reserves and purchases opens.
 - Crashes, retries and requests at the same time, and that each reply shows what's stored.
 - Which cartridges count as discarded early, and who may call each route.
