@@ -1,5 +1,71 @@
 # Reviews
 
+## 2027-01-07
+**Tried,** on the built server: moves, reserves and purchases with odd bodies, references, dates and
+cursors, strangers, repeats across a kill, and the largest building and purchase (1.3 s at worst). Also
+silent agents, slow clocks, and the gaps that README.md and NOTES.md name. In 6,000 random steps, 5,000
+of them from eight callers at once with kills between rounds, every cupboard, reserve and purchase added
+up. Of nine moves at once for a building's last place, one got it. Nothing panicked.
+
+Unless it says otherwise, a case has `lead_days` 5 and one black printer that takes K, rated for 3,000
+pages. A number in brackets is its counter.
+
+### Bugs, worst first
+1. **After a change that staff record, the old cartridge's unreported pages use up the new one.**
+   - *Input:* a printer reads 90, 90 (10000), and its agent is then silent for 14 days while the toner
+     runs out. Staff fit a spare and send `POST /printers/:id/replacements` with `{"colorant": "black"}`.
+     Within a second, the agent reads 100 (13000) four times.
+   - *Right:* the new cartridge is full, and needs nothing. NOTES.md says that it's at 100 when it's
+     fitted, less the pages printed since, and it can't have printed 3,000 in a second.
+   - *Seen:* `reported_level` 100, `percent_left` 0, `out_of_toner` and a draft order. The old cartridge
+     is listed as discarded early, with 90% left. With 600 pages in a silence of 4 days, the new one
+     starts at 80%.
+2. **After a long silence, the pace isn't that of the last two weeks, so the order comes too late.**
+   - *Input:* a printer reads 100 (1000), is switched off for 60 days, and reads 100 (1000) again. It
+     then prints 190 pages a day, and checks in every 15 minutes with a true gauge in steps of 10.
+   - *Right:* NOTES.md goes by the last two weeks. On day 13 that's 2,470 pages in 14 days, so 176 a day
+     and 3 days left, and it's been low since day 10. A twin that checked in daily while idle shows that.
+   - *Seen:* on day 13, `pages_per_day` 33, `days_left` 15, not low and `normal`. It first gets an order
+     on day 14, with 1 day left, and runs dry on day 16.
+3. **A new cartridge is left low because the one before it was.**
+   - *Input:* a printer prints 200 pages a day, and its cupboard has one spare. Its levels and serial
+     numbers are 5 A, 5 A, 5 B, 5 B, 100 B, 100 B, as when the gauge is slow to notice a change.
+   - *Right:* with 100% and 15 days left, it isn't low. NOTES.md says that once a fall is taken back, a
+     cartridge only stays low past the limits if it was low before the fall, and B never was. It isn't
+     low if B reads 100, 100, or 100, 100, 5, 5, 100, 100.
+   - *Seen:* 100%, 15 days left, `is_low` true, and a draft for another cartridge.
+4. **A printer that takes two models doesn't await the oldest placed order.**
+   - *Input:* staff buy one XL, expected tomorrow, and then one K, expected in 30 days. A printer with
+     the models `["K", "XL"]` reads 10 (1000), and two days later 10 (1060), so it has 8 days left.
+   - *Right:* NOTES.md says that it "awaits the oldest placed order that's free". That's the XL, so it's
+     told `normal`. If the first model is meant to come first, it's NOTES.md that's wrong.
+   - *Seen:* it awaits the K, and is told `economy` for `supplies_late`.
+
+### For the owner to decide
+These could hurt a user, though they break no written rule.
+
+| What happens | Seen with | The alternative |
+|-|-|-|
+| A moved printer leaves its spare or placed order behind, so a second cartridge is drafted. This is the open question in NOTES.md | A printer at 5 with a spare, moved to an empty cupboard, is told `economy` | Let staff say that the spare goes with it |
+| A change that's recorded after a move leaves both cupboards wrong | 5, 5, 100, a move, 100. The old building lists a spare that's gone, and a low printer in the new one loses its own | Take the spare from where the first high reading was |
+| A printer whose days left are unknown is served last, however empty it is | The only spare went to one at 10% with 58 days left, and not to a new one at 1% | Rank it by its level |
+| A printer that never gives a level is never low, and gets no order | No level, and 4,000 pages printed | Go by its pages, or flag it to staff |
+| After a change that staff record, an agent whose clock is behind has its levels ignored until it passes that time | With a clock 30 days behind, 100, 100, 50, 50, 0, 0 are each `is_recorded`, and the cartridge stays at 100% | Refuse a clock that's so far behind, or say that the level was ignored |
+
+These gaps happen as README.md says. The first is settled by the last ticket, and the rest follow from
+the owner's rules for readings, as do those in the last table below.
+
+| What happens | Seen with |
+|-|-|
+| A printer economizes though another purchase is due in time | 8 days left, and purchases of K due in 30 days and then in 1 |
+| A gauge that flicks high leaves a good cartridge `out_of_toner` | 60, 60, 0, 0, 100, 60, 100, 60, 100, 60 |
+| So does a garbled counter | 60, 60 (5000), 60 (7000), 60 (5010) |
+| A wrong serial number that's read twice takes two spares, and lists two early discards | A, A, "unknown", none, "unknown", A, A at 50 |
+| A new cartridge's number goes to the old one, which stays at 5% | 5, 5, 5 B, 5 B, 100 B, 100 B |
+| A `down` that's sent again keeps work from a printer that's shown as `ready` | `down`, `ready`, and the first check-in again |
+| A cartridge from elsewhere takes another printer's spare off the books | 5, 5 on one printer, and 30, 30, 100, 100 on the other |
+| A change takes the first model's spare, whichever was fitted | 5, 5, 100, 100, with a K and an XL in the cupboard |
+
 ## 2027-01-06
 **Tried,** on the built server: each gap that README.md and NOTES.md name, a stray level or serial
 number around a change, counters that fall, spike and drop out, clocks that run ahead, the extreme
