@@ -160,17 +160,23 @@ mistakes below can't happen. A number is also believed after two readings in a r
 
 ## How sure it is
 
+What's proved about spares and orders starts from which cartridges count as low, and that's only tested.
+So it isn't proved that a cartridge is ordered in time, or only when it's needed. REVIEWS.md has cases
+where it isn't.
+
 **Proved of the stored data, for every route**
 - A spare is only promised to a cartridge that's low and that it fits, in its own building. A spare has
   one promise at most, a cartridge has one spare at most, and a promise isn't moved while it's low
   and its printer stays in the building.
 - A cartridge awaits one order at most, and only while it's low and has no spare. It awaits no draft
   while a placed order that fits it is awaited by nobody.
-- Every low cartridge has a spare or an order. It only awaits an order if no free spare fits. So a
-  reserve never keeps a spare or a placed order from it.
+- Every low cartridge has a spare or an order, which may still be a draft. It only awaits an order if no
+  free spare fits. So a reserve never keeps a spare or a placed order from it.
 - An order starts as a draft, or placed on a purchase, and only moves forward, so one that's delivered
-  stays so. An open order stays with its cartridge for as long as that waits in the same building.
-- In each building, the drafts of a model that nobody awaits are exactly as many as its shortfall.
+  stays so. Until it's delivered, canceled or withdrawn, it stays with its cartridge for as long as that
+  waits in the same building.
+- A reserve has one draft for each cartridge that it's short of, after counting its model's free spares
+  and the placed orders that nobody awaits.
 - Each line of a purchase has exactly as many orders as it ordered, and each of those is delivered,
   canceled or outstanding. An order never leaves its purchase.
 - An order that becomes delivered puts a new spare of its model in its building's cupboard.
@@ -183,7 +189,7 @@ mistakes below can't happen. A number is also believed after two readings in a r
 
 The first seven are proved by showing that they hold of an empty store, and that each change keeps them
 (src/soundness.stet and src/counts.stet). Nothing checks data that was saved before these proofs, beyond
-the checks below.
+the checks below. Which of several placed orders a printer awaits isn't proved.
 
 **Proved of a move**
 - The printer gets its new building, floor and papers, and keeps all else that's stored of it, such as
@@ -192,7 +198,7 @@ the checks below.
 - A well-formed move is refused just when the printer is unknown, or the building is another one that's
   unknown or has 1,000 printers. It then changes nothing.
 
-**Proved of a delivery**
+**Proved of delivering a single order**
 - Confirming a draft or a placed order adds one spare of its model to its building, and no other.
   Confirming any other order, such as one that's been delivered, is refused and changes nothing.
 
@@ -215,22 +221,27 @@ the checks below.
 - Otherwise a change takes two readings of at least 80, both 30 above the believed level. With no
   serial number, two such readings always show one, if they're above any old level and an earlier level
   has been borne out.
-- A change is recorded for each cartridge whose reading shows one, and for no other. A spare only
-  leaves the cupboard with a recorded change.
+- A change is recorded for each cartridge whose reading shows one, and for no other. A check-in only
+  takes a spare from the cupboard with a recorded change.
 - Each change takes a spare that fits from its building, unless none is left there. So does one that
   staff record, if it's from the cupboard, and otherwise it takes none.
-- Wrong serial numbers record no change and take no spare, over any number of check-ins, as long as the
-  same one never comes twice in a row. That's for a cartridge whose number is known and was the last
-  one given, while every check-in gives a number.
-- Stray levels record no change and take no spare, over any number of check-ins. The gauge may stick or
-  fall, and be wrong by any amount, as long as it's never wrong twice in a row.
+
+All but the first are about check-ins that are accepted, and they don't say that every real change is
+seen. A reading only counts for a cartridge if its `read_at` is after that cartridge's last recorded
+change. So if staff record one while the agent's clock is behind, its levels, numbers and pages tell
+nothing about that cartridge until the clock passes that time.
+
+**Proved of any number of check-ins in a row,** with no other request between (src/gauge_proofs.stet)
+- Wrong serial numbers record no change and take no spare, as long as the same one never comes twice in
+  a row. The cartridge's number has to be known and the last one given, and every check-in has to give
+  a number.
+- Nor do stray levels. The gauge may stick or fall, and be wrong by any amount, as long as it's never
+  wrong twice in a row.
 - Nor do dips, if nothing has been printed since the old level was first read. The gauge may fall 10
   or more under that level and return to it any number of times, and then stop anywhere short of it.
 
-All but the first are about check-ins that are accepted, and they don't say that every real change is
-seen. The last three (src/gauge_proofs.stet) suppose that no other request comes between. The last two
-follow a cartridge whose level is in every check-in, with no serial number. It starts from a true
-reading with no false fall believed.
+For strays and dips, every check-in has to give a level and no serial number. The cartridge has to start
+from a true reading, with no false fall believed.
 
 **Proved of one cartridge's estimate**
 - A stray first reading, followed by two true ones, shows no change.
@@ -242,14 +253,17 @@ reading with no false fall believed.
   that doesn't hide it. Unless the stray helps to show the change, it leaves the old cartridge as it was.
 - Taking a fall back never leaves a cartridge above its old level.
 
+These go by the pages that were charged to the cartridge, and it isn't proved that it printed them. So a
+full cartridge can still be shown as empty. Nor do they cover the days left.
+
 **Proved of an instruction**
 - A redirect only names another printer in the same building that has every paper size of the first,
   and color if the first has it.
 - That printer's last recorded reading says `ready`, and is at most 30 minutes old by its `read_at`. It
   hasn't been noted as `down` since. None of its cartridges last read 0, or is estimated at 0% or 0
   pages. It isn't told to redirect too.
-- A printer is told to redirect or economize if a cartridge is at 0%, or if it awaits an order that's
-  overdue or that it isn't forecast to outlast.
+- A printer is told to redirect or economize if a cartridge is estimated at 0%, or if it awaits an order
+  that's overdue or that it isn't forecast to outlast. The forecast is as of its last reading.
 - If its `reason` is `out_of_toner`, `nearly_out` or `down`, it's redirected whenever there's such a
   neighbor that has none of those reasons itself.
 
