@@ -1,5 +1,54 @@
 # Reviews
 
+## 2027-01-07, second review
+The code is as it was in the review below, whose four bugs are still open and aren't repeated here.
+
+**Tried,** on the built server, where that review didn't look:
+- 160 color printers with true gauges, for 88 days each, against what was really in them. The gauges had
+  steps of 1 to 25, the cartridges gave half to twice their rating, and there were 1,312 changes.
+- Readings that come late, staff and an agent reporting one change at once (200 races, each recorded
+  once), printers that share only some models, an id that's used again, and odd times and levels.
+- Data files cut short, damaged, removed, linked, replaced while in use and unable to grow, and two
+  servers on one folder. Nothing was lost without an error or a warning in the log.
+- 1,000 reserves of 100, 200 purchases of 1,000 lines and 12,000 small ones. Listing the large ones took
+  1.2 s, and a restart 1.8 s. Nothing panicked.
+
+Unless it says otherwise, a case has `lead_days` 5 and one black printer that takes K, rated for 3,000
+pages. XL is rated for 10,000. A number in brackets is the pages printed so far.
+
+### Bug
+1. **Staff can record a change that has only just been recorded, if its readings are over a day old.**
+   - *Input:* the cupboard has three spares. An agent sends 5, 5, 100, 100, each with a `read_at` about
+     two days ago, as when its clock is behind or it's catching up. That records a change. A second
+     later, staff send `POST /printers/:id/replacements` with `{"colorant": "black"}`.
+   - *Right:* 409 `already_replaced`, and two spares left. NOTES.md says that staff get 409 "if a change
+     was recorded in the last 24 hours and that cartridge is still 80% full". They do get it if the
+     readings are 22 hours old.
+   - *Seen:* 201, and one spare left on the books. The new cartridge is listed as discarded early, with
+     100% left and no pages printed. So too with readings 25 hours old, and with serial numbers.
+
+### For the owner to decide
+These could hurt a user, though they break no rule in NOTES.md. README.md doesn't warn of them plainly.
+
+| What happens | Seen with | The alternative |
+|-|-|-|
+| With a true gauge and heavy pages, an early change is taken for the end of a dip. It isn't listed, and the cupboard keeps a spare that's gone | 100, 100, 80 (300), 80, 60 (600), 60, 100, 100 leaves the new one at 80%. With twice the pages it's recorded | Don't take back falls that came step by step with use |
+| Starting the estimate again, as README.md advises, can hide the next real change in the same way | Staff record `"is_from_cupboard": false`, and then 9, 9, 9 (200), 100, 100 records nothing | Let staff start the estimate again without a change |
+| It also forgets which model is fitted | A printer takes `["XL", "K"]`, and has a K at 60%. Its 1,800 pages left become 6,000 | The same, or let staff name the model |
+| With a coarse gauge and light pages, a good cartridge is `out_of_toner`. Its work is sent away, so the gauge may never fall to put that right | 100 throughout, and 3,000 pages. Also a true gauge in steps of 20, with 20% left of a cartridge that gives 6,000 | Make it low by its pages, but only empty when the gauge agrees |
+| One printer goes without, though the cupboard could serve both | A K and an XL are in stock. A printer at 10% that takes `["K", "XL"]` gets the K. One at 2% that takes only K then gets a draft and `economy`, while the XL is free | Swap the first one's promise for another spare that fits |
+| A cartridge that's refilled, or replaced by one with the same serial number, stays empty until staff record it | 5 A, 5 A, 100 A, 100 A, and 300 pages later it reads 90 and is `out_of_toner` | Flag a gauge that stays far above the estimate |
+| A printer whose agent has gone silent looks fine, but for its `read_at` | After 40 days of silence it shows 25 days left, isn't low and has no order | Count the days from now, or flag it to staff |
+| If a cartridge lasts less than `lead_days`, the next is ordered too late unless there's a reserve | With `lead_days` 20 and 200 pages a day, nothing is drafted until the spare is fitted, and that lasts 15 days | Draft enough to cover the wait |
+| With `lead_days` 0, an order is overdue as soon as it's placed | A printer with 28 days left goes from `normal` to `economy` | Allow until the end of the day |
+
+These follow from the rules for readings, as README.md and NOTES.md give them.
+
+| What happens | Seen with |
+|-|-|
+| An agent that's slow to drop the old serial number makes one change into two, with two spares and an early discard at 100% | 5 A, 5 A, a change that staff record, and 100 A, 100 A, 100 B, 100 B |
+| A stray first level leaves a cartridge low, with a draft and `economy` | 0, 20, 20, 20. Without the 0 it isn't low |
+
 ## 2027-01-07
 **Tried,** on the built server: moves, reserves and purchases with odd bodies, references, dates and
 cursors, strangers, repeats across a kill, and the largest building and purchase (1.3 s at worst). Also
