@@ -98,10 +98,14 @@ pub fn settle_at(agent: TestClient, level: Int, pages: Int = 0) -> Reply {
   check_in(agent, level, pages)
 }
 
+// Adds a serial number to a check-in.
+pub fn numbered(body: Str, serial: Str) -> Text {
+  body.replace(`"level"`, "\"serial\":\"{serial}\",\"level\"")
+}
+
 pub fn send_serial(agent: TestClient, serial: Str, level: Int, pages: Int = 0) -> Reply {
   move_clock(1m)
-  body = reading(now(), level, pages).replace(`"level"`, "\"serial\":\"{serial}\",\"level\"")
-  agent.post("/agent/check-in", body)
+  agent.post("/agent/check-in", numbered(reading(now(), level, pages), serial))
 }
 
 // A field of the printer's black cartridge, as JSON.

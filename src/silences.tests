@@ -50,3 +50,47 @@ test "staff can't record a change again that an agent has just reported two days
     expect record_change().status() == 201 and spares() == 1
   })
 }
+
+type Hours = Int where 0 <= it <= 30
+type Level = empty | half | nearly_full | full
+type Event = gauge_shows(Level) | number_changes | staff_record | wait(Hours) | restart
+type Events = List<Event> where it.size <= 8
+
+// The test notes by its own clock when the history grew, and never looks at a reading's date.
+test "staff are refused for just 24 hours after any change, whatever the agent's clock says" (
+  events: Events,
+) {
+  set_time_limit(5m)
+  lag = each(-4m, 0s, 23h, day * 30)
+  with_printer(0, agent => {
+    var recorded_at: Moment? = none, serial = 0
+    for event in [Event.gauge_shows(:empty), :gauge_shows(:full)] + events + [:staff_record] {
+      before = changes()
+      match event {
+        :gauge_shows(level) => for _ in 0..2 {
+          move_clock(1s)
+          _ = agent.post("/agent/check-in", reading(now() - lag, [5, 50, 80, 100][Int(level)]))
+        }
+        :number_changes => {
+          serial += 1
+          for _ in 0..2 {
+            move_clock(1s)
+            _ = agent.post(
+              "/agent/check-in",
+              office.numbered(reading(now() - lag, 100), "{serial}"),
+            )
+          }
+        }
+        :staff_record => {
+          is_full = black("p1", "percent_left").to_int() is some(percent) and percent >= 80
+          is_repeat = is_full and recorded_at is some(at) and now() - at < 24h
+          expect record_change().status() == if is_repeat { 409 } else { 201 }
+        }
+        :wait(hours) => move_clock(1h * hours + 1m)
+        :restart => restart()
+      }
+
+      if changes() > before { recorded_at = now() }
+    }
+  })
+}
