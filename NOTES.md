@@ -31,6 +31,8 @@
     change.
 18. A printer is listed in exactly one building, and no building ever has more than 1,000.
 19. A request that's refused changes nothing, except that a check-in's `down` is still noted.
+20. Staff can never record a second change within 24 hours of one being recorded, while that cartridge
+    is still 80% full.
 
 ## Readings
 - A reading whose `read_at` isn't later than the last one's is answered, but not recorded.
@@ -72,7 +74,8 @@
   what the pages alone would have left of it.
 - Staff have to record any other change. They should do that after fitting the cartridge.
 - A new cartridge is believed to be at 100 when it's fitted, so a used one starts with a fall from 100.
-- Staff get 409 if a change was recorded in the last 24 hours and that cartridge is still 80% full.
+- Staff get 409 if a change was recorded in the last 24 hours and that cartridge is still 80% full. The
+  hours run from when the service recorded it, though the history dates it by its reading.
 - A change takes the promised spare out of the cupboard, or else a free one that fits, or else a fitting
   one from the printer that would be served last. That printer is then like any low one with no spare.
   A change with `"is_from_cupboard": false` takes none.

@@ -21,6 +21,7 @@ pub data Slot {
   fitted_model: Text,
   cartridge: Cartridge,
   fitted_at: Moment? = none,          // unknown for the cartridge that the printer came with
+  recorded_at: Moment? = none,        // when the service recorded that change, by its own clock
   is_low: Bool = false,               // whether it needs a spare, as of the last reading
   was_low_before_fall: Bool? = none,  // only of use while the cartridge has a sudden fall
 } where models.size >= 1
@@ -180,7 +181,7 @@ pub fn Printer.is_news(self, reading: Reading) -> Bool {
 }
 
 // Returns the cartridges that turn out to have been taken out.
-pub fn Printer.take_reading(edit self, reading: Reading) -> List<Removed> {
+pub fn Printer.take_reading(edit self, reading: Reading, now: Moment) -> List<Removed> {
   require @is_news(reading)
 
   claim @is_built_like(old self) and @last_heard == Heard { at: reading.at, status: reading.status }
@@ -201,13 +202,13 @@ pub fn Printer.take_reading(edit self, reading: Reading) -> List<Removed> {
   for edit slot in @slots {
     printed = if slot.colorant == :black { pages } else { color_pages }
     report = reading.reports.get(slot.colorant) else Report {}
-    if slot.take_report(printed, report, reading.at) is some(one) { removed.push(one) }
+    if slot.take_report(printed, report, reading.at, now) is some(one) { removed.push(one) }
   }
 
   removed
 }
 
-fn Slot.take_report(edit self, printed: Size, report: Report, at: Moment) -> Removed? {
+fn Slot.take_report(edit self, printed: Size, report: Report, at: Moment, now: Moment) -> Removed? {
   spec was = old self
   claim @colorant == was.colorant and @models == was.models
   claim (result is not none) == (was.was_fitted_before(at) and was.cartridge.shows_change(report))
@@ -226,7 +227,7 @@ fn Slot.take_report(edit self, printed: Size, report: Report, at: Moment) -> Rem
 
   (taken_out, put_in) = @cartridge.split_by(printed, report)
   @cartridge = taken_out
-  removed = @replace_cartridge(evidence, at)
+  removed = @replace_cartridge(evidence, at, now)
   @cartridge = put_in
   removed
 }
@@ -264,10 +265,13 @@ pub fn Removed.is_early(self) -> Bool { @percent_left is some(left) and left > s
 
 // Whether a change that staff report now is most likely the one that's already been recorded.
 pub fn Slot.was_just_replaced(self, now: Moment) -> Bool {
-  @fitted_at is some(fitted_at) and now - fitted_at < 24h and @cartridge.is_nearly_full()
+  // Earlier builds didn't save `recorded_at`.
+  recorded_at = @recorded_at else @fitted_at else return false
+  now - recorded_at < 24h and @cartridge.is_nearly_full()
 }
 
-pub fn Slot.replace_cartridge(edit self, evidence: Evidence, at: Moment) -> Removed {
+// `at` is the change's date, which may be a reading's, and `now` is when it's being recorded.
+pub fn Slot.replace_cartridge(edit self, evidence: Evidence, at: Moment, now: Moment) -> Removed {
   removed = Removed {
     colorant: @colorant,
     model: @fitted_model,
@@ -281,6 +285,7 @@ pub fn Slot.replace_cartridge(edit self, evidence: Evidence, at: Moment) -> Remo
   @cartridge = cartridge.fresh(@cartridge.rated_pages)
   @fitted_model = @models[0]
   @fitted_at = at
+  @recorded_at = now
   @is_low = false
   removed
 }

@@ -10,16 +10,25 @@ test "it stays low until it's twice as far from both limits" {
 
 type DailyPages = List<u8> where it.size <= 10
 
-// Takes a reading after a wait, in a building whose orders take five days.
-fn Printer.hear(edit self, level: cartridge.Level, wait: Duration = 1s, printed: Size = 0) {
-  _ = @take_reading(Reading {
-    at: (@last_heard?.at else Moment.epoch()) + wait,
-    status: :ready,
-    pages: @pages.total + printed,
-    reports: Map.of_pairs([(Colorant.black, Report { level })]),
-  })
+// Its model is rated for 3000 pages.
+fn black_printer() -> Printer {
+  slots = slots_for([("K", Model { colorant: :black, rated_pages: 3000 })]) else panic("it's black")
+  Printer { building: "north", floor: 0, papers: [], slots, token_hash: "" }
+}
 
+// Takes a reading after a wait, in a building whose orders take five days. Returns how many changes
+// it showed.
+fn Printer.hear_report(edit self, report: Report, wait: Duration, printed: Size) -> Size {
+  at = (@last_heard?.at else Moment.epoch()) + wait
+  reports = Map.of_pairs([(Colorant.black, report)])
+  removed =
+    @take_reading(Reading { at, status: :ready, pages: @pages.total + printed, reports }, at)
   @review_needs(5)
+  removed.size
+}
+
+fn Printer.hear(edit self, level: cartridge.Level, wait: Duration = 1s, printed: Size = 0) {
+  _ = @hear_report(Report { level }, wait, printed)
 }
 
 test "a dip that's taken back leaves the need for a spare as it would have been" (
@@ -27,8 +36,7 @@ test "a dip that's taken back leaves the need for a spare as it would have been"
   level: cartridge.Level,
   back: cartridge.Level,
 ) {
-  slots = slots_for([("K", Model { colorant: :black, rated_pages: 3000 })]) else panic("it's black")
-  var straight = Printer { building: "north", floor: 0, papers: [], slots, token_hash: "" }
+  var straight = black_printer()
   for _ in 0..2 { straight.hear(level) }
   for printed in days { straight.hear(level, 24h, printed) }
   if straight.slots[0].cartridge.percent_left() is some(percent)
@@ -56,9 +64,7 @@ test "one wrong serial number never adds a change, or hides one that's well read
   wrong_at: Place,
 ) {
   (wrong_in, wrong) = (each(0..3), each("0", "1", "2", "unknown"))
-  slots = slots_for([("K", Model { colorant: :black, rated_pages: 3000 })]) else panic("it's black")
-  var printer = Printer { building: "north", floor: 0, papers: [], slots, token_hash: "" }
-  var changes = 0
+  var printer = black_printer(), changes = 0
   for fitted, life in lives {
     last = Glimpse { has_level: true, has_serial: true, is_spent: true }
     var level: cartridge.Level = 100
@@ -68,13 +74,7 @@ test "one wrong serial number never adds a change, or hides one that's well read
       if glimpse.has_level { report.level = level }
       if glimpse.has_serial { report.serial = "{fitted}" }
       if fitted == wrong_in and i == wrong_at { report.serial = wrong }
-      changes += printer.take_reading(Reading {
-        at: (printer.last_heard?.at else Moment.epoch()) + 15m,
-        status: :ready,
-        pages: printer.pages.total + 200,
-        reports: Map.of_pairs([(Colorant.black, report)]),
-      }).size
-
+      changes += printer.hear_report(report, 15m, 200)
       expect changes <= fitted
     }
 

@@ -62,7 +62,7 @@ pub fn record_reading(edit state: State, edit tx: Tx, id: Str, reading: Reading)
 
   spec stored = printer
   was_low = printer.low_colorants()
-  removed = printer.take_reading(reading)
+  removed = printer.take_reading(reading, tx.now)
   if not removed.is_empty() { check_change_limit(state, id, reading.at, removed.size) }
   spec informed = printer
   for done, each in removed {
@@ -150,7 +150,7 @@ pub fn record_by_hand(
   }
 
   check_change_limit(state, id, tx.now, 1)
-  removed = slot.replace_cartridge(:staff, tx.now)
+  removed = slot.replace_cartridge(:staff, tx.now, tx.now)
   spare = if is_from_cupboard { use_spare(edit state, id, edit printer, colorant) } else { none }
   replacement = Replacement { building: printer.building, printer: id, removed, spare }
   state.replacements.insert(tx.new_id(), replacement)
