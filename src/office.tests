@@ -20,6 +20,11 @@ pub fn add_building(id: Str) {
   expect staff().put("/buildings/{id}", `{"lead_days":5}`).status() == 200
 }
 
+pub fn add_model(id: Str, colorant: Str, rated_pages: Int) {
+  body = json.object().put("colorant", colorant).put("rated_pages", rated_pages).finish()
+  expect staff().put("/models/{id}", body).status() == 200
+}
+
 // K1 and K1-XL fit the same printers. K2 is black too, and C, M and Y are the colors.
 pub fn add_models() {
   for (id, colorant, pages) in [
@@ -30,8 +35,7 @@ pub fn add_models() {
     ("M", "magenta", 1000),
     ("Y", "yellow", 1000),
   ] {
-    body = json.object().put("colorant", colorant).put("rated_pages", pages).finish()
-    expect staff().put("/models/{id}", body).status() == 200
+    add_model(id, colorant, pages)
   }
 }
 

@@ -1,5 +1,6 @@
 // Agents that fall silent, or whose readings come late. Unless it says otherwise, a scene has one
 // black printer, whose model is rated for 3000 pages.
+import json
 import server/scenarios { Reply, TestClient, day, kill, move_clock, start }
 import ./office { Kind, add_agent, add_spare, black, now, reading, staff, with_office }
 
@@ -92,5 +93,113 @@ test "staff are refused for just 24 hours after any change, whatever the agent's
 
       if changes() > before { recorded_at = now() }
     }
+  })
+}
+
+// ## A change that staff record
+
+// What's left of the black cartridge, such as "95% 2850".
+fn left() -> Text { "{black("p1", "percent_left")}% {black("p1", "pages_left")}" }
+
+test "a cartridge that staff fit isn't charged with the pages of the silence before it" {
+  with_printer(1, agent => {
+    report(agent, [90, 90], until: now() - day * 14, pages: 10_000)
+    expect record_change().status() == 201
+    changed_at = now()
+    restart()
+    for after in [1m, 2m] {
+      report(agent, [100], until: changed_at + after, pages: 13_000)
+    }
+
+    expect left() == "100% 3000" and black("p1", "is_low") == "false"
+    shown = staff().get("/printers/p1")
+    expect shown.text_at("instruction.mode") == "normal" and shown.int_at("pages_printed") == 3000
+    expect black("p1", "pages_per_day") == "214" and office.orders().int_at("items.size") == 0
+    expect changes() == 1 and history().json_at("items.0.percent_left") == "null"
+    expect history().json_at("items.0.is_early") == "false"
+
+    report(agent, [100], until: changed_at + 3m, pages: 13_150)
+    expect left() == "95% 2850"
+  })
+}
+
+test "what was left of the old cartridge is unknown after a day without a reading" {
+  (silence, percent, pages) = each((23h, "60", "1800"), (25h, "null", "null"))
+  with_printer(0, agent => {
+    report(agent, [60, 60], until: now() - silence)
+    expect record_change().json_at("percent_left") == percent
+    expect history().json_at("items.0.percent_left") == percent
+    expect history().json_at("items.0.pages_left") == pages
+    expect history().json_at("items.0.is_early") == "{silence < 24h}"
+    expect history("early=true").int_at("items.size") == if silence < 24h { 1 } else { 0 }
+  })
+}
+
+test "a printer that has never been read has no early discards" {
+  with_printer(0, _ => {
+    for _ in 0..2 {
+      expect record_change().json_at("percent_left") == "null"
+      move_clock(day * 30)
+    }
+  })
+}
+
+data Gauge is json.Json { colorant: Text, level: Int }
+
+fn color_reading(at: Moment, cyan: Int, pages: Int, color_pages: Int) -> Text {
+  gauges = ["black", "cyan", "magenta", "yellow"].map(colorant => Gauge {
+    colorant,
+    level: if colorant == "cyan" { cyan } else { 90 },
+  })
+
+  json.object()
+    .put("read_at", at)
+    .put("status", "ready")
+    .put("pages", pages)
+    .put("color_pages", color_pages)
+    .put("cartridges", gauges)
+    .finish()
+}
+
+test "the pages of a silence still count for the cartridges that weren't changed" {
+  with_office(() => {
+    for (id, colorant) in [("C", "cyan"), ("M", "magenta"), ("Y", "yellow")] {
+      office.add_model(id, colorant, 3000)
+    }
+
+    agent = add_agent("p1", Kind { models: ["K1-XL", "C", "M", "Y"] })
+    for ago in [day * 4 + 15m, day * 4] {
+      _ = agent.post("/agent/check-in", color_reading(now() - ago, 90, 1000, 500))
+    }
+
+    expect staff().post("/printers/p1/replacements", `{"colorant":"cyan"}`).status() == 201
+    _ = agent.post("/agent/check-in", color_reading(now() + 1m, 100, 1600, 800))
+    shown = staff().get("/printers/p1")
+    expect List.filled_by(4, i => shown.int_at("cartridges.{i}.percent_left")) == [70, 100, 80, 80]
+  })
+}
+
+test "a reading from a fast clock that came before the change isn't the first one after it" {
+  with_printer(0, agent => {
+    report(agent, [5, 5], until: now() + 4m, pages: 10_000)
+    move_clock(3m)
+    expect record_change().status() == 201
+    move_clock(12m)
+    report(agent, [100], until: now() + 4m, pages: 10_300)
+    expect left() == "100% 3000"
+  })
+}
+
+test "a counter that drops out at the change doesn't bring the old pages back with it" {
+  counters: List<Int> = each([0, 10_600, 10_750], [0, 150], [10_600, 0, 10_750])
+  with_printer(0, agent => {
+    report(agent, [5, 5], until: now() - day * 4, pages: 10_000)
+    expect record_change().status() == 201
+    for pages in counters {
+      move_clock(15m)
+      report(agent, [100], until: now(), pages)
+    }
+
+    expect left() == "95% 2850"
   })
 }
