@@ -203,3 +203,61 @@ test "a counter that drops out at the change doesn't bring the old pages back wi
     expect left() == "95% 2850"
   })
 }
+
+// A reading may be held up, and is then sent just before the next.
+type Doing = print(u8) | idle(Hours) | read | read_late | read_dropped_counter
+type Doings = List<Doing> where it.size <= 6
+
+// A printer as it really is, whose agent's clock is `lag` behind.
+data Machine {
+  agent: TestClient,
+  lag: Duration,
+  counter: Int = 10_000,
+  unsent: List<(Moment, Int)> = [],
+  sent: List<(Moment, Int)> = [],
+}
+
+fn Machine.go_through(edit self, doing: Doing) {
+  move_clock(1s)
+  match doing {
+    :print(pages) => {
+      move_clock(3m)
+      @counter += pages
+    }
+    :idle(hours) => move_clock(1h * hours)
+    :read | :read_late => @unsent.push((now() - @lag, @counter))
+    :read_dropped_counter => @unsent.push((now() - @lag, 0))
+  }
+
+  // If a fast clock's reading were held up, nothing could show which side of a change it's from.
+  if doing is :read | :read_dropped_counter or @lag < 0s {
+    for (at, counter) in @unsent { report(@agent, [100], until: at, pages: counter) }
+    @sent.append(replace(edit @unsent, []))
+  }
+}
+
+test "a cartridge that staff fit is only charged with pages that it really printed" (
+  before: Doings,
+  after: Doings,
+) {
+  set_time_limit(5m)
+  lag = each(-4m, 0s, 2h)
+  with_printer(0, agent => {
+    var machine = Machine { agent, lag }
+    for doing in [Doing.read] + before { machine.go_through(doing) }
+    expect record_change().status() == 201
+    changed_at = now()
+    counter_at_change = machine.counter
+    machine.sent.clear()
+    for doing in after + [Doing.read] { machine.go_through(doing) }
+
+    charged = 3000 - staff().get("/printers/p1").int_at("cartridges.0.pages_left")
+    expect charged <= machine.counter - counter_at_change
+
+    // With a sound counter, it gets every page after the first reading that's dated after it.
+    if not (before + after).has(:read_dropped_counter) {
+      first = machine.sent.first_where(((at, _)) => at > changed_at)
+      expect charged == machine.counter - (first?.1 else machine.counter)
+    }
+  })
+}
