@@ -33,6 +33,7 @@
 19. A request that's refused changes nothing, except that a check-in's `down` is still noted.
 20. Staff can never record a second change within 24 hours of one being recorded, while that cartridge
     is still 80% full.
+21. A change that staff record never charges the new cartridge with pages from before it.
 
 ## Readings
 - A reading whose `read_at` isn't later than the last one's is answered, but not recorded.
@@ -73,6 +74,11 @@
   level. After a sudden fall, the lower of them must also be above the old level, or at least 30 above
   what the pages alone would have left of it.
 - Staff have to record any other change. They should do that after fitting the cartridge.
+- After a change that staff record, the pages up to the first reading that comes after it, and is dated
+  after it, aren't the new cartridge's. Nor are those that a counter brings back, if it has been out
+  since before that reading. They all count toward the printer's totals, pace and other cartridges.
+- If the printer has no reading dated in the 24 hours before such a change, or later, the history gives
+  null for `percent_left` and `pages_left`, and it isn't an early discard.
 - A new cartridge is believed to be at 100 when it's fitted, so a used one starts with a fall from 100.
 - Staff get 409 if a change was recorded in the last 24 hours and that cartridge is still 80% full. The
   hours run from when the service recorded it, though the history dates it by its reading.

@@ -147,7 +147,8 @@ fn check_in(edit state: State, edit tx: Tx, gauge: Gauge, readings: [Reading]) {
       and gauge.records_no_change(old state, state)
       and gauge.cartridge_in(state) is some(now)
       and gauge.pages_in(state) >= gauge.pages_in(old state)
-      and now.follows(was, gauge.pages_in(state) - gauge.pages_in(old state), report)
+      and (now.follows(was, gauge.pages_in(state) - gauge.pages_in(old state), report)
+        or now.follows(was, 0, report))
   }
 
   claim if succeeds { gauge.pages_in(state) >= gauge.pages_in(old state) }

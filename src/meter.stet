@@ -23,7 +23,8 @@ pub type Meter {
   pub readonly total: Size = 0,  // pages printed since the first reading
   last: Reading? = none,
   left_at: List<Counter> = [],  // what it has fallen or leapt from, since it last counted pages
-  samples: List<Sample> = [],   // at most one a day, oldest first
+  left_since: Moment = Moment.epoch(),  // when the first of those was read
+  samples: List<Sample> = [],  // at most one a day, oldest first
 }
 
 pub Meter is store.Row {
@@ -46,26 +47,30 @@ pub MeterV1 is store.Row
 
 pub fn Meter.new() -> Meter { Meter {} }
 
+// So many pages were printed, and none of them before the reading that's dated `since`.
+pub data Usage { pages: Size, since: Moment }
+
 // Takes in a reading, and returns how many pages were printed since the one before. It's unknown
 // how many were printed around a reset, so those count as none.
-pub fn Meter.read(edit self, counter: Counter, at: Moment) -> Size {
+pub fn Meter.read(edit self, counter: Counter, at: Moment) -> Usage {
   // Usage is never negative, whatever the counter does.
-  claim @total == old @total + result and result >= 0
+  claim @total == old @total + result.pages and result.pages >= 0
 
   // It's never more than the counter moved, and an ordinary rise is counted in full.
-  claim result <= max(counter - ((old @last)?.counter else counter), 0)
+  claim result.pages <= max(counter - ((old @last)?.counter else counter), 0)
   claim if old @last is some(last)
       and at >= last.at
       and 0 <= counter - last.counter <= 300 + 2 * (at - last.at).seconds() {
-    result == counter - last.counter
+    result.pages == counter - last.counter
       or any earlier in old @left_at { last.counter < earlier <= counter }
   }
 
   // However it's garbled, it's never more than could have been printed since the reading before.
   claim if old @last is some(last) and at >= last.at {
-    result <= 300 + 2 * (at - last.at).seconds()
+    result.pages <= 300 + 2 * (at - last.at).seconds()
   }
 
+  since = @counts_from(counter)
   var printed: Size = 0
   if @last is some(last) and counter != last.counter {
     rise = counter - resume_point(last.counter, @left_at, counter)
@@ -73,6 +78,7 @@ pub fn Meter.read(edit self, counter: Counter, at: Moment) -> Size {
       printed = rise
       @left_at.clear()
     } else {
+      if @left_at.is_empty() { @left_since = last.at }
       @left_at.push_unique(last.counter)
       if @left_at.size > max_left_at { _ = @left_at.remove(1) }
     }
@@ -81,7 +87,14 @@ pub fn Meter.read(edit self, counter: Counter, at: Moment) -> Size {
   @total += printed
   @last = Reading { at, counter }
   add_sample(edit @samples, Sample { at, total: @total })
-  printed
+  Usage { pages: printed, since }
+}
+
+// When the pages that this counter would add began. One that comes back after dropping out brings
+// the pages of all that time with it.
+pub fn Meter.counts_from(self, counter: Counter) -> Moment {
+  last = @last else return Moment.epoch()
+  if resume_point(last.counter, @left_at, counter) == last.counter { last.at } else { @left_since }
 }
 
 // A counter that reads 50000, 0 and 50010 wasn't reset at all, and has printed ten pages.

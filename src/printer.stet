@@ -22,6 +22,7 @@ pub data Slot {
   cartridge: Cartridge,
   fitted_at: Moment? = none,          // unknown for the cartridge that the printer came with
   recorded_at: Moment? = none,        // when the service recorded that change, by its own clock
+  known_by: Evidence? = none,         // what showed that change
   is_low: Bool = false,               // whether it needs a spare, as of the last reading
   was_low_before_fall: Bool? = none,  // only of use while the cartridge has a sudden fall
 } where models.size >= 1
@@ -146,13 +147,27 @@ pub spec fn Printer.shows_change(self, colorant: Colorant, reading: Reading) -> 
   any slot in @slots { slot.colorant == colorant and slot.is_changed_by(reading) }
 }
 
+// The date from which this reading's pages of that colorant are counted.
+pub spec fn Printer.counts_from(self, colorant: Colorant, reading: Reading) -> Moment {
+  if colorant == :black {
+    @pages.counts_from(reading.pages)
+  } else {
+    @color_pages.counts_from(reading.color_pages)
+  }
+}
+
 // Each cartridge that wasn't changed has been given its own report, and the pages that it printed.
 pub spec fn Printer.has_followed(self, before: Printer, reading: Reading) -> Bool {
   @pages.total >= before.pages.total
     and @color_pages.total >= before.color_pages.total
     and @slots.size == before.slots.size
     and every i, was in before.slots {
-      printed = @pages_with(was.colorant) - before.pages_with(was.colorant)
+      printed = if was.is_charged_from(before.counts_from(was.colorant, reading)) {
+        @pages_with(was.colorant) - before.pages_with(was.colorant)
+      } else {
+        0
+      }
+
       if was.was_fitted_before(reading.at) and not was.is_changed_by(reading) {
         @slots[i].fitted_at == was.fitted_at
           and @slots[i].cartridge.follows(was.cartridge, printed, reading.report_on(was.colorant))
@@ -200,12 +215,24 @@ pub fn Printer.take_reading(edit self, reading: Reading, now: Moment) -> List<Re
   color_pages = @color_pages.read(reading.color_pages, reading.at)
   var removed = List<Removed>()
   for edit slot in @slots {
-    printed = if slot.colorant == :black { pages } else { color_pages }
+    usage = if slot.colorant == :black { pages } else { color_pages }
+    printed = if slot.is_charged_from(usage.since) { usage.pages } else { 0 }
     report = reading.reports.get(slot.colorant) else Report {}
     if slot.take_report(printed, report, reading.at, now) is some(one) { removed.push(one) }
   }
 
   removed
+}
+
+// Whether pages that are counted from a reading with this date go to the cartridge. No counter is
+// read when staff record a change, so the pages up to the next reading may all be the old one's.
+pub fn Slot.is_charged_from(self, since: Moment) -> Bool {
+  fitted_at = @fitted_at else return true
+  match @known_by {
+    some(:staff) => since > fitted_at
+    some(:level | :serial) => true
+    none => since >= fitted_at  // An earlier build saved it. A reading's change has the same date.
+  }
 }
 
 fn Slot.take_report(edit self, printed: Size, report: Report, at: Moment, now: Moment) -> Removed? {
@@ -270,8 +297,21 @@ pub fn Slot.was_just_replaced(self, now: Moment) -> Bool {
   now - recorded_at < 24h and @cartridge.is_nearly_full()
 }
 
+// After a longer silence, there's no telling what was left in a cartridge that staff take out.
+const max_estimate_age = 24h
+
+// `read_at` is the date of the printer's last reading.
+pub fn Slot.replace_by_hand(edit self, read_at: Moment?, now: Moment) -> Removed {
+  removed = @replace_cartridge(:staff, now, now)
+
+  // That reading came before the change, even if a fast clock has dated it later.
+  @fitted_at = max(now, read_at else now)
+  if read_at is some(at) and now - at <= max_estimate_age { return removed }
+  Removed { ..removed, percent_left: none, pages_left: none }
+}
+
 // `at` is the change's date, which may be a reading's, and `now` is when it's being recorded.
-pub fn Slot.replace_cartridge(edit self, evidence: Evidence, at: Moment, now: Moment) -> Removed {
+fn Slot.replace_cartridge(edit self, evidence: Evidence, at: Moment, now: Moment) -> Removed {
   removed = Removed {
     colorant: @colorant,
     model: @fitted_model,
@@ -286,6 +326,7 @@ pub fn Slot.replace_cartridge(edit self, evidence: Evidence, at: Moment, now: Mo
   @fitted_model = @models[0]
   @fitted_at = at
   @recorded_at = now
+  @known_by = evidence
   @is_low = false
   removed
 }

@@ -77,7 +77,7 @@ test "a printer that has said `down` stays so until a `ready` is recorded" {
 
 test "a change can't be taken out of the history, or edited" {
   var before = starting_state(), printer = before.printer("full")
-  removed = printer.slots[0].replace_cartridge(:staff, Moment.epoch(), Moment.epoch())
+  removed = printer.slots[0].replace_by_hand(none, Moment.epoch())
   change = Replacement { building: "north", printer: "full", removed, spare: none }
   before.replacements.put("r1", change)
   expect broken_from(before, state => state.replacements.put("r2", change)) == ""

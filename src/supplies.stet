@@ -142,6 +142,7 @@ pub fn record_by_hand(
   }
 
   var printer = state.printer(id)
+  read_at = printer.last_heard?.at
   edit slot = printer.slot(colorant)
     else fail error.bad_request("That printer has no such cartridge.", code: "bad_cartridges")
 
@@ -150,7 +151,7 @@ pub fn record_by_hand(
   }
 
   check_change_limit(state, id, tx.now, 1)
-  removed = slot.replace_cartridge(:staff, tx.now, tx.now)
+  removed = slot.replace_by_hand(read_at, tx.now)
   spare = if is_from_cupboard { use_spare(edit state, id, edit printer, colorant) } else { none }
   replacement = Replacement { building: printer.building, printer: id, removed, spare }
   state.replacements.insert(tx.new_id(), replacement)
