@@ -261,3 +261,33 @@ test "a cartridge that staff fit is only charged with pages that it really print
     }
   })
 }
+
+// ## The pace
+
+test "a printer that was off for 60 days is ordered for in time" {
+  with_printer(0, agent => {
+    day_0 = now() - day * 13
+    for at in [day_0 - day * 60, day_0] { report(agent, [100], until: at, pages: 1000) }
+    for n in 1..=13 {
+      report(agent, [100], until: day_0 + day * n, pages: 1000 + 190 * n)
+      expect black("p1", "is_low") == "{n >= 10}"
+      expect office.orders("draft").int_at("items.size") == if n >= 10 { 1 } else { 0 }
+      if n == 9 { expect black("p1", "days_left") == "10" }
+      if n == 10 { expect black("p1", "days_left") == "8" }
+    }
+
+    expect black("p1", "pages_per_day") == "176" and black("p1", "days_left") == "3"
+  })
+}
+
+test "the pace counts just the part of a silence that's within the two weeks" {
+  with_printer(0, agent => {
+    today = now()
+    for (days_ago, level, pages) in [(28, 100, 1000), (7, 90, 1420), (0, 70, 2120)] {
+      report(agent, [level], until: today - day * days_ago, pages)
+    }
+
+    restart()
+    expect black("p1", "pages_per_day") == "60"
+  })
+}
