@@ -87,3 +87,47 @@ test "any counters give a pace that isn't negative" (counters: List<Counter>, ho
   pace = meter_after(counters, 1h * hours).pace() else return
   expect pace.pages_per_day() >= 0 and (pace.days_to_print(1_000_000) else 0) >= 0
 }
+
+// The time since the reading before, and the pages that were printed in it.
+type Gap = quarter_hour | hours(Hours) | days(Days, Hours)
+type Hours = Int where 1 <= it <= 24
+type Days = Int where 1 <= it <= 30
+type Stretches = List<(Gap, u8)> where it.size <= 40
+
+// The model keeps every reading. Outside a silence, the meter only keeps about one a day, so there
+// it may start from an earlier one.
+test "the pace is that of the last two weeks, however the readings are spaced" (
+  stretches: Stretches,
+) {
+  var meter = Meter {}, at = Moment.epoch(), total = 0
+  var readings: List<(Moment, Int)> = [(at, total)]
+  _ = meter.read(0, at)
+  for (gap, pages) in stretches + List.filled(30, (Gap.hours(13), u8(50))) {
+    at += match gap {
+      :quarter_hour => 15m
+      :hours(hours) => 1h * hours
+      :days(days, hours) => 24h * days + 1h * hours
+    }
+
+    total += pages
+    _ = meter.read(total, at)
+    readings.push((at, total))
+
+    start = at - 24h * 14
+    i = readings.find_last_where(((read_at, _)) => read_at <= start) else continue
+    ((from, total_from), (to, total_to)) = (readings[i], readings[i + 1])
+    pace = meter.pace() else panic("two weeks have passed")
+    if to - from > 24h {
+      within = (total_to - total_from) * (to - start).seconds() / (to - from).seconds()
+      expect pace == Pace { pages: within + total - total_to, minutes: 14 * 24 * 60 }
+    } else {
+      began = at - 1m * pace.minutes
+      expect start - 48h < began <= start and readings.has((began, total - pace.pages))
+
+      // It never reaches back into a silence.
+      for j in 0..i {
+        expect readings[j].0 < began or readings[j + 1].0 - readings[j].0 <= 24h
+      }
+    }
+  }
+}
