@@ -96,6 +96,9 @@
   its rated pages, rounded down.
 - Days left are whole days from the last reading, at the pace of the last two weeks. They're null
   while toner remains, if there's less than a day of readings or nothing is being printed.
+- Where the two weeks begin inside a silence of over a day, its pages are taken as spread evenly over
+  it, and only the whole pages within the two weeks count. Otherwise the pace starts at a reading up to
+  two days earlier, since only about one a day is kept.
 - A cartridge is low at 10%, or when its days left are at most the building's `lead_days` plus 3. It
   stays low until it's past twice both of those.
 - When a fall is taken back, the need for a spare, the order and the instruction follow at that

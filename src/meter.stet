@@ -13,18 +13,21 @@ const max_pages_at_once = 300
 // Two whole weeks, so that weekends weigh the same whichever day it is.
 const pace_window = 24h * 14
 
+// A longer gap between two readings is a silence.
+const max_gap = 24h
+
 // This keeps a counter that only ever falls from growing its row without end.
 const max_left_at = 16
 
 data Reading { at: Moment, counter: Counter }
-data Sample { at: Moment, total: Size }
+data Sample { at: Moment, total: Size, ends_silence: Bool = false }
 
 pub type Meter {
   pub readonly total: Size = 0,  // pages printed since the first reading
   last: Reading? = none,
   left_at: List<Counter> = [],  // what it has fallen or leapt from, since it last counted pages
   left_since: Moment = Moment.epoch(),  // when the first of those was read
-  samples: List<Sample> = [],  // at most one a day, oldest first
+  samples: List<Sample> = [],  // one a day and one at each end of a silence, oldest first
 }
 
 pub Meter is store.Row {
@@ -84,9 +87,15 @@ pub fn Meter.read(edit self, counter: Counter, at: Moment) -> Usage {
     }
   }
 
+  var ends_silence = false
+  if @last is some(last) and at - last.at > max_gap {
+    ends_silence = true
+    if @samples.last()?.at != last.at { @samples.push(Sample { at: last.at, total: @total }) }
+  }
+
   @total += printed
   @last = Reading { at, counter }
-  add_sample(edit @samples, Sample { at, total: @total })
+  add_sample(edit @samples, Sample { at, total: @total, ends_silence })
   Usage { pages: printed, since }
 }
 
@@ -125,10 +134,27 @@ pub data Pace { pages: Size, minutes: Int } where minutes >= 1
 
 // Returns none until the readings span a day, since one busy hour says little about a week.
 pub fn Meter.pace(self) -> Pace? {
-  (first, last) = (try @samples.first(), try @last)
+  last = try @last
+  first = try sample_for(@samples, last.at - pace_window)
   span = last.at - first.at
   if span < 24h { return none }
   Pace { pages: @total - first.total, minutes: span / 1m }
+}
+
+// Where a pace that should start at this time does start. That's the latest sample up to then, or
+// else the first. Inside a silence it's that very time, as if the pages had been printed evenly.
+fn sample_for(samples: [Sample], start: Moment) -> Sample? {
+  i = samples.find_last_where(sample => sample.at <= start) else return samples.first()
+  from = samples[i]
+  to = samples.get(i + 1) else return from
+
+  // Earlier builds didn't mark silences, but nothing else leaves samples over two days apart.
+  gap = to.at - from.at
+  if not to.ends_silence and gap <= 24h + max_gap { return from }
+
+  within = (to.total - from.total).mul_div((to.at - start).micros(), gap.micros(), :floor)
+    else panic("it's a part of the silence's pages")
+  Sample { at: start, total: to.total - within }
 }
 
 const minutes_per_day = 24 * 60
