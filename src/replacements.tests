@@ -141,3 +141,19 @@ test "a cartridge from elsewhere leaves the promised spare in the cupboard" {
     expect office.spares().json_at("items.0.promised_to") == "null"
   })
 }
+
+test "a new cartridge whose gauge is slow to rise isn't left low because the last one was" {
+  with_office(() => {
+    (agent, _) = (add_agent("p1", office.Kind { models: ["K1-XL"] }), add_spare("K1-XL"))
+    today = now()
+    _ = agent.post("/agent/check-in", office.numbered(reading(today - day * 2, 5, 600), "A"))
+    for i, (level, serial) in [(5, "A"), (5, "A"), (5, "B"), (5, "B"), (100, "B"), (100, "B")] {
+      body = office.numbered(reading(today - 15m * (5 - i), level, 1000), serial)
+      expect agent.post("/agent/check-in", body).status() == 200
+    }
+
+    expect books() == "1 changed, 0 spare, 100%" and office.black("p1", "days_left") == "15"
+    expect office.black("p1", "is_low") == "false"
+    expect office.orders("draft").int_at("items.size") == 0
+  })
+}
