@@ -81,3 +81,46 @@ test "one wrong serial number never adds a change, or hides one that's well read
     expect changes == fitted or not is_well_read
   }
 }
+
+// ## A new cartridge
+
+type Step = Int where 0 <= it <= 4
+type Steps = List<Step> where it.size <= 4
+
+// Has the cartridge with this number read twice at each step's level.
+fn Printer.hear_steps(edit self, serial: Str, steps: [Step]) {
+  for step in steps {
+    for _ in 0..2 {
+      _ = @hear_report(Report { level: [5, 15, 50, 90, 100][step], serial }, 1s, 0)
+    }
+  }
+}
+
+// It has a day's readings, and then its cartridge "A" goes through these steps.
+fn printer_after(steps: [Step], pages_per_day: Size) -> Printer {
+  var printer = black_printer()
+  for printed in [0, pages_per_day] { _ = printer.hear_report(Report {}, 24h, printed) }
+  printer.hear_steps("A", steps)
+  printer
+}
+
+// Two printers do the same work. One's first cartridge stays full, and the other's may do anything.
+test "whether a cartridge is low never depends on the one before it" (
+  old_steps: [Step; 3],
+  new_steps: Steps,
+  is_by_hand: Bool,
+) {
+  pages_per_day = Size(each(0, 50, 200, 400))
+  var full = printer_after([4, 4, 4], pages_per_day)
+  var other = printer_after(old_steps, pages_per_day)
+  if is_by_hand {
+    now = full.last_heard?.at else panic("it has been read")
+    _ = (full.slots[0].replace_by_hand(now, now), other.slots[0].replace_by_hand(now, now))
+  }
+
+  for step in new_steps {
+    full.hear_steps("B", [step])
+    other.hear_steps("B", [step])
+    expect other.low_colorants() == full.low_colorants()
+  }
+}
