@@ -102,7 +102,7 @@
 - A cartridge is low at 10%, or when its days left are at most the building's `lead_days` plus 3. It
   stays low until it's past twice both of those.
 - When a fall is taken back, the need for a spare, the order and the instruction follow at that
-  check-in. The cartridge only stays low past the limits if it was low before the fall.
+  check-in. A cartridge only stays low past the limits if that very one was low before the fall.
 - A change to `lead_days` or `rated_pages` reaches a printer's forecast at its next check-in.
 
 ## Spares and orders

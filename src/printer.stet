@@ -328,6 +328,7 @@ fn Slot.replace_cartridge(edit self, evidence: Evidence, at: Moment, now: Moment
   @recorded_at = now
   @known_by = evidence
   @is_low = false
+  @was_low_before_fall = false  // Its first readings may already show a sudden fall.
   removed
 }
 
