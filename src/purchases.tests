@@ -332,3 +332,23 @@ test "an agent gets 403 from each route for reserves and purchases" {
     }
   })
 }
+
+// ## Printers that take several models
+
+test "a printer awaits the order that was drafted first, whichever of its models that's for" {
+  (bought, awaited, mode): (List<Text>, Text, Text) =
+    each((["XL", k], "XL", "normal"), ([k, "XL"], k, "economy"))
+  with_office(() => {
+    office.add_model("XL", "black", 10_000)
+    for model in bought {
+      _ = buy(model, [(model, 1)], expected_at: now() + if model == "XL" { day } else { day * 30 })
+    }
+
+    (agent, today) = (add_agent("p", office.Kind { models: [k, "XL"] }), now())
+    _ = agent.post("/agent/check-in", reading(today - day * 2, 10, 1000))
+    told = agent.post("/agent/check-in", reading(today, 10, 1060))
+    expect black("p", "days_left") == "8" and told.text_at("instruction.mode") == mode
+    expect orders().text_at("items.1.model") == awaited
+    expect orders().json_at("items.1.id") == black("p", "order")
+  })
+}
