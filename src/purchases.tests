@@ -352,3 +352,18 @@ test "a printer awaits the order that was drafted first, whichever of its models
     expect orders().json_at("items.1.id") == black("p", "order")
   })
 }
+
+const blacks: List<Text> = ["K1", "K1-XL", "K2"]
+
+test "printers that become low take the placed orders that fit them, oldest first" {
+  bought = [each(0..3), each(0..3), each(0..3)]
+  models: List<Text> = each(["K1", "K1-XL"], ["K2", "K1-XL", "K1"])
+  with_office(() => {
+    for n, i in bought { _ = buy("PO {n}", [(blacks[i], 1)]) }
+    for n, id in order_ids("placed") {
+      if not models.has(blacks[bought[n]]) { continue }
+      _ = settle_at(add_agent("p{n}", office.Kind { models }), 5)
+      expect black("p{n}", "order") == json.quote(id)
+    }
+  })
+}

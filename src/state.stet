@@ -222,6 +222,13 @@ pub fn State.free_order(self, building: Str, models: [Text]) -> Text? {
     }
   }
 
+  // Ids sort in the order that they were made, which is when each order was drafted.
+  claim if result is some(id) {
+    every other: Text {
+      if @orders.row(other) is some(order) and order.is_free_in(building, models) { id <= other }
+    }
+  }
+
   for model in models {
     found = @orders.all_with_key(it => it.free, (building, model)).limit(1).keys()
     if found.first() is some(id) { return id }
