@@ -109,7 +109,9 @@
 - A free spare goes to the printer with the fewest days left, then the lowest level, and then the first
   id. That's so for a delivery too, whoever it was ordered for.
 - A promised spare doesn't move to a more urgent printer, which gets an order.
-- A low printer awaits the oldest placed order that's free, and keeps it even if another is due sooner.
+- A low printer awaits the oldest placed order that's free and fits, by when it was drafted, whichever of
+  its models that's for. It keeps it even if another is due sooner. The orders that a purchase adds are
+  drafted in the order of its lines.
 - Orders are only drafted for printers that are low, and for reserves.
 - An order is for one cartridge. A draft that's no longer needed is withdrawn, and a placed order that
   isn't needed serves the next printer that it fits. Withdrawn drafts stay in the list.

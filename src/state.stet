@@ -212,7 +212,7 @@ pub fn State.order_for(self, slot: SlotId) -> (Text, Order)? {
   @orders.find(it => it.awaited_by, slot.key())
 }
 
-// Like `free_spare`, for a placed order that nobody awaits.
+// Returns the id of the oldest placed order that nobody awaits, of any of these models.
 pub fn State.free_order(self, building: Str, models: [Text]) -> Text? {
   claim if result is some(id) {
     @orders.row(id) is some(order) and order.is_free_in(building, models)
@@ -229,12 +229,14 @@ pub fn State.free_order(self, building: Str, models: [Text]) -> Text? {
     }
   }
 
+  var oldest: Text? = none
   for model in models {
     found = @orders.all_with_key(it => it.free, (building, model)).limit(1).keys()
-    if found.first() is some(id) { return id }
+    id = found.first() else continue
+    if not (oldest is some(earlier) and earlier < id) { oldest = id }
   }
 
-  none
+  oldest
 }
 
 pub fn State.reserve(self, building: Str, model: Str) -> Reserve {
