@@ -1,0 +1,2 @@
+
+3987775942 7919 19 2 3591
