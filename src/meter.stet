@@ -102,6 +102,8 @@ pub fn Meter.read(edit self, counter: Counter, at: Moment) -> Usage {
 // When the pages that this counter would add began. One that comes back after dropping out brings
 // the pages of all that time with it.
 pub fn Meter.counts_from(self, counter: Counter) -> Moment {
+  claim if @last is some(last) and @left_at.is_empty() { result == last.at }
+
   last = @last else return Moment.epoch()
   if resume_point(last.counter, @left_at, counter) == last.counter { last.at } else { @left_since }
 }

@@ -175,6 +175,42 @@ pub spec fn Printer.has_followed(self, before: Printer, reading: Reading) -> Boo
     }
 }
 
+// Each cartridge that was changed is noted as recorded now, and the others' notes are as they were.
+pub spec fn Printer.has_noted_changes(
+  self,
+  before: Printer,
+  reading: Reading,
+  now: Moment,
+) -> Bool {
+  @slots.size == before.slots.size and every i, was in before.slots {
+    if was.is_changed_by(reading) {
+      @slots[i].recorded_at == now
+    } else {
+      @slots[i].has_notes_of(was)
+    }
+  }
+}
+
+// The two say the same of their last change.
+pub spec fn Slot.has_notes_of(self, other: Slot) -> Bool {
+  @fitted_at == other.fitted_at
+    and @recorded_at == other.recorded_at
+    and @known_by == other.known_by
+}
+
+// A cartridge that staff have recorded gains no page that may be from before that. Such pages are
+// counted from a reading that isn't dated after the change.
+pub spec fn Printer.has_kept_out_old_pages(self, before: Printer, reading: Reading) -> Bool {
+  @slots.size == before.slots.size and every i, was in before.slots {
+    if was.known_by == :staff
+        and was.fitted_at is some(fitted_at)
+        and min(reading.at, before.counts_from(was.colorant, reading)) <= fitted_at
+        and not was.is_changed_by(reading) {
+      @slots[i].cartridge.pages == was.cartridge.pages
+    }
+  }
+}
+
 // Nothing differs that readings have told of it.
 pub spec fn Printer.has_readings_of(self, other: Printer) -> Bool {
   @last_heard == other.last_heard
@@ -183,8 +219,7 @@ pub spec fn Printer.has_readings_of(self, other: Printer) -> Bool {
     and @color_pages.total == other.color_pages.total
     and @slots.size == other.slots.size
     and every i, slot in @slots {
-      slot.fitted_at == other.slots[i].fitted_at
-        and slot.cartridge.has_readings_of(other.slots[i].cartridge)
+      slot.has_notes_of(other.slots[i]) and slot.cartridge.has_readings_of(other.slots[i].cartridge)
     }
 }
 
@@ -202,6 +237,8 @@ pub fn Printer.take_reading(edit self, reading: Reading, now: Moment) -> List<Re
   claim @is_built_like(old self) and @last_heard == Heard { at: reading.at, status: reading.status }
   claim @has_said_down == (old @has_said_down and reading.status == :down)
   claim @has_followed(old self, reading)
+  claim @has_noted_changes(old self, reading, now)
+  claim @has_kept_out_old_pages(old self, reading)
   claim every one in result { (old self).shows_change(one.colorant, reading) }
   claim every slot in old @slots {
     if slot.is_changed_by(reading) {
@@ -240,6 +277,8 @@ fn Slot.take_report(edit self, printed: Size, report: Report, at: Moment, now: M
   claim @colorant == was.colorant and @models == was.models
   claim (result is not none) == (was.was_fitted_before(at) and was.cartridge.shows_change(report))
   claim if result is some(removed) { removed.colorant == @colorant }
+  claim if result is none { @has_notes_of(was) } else { @recorded_at == now }
+  claim if not was.was_fitted_before(at) { @cartridge.pages == was.cartridge.pages }
   claim if result is none and was.was_fitted_before(at) {
     @fitted_at == was.fitted_at and @cartridge.follows(was.cartridge, printed, report)
   }

@@ -35,6 +35,13 @@ pub fn record_reading(edit state: State, edit tx: Tx, id: Str, reading: Reading)
       and now.has_followed(was, reading)
   }
 
+  claim if succeeds and result {
+    (old state).printers.row(id) is some(was)
+      and state.printers.row(id) is some(now)
+      and now.has_noted_changes(was, reading, tx.now)
+      and now.has_kept_out_old_pages(was, reading)
+  }
+
   // The history only gains changes that the reading shows.
   claim if succeeds and (old state).printers.row(id) is some(was) {
     every key: Text {
@@ -141,6 +148,20 @@ pub fn record_by_hand(
     }
   }
 
+  // It's never a second change in 24 hours, while the first one's cartridge is still 80% full.
+  claim if succeeds and (old state).printers.row(id)?.slot(colorant) is some(was) {
+    if was.recorded_at is some(at) and was.cartridge.percent_left() is some(percent) {
+      tx.now - at >= 24h or percent < 80
+    }
+  }
+
+  // The new cartridge has no pages, and is dated no earlier than now or any reading so far.
+  claim if succeeds {
+    state.printers.row(id) is some(now) and any slot in now.slots {
+      slot.colorant == colorant and is_just_fitted(slot, now.last_heard, tx.now)
+    }
+  }
+
   var printer = state.printer(id)
   read_at = printer.last_heard?.at
   edit slot = printer.slot(colorant)
@@ -166,6 +187,15 @@ pub fn record_by_hand(
 
   planning.plan(edit state, edit tx, printer.building)
   replacement
+}
+
+spec fn is_just_fitted(slot: Slot, last_heard: Heard?, now: Moment) -> Bool {
+  slot.cartridge.pages == 0
+    and slot.known_by == :staff
+    and slot.recorded_at == now
+    and slot.fitted_at is some(fitted_at)
+    and fitted_at >= now
+    and fitted_at >= (last_heard?.at else now)
 }
 
 // A new cartridge is taken to be the spare that was promised, or else a free one that fits, or else
