@@ -1,9 +1,7 @@
 # Notes
 
 ## Open questions
-- Should a low printer's promised spare travel with it when it's moved? The ticket doesn't say. Today
-  the spare stays in the old cupboard, and the printer is served afresh in its new building. If staff
-  carry the spare over, they have to write it off in one building and add it in the other.
+None.
 
 ## Rules that must always hold
 1. One spare cartridge is never promised to two printers.

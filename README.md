@@ -99,6 +99,30 @@ A low printer keeps the order that it awaits, and doesn't switch to the one that
 if its purchase is late, it may economize though another purchase is due in time. Whichever cartridge is
 delivered first still goes to the most urgent printer.
 
+## Changes that staff record
+
+Record a change as soon as the cartridge is fitted. You get 409 `already_replaced` for 24 hours after
+the service recorded the last one, whatever its readings' dates, while that cartridge is still 80% full.
+No counter is read when you record one, which sets two limits.
+
+- **The pages up to the first reading dated after the change aren't the new cartridge's,** even those
+  that it printed. They still count toward the printer's totals, its pace and its other cartridges. So
+  if the agent stays silent, the estimate is too high until the gauge falls. If its clock is behind, its
+  levels and numbers for that cartridge are ignored too, until it passes the time of the change.
+- **If the printer's last recorded `read_at` is over 24 hours before the change,** or it has none, the
+  history gives null for `percent_left` and `pages_left`. That's never an early discard, however full the
+  cartridge was.
+
+## Where supplies can fall short
+
+- **Only readings make a printer low.** One whose agent is silent keeps its last forecast, so watch its
+  `read_at`. One that never gives a level gets no spare or order.
+- **A printer whose days left are unknown is served last,** however empty it is.
+- **Promises aren't swapped.** A printer that takes two models may hold the only spare that fits
+  another, which then gets an order though the second model is free.
+- **One cartridge is ordered at a time.** If it lasts less than `lead_days`, keep a reserve.
+- **With `lead_days` 0, an order is overdue once it's placed,** so its printer economizes.
+
 ## What the readings can get wrong
 
 Readings can't always settle what happened, so the service goes by simple rules. A level is believed
@@ -114,9 +138,10 @@ mistakes below can't happen. A number is also believed after two readings in a r
   early discard. The estimate follows the gauge again after two true readings.
 - **A real change can be missed.** That happens if the old cartridge read over 70 or the new one reads
   under 80. It also happens if a nearly full cartridge suddenly fails, and the new one reads no higher
-  than it did, or if two false readings take back a sudden fall before the change. The estimate may
-  then be too low, and the cupboard lists a spare that's gone. Record the change with
-  `POST /printers/:id/replacements`.
+  than it did, or if two false readings take back a sudden fall before the change. Heavy pages can make
+  true falls look sudden, so that an early change is taken for the end of a dip. A change just after a
+  printer's very first reading can be missed too. The estimate may then be too low, and the cupboard
+  lists a spare that's gone. Record the change with `POST /printers/:id/replacements`.
 - **A false rise takes back a sudden fall that was real,** as when an empty cartridge is shaken. The
   estimate is too high, and its spare or order may be given up, until two readings are low again. If
   the print is fading, change the cartridge and record that.
@@ -127,7 +152,13 @@ mistakes below can't happen. A number is also believed after two readings in a r
   sudden one, once the gauge has fallen further with use. The printer may then be `out_of_toner` with
   toner left, so look at its `reported_level` before you throw a cartridge out. To start the estimate
   again, record a change with `"is_from_cupboard": false`. That takes no spare, but is listed in the
-  history.
+  history. It takes the cartridge for a full one of the printer's first model, and the gauge's fall from
+  there can hide the next real change.
+- **A gauge that dips has other costs.** Each dip can leave a withdrawn draft in the list, and a stray
+  first level can leave a cartridge low. One that last read 0 twice is never an early discard, even if it
+  was only out of the printer.
+- **A coarse gauge and light pages can make a good cartridge `out_of_toner`,** once it has printed what
+  its rating allows. Its work is sent away, so the gauge may never fall to put that right.
 - **A small false fall lowers the old level.** If a gauge at 90 reads 80 twice while the printer is in
   use, and later dips, its return to 90 is recorded as a change. Put it right as for a false rise.
 - **A gauge that sticks and then moves can lengthen the forecast,** since its new level is counted from
@@ -138,7 +169,10 @@ mistakes below can't happen. A number is also believed after two readings in a r
   `rated_pages`.
 - **A wrong serial number that's read twice is believed,** even with readings that give none between.
   It records a change, unless it's the cartridge's first number, and the right one then records another.
-  Put each right as for a false rise, and have the agent leave out a number that it can't read.
+  Put each right as for a false rise, and have the agent leave out a number that it can't read. So too
+  if it gives the old cartridge's number twice after staff have recorded the change.
+- **A cartridge that's refilled, or replaced by one with the same number, stays empty** until staff
+  record the change.
 - **A new cartridge's number can go to an old one that had none,** if it's read twice before the gauge
   rises. The change is then missed, so record it.
 - **A garbled counter can use up a cartridge,** if it rises by no more than 300 pages plus 2 a second.
@@ -161,8 +195,8 @@ mistakes below can't happen. A number is also believed after two readings in a r
 ## How sure it is
 
 What's proved about spares and orders starts from which cartridges count as low, and that's only tested.
-So it isn't proved that a cartridge is ordered in time, or only when it's needed. REVIEWS.md has cases
-where it isn't.
+So it isn't proved that a cartridge is ordered in time, or only when it's needed. The limits above are
+cases where it isn't.
 
 **Proved of the stored data, for every route**
 - A spare is only promised to a cartridge that's low and that it fits, in its own building. A spare has
@@ -189,7 +223,8 @@ where it isn't.
 
 The first seven are proved by showing that they hold of an empty store, and that each change keeps them
 (src/soundness.stet and src/counts.stet). Nothing checks data that was saved before these proofs, beyond
-the checks below. Which of several placed orders a printer awaits isn't proved.
+the checks below. The search for a free placed order is proved to find the oldest that fits, going by
+its id. That the printer then awaits that one is only tested.
 
 **Proved of a move**
 - The printer gets its new building, floor and papers, and keeps all else that's stored of it, such as
@@ -231,6 +266,18 @@ seen. A reading only counts for a cartridge if its `read_at` is after that cartr
 change. So if staff record one while the agent's clock is behind, its levels, numbers and pages tell
 nothing about that cartridge until the clock passes that time.
 
+**Proved of a change that staff record**
+- It's refused within 24 hours of the time that's noted for that slot's last change, while the cartridge
+  is estimated at 80% or more. Every change, by staff or by a check-in, notes the service's own time, and
+  a recorded check-in that shows none leaves the note alone. A change that an earlier build recorded has
+  no such note, and goes by its date in the history.
+- The new cartridge starts with no pages. Until its next change, a check-in only adds pages to it if
+  they're counted from a reading that's dated after both the change and every reading before that.
+
+The meter counts from the reading before, unless the counter has fallen or leapt since it last counted
+pages. Which reading it counts from then is only tested. The dates are taken on trust, so a reading from
+a fast clock that's held up until after the change can pass for a later one.
+
 **Proved of any number of check-ins in a row,** with no other request between (src/gauge_proofs.stet)
 - Wrong serial numbers record no change and take no spare, as long as the same one never comes twice in
   a row. The cartridge's number has to be known and the last one given, and every check-in has to give
@@ -254,7 +301,7 @@ from a true reading, with no false fall believed.
 - Taking a fall back never leaves a cartridge above its old level.
 
 These go by the pages that were charged to the cartridge, and it isn't proved that it printed them. So a
-full cartridge can still be shown as empty. Nor do they cover the days left.
+garbled counter can still show a full cartridge as empty. Nor do they cover the days left.
 
 **Proved of an instruction**
 - A redirect only names another printer in the same building that has every paper size of the first,
@@ -279,6 +326,10 @@ The proofs take the store's own code on trust, and say nothing of a request that
   simulated months, with counter resets and gauges that stray, stick, dip and are shaken. Each change
   is recorded once, and no printer runs dry, except the slowest if its gauge sticks. With gauges that
   show anything at all, no more than one cartridge for each printer is ever in stock or on its way.
+- That the pace is that of the last two weeks, however the readings are spaced, and that a cartridge is
+  never left low by the one before it.
+- That staff may record a change once the 24 hours are over or the cartridge is under 80%, and when the
+  history gives null for what was left.
 - That each counter is charged to the right cartridges, and that one which drops out and comes back
   isn't counted twice.
 - That one wrong serial number records no change when it's a cartridge's first, or among readings that
@@ -297,6 +348,6 @@ The proofs take the store's own code on trust, and say nothing of a request that
   as it was sent, when it's open or overdue, and the counts in the stock list.
 - That a `PATCH` keeps the fields that it leaves out, which ones are malformed, and that a moved printer
   is listed in its new building alone. That its later changes go in that building's history.
-- That data from before reserves and purchases opens.
+- That data from earlier builds opens.
 - Crashes, retries and requests at the same time, and that each reply shows what's stored.
 - Which cartridges count as discarded early, and who may call each route.

@@ -1,7 +1,8 @@
 # Reviews
 
 ## 2027-01-07, second review
-The code is as it was in the review below, whose four bugs are still open and aren't repeated here.
+The code was as in the review below, whose four bugs aren't repeated here. The owner has since kept all
+that these two reviews put to them as it is, and README.md lists those limits.
 
 **Tried,** on the built server, where that review didn't look:
 - 160 color printers with true gauges, for 88 days each, against what was really in them. The gauges had
@@ -16,7 +17,7 @@ The code is as it was in the review below, whose four bugs are still open and ar
 Unless it says otherwise, a case has `lead_days` 5 and one black printer that takes K, rated for 3,000
 pages. XL is rated for 10,000. A number in brackets is the pages printed so far.
 
-### Bug
+### Bug, since fixed
 1. **Staff can record a change that has only just been recorded, if its readings are over a day old.**
    - *Input:* the cupboard has three spares. An agent sends 5, 5, 100, 100, each with a `read_at` about
      two days ago, as when its clock is behind or it's catching up. That records a change. A second
@@ -59,7 +60,7 @@ up. Of nine moves at once for a building's last place, one got it. Nothing panic
 Unless it says otherwise, a case has `lead_days` 5 and one black printer that takes K, rated for 3,000
 pages. A number in brackets is its counter.
 
-### Bugs, worst first
+### Bugs, worst first, all since fixed
 1. **After a change that staff record, the old cartridge's unreported pages use up the new one.**
    - *Input:* a printer reads 90, 90 (10000), and its agent is then silent for 14 days while the toner
      runs out. Staff fit a spare and send `POST /printers/:id/replacements` with `{"colorant": "black"}`.
@@ -95,7 +96,7 @@ These could hurt a user, though they break no written rule.
 
 | What happens | Seen with | The alternative |
 |-|-|-|
-| A moved printer leaves its spare or placed order behind, so a second cartridge is drafted. This is the open question in NOTES.md | A printer at 5 with a spare, moved to an empty cupboard, is told `economy` | Let staff say that the spare goes with it |
+| A moved printer leaves its spare or placed order behind, so a second cartridge is drafted. This was the open question in NOTES.md | A printer at 5 with a spare, moved to an empty cupboard, is told `economy` | Let staff say that the spare goes with it |
 | A change that's recorded after a move leaves both cupboards wrong | 5, 5, 100, a move, 100. The old building lists a spare that's gone, and a low printer in the new one loses its own | Take the spare from where the first high reading was |
 | A printer whose days left are unknown is served last, however empty it is | The only spare went to one at 10% with 58 days left, and not to a new one at 1% | Rank it by its level |
 | A printer that never gives a level is never low, and gets no order | No level, and 4,000 pages printed | Go by its pages, or flag it to staff |
