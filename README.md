@@ -276,7 +276,8 @@ nothing about that cartridge until the clock passes that time.
 
 The meter counts from the reading before, unless the counter has fallen or leapt since it last counted
 pages. Which reading it counts from then is only tested. The dates are taken on trust, so a reading from
-a fast clock that's held up until after the change can pass for a later one.
+a fast clock that's held up until after the change can pass for a later one. It isn't proved that other
+requests, apart from a move, leave what's noted of a change alone.
 
 **Proved of any number of check-ins in a row,** with no other request between (src/gauge_proofs.stet)
 - Wrong serial numbers record no change and take no spare, as long as the same one never comes twice in
