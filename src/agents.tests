@@ -1,5 +1,5 @@
 import server/scenarios { as_user, day, kill, move_clock, start }
-import ./office { Kind, add_agent, black, now, reading, settle_at, staff, with_office }
+import ./office { Kind, add_agent, black, now, reading, restart, settle_at, staff, with_office }
 
 with scenarios
 
@@ -14,8 +14,7 @@ test "the days left come from the level and the pace, even while the gauge stick
 
     move_clock(day * 2)
     _ = office.check_in(agent, 80, pages: 5100)
-    kill()
-    start([])
+    restart()
     expect black("p1", "percent_left") == "70" and black("p1", "pages_per_day") == "50"
     expect black("p1", "days_left") == "14"
   })

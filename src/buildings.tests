@@ -1,5 +1,5 @@
 import server/scenarios { anonymous, kill, start }
-import ./office { add_building, staff, with_server }
+import ./office { add_building, restart, staff, with_server }
 
 with scenarios
 
@@ -7,8 +7,7 @@ test "a building's delivery time can be changed, and survives a crash" {
   with_server(() => {
     add_building("north")
     expect staff().put("/buildings/north", `{"lead_days":2}`).status() == 200
-    kill()
-    start([])
+    restart()
     expect staff().get("/buildings").body == `{"items":[{"id":"north","lead_days":2}],"next":null}`
   })
 }

@@ -1,7 +1,8 @@
 import tasks
 import server/scenarios { day, move_clock }
 import ./office {
-  Kind, add_agent, add_at, add_spare, black, check_in, settle_at, spares, staff, with_office,
+  Kind, add_agent, add_at, add_spare, black, check_in, history, order_count, record_change,
+  settle_at, spare_count, spares, staff, with_office,
 }
 
 with scenarios
@@ -18,7 +19,7 @@ test "a spare is promised when a cartridge gets low, and used up when it's chang
     expect spares().json_at("items.0.promised_to") == `{"printer":"p1","colorant":"black"}`
 
     _ = settle_at(agent, 100)
-    expect spares().int_at("items.size") == 0
+    expect spare_count() == 0
     expect black("p1", "is_low") == "false" and black("p1", "pages_left") == "3000"
   })
 }
@@ -77,7 +78,7 @@ test "a change that wasn't foreseen uses a free spare before another printer's" 
     _ = add_spare()
     for _ in 0..2 {
       _ = (settle_at(agent, 40, pages: 0), settle_at(agent, 100))
-      expect spares().int_at("items.size") == 1 and spares().text_at("items.0.id") == promised
+      expect spare_count() == 1 and spares().text_at("items.0.id") == promised
     }
   })
 }
@@ -98,30 +99,27 @@ test "spares need a known building and model" {
     expect staff().post("/buildings/north/spares", `{"model":"K9"}`).status() == 400
     expect staff().post("/buildings/north/spares", `{"model":"K1","count":0}`).status() == 400
     expect staff().post("/buildings/north/spares", `{"model":"K1","count":3}`).status() == 201
-    expect spares().int_at("items.size") == 3
+    expect spare_count() == 3
   })
 }
 
 // ## A spare that was promised to another printer
 
-fn record_change(id: Str, is_from_cupboard: Bool = true) {
-  body = json.object().put("colorant", "black").put("is_from_cupboard", is_from_cupboard).finish()
-  expect staff().post("/printers/{id}/replacements", body).status() == 201
-}
-
-fn spare_last_fitted() -> Text {
-  staff().get("/buildings/north/replacements").json_at("items.0.spare")
-}
+fn spare_last_fitted() -> Text { history().json_at("items.0.spare") }
 
 test "a change takes the least urgent printer's spare if none is free, and that gets an order" {
   with_office(() => {
     _ = (add_spare("K1-XL"), add_spare("K1-XL"), add_at("p", 5), add_at("q", 8))
     (kept, taken, agent) = (black("p", "spare"), black("q", "spare"), add_at("r", 30))
-    if each(true, false) { _ = settle_at(agent, 100) } else { record_change("r") }
+    if each(true, false) {
+      _ = settle_at(agent, 100)
+    } else {
+      expect record_change("r", is_from_cupboard: true).status() == 201
+    }
 
-    expect spare_last_fitted() == taken and spares().int_at("items.size") == 1
+    expect spare_last_fitted() == taken and spare_count() == 1
     expect black("p", "spare") == kept and black("q", "spare") == "null"
-    expect office.orders().int_at("items.size") == 1
+    expect order_count() == 1
     expect black("q", "order") == office.orders("draft").json_at("items.0.id")
   })
 }
@@ -129,9 +127,9 @@ test "a change takes the least urgent printer's spare if none is free, and that 
 test "a change that isn't from the cupboard takes nobody's spare" {
   with_office(() => {
     _ = (add_spare("K1-XL"), add_spare("K1-XL"), add_at("p", 5), add_at("q", 8), add_at("r", 30))
-    record_change("r", is_from_cupboard: false)
+    expect record_change("r", is_from_cupboard: false).status() == 201
     expect black("p", "spare") != "null" and black("q", "spare") != "null"
-    expect office.orders().int_at("items.size") == 0
+    expect order_count() == 0
   })
 }
 
@@ -141,11 +139,11 @@ test "a printer whose spare is taken awaits the order that its taker had placed"
     agent = add_at("q", 5)
     placed = office.move_order("q", "place").json_at("id")
     _ = settle_at(agent, 100)
-    expect spares().int_at("items.size") == 0
-    expect black("p", "order") == placed and office.orders().int_at("items.size") == 1
+    expect spare_count() == 0
+    expect black("p", "order") == placed and order_count() == 1
 
     _ = office.move_order("p", "deliver")
-    expect spares().int_at("items.size") == 1 and black("p", "spare") == placed
+    expect spare_count() == 1 and black("p", "spare") == placed
   })
 }
 
@@ -155,7 +153,7 @@ test "the spare that's taken is that of the printer with the most days left, wha
     move_clock(day)
     _ = (check_in(slow, 8, pages: 5), check_in(busy, 60, pages: 600))
     _ = (add_spare("K1-XL"), add_spare("K1-XL"), add_at("r", 30))
-    record_change("r")
+    expect record_change("r", is_from_cupboard: true).status() == 201
     expect black("a-slow", "spare") == "null" and black("b-busy", "spare") != "null"
   })
 }
@@ -164,7 +162,7 @@ test "a change takes no spare from another building" {
   with_office(() => {
     _ = settle_at(add_agent("far", Kind { building: "south" }), 5)
     _ = (add_spare("K1-XL", building: "south"), add_at("r", 30))
-    record_change("r")
+    expect record_change("r", is_from_cupboard: true).status() == 201
     expect spare_last_fitted() == "null" and black("far", "spare") != "null"
   })
 }
@@ -175,7 +173,7 @@ test "when three printers are changed at once, each promised spare is taken once
     agents = [add_at("r0", 30), add_at("r1", 30), add_at("r2", 30)]
     for agent in agents { _ = check_in(agent, 100) }
     _ = simulate(only: [], () => tasks.map_index(3, i => check_in(agents[i], 100)))
-    expect spares().int_at("items.size") == 0 and spare_last_fitted() == "null"
-    expect office.orders("draft").int_at("items.size") == 2
+    expect spare_count() == 0 and spare_last_fitted() == "null"
+    expect order_count("draft") == 2
   })
 }

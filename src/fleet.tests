@@ -1,8 +1,9 @@
 import tasks
 import server/scenarios { Reply, TestClient, day, kill, move_clock, start }
 import ./office {
-  Kind, add_agent, add_at, add_printer, add_spare, black, check_in, move_order, move_printer, now,
-  orders, reading, send_serial, settle_at, staff, stock_of, with_office,
+  Kind, add_agent, add_printer, add_spare, black, change_count, check_in, column, history, listed,
+  move_order, move_printer, now, order_count, orders, reading, record_change, restart, send_serial,
+  settle_at, staff, stock_of, with_office,
 }
 
 with scenarios
@@ -42,9 +43,9 @@ test "a printer is listed in its own building, until it's retired" {
     _ = add_printer("p2", Kind { building: "south" })
     expect staff().patch("/printers/p1", `{"papers":["a4","a3"]}`).status() == 200
 
-    listed = staff().get("/buildings/north/printers")
-    expect listed.int_at("items.size") == 1 and listed.int_at("items.0.floor") == 1
-    expect listed.json_at("items.0.papers") == `["a4","a3"]`
+    page = listed("printers")
+    expect page.int_at("items.size") == 1 and page.int_at("items.0.floor") == 1
+    expect page.json_at("items.0.papers") == `["a4","a3"]`
 
     expect staff().delete("/printers/p1").status() == 204
     expect staff().get("/printers/p1").status() == 404
@@ -65,17 +66,12 @@ fn with_p_and_q(scene: fn(TestClient, TestClient)) {
   })
 }
 
-fn listed(building: Str, what: Str) -> Reply { staff().get("/buildings/{building}/{what}") }
-
-fn printers_in(building: Str) -> List<Text> {
-  page = listed(building, "printers")
-  List.filled_by(page.int_at("items.size"), i => page.text_at("items.{i}.id"))
-}
+fn printers_in(building: Str) -> List<Text> { column(listed("printers", building), "id") }
 
 // All that staff are shown of both buildings.
 fn everything() -> List<Text> {
   ["north", "south"].flat_map(building => {
-    ["printers", "spares", "orders", "replacements"].map(what => copy listed(building, what).body)
+    ["printers", "spares", "orders", "replacements"].map(what => copy listed(what, building).body)
   })
 }
 
@@ -93,18 +89,17 @@ test "a moved printer keeps its forecast and its token, and the new lead days co
     expect moved.json_at("cartridges.0.is_low") == "false"
     expect printers_in("north") == ["q"] and printers_in("south") == ["p"]
 
-    kill()
-    start([])
+    restart()
     expect printers_in("north") == ["q"] and printers_in("south") == ["p"]
     expect staff().get("/printers/p").body == moved.body
 
     move_clock(1m)
     expect check_in(p, 80, pages: 1240).json_at("is_recorded") == "true"
     expect black("p", "is_low") == "true" and black("p", "days_left") == "18"
-    drafted = listed("south", "orders")
+    drafted = listed("orders", "south")
     expect drafted.int_at("items.size") == 1 and drafted.text_at("items.0.status") == "draft"
     expect black("p", "order") == drafted.json_at("items.0.id")
-    expect orders().int_at("items.size") == 0
+    expect order_count() == 0
   })
 }
 
@@ -124,17 +119,17 @@ test "a moved printer's neighbors are those in its new building" {
 test "a change stays in the history of the building where it was recorded" {
   with_p_and_q((p, _) => {
     for serial in ["A", "A", "B", "B"] { _ = send_serial(p, serial, 90) }
-    first = listed("north", "replacements")
+    first = history("north")
     expect first.int_at("items.size") == 1
 
     _ = move_printer("p", "south")
-    again = staff().post("/printers/p/replacements", `{"colorant":"black"}`)
+    again = record_change("p")
     expect again.status() == 409 and again.text_at("error") == "already_replaced"
-    expect listed("south", "replacements").int_at("items.size") == 0
+    expect change_count("south") == 0
 
     for serial in ["B", "C", "C"] { _ = send_serial(p, serial, 90) }
-    second = listed("south", "replacements")
-    expect listed("north", "replacements").body == first.body and second.int_at("items.size") == 1
+    second = history("south")
+    expect history("north").body == first.body and second.int_at("items.size") == 1
     expect second.text_at("items.0.at") != first.text_at("items.0.at")
   })
 }
@@ -171,13 +166,13 @@ test "a low printer leaves its spare to the next one, and is served in its new b
     expect office.spares().text_at("items.0.id") == spare and stock_of() == [0, 0, 1, 0, 0]
     expect office.spares().text_at("items.0.promised_to.printer") == "q"
     expect moved.json_at("cartridges.0.spare") == "null"
-    expect moved.text_at("cartridges.0.order") == listed("south", "orders").text_at("items.0.id")
+    expect moved.text_at("cartridges.0.order") == listed("orders", "south").text_at("items.0.id")
     expect moved.text_at("instruction.mode") == "economy"
 
     // It's the more urgent, but it doesn't get the spare back.
     expect move_printer("p", "north").json_at("cartridges.0.spare") == "null"
     expect stock_of() == [0, 0, 1, 0, 1]
-    expect listed("south", "orders").text_at("items.0.status") == "withdrawn"
+    expect listed("orders", "south").text_at("items.0.status") == "withdrawn"
   })
 }
 
@@ -193,7 +188,7 @@ test "a low printer leaves its placed order to the old reserve, and draws on the
     expect moved.json_at("cartridges.0.order") == "null"
     expect stock_of() == [1, 0, 0, 1, 0]
       and orders("placed").json_at("items.0.awaited_by") == "null"
-    expect listed("south", "stock").int_at("items.0.to_buy") == 1
+    expect listed("stock", "south").int_at("items.0.to_buy") == 1
   })
 }
 
@@ -253,10 +248,10 @@ test "a change that's seen during a move is recorded once, in the building whose
     })
 
     expect black("p", "percent_left") == "100" and black("p", "spare") == "null"
-    changes = ["north", "south"].map(it => listed(it, "replacements").int_at("items.size"))
+    changes = ["north", "south"].map(it => change_count(it))
     expect changes.sum() == 1
     for i, building in ["north", "south"] {
-      expect listed(building, "spares").int_at("items.size") == 1 - changes[i]
+      expect listed("spares", building).int_at("items.size") == 1 - changes[i]
     }
   })
 }
@@ -267,10 +262,10 @@ test "whatever fails, a move that's sent several times is made once, and whole" 
     _ = simulate(() => tasks.map_index(2, _ => move_printer("p", "south")))
     if printers_in("south").is_empty() {
       expect printers_in("north") == ["p", "q"] and stock_of() == [0, 0, 1, 0, 0]
-      expect listed("south", "orders").int_at("items.size") == 0
+      expect listed("orders", "south").int_at("items.size") == 0
     } else {
       expect printers_in("north") == ["q"] and stock_of() == [0, 1, 0, 0, 0]
-      expect listed("south", "orders").int_at("items.size") == 1
+      expect listed("orders", "south").int_at("items.size") == 1
     }
   })
 }

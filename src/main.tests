@@ -1,10 +1,9 @@
 // Tests of the whole service.
-import json
 import time
 import server/access_test { Customer }
 import server/request_search
 import server/scenarios { as_user, move_clock }
-import ./office { add_agent, now, reading, settle_at, staff, with_office }
+import ./office { add_agent, now, reading, record_change, settle_at, staff, with_office }
 
 // So that each route is tried with every colorant.
 fn add_color_printer(building: Str) {
@@ -16,8 +15,7 @@ fn add_color_printer(building: Str) {
     body =
       reading(now(), 50).replace("black", colorant).replace(`"pages"`, `"color_pages":0,"pages"`)
     expect agent.post("/agent/check-in", body).status() == 200
-    _ = staff()
-      .post("/printers/{id}/replacements", json.object().put("colorant", colorant).finish())
+    _ = record_change(id, colorant)
   }
 }
 
@@ -101,7 +99,7 @@ test "data from before silences were allowed for opens, and follows today's rule
       else panic("it has been read")
     move_clock(saved_at + 1h - now())
     for (id, pages_left) in [("by-hand", "2850"), ("by-gauge", "2550")] {
-      expect staff().post("/printers/{id}/replacements", `{"colorant":"black"}`).status() == 409
+      expect record_change(id).status() == 409
       agent = as_user(id).with_login(staff().post("/printers/{id}/token", ""))
       for pages in [10_300, 10_450] { _ = office.check_in(agent, 100, pages) }
       expect office.black(id, "pages_left") == pages_left

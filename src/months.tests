@@ -2,7 +2,9 @@
 import json { Json }
 import random
 import server/scenarios { TestClient, day, move_clock }
-import ./office { add_agent, now, settle_at, staff, with_office }
+import ./office {
+  add_agent, all_listed, early_discards, now, settle_at, spare_count, staff, with_office,
+}
 
 // `stray` is one reading of anything at all. The others last for several readings in a row. The
 // gauge sticks, dips 30 points or more, sags a step, is lifted by shaking, or is wild every time.
@@ -75,13 +77,9 @@ data Awaited is Json { id: Text, expected_at: Moment? }
 data Stocked is Json { id: Text }
 data Change is Json { spare: Text? }
 
-fn listed<T: Json + Owned>(query: Str) -> List<T> {
-  items = staff().get("/buildings/north/{query}&limit=200").json_at("items")
-  json.decode<List<T>>(items) catch e { panic("{e}") }
+fn orders_with(status: Str) -> List<Awaited> {
+  all_listed<Awaited>("orders", query: "status={status}")
 }
-
-fn orders_with(status: Str) -> List<Awaited> { listed<Awaited>("orders?status={status}") }
-fn history() -> List<Change> { listed<Change>("replacements?early=false") }
 
 fn do_the_ordering() {
   for order in orders_with("draft") { _ = staff().post("/orders/{order.id}/place", "") }
@@ -107,7 +105,7 @@ fn run_for_three_months(seed: u64, faults: List<Fault>) -> List<Machine> {
     do_the_ordering()
 
     // However wrong the gauges are, there's never more than one cartridge waiting for each printer.
-    expect office.spares().int_at("items.size") + orders_with("placed").size <= machines.size
+    expect spare_count() + orders_with("placed").size <= machines.size
   }
 
   for machine in machines {
@@ -120,8 +118,8 @@ fn run_for_three_months(seed: u64, faults: List<Fault>) -> List<Machine> {
 fn expect_true_books(machines: [Machine]) {
   changes = machines.sum(machine => machine.changes)
   expect changes >= 8
-  expect history().size == changes
-  expect staff().get("/buildings/north/replacements?early=true").int_at("items.size") == 0
+  expect all_listed<Change>("replacements", query: "early=false").size == changes
+  expect early_discards().int_at("items.size") == 0
   expect orders_with("delivered").size + orders_with("placed").size <= changes + machines.size
 }
 
@@ -170,8 +168,8 @@ test "whatever the gauges show, every cartridge that's bought is in the cupboard
   faults: List<Fault> = each([:wild], copy Fault.all)
   with_office(() => {
     _ = run_for_three_months(seed, faults)
-    used = history().filter_map(change => copy change.spare)
-    kept = listed<Stocked>("spares?from=")
+    used = all_listed<Change>("replacements").filter_map(change => copy change.spare)
+    kept = all_listed<Stocked>("spares", query: "from=")
     expect used.size >= 8
     expect (used + kept.map(spare => copy spare.id)).sorted()
       == orders_with("delivered").map(order => copy order.id).sorted()

@@ -1,6 +1,6 @@
 // What the scenes share. They run the real server on a simulated network, disk and clock.
-import json
-import server/scenarios { Reply, TestClient, as_user, checkpoint, move_clock }
+import json { Json }
+import server/scenarios { Reply, TestClient, as_user, checkpoint, kill, move_clock, start }
 import ./main
 
 const staff_token = "a-long-token-for-the-tests"
@@ -9,6 +9,11 @@ pub fn with_server(scene: fn()) { with_files([], scene) }
 
 pub fn with_files(files: [(Str, [u8])], scene: fn()) {
   scenarios.run(main.main, settings: ["STAFF_TOKENS=fran:{staff_token}"], files: files, scene)
+}
+
+pub fn restart() {
+  kill()
+  start([])
 }
 
 pub fn staff() -> TestClient {
@@ -70,13 +75,22 @@ pub fn add_agent(id: Str, kind: Kind = Kind {}) -> TestClient {
   as_user(id).with_login(add_printer(id, kind))
 }
 
+// Starts the office with one printer, "p1", and that many spares for it. It only takes K1-XL, which
+// is rated for 3000 pages.
+pub fn with_printer(spares: Int, scene: fn(TestClient)) {
+  with_office(() => {
+    for _ in 0..spares { _ = add_spare("K1-XL") }
+    scene(add_agent("p1", Kind { models: ["K1-XL"] }))
+  })
+}
+
 pub fn move_printer(id: Str, building: Str) -> Reply {
   staff().patch("/printers/{id}", json.object().put("building", building).finish())
 }
 
 pub fn now() -> Moment { Moment.from_ms(checkpoint().at) }
 
-data Gauge is json.Json { colorant: Text, level: Int }
+data Gauge is Json { colorant: Text, level: Int }
 
 // A check-in for a printer that only has black.
 pub fn reading(at: Moment, level: Int, pages: Int = 0, status: Str = "ready") -> Text {
@@ -123,9 +137,40 @@ pub fn add_spare(model: Str = "K1", building: Str = "north") -> Text {
   staff().post("/buildings/{building}/spares", body).text_at("items.0.id")
 }
 
-pub fn spares() -> Reply { staff().get("/buildings/north/spares") }
+// The first page of one of a building's lists, such as "printers".
+pub fn listed(what: Str, building: Str = "north", query: Str = "") -> Reply {
+  staff().get("/buildings/{building}/{what}?{query}")
+}
 
-pub fn orders(status: Str = "") -> Reply { staff().get("/buildings/north/orders?status={status}") }
+// Every item of such a list.
+pub fn all_listed<T: Json + Owned>(what: Str, building: Str = "north", query: Str = "") -> List<T> {
+  page = listed(what, building, "limit=200&{query}")
+  expect page.json_at("next") == "null"
+  json.decode<List<T>>(page.json_at("items")) catch e { panic("{e}") }
+}
+
+// One field of each item on a page.
+pub fn column(page: Reply, field: Str) -> List<Text> {
+  List.filled_by(page.int_at("items.size"), i => page.text_at("items.{i}.{field}"))
+}
+
+pub fn spares() -> Reply { listed("spares") }
+pub fn spare_count() -> Int { spares().int_at("items.size") }
+
+pub fn history(building: Str = "north") -> Reply { listed("replacements", building) }
+pub fn change_count(building: Str = "north") -> Int { history(building).int_at("items.size") }
+pub fn early_discards() -> Reply { listed("replacements", query: "early=true") }
+
+pub fn orders(status: Str = "") -> Reply { listed("orders", query: "status={status}") }
+pub fn order_count(status: Str = "") -> Int { orders(status).int_at("items.size") }
+
+data SentChange is Json { colorant: Text, is_from_cupboard: Bool? }
+
+// Staff record a change. `is_from_cupboard` is left out unless it's given.
+pub fn record_change(id: Str, colorant: Str = "black", is_from_cupboard: Bool? = none) -> Reply {
+  body = json.encode(SentChange { colorant, is_from_cupboard })
+  staff().post("/printers/{id}/replacements", body)
+}
 
 // Takes a step, such as "place", with the order that a printer awaits.
 pub fn move_order(printer: Str, step: Str) -> Reply {
@@ -134,10 +179,7 @@ pub fn move_order(printer: Str, step: Str) -> Reply {
 }
 
 // The ids of the orders with this status, oldest first.
-pub fn order_ids(status: Str) -> List<Text> {
-  listed = orders(status)
-  List.filled_by(listed.int_at("items.size"), i => listed.text_at("items.{i}.id")).reversed()
-}
+pub fn order_ids(status: Str) -> List<Text> { column(orders(status), "id").reversed() }
 
 // Registers a printer that only takes K1-XL, which is rated for 3000 pages, and has it settle at
 // the level.
@@ -151,24 +193,16 @@ pub fn set_reserve(count: Int, model: Str = "K1-XL", building: Str = "north") ->
   staff().put("/buildings/{building}/reserves/{model}", json.object().put("count", count).finish())
 }
 
-data Stock is json.Json {
-  model: Text,
-  reserve: Int,
-  free: Int,
-  promised: Int,
-  coming: Int,
-  to_buy: Int,
-}
+data Stock is Json { model: Text, reserve: Int, free: Int, promised: Int, coming: Int, to_buy: Int }
 
 // Returns a model's reserve, free, promised, coming and to_buy.
 pub fn stock_of(model: Str = "K1-XL") -> [Int; 5] {
-  items = staff().get("/buildings/north/stock").json_at("items")
-  rows = json.decode<List<Stock>>(items) catch e { panic("{e}") }
+  rows = all_listed<Stock>("stock")
   row = rows.first_where(row => row.model == model) else return [0; 5]
   [row.reserve, row.free, row.promised, row.coming, row.to_buy]
 }
 
-data Line is json.Json { model: Text, count: Int }
+data Line is Json { model: Text, count: Int }
 
 // Starts a body with a line for each model and count.
 pub fn lines_of(counts: [(Text, Int)]) -> json.Writer {

@@ -1,34 +1,31 @@
 import tasks
 import server/scenarios { day, kill, move_clock, start }
 import ./office {
-  add_agent, add_spare, black, check_in, move_order, now, orders, reading, settle_at, spares, staff,
-  with_office,
+  add_agent, add_spare, black, check_in, move_order, now, order_count, orders, reading, restart,
+  settle_at, spare_count, staff, with_office,
 }
 
 with scenarios
-
-fn count(status: Str = "") -> Int { orders(status).int_at("items.size") }
 
 test "low readings make one order, from its draft to its delivery" {
   with_office(() => {
     agent = add_agent("p1")
     for level in [10, 10, 5, 30, 30, 5, 100, 0, 0] { _ = check_in(agent, level) }
-    expect count() == 1 and orders("draft").text_at("items.0.model") == "K1"
+    expect order_count() == 1 and orders("draft").text_at("items.0.model") == "K1"
 
     expect move_order("p1", "place").text_at("status") == "placed"
-    kill()
-    start([])
+    restart()
     move_clock(day * 30)
     _ = settle_at(agent, 0)
-    expect count() == 1
+    expect order_count() == 1
 
     id = move_order("p1", "deliver").text_at("id")
     _ = settle_at(agent, 0)
     expect black("p1", "spare") == json.quote(id) and black("p1", "order") == "null"
-    expect count() == 1 and count("delivered") == 1
+    expect order_count() == 1 and order_count("delivered") == 1
 
     _ = (settle_at(agent, 100), settle_at(agent, 10))
-    expect count() == 2 and count("draft") == 1
+    expect order_count() == 2 and order_count("draft") == 1
   })
 }
 
@@ -39,7 +36,7 @@ test "low readings that arrive together make one order" {
       tasks.map_index(3, i => agent.post("/agent/check-in", reading(at + 1s * i, 5)))
     })
 
-    expect count() == 1
+    expect order_count() == 1
   })
 }
 
@@ -48,7 +45,7 @@ test "whatever fails, a retried reading makes one order" {
     (agent, low) = (add_agent("p1"), reading(now(), 5))
     _ = simulate(() => agent.post("/agent/check-in", low))
     expect agent.post("/agent/check-in", low).status() == 200
-    expect count() == 1
+    expect order_count() == 1
   })
 }
 
@@ -59,7 +56,7 @@ test "whatever fails, a delivery that's confirmed several times brings one cartr
     replies = simulate(() => tasks.map_index(2, _ => staff().post(path, "")))
     last = staff().post(path, "")
     expect (replies + [last]).count(reply => reply.end is :status(200)) <= 1
-    expect spares().int_at("items.size") == 1 and count() == 1
+    expect spare_count() == 1 and order_count() == 1
   })
 }
 
@@ -70,7 +67,7 @@ test "a delivery that's confirmed again after its cartridge was fitted brings no
     id = move_order("p1", "deliver").text_at("id")
     _ = settle_at(agent, 100)
     expect staff().post("/orders/{id}/deliver", "").status() == 409
-    expect spares().int_at("items.size") == 0
+    expect spare_count() == 0
   })
 }
 
@@ -79,7 +76,7 @@ test "a draft is withdrawn when a spare turns up, and can't then be placed" {
     _ = check_in(add_agent("p1"), 5)
     id = orders().text_at("items.0.id")
     _ = add_spare()
-    expect count("withdrawn") == 1 and count() == 1
+    expect order_count("withdrawn") == 1 and order_count() == 1
     expect staff().post("/orders/{id}/{each("place", "deliver", "cancel")}", "").status() == 409
   })
 }
@@ -92,7 +89,7 @@ test "a placed order that's no longer awaited serves the next printer" {
     expect orders("placed").json_at("items.0.awaited_by") == "null"
 
     _ = check_in(add_agent("p2"), 5)
-    expect black("p2", "order") == id and count() == 1
+    expect black("p2", "order") == id and order_count() == 1
   })
 }
 
@@ -102,7 +99,7 @@ test "a delivery goes to the most urgent printer, whose own order takes its plac
     later = json.quote(move_order("p2", "place").text_at("id"))
     sooner = json.quote(move_order("p1", "deliver").text_at("id"))
     expect black("p2", "spare") == sooner and black("p1", "order") == later
-    expect count() == 2
+    expect order_count() == 2
   })
 }
 
@@ -111,7 +108,7 @@ test "a retired printer's placed order replaces another's draft" {
     _ = (check_in(add_agent("p1"), 5), check_in(add_agent("p2"), 5))
     id = json.quote(move_order("p1", "place").text_at("id"))
     _ = staff().delete("/printers/p1")
-    expect black("p2", "order") == id and count("draft") == 0
+    expect black("p2", "order") == id and order_count("draft") == 0
   })
 }
 
@@ -122,6 +119,6 @@ test "a canceled order is drafted again while the printer still waits" {
     _ = move_order("p1", "place")
     expect move_order("p1", "cancel").status() == 200
     expect orders().text_at("items.0.status") == "draft"
-    expect count("canceled") == 1 and count() == 2
+    expect order_count("canceled") == 1 and order_count() == 2
   })
 }

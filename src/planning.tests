@@ -2,7 +2,9 @@
 // use only what the API shows, and none of the planner's code.
 import json { Json }
 import server/scenarios { TestClient, day, move_clock }
-import ./office { Kind, add_agent, add_spare, settle_at, staff, with_office }
+import ./office {
+  Kind, add_agent, add_spare, all_listed, record_change, settle_at, staff, with_office,
+}
 
 type Few = Int where 0 <= it <= 2
 type Gauge = empty | low | half | full
@@ -34,20 +36,14 @@ data ShownOrder is Json {
   purchase: Text?,
 }
 
-fn listed<T: Json + Owned>(what: Str, building: Str = "north") -> List<T> {
-  page = staff().get("/buildings/{building}/{what}?limit=200")
-  expect page.json_at("next") == "null"
-  json.decode<List<T>>(page.json_at("items")) catch e { panic("{e}") }
-}
-
 fn open_orders(building: Str = "north") -> List<ShownOrder> {
-  listed<ShownOrder>("orders", building)
+  all_listed<ShownOrder>("orders", building)
     .filter(order => order.status == "draft" or order.status == "placed")
 }
 
 // `reserves` has the reserve of each model in `stocked`.
 fn check_building(reserves: [Int; 3] = [0; 3], building: Str = "north") {
-  (spares, orders) = (listed<ShownSpare>("spares", building), open_orders(building))
+  (spares, orders) = (all_listed<ShownSpare>("spares", building), open_orders(building))
   unawaited = orders.filter(order => order.awaited_by is none)
   for i, model in stocked {
     free = spares.count(spare => spare.model == model and spare.promised_to is none)
@@ -89,7 +85,7 @@ fn take_step(edit agents: List<TestClient>, edit pages: [Int; 3], step: Step) {
       _ = office.check_in(agents[i], 50, pages[i])
     }
     :stock(i) => _ = add_spare(stocked[i])
-    :lose_spare(i) => if listed<ShownSpare>("spares").get(i) is some(spare) {
+    :lose_spare(i) => if all_listed<ShownSpare>("spares").get(i) is some(spare) {
       expect staff().delete("/spares/{spare.id}").status() == 204
     }
     :move(i, move) => if open_orders().get(i) is some(order) {
@@ -99,7 +95,7 @@ fn take_step(edit agents: List<TestClient>, edit pages: [Int; 3], step: Step) {
     }
     :fit_by_hand(i) => {
       move_clock(day)
-      expect staff().post("/printers/p{i}/replacements", `{"colorant":"black"}`).status() == 201
+      expect record_change("p{i}").status() == 201
     }
     :swap_printer(i) => {
       expect staff().delete("/printers/p{i}").status() == 204
@@ -135,14 +131,10 @@ test "a change takes one spare if any fits, and the one that will be missed leas
     agents = List.filled_by(3, i => add_numbered(i))
     for i, agent in agents { _ = settle_at(agent, level_of[levels[i]]) }
     for i in shelf { _ = add_spare(stocked[i]) }
-    before = listed<ShownSpare>("spares")
-    if is_by_hand {
-      _ = staff().post("/printers/p{changed}/replacements", `{"colorant":"black"}`)
-    } else {
-      _ = settle_at(agents[changed], 100)
-    }
+    before = all_listed<ShownSpare>("spares")
+    if is_by_hand { _ = record_change("p{changed}") } else { _ = settle_at(agents[changed], 100) }
 
-    after = listed<ShownSpare>("spares")
+    after = all_listed<ShownSpare>("spares")
     gone = before.filter(spare => not after.any(kept => kept.id == spare.id))
     fitting = before.filter(spare => models_of[changed].has(spare.model))
     expect gone.size == min(fitting.size, 1) and gone.all(spare => fitting.has(spare))
@@ -204,7 +196,7 @@ fn on_line(orders: [ShownOrder], purchase: Str, model: Str, status: Str) -> List
 
 fn check_books(books: Books) {
   check_building(books.reserves)
-  (orders, purchases) = (listed<ShownOrder>("orders"), listed<ShownPurchase>("purchases"))
+  (orders, purchases) = (all_listed<ShownOrder>("orders"), all_listed<ShownPurchase>("purchases"))
   expect purchases.map(purchase => copy purchase.id) == books.bought.keys().reversed()
   for purchase in purchases {
     expect purchase.lines.map(line => (copy line.model, line.ordered))
@@ -220,7 +212,7 @@ fn check_books(books: Books) {
 }
 
 fn check_delivery(edit books: Books, purchase: ShownPurchase, note: Int, counts: Counts) {
-  (spares, orders, lines) = (listed<ShownSpare>("spares"), open_orders(), lines_for(counts))
+  (spares, orders, lines) = (all_listed<ShownSpare>("spares"), open_orders(), lines_for(counts))
   due = lines.flat_map(
     ((model, count)) => copy on_line(orders, purchase.id, model, "placed").first_items(count)
   )
@@ -239,12 +231,12 @@ fn check_delivery(edit books: Books, purchase: ShownPurchase, note: Int, counts:
   reply = office.receive(purchase.id, "{note}", lines)
   if refusal != "" {
     expect reply.text_at("error") == refusal
-    expect listed<ShownSpare>("spares") == spares and open_orders() == orders
+    expect all_listed<ShownSpare>("spares") == spares and open_orders() == orders
     return
   }
 
   expect reply.status() == 200
-  expect listed<ShownSpare>("spares").map(spare => copy spare.id)
+  expect all_listed<ShownSpare>("spares").map(spare => copy spare.id)
     == (spares.map(spare => copy spare.id) + due).sorted()
   books.notes.add((purchase.id, note))
 }
@@ -256,7 +248,7 @@ test "reserves, purchases and low printers all add up, whatever happens" (errand
     var agents = List.filled_by(3, i => add_numbered(i)), pages = [0; 3], books = Books {}
     for agent in agents { _ = settle_at(agent, 10) }
     for errand in [Errand.reserve(0, 2), :buy([2, 1, 2])] + errands {
-      purchases = listed<ShownPurchase>("purchases")
+      purchases = all_listed<ShownPurchase>("purchases")
       match errand {
         :other(step) => take_step(edit agents, edit pages, step)
         :reserve(i, count) => {
@@ -312,8 +304,8 @@ fn kept_by_move(id: Str) -> List<Text> {
   for site in Site.all {
     placed = open_orders(site.name).filter(order => order.status == "placed")
     kept.push(json.encode(placed.map(order => copy order.id)))
-    kept.push(json.encode(listed<ShownSpare>("spares", site.name).map(spare => copy spare.id)))
-    kept.push(json.encode(listed<ShownChange>("replacements", site.name)))
+    kept.push(json.encode(all_listed<ShownSpare>("spares", site.name).map(spare => copy spare.id)))
+    kept.push(json.encode(all_listed<ShownChange>("replacements", site.name)))
   }
 
   kept
@@ -345,7 +337,7 @@ test "both buildings add up, however printers move between them" (upheavals: Uph
       }
 
       for site in Site.all { check_building(reserves[Int(site)], site.name) }
-      everywhere = Site.all.flat_map(site => listed<ShownPrinter>("printers", site.name))
+      everywhere = Site.all.flat_map(site => all_listed<ShownPrinter>("printers", site.name))
       expect everywhere.map(printer => copy printer.id).sorted() == ["p0", "p1", "p2"]
     }
   })

@@ -2,8 +2,9 @@ import json
 import tasks
 import server/scenarios { Reply, day, kill, move_clock, start }
 import ./office {
-  add_agent, add_at, black, buy, cancel_purchase, lines_of, move_purchase, reading, now, order_ids,
-  orders, receive, spares, set_reserve, settle_at, staff, stock_of, with_office,
+  add_agent, add_at, black, buy, cancel_purchase, column, lines_of, listed, move_purchase, now,
+  order_ids, orders, reading, receive, restart, set_reserve, settle_at, spare_count, staff,
+  stock_of, with_office,
 }
 
 with scenarios
@@ -12,9 +13,8 @@ with scenarios
 const k = "K1-XL"
 const l = "K2"
 
-fn listed(filter: Str = "") -> List<Text> {
-  page = staff().get("/buildings/north/purchases?{filter}")
-  List.filled_by(page.int_at("items.size"), i => page.text_at("items.{i}.reference"))
+fn references(query: Str = "") -> List<Text> {
+  column(listed("purchases", query: query), "reference")
 }
 
 fn conflict(reply: Reply) -> Text {
@@ -91,11 +91,13 @@ test "a purchase counts its orders that are delivered or canceled alone" {
     path = "/purchases/{buy("PO", [(k, 2)], expected_at: now() - day).text_at("id")}"
     ids = order_ids("placed")
     _ = staff().post("/orders/{ids[0]}/deliver", "")
-    expect tally(staff().get(path)) == [2, 1, 0, 1] and listed("open=true") == ["PO"]
+    expect tally(staff().get(path)) == [2, 1, 0, 1] and references("open=true") == ["PO"]
 
     _ = staff().post("/orders/{ids[1]}/cancel", "")
     closed = staff().get(path)
-    expect tally(closed) == [2, 1, 1, 0] and listed("open=true") == [] and listed() == ["PO"]
+    expect tally(closed) == [2, 1, 1, 0]
+      and references("open=true") == []
+      and references() == ["PO"]
     expect closed.json_at("is_open") == "false" and closed.json_at("is_overdue") == "false"
   })
 }
@@ -111,8 +113,8 @@ test "a building's purchases are listed newest first, in pages" {
   with_office(() => {
     for reference in ["b", "c", "a"] { _ = buy(reference, [(k, 1)]) }
     _ = buy("d", [(k, 1)], building: "south")
-    expect listed("limit=2") == ["a", "c"]
-    expect listed("from={staff().get("/buildings/north/purchases?limit=2").text_at("next")}")
+    expect references("limit=2") == ["a", "c"]
+    expect references("from={staff().get("/buildings/north/purchases?limit=2").text_at("next")}")
       == ["b"]
     expect staff().get("/buildings/west/purchases").status() == 404
   })
@@ -137,7 +139,7 @@ test "a malformed purchase gets 400, and doesn't use up its reference" {
     }
 
     expect buy(longest, [(k, 1)], building: "west").status() == 404
-    expect listed() == [] and order_ids("") == []
+    expect references() == [] and order_ids("") == []
     expect buy(longest, [(k, 600), (l, 400)], expected_at: now() + day * 365).status() == 201
   })
 }
@@ -147,7 +149,9 @@ test "whatever fails, a purchase that's sent several times is made once, and who
     _ = set_reserve(1)
     _ = simulate(() => tasks.map_index(2, _ => buy("PO", [(k, 2), (l, 1)])))
     _ = buy("PO", [(k, 2), (l, 1)])
-    expect listed() == ["PO"] and stock_of() == [1, 0, 0, 2, 0] and stock_of(l) == [0, 0, 0, 1, 0]
+    expect references() == ["PO"]
+      and stock_of() == [1, 0, 0, 2, 0]
+      and stock_of(l) == [0, 0, 0, 1, 0]
   })
 }
 
@@ -163,8 +167,7 @@ test "a purchase is delivered in parts, oldest first, and a note counts once" {
     expect stock_of() == [2, 0, 2, 4, 0]
 
     expect conflict(receive(second, "DN/1", [(k, 2)])) == "note_taken"
-    kill()
-    start([])
+    restart()
     expect conflict(receive(second, "DN/1", [(k, 2)])) == "note_taken"
     expect conflict(receive(second, "DN/2", [(k, 4)])) == "too_many"
     expect conflict(receive(second, "DN/2", [(l, 1)])) == "too_many"
@@ -177,14 +180,15 @@ test "a delivery is all or nothing, and sixteen copies of it count once" {
   with_office(() => {
     id = buy("PO", [(k, 2), (l, 2)]).text_at("id")
     expect conflict(receive(id, "A", [(k, 2), (l, 3)])) == "too_many"
-    expect spares().int_at("items.size") == 0
+    expect spare_count() == 0
 
     replies = tasks.map_index(16, _ => receive(id, "A", [(k, 1), (l, 2)]))
     refused = replies.filter(reply => reply.status() != 200)
     expect refused.size == 15 and refused.all(reply => conflict(reply) == "note_taken")
-    expect spares().int_at("items.size") == 3 and listed("open=true") == ["PO"]
+    expect spare_count() == 3 and references("open=true") == ["PO"]
 
-    expect receive(id, "B", [(k, 1)]).json_at("is_open") == "false" and listed("open=true") == []
+    expect receive(id, "B", [(k, 1)]).json_at("is_open") == "false"
+      and references("open=true") == []
     expect conflict(receive(id, "B", [(k, 1)])) == "note_taken"
     expect conflict(receive(id, "b", [(k, 1)])) == "wrong_status"
   })
@@ -271,7 +275,7 @@ test "when a purchase is delivered and canceled at once, its spares are those th
       })
     })
 
-    delivered = spares().int_at("items.size")
+    delivered = spare_count()
     expect tally(staff().get("/purchases/{id}")) == [3, delivered, 3 - delivered, 0]
     expect order_ids("draft").size == 3 - delivered
   })

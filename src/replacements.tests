@@ -1,11 +1,10 @@
 import server/scenarios { Reply, TestClient, day, kill, move_clock, start }
 import ./office {
-  add_agent, add_spare, check_in, now, reading, send_serial, settle_at, staff, with_office,
+  add_agent, add_spare, change_count, check_in, early_discards, history, now, order_count, reading,
+  record_change, restart, send_serial, settle_at, spare_count, with_office, with_printer,
 }
 
 with scenarios
-
-fn history(query: Str = "") -> Reply { staff().get("/buildings/north/replacements?{query}") }
 
 test "staff see which cartridges were discarded with more than a fifth left" {
   with_office(() => {
@@ -14,12 +13,12 @@ test "staff see which cartridges were discarded with more than a fifth left" {
       _ = (settle_at(agent, level), settle_at(agent, 100))
     }
 
-    expect history().int_at("items.size") == 2
-    early = history("early=true")
+    expect change_count() == 2
+    early = early_discards()
     expect early.int_at("items.size") == 1 and early.text_at("items.0.printer") == "early"
     expect early.int_at("items.0.pages_left") == 210
       and early.text_at("items.0.known_by") == "level"
-    expect staff().get("/buildings/south/replacements").int_at("items.size") == 0
+    expect change_count("south") == 0
   })
 }
 
@@ -42,35 +41,25 @@ test "a new serial number shows a change that the gauge can't" {
     agent = add_agent("p1")
     for _ in 0..2 { _ = send_serial(agent, "A", 100) }
     for _ in 0..2 { _ = send_serial(agent, "B", 100, pages: 100) }
-    shown = history("early=true")
+    shown = early_discards()
     expect shown.text_at("items.0.known_by") == "serial"
     expect shown.int_at("items.0.percent_left") == 90
   })
 }
 
-// One printer whose model is rated for 3000 pages, and two spares.
-fn with_printer_and_spares(scene: fn(TestClient)) {
-  with_office(() => {
-    _ = (add_spare("K1-XL"), add_spare("K1-XL"))
-    scene(add_agent("p1", office.Kind { models: ["K1-XL"] }))
-  })
-}
-
 // The changes, the spares and what's left, such as "1 changed, 1 spare, 99%".
 fn books() -> Text {
-  (changes, spares) = (history().int_at("items.size"), office.spares().int_at("items.size"))
-  "{changes} changed, {spares} spare, {office.black("p1", "percent_left")}%"
+  "{change_count()} changed, {spare_count()} spare, {office.black("p1", "percent_left")}%"
 }
 
 test "a serial number shows a change at its second reading, and the pages between are the new one's" {
-  with_printer_and_spares(agent => {
+  with_printer(spares: 2, agent => {
     for serial in ["A", "A", "unknown", "A"] { _ = send_serial(agent, serial, 50) }
     expect books() == "0 changed, 2 spare, 50%"
     _ = send_serial(agent, "B", 100, pages: 300)
     expect books() == "0 changed, 2 spare, 40%"
 
-    kill()
-    start([])
+    restart()
     _ = send_serial(agent, "B", 100, pages: 330)
     expect books() == "1 changed, 1 spare, 99%"
     expect history().text_at("items.0.known_by") == "serial"
@@ -79,14 +68,14 @@ test "a serial number shows a change at its second reading, and the pages betwee
 }
 
 test "a cartridge's first serial number may be the wrong one" {
-  with_printer_and_spares(agent => {
+  with_printer(spares: 2, agent => {
     for serial in ["unknown", "A", "A"] { _ = send_serial(agent, serial, 50) }
     expect books() == "0 changed, 2 spare, 50%"
   })
 }
 
 test "a new cartridge's serial number isn't given to the old one, if it comes before its level" {
-  with_printer_and_spares(agent => {
+  with_printer(spares: 2, agent => {
     _ = settle_at(agent, 5)
     for level in [5, 100, 100] { _ = send_serial(agent, "B", level) }
     expect books() == "1 changed, 1 spare, 100%" and history().int_at("items.0.percent_left") == 5
@@ -98,14 +87,10 @@ test "an agent that reports changes without end is refused for the day" {
     agent = add_agent("p1")
     for i in 0..=50 { expect send_serial(agent, "{i / 2}", 100).status() == 200 }
     expect send_serial(agent, "25", 100).status() == 429
-    expect history().int_at("items.size") == 24
+    expect change_count() == 24
     move_clock(day)
     expect send_serial(agent, "25", 100).status() == 200
   })
-}
-
-fn record_black(more: Str = "") -> Reply {
-  staff().post("/printers/p1/replacements", "\{\"colorant\":\"black\"{more}}")
 }
 
 test "a change that staff record isn't counted again when the agent sees it" {
@@ -115,11 +100,11 @@ test "a change that staff record isn't counted again when the agent sees it" {
     move_clock(1m)
     delayed = reading(now(), 5).replace(`"level"`, `"serial":"A","level"`)
     move_clock(1m)
-    expect record_black().text_at("spare") == spare
+    expect record_change("p1").text_at("spare") == spare
 
     expect agent.post("/agent/check-in", delayed).status() == 200
     _ = (send_serial(agent, "B", 100), send_serial(agent, "B", 100))
-    expect history().int_at("items.size") == 1 and office.spares().int_at("items.size") == 1
+    expect change_count() == 1 and spare_count() == 1
   })
 }
 
@@ -127,24 +112,23 @@ test "a change that the agent saw can't be recorded again that day" {
   with_office(() => {
     agent = add_agent("p1")
     _ = (settle_at(agent, 5), settle_at(agent, 100))
-    expect record_black().status() == 409
+    expect record_change("p1").status() == 409
     move_clock(day)
-    expect record_black().status() == 201
+    expect record_change("p1").status() == 201
   })
 }
 
 test "a cartridge from elsewhere leaves the promised spare in the cupboard" {
   with_office(() => {
     _ = (check_in(add_agent("p1"), 5), add_spare())
-    expect staff().post("/printers/p1/replacements", `{"colorant":"cyan"}`).status() == 400
-    expect record_black(`,"is_from_cupboard":false`).json_at("spare") == "null"
+    expect record_change("p1", "cyan").status() == 400
+    expect record_change("p1", is_from_cupboard: false).json_at("spare") == "null"
     expect office.spares().json_at("items.0.promised_to") == "null"
   })
 }
 
 test "a new cartridge whose gauge is slow to rise isn't left low because the last one was" {
-  with_office(() => {
-    (agent, _) = (add_agent("p1", office.Kind { models: ["K1-XL"] }), add_spare("K1-XL"))
+  with_printer(spares: 1, agent => {
     today = now()
     _ = agent.post("/agent/check-in", office.numbered(reading(today - day * 2, 5, 600), "A"))
     for i, (level, serial) in [(5, "A"), (5, "A"), (5, "B"), (5, "B"), (100, "B"), (100, "B")] {
@@ -154,6 +138,6 @@ test "a new cartridge whose gauge is slow to rise isn't left low because the las
 
     expect books() == "1 changed, 0 spare, 100%" and office.black("p1", "days_left") == "15"
     expect office.black("p1", "is_low") == "false"
-    expect office.orders("draft").int_at("items.size") == 0
+    expect order_count("draft") == 0
   })
 }

@@ -2,16 +2,12 @@
 // black printer, whose model is rated for 3000 pages.
 import json
 import server/scenarios { Reply, TestClient, day, kill, move_clock, start }
-import ./office { Kind, add_agent, add_spare, black, now, reading, staff, with_office }
+import ./office {
+  Kind, add_agent, black, change_count, early_discards, history, now, order_count, reading,
+  record_change, restart, spare_count, staff, with_office, with_printer,
+}
 
 with scenarios
-
-fn with_printer(spares: Int, scene: fn(TestClient)) {
-  with_office(() => {
-    for _ in 0..spares { _ = add_spare("K1-XL") }
-    scene(add_agent("p1", Kind { models: ["K1-XL"] }))
-  })
-}
 
 // Sends the levels in readings that are 15 minutes apart, the last of them dated `until`.
 fn report(agent: TestClient, levels: [Int], until: Moment, pages: Int = 0) {
@@ -21,34 +17,23 @@ fn report(agent: TestClient, levels: [Int], until: Moment, pages: Int = 0) {
   }
 }
 
-fn record_change() -> Reply {
-  staff().post("/printers/p1/replacements", `{"colorant":"black"}`)
-}
-
-fn history(query: Str = "") -> Reply { staff().get("/buildings/north/replacements?{query}") }
-fn changes() -> Int { history().int_at("items.size") }
-fn spares() -> Int { office.spares().int_at("items.size") }
-
-fn restart() {
-  kill()
-  start([])
-}
-
 // ## A change that's reported twice
 
 test "staff can't record a change again that an agent has just reported two days late" {
-  with_printer(3, agent => {
+  with_printer(spares: 3, agent => {
     read_at = now() - day * 2
     report(agent, [5, 5, 100, 100], until: read_at)
     for _ in 0..2 {
-      refused = record_change()
+      refused = record_change("p1")
       expect refused.status() == 409 and refused.text_at("error") == "already_replaced"
       restart()
     }
 
-    expect spares() == 2 and changes() == 1 and history().text_at("items.0.at") == "{read_at}"
+    expect spare_count() == 2
+      and change_count() == 1
+      and history().text_at("items.0.at") == "{read_at}"
     report(agent, [50, 50], until: now())
-    expect record_change().status() == 201 and spares() == 1
+    expect record_change("p1").status() == 201 and spare_count() == 1
   })
 }
 
@@ -63,10 +48,10 @@ test "staff are refused for just 24 hours after any change, whatever the agent's
 ) {
   set_time_limit(5m)
   lag = each(-4m, 0s, 23h, day * 30)
-  with_printer(0, agent => {
+  with_printer(spares: 0, agent => {
     var recorded_at: Moment? = none, serial = 0
     for event in [Event.gauge_shows(:empty), :gauge_shows(:full)] + events + [:staff_record] {
-      before = changes()
+      before = change_count()
       match event {
         :gauge_shows(level) => for _ in 0..2 {
           move_clock(1s)
@@ -85,13 +70,13 @@ test "staff are refused for just 24 hours after any change, whatever the agent's
         :staff_record => {
           is_full = black("p1", "percent_left").to_int() is some(percent) and percent >= 80
           is_repeat = is_full and recorded_at is some(at) and now() - at < 24h
-          expect record_change().status() == if is_repeat { 409 } else { 201 }
+          expect record_change("p1").status() == if is_repeat { 409 } else { 201 }
         }
         :wait(hours) => move_clock(1h * hours + 1m)
         :restart => restart()
       }
 
-      if changes() > before { recorded_at = now() }
+      if change_count() > before { recorded_at = now() }
     }
   })
 }
@@ -102,9 +87,9 @@ test "staff are refused for just 24 hours after any change, whatever the agent's
 fn left() -> Text { "{black("p1", "percent_left")}% {black("p1", "pages_left")}" }
 
 test "a cartridge that staff fit isn't charged with the pages of the silence before it" {
-  with_printer(1, agent => {
+  with_printer(spares: 1, agent => {
     report(agent, [90, 90], until: now() - day * 14, pages: 10_000)
-    expect record_change().status() == 201
+    expect record_change("p1").status() == 201
     changed_at = now()
     restart()
     for after in [1m, 2m] {
@@ -114,8 +99,8 @@ test "a cartridge that staff fit isn't charged with the pages of the silence bef
     expect left() == "100% 3000" and black("p1", "is_low") == "false"
     shown = staff().get("/printers/p1")
     expect shown.text_at("instruction.mode") == "normal" and shown.int_at("pages_printed") == 3000
-    expect black("p1", "pages_per_day") == "214" and office.orders().int_at("items.size") == 0
-    expect changes() == 1 and history().json_at("items.0.percent_left") == "null"
+    expect black("p1", "pages_per_day") == "214" and order_count() == 0
+    expect change_count() == 1 and history().json_at("items.0.percent_left") == "null"
     expect history().json_at("items.0.is_early") == "false"
 
     report(agent, [100], until: changed_at + 3m, pages: 13_150)
@@ -125,20 +110,20 @@ test "a cartridge that staff fit isn't charged with the pages of the silence bef
 
 test "what was left of the old cartridge is unknown after a day without a reading" {
   (silence, percent, pages) = each((23h, "60", "1800"), (25h, "null", "null"))
-  with_printer(0, agent => {
+  with_printer(spares: 0, agent => {
     report(agent, [60, 60], until: now() - silence)
-    expect record_change().json_at("percent_left") == percent
+    expect record_change("p1").json_at("percent_left") == percent
     expect history().json_at("items.0.percent_left") == percent
     expect history().json_at("items.0.pages_left") == pages
     expect history().json_at("items.0.is_early") == "{silence < 24h}"
-    expect history("early=true").int_at("items.size") == if silence < 24h { 1 } else { 0 }
+    expect early_discards().int_at("items.size") == if silence < 24h { 1 } else { 0 }
   })
 }
 
 test "a printer that has never been read has no early discards" {
-  with_printer(0, _ => {
+  with_printer(spares: 0, _ => {
     for _ in 0..2 {
-      expect record_change().json_at("percent_left") == "null"
+      expect record_change("p1").json_at("percent_left") == "null"
       move_clock(day * 30)
     }
   })
@@ -172,7 +157,7 @@ test "the pages of a silence still count for the cartridges that weren't changed
       _ = agent.post("/agent/check-in", color_reading(now() - ago, 90, 1000, 500))
     }
 
-    expect staff().post("/printers/p1/replacements", `{"colorant":"cyan"}`).status() == 201
+    expect record_change("p1", "cyan").status() == 201
     _ = agent.post("/agent/check-in", color_reading(now() + 1m, 100, 1600, 800))
     shown = staff().get("/printers/p1")
     expect List.filled_by(4, i => shown.int_at("cartridges.{i}.percent_left")) == [70, 100, 80, 80]
@@ -180,10 +165,10 @@ test "the pages of a silence still count for the cartridges that weren't changed
 }
 
 test "a reading from a fast clock that came before the change isn't the first one after it" {
-  with_printer(0, agent => {
+  with_printer(spares: 0, agent => {
     report(agent, [5, 5], until: now() + 4m, pages: 10_000)
     move_clock(3m)
-    expect record_change().status() == 201
+    expect record_change("p1").status() == 201
     move_clock(12m)
     report(agent, [100], until: now() + 4m, pages: 10_300)
     expect left() == "100% 3000"
@@ -192,9 +177,9 @@ test "a reading from a fast clock that came before the change isn't the first on
 
 test "a counter that drops out at the change doesn't bring the old pages back with it" {
   counters: List<Int> = each([0, 10_600, 10_750], [0, 150], [10_600, 0, 10_750])
-  with_printer(0, agent => {
+  with_printer(spares: 0, agent => {
     report(agent, [5, 5], until: now() - day * 4, pages: 10_000)
-    expect record_change().status() == 201
+    expect record_change("p1").status() == 201
     for pages in counters {
       move_clock(15m)
       report(agent, [100], until: now(), pages)
@@ -242,10 +227,10 @@ test "a cartridge that staff fit is only charged with pages that it really print
 ) {
   set_time_limit(5m)
   lag = each(-4m, 0s, 2h)
-  with_printer(0, agent => {
+  with_printer(spares: 0, agent => {
     var machine = Machine { agent, lag }
     for doing in [Doing.read] + before { machine.go_through(doing) }
-    expect record_change().status() == 201
+    expect record_change("p1").status() == 201
     changed_at = now()
     counter_at_change = machine.counter
     machine.sent.clear()
@@ -265,13 +250,13 @@ test "a cartridge that staff fit is only charged with pages that it really print
 // ## The pace
 
 test "a printer that was off for 60 days is ordered for in time" {
-  with_printer(0, agent => {
+  with_printer(spares: 0, agent => {
     day_0 = now() - day * 13
     for at in [day_0 - day * 60, day_0] { report(agent, [100], until: at, pages: 1000) }
     for n in 1..=13 {
       report(agent, [100], until: day_0 + day * n, pages: 1000 + 190 * n)
       expect black("p1", "is_low") == "{n >= 10}"
-      expect office.orders("draft").int_at("items.size") == if n >= 10 { 1 } else { 0 }
+      expect order_count("draft") == if n >= 10 { 1 } else { 0 }
       if n == 9 { expect black("p1", "days_left") == "10" }
       if n == 10 { expect black("p1", "days_left") == "8" }
     }
@@ -281,7 +266,7 @@ test "a printer that was off for 60 days is ordered for in time" {
 }
 
 test "the pace counts just the part of a silence that's within the two weeks" {
-  with_printer(0, agent => {
+  with_printer(spares: 0, agent => {
     today = now()
     for (days_ago, level, pages) in [(28, 100, 1000), (7, 90, 1420), (0, 70, 2120)] {
       report(agent, [level], until: today - day * days_ago, pages)

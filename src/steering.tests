@@ -1,7 +1,7 @@
 import time
 import server/scenarios { TestClient, day, kill, move_clock, start }
 import ./office {
-  Kind, add_agent, add_spare, check_in, move_order, now, settle_at, staff, with_office,
+  Kind, add_agent, add_spare, check_in, move_order, now, restart, settle_at, staff, with_office,
 }
 
 with scenarios
@@ -190,8 +190,7 @@ test "a neighbor that says it's down gets no work, even if that check-in isn't r
     expect reply.status() == status and reply.contains(answer)
     expect told(agent) == "economy out_of_toner"
 
-    kill()
-    start([])
+    restart()
     expect told(agent) == "economy out_of_toner" and staff().get("/printers/p2").body == shown
     _ = check_in(neighbor, 50)
     expect told(agent) == "redirect out_of_toner p2"

@@ -2,8 +2,8 @@ import json
 import tasks
 import server/scenarios { kill, start }
 import ./office {
-  add_agent, add_at, add_spare, black, check_in, move_order, order_ids, orders, set_reserve,
-  settle_at, staff, stock_of, with_office,
+  add_agent, add_at, add_spare, black, check_in, move_order, order_ids, orders, restart,
+  set_reserve, settle_at, staff, stock_of, with_office,
 }
 
 with scenarios
@@ -80,8 +80,7 @@ test "a low printer gets its own draft, and awaits the reserve's once that's pla
 test "a reserve follows its orders and spares, also after a restart" {
   with_office(() => {
     _ = set_reserve(2)
-    kill()
-    start([])
+    restart()
     office.add_building("north")
     [first, second] = order_ids("draft") else panic("there should be two")
     _ = (staff().post("/orders/{first}/place", ""), staff().post("/orders/{second}/deliver", ""))
