@@ -1,9 +1,10 @@
 import server/scenarios { as_user, day, kill, move_clock, start }
-import ./office { Kind, add_agent, black, now, reading, restart, settle_at, staff, with_office }
+import ./office {
+  CartridgeBody, CheckInBody, Kind, add_agent, black, color_reading, now, reading, restart, send,
+  settle_at, staff, with_office,
+}
 
 with scenarios
-
-const path = "/agent/check-in"
 
 test "the days left come from the level and the pace, even while the gauge sticks" {
   with_office(() => {
@@ -35,9 +36,9 @@ test "a reading that's repeated or overtaken isn't recorded" {
     _ = settle_at(agent, 40)
     move_clock(1m)
     stray = reading(now(), 100)
-    expect agent.post(path, stray).json_at("is_recorded") == "true"
-    expect agent.post(path, stray).json_at("is_recorded") == "false"
-    expect agent.post(path, reading(now() - 30s, 100)).json_at("is_recorded") == "false"
+    expect send(agent, stray).json_at("is_recorded") == "true"
+    expect send(agent, stray).json_at("is_recorded") == "false"
+    expect send(agent, reading(now() - 30s, 100)).json_at("is_recorded") == "false"
     expect black("p1", "percent_left") == "40"
 
     _ = office.check_in(agent, 100)
@@ -45,16 +46,14 @@ test "a reading that's repeated or overtaken isn't recorded" {
   })
 }
 
-fn color_reading(rest: Str) -> Text { "\{\"read_at\":\"{now()}\",\"status\":\"ready\",{rest}}" }
-
 test "color cartridges are only used up by color pages" {
   with_office(() => {
     agent = add_agent("p1", Kind { models: ["K1", "C", "M", "Y"] })
-    levels = `"cartridges":[{"colorant":"black","level":50},{"colorant":"cyan","level":50}]`
-    expect agent.post(path, color_reading(`"pages":0,` + levels)).status() == 400
-    expect agent.post(path, color_reading(`"pages":0,"color_pages":0,` + levels)).status() == 200
+    first = color_reading(now(), [("black", 50), ("cyan", 50)])
+    expect send(agent, CheckInBody { ..first, color_pages: none }).status() == 400
+    expect send(agent, first).status() == 200
     move_clock(1h)
-    expect agent.post(path, color_reading(`"pages":200,"color_pages":30`)).status() == 200
+    expect send(agent, CheckInBody { read_at: now(), pages: 200, color_pages: 30 }).status() == 200
 
     shown = staff().get("/printers/p1")
     expect shown.int_at("cartridges.0.pages_left") == 300
@@ -80,10 +79,10 @@ test "a reading that can't be true is refused" {
       reading(now(), 50, pages: -1),
       reading(now() + 6m, 50),
       reading(Moment.epoch(), 50),
-      reading(now(), 50).replace("black", "cyan"),
-      reading(now(), 50).replace("[", `[{"colorant":"black"},`),
+      CheckInBody { read_at: now(), cartridges: [CartridgeBody { colorant: "cyan", level: 50 }] },
+      CheckInBody { read_at: now(), cartridges: [CartridgeBody {}, CartridgeBody { level: 50 }] },
     ] {
-      expect agent.post(path, body).status() == 400
+      expect send(agent, body).status() == 400
     }
 
     expect staff().get("/printers/p1").json_at("read_at") == "null"
@@ -94,14 +93,14 @@ test "only a printer's current token can check in, and it can do nothing else" {
   with_office(() => {
     first = add_agent("p1")
     expect first.get("/printers/p1").status() == 403
-    expect staff().post(path, reading(now(), 50)).status() == 403
+    expect send(staff(), reading(now(), 50)).status() == 403
 
     second = as_user("p1").with_login(staff().post("/printers/p1/token", ""))
-    expect first.post(path, reading(now(), 50)).status() == 401
-    expect second.post(path, reading(now(), 50)).status() == 200
+    expect send(first, reading(now(), 50)).status() == 401
+    expect send(second, reading(now(), 50)).status() == 200
 
     _ = staff().delete("/printers/p1")
-    expect second.post(path, reading(now(), 50)).status() == 401
+    expect send(second, reading(now(), 50)).status() == 401
   })
 }
 
@@ -130,7 +129,7 @@ test "a rise of more than 300 pages, and 2 for each second, uses no toner" {
     agent = add_agent("p1", Kind { models: ["K1-XL"] })
     first_at = now() - 1h
     for i, pages in counters {
-      expect agent.post(path, reading(first_at + 15m * i, 90, pages)).status() == 200
+      expect send(agent, reading(first_at + 15m * i, 90, pages)).status() == 200
     }
 
     expect staff().get("/printers/p1").int_at("pages_printed") == printed

@@ -2,8 +2,8 @@ import tasks
 import server/scenarios { Reply, TestClient, day, kill, move_clock, start }
 import ./office {
   Kind, add_agent, add_printer, add_spare, black, change_count, check_in, column, history, listed,
-  move_order, move_printer, now, order_count, orders, reading, record_change, restart, send_serial,
-  settle_at, staff, stock_of, with_office,
+  move_order, move_printer, now, order_count, orders, reading, record_change, restart, send,
+  send_serial, settle_at, staff, stock_of, with_office,
 }
 
 with scenarios
@@ -78,8 +78,8 @@ fn everything() -> List<Text> {
 test "a moved printer keeps its forecast and its token, and the new lead days count at its next check-in" {
   with_p_and_q((p, _) => {
     at = now()
-    _ = p.post("/agent/check-in", reading(at - day * 2, 80, pages: 1000))
-    _ = p.post("/agent/check-in", reading(at, 80, pages: 1240))
+    _ = send(p, reading(at - day * 2, 80, pages: 1000))
+    _ = send(p, reading(at, 80, pages: 1240))
 
     moved = move_printer("p", "south")
     expect moved.status() == 200 and moved.text_at("building") == "south"

@@ -3,7 +3,9 @@ import time
 import server/access_test { Customer }
 import server/request_search
 import server/scenarios { as_user, move_clock }
-import ./office { add_agent, now, reading, record_change, settle_at, staff, with_office }
+import ./office {
+  add_agent, color_reading, now, record_change, send, settle_at, staff, with_office,
+}
 
 // So that each route is tried with every colorant.
 fn add_color_printer(building: Str) {
@@ -12,9 +14,7 @@ fn add_color_printer(building: Str) {
   agent = add_agent(id, office.Kind { building, models: ["K1", "C", "M", "Y"] })
   for colorant in ["cyan", "magenta", "yellow"] {
     move_clock(1s)
-    body =
-      reading(now(), 50).replace("black", colorant).replace(`"pages"`, `"color_pages":0,"pages"`)
-    expect agent.post("/agent/check-in", body).status() == 200
+    expect send(agent, color_reading(now(), [(colorant, 50)])).status() == 200
     _ = record_change(id, colorant)
   }
 }

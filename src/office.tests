@@ -5,6 +5,8 @@ import ./main
 
 const staff_token = "a-long-token-for-the-tests"
 
+// ## The office
+
 pub fn with_server(scene: fn()) { with_files([], scene) }
 
 pub fn with_files(files: [(Str, [u8])], scene: fn()) {
@@ -15,6 +17,8 @@ pub fn restart() {
   kill()
   start([])
 }
+
+pub fn now() -> Moment { Moment.from_ms(checkpoint().at) }
 
 pub fn staff() -> TestClient {
   as_user("fran").with_header("authorization", "Bearer {staff_token}")
@@ -53,6 +57,8 @@ pub fn with_office(scene: fn()) {
   })
 }
 
+// ## Printers
+
 pub data Kind {
   building: Text = "north",
   floor: Int = 1,
@@ -84,28 +90,68 @@ pub fn with_printer(spares: Int, scene: fn(TestClient)) {
   })
 }
 
+// Registers a printer that only takes K1-XL, which is rated for 3000 pages, and has it settle at
+// the level.
+pub fn add_at(id: Str, level: Int) -> TestClient {
+  agent = add_agent(id, Kind { models: ["K1-XL"] })
+  _ = settle_at(agent, level)
+  agent
+}
+
+// A field of the printer's black cartridge, as JSON.
+pub fn black(id: Str, field: Str) -> Text {
+  staff().get("/printers/{id}").json_at("cartridges.0.{field}")
+}
+
 pub fn move_printer(id: Str, building: Str) -> Reply {
   staff().patch("/printers/{id}", json.object().put("building", building).finish())
 }
 
-pub fn now() -> Moment { Moment.from_ms(checkpoint().at) }
+// ## Check-ins
 
-data Gauge is Json { colorant: Text, level: Int }
+// These allow what the server doesn't, so that a test can send a malformed check-in.
+pub data CartridgeBody { colorant: Text = "black", level: Int? = none, serial: Text? = none }
+
+pub data CheckInBody {
+  read_at: Moment,
+  status: Text = "ready",
+  pages: Int = 0,
+  color_pages: Int? = none,
+  cartridges: List<CartridgeBody>? = none,
+}
+
+CheckInBody is Json
 
 // A check-in for a printer that only has black.
-pub fn reading(at: Moment, level: Int, pages: Int = 0, status: Str = "ready") -> Text {
-  json.object()
-    .put("read_at", at)
-    .put("status", status)
-    .put("pages", pages)
-    .put("cartridges", [Gauge { colorant: "black", level }])
-    .finish()
+pub fn reading(
+  at: Moment,
+  level: Int?,
+  pages: Int = 0,
+  status: Str = "ready",
+  serial: Text? = none,
+) -> CheckInBody {
+  CheckInBody { read_at: at, status, pages, cartridges: [CartridgeBody { level, serial }] }
+}
+
+// A check-in for a color printer, with the level of each of these colorants.
+pub fn color_reading(
+  at: Moment,
+  levels: [(Text, Int)],
+  pages: Int = 0,
+  color_pages: Int = 0,
+) -> CheckInBody {
+  cartridges = levels.map(((colorant, level)) => CartridgeBody { colorant, level })
+  CheckInBody { read_at: at, pages, color_pages, cartridges }
+}
+
+pub fn send(agent: TestClient, body: CheckInBody) -> Reply {
+  agent.post("/agent/check-in", json.encode(body))
 }
 
 // Lets a second pass first, so that the reading is later than the last one.
 pub fn check_in(agent: TestClient, level: Int, pages: Int = 0, status: Str = "ready") -> Reply {
   move_clock(1s)
-  reply = agent.post("/agent/check-in", reading(now(), level, pages, status))
+  reply = send(agent, reading(now(), level, pages, status))
   expect reply.status() == 200
   reply
 }
@@ -116,26 +162,27 @@ pub fn settle_at(agent: TestClient, level: Int, pages: Int = 0) -> Reply {
   check_in(agent, level, pages)
 }
 
-// Adds a serial number to a check-in.
-pub fn numbered(body: Str, serial: Str) -> Text {
-  body.replace(`"level"`, "\"serial\":\"{serial}\",\"level\"")
+// Sends the levels in readings that are 15 minutes apart, the last of them dated `until`.
+pub fn send_levels(
+  agent: TestClient,
+  levels: [Int],
+  until: Moment,
+  pages: Int = 0,
+  serial: Text? = none,
+) {
+  for i, level in levels {
+    body = reading(until - 15m * (levels.size - 1 - i), level, pages, serial: serial)
+    expect send(agent, body).json_at("is_recorded") == "true"
+  }
 }
 
+// Lets a minute pass, and checks in with a serial number. It may be refused.
 pub fn send_serial(agent: TestClient, serial: Str, level: Int, pages: Int = 0) -> Reply {
   move_clock(1m)
-  agent.post("/agent/check-in", numbered(reading(now(), level, pages), serial))
+  send(agent, reading(now(), level, pages, serial: serial))
 }
 
-// A field of the printer's black cartridge, as JSON.
-pub fn black(id: Str, field: Str) -> Text {
-  staff().get("/printers/{id}").json_at("cartridges.0.{field}")
-}
-
-// Puts one spare in a cupboard, and returns its id.
-pub fn add_spare(model: Str = "K1", building: Str = "north") -> Text {
-  body = json.object().put("model", model).finish()
-  staff().post("/buildings/{building}/spares", body).text_at("items.0.id")
-}
+// ## Lists
 
 // The first page of one of a building's lists, such as "printers".
 pub fn listed(what: Str, building: Str = "north", query: Str = "") -> Reply {
@@ -154,23 +201,33 @@ pub fn column(page: Reply, field: Str) -> List<Text> {
   List.filled_by(page.int_at("items.size"), i => page.text_at("items.{i}.{field}"))
 }
 
-pub fn spares() -> Reply { listed("spares") }
-pub fn spare_count() -> Int { spares().int_at("items.size") }
+// ## Changes
 
 pub fn history(building: Str = "north") -> Reply { listed("replacements", building) }
 pub fn change_count(building: Str = "north") -> Int { history(building).int_at("items.size") }
 pub fn early_discards() -> Reply { listed("replacements", query: "early=true") }
 
-pub fn orders(status: Str = "") -> Reply { listed("orders", query: "status={status}") }
-pub fn order_count(status: Str = "") -> Int { orders(status).int_at("items.size") }
-
-data SentChange is Json { colorant: Text, is_from_cupboard: Bool? }
+data ChangeBody is Json { colorant: Text, is_from_cupboard: Bool? }
 
 // Staff record a change. `is_from_cupboard` is left out unless it's given.
 pub fn record_change(id: Str, colorant: Str = "black", is_from_cupboard: Bool? = none) -> Reply {
-  body = json.encode(SentChange { colorant, is_from_cupboard })
+  body = json.encode(ChangeBody { colorant, is_from_cupboard })
   staff().post("/printers/{id}/replacements", body)
 }
+
+// ## Spares, orders and reserves
+
+// Puts one spare in a cupboard, and returns its id.
+pub fn add_spare(model: Str = "K1", building: Str = "north") -> Text {
+  body = json.object().put("model", model).finish()
+  staff().post("/buildings/{building}/spares", body).text_at("items.0.id")
+}
+
+pub fn spares() -> Reply { listed("spares") }
+pub fn spare_count() -> Int { spares().int_at("items.size") }
+
+pub fn orders(status: Str = "") -> Reply { listed("orders", query: "status={status}") }
+pub fn order_count(status: Str = "") -> Int { orders(status).int_at("items.size") }
 
 // Takes a step, such as "place", with the order that a printer awaits.
 pub fn move_order(printer: Str, step: Str) -> Reply {
@@ -180,14 +237,6 @@ pub fn move_order(printer: Str, step: Str) -> Reply {
 
 // The ids of the orders with this status, oldest first.
 pub fn order_ids(status: Str) -> List<Text> { column(orders(status), "id").reversed() }
-
-// Registers a printer that only takes K1-XL, which is rated for 3000 pages, and has it settle at
-// the level.
-pub fn add_at(id: Str, level: Int) -> TestClient {
-  agent = add_agent(id, Kind { models: ["K1-XL"] })
-  _ = settle_at(agent, level)
-  agent
-}
 
 pub fn set_reserve(count: Int, model: Str = "K1-XL", building: Str = "north") -> Reply {
   staff().put("/buildings/{building}/reserves/{model}", json.object().put("count", count).finish())
@@ -202,11 +251,13 @@ pub fn stock_of(model: Str = "K1-XL") -> [Int; 5] {
   [row.reserve, row.free, row.promised, row.coming, row.to_buy]
 }
 
-data Line is Json { model: Text, count: Int }
+// ## Purchases
+
+data LineBody is Json { model: Text, count: Int }
 
 // Starts a body with a line for each model and count.
 pub fn lines_of(counts: [(Text, Int)]) -> json.Writer {
-  json.object().put("lines", counts.map(((model, count)) => Line { model, count }))
+  json.object().put("lines", counts.map(((model, count)) => LineBody { model, count }))
 }
 
 pub fn buy(

@@ -2,7 +2,7 @@ import tasks
 import server/scenarios { day, kill, move_clock, start }
 import ./office {
   add_agent, add_spare, black, check_in, move_order, now, order_count, orders, reading, restart,
-  settle_at, spare_count, staff, with_office,
+  send, settle_at, spare_count, staff, with_office,
 }
 
 with scenarios
@@ -33,7 +33,7 @@ test "low readings that arrive together make one order" {
   with_office(() => {
     (agent, at) = (add_agent("p1"), now())
     _ = simulate(only: [], () => {
-      tasks.map_index(3, i => agent.post("/agent/check-in", reading(at + 1s * i, 5)))
+      tasks.map_index(3, i => send(agent, reading(at + 1s * i, 5)))
     })
 
     expect order_count() == 1
@@ -43,8 +43,8 @@ test "low readings that arrive together make one order" {
 test "whatever fails, a retried reading makes one order" {
   with_office(() => {
     (agent, low) = (add_agent("p1"), reading(now(), 5))
-    _ = simulate(() => agent.post("/agent/check-in", low))
-    expect agent.post("/agent/check-in", low).status() == 200
+    _ = simulate(() => send(agent, low))
+    expect send(agent, low).status() == 200
     expect order_count() == 1
   })
 }

@@ -3,7 +3,7 @@ import tasks
 import server/scenarios { Reply, day, kill, move_clock, start }
 import ./office {
   add_agent, add_at, black, buy, cancel_purchase, column, lines_of, listed, move_purchase, now,
-  order_ids, orders, reading, receive, restart, set_reserve, settle_at, spare_count, staff,
+  order_ids, orders, reading, receive, restart, send, set_reserve, settle_at, spare_count, staff,
   stock_of, with_office,
 }
 
@@ -285,8 +285,8 @@ test "a printer's instruction follows its purchase's date at once" {
   with_office(() => {
     agent = add_agent("p", office.Kind { models: [k] })
     at = now()
-    _ = agent.post("/agent/check-in", reading(at - day * 2, 10, pages: 0))
-    _ = agent.post("/agent/check-in", reading(at, 10, pages: 40))
+    _ = send(agent, reading(at - day * 2, 10, pages: 0))
+    _ = send(agent, reading(at, 10, pages: 40))
     expect black("p", "days_left") == "13"
 
     id = buy("PO", [(k, 1)]).text_at("id")
@@ -349,8 +349,8 @@ test "a printer awaits the order that was drafted first, whichever of its models
     }
 
     (agent, today) = (add_agent("p", office.Kind { models: [k, "XL"] }), now())
-    _ = agent.post("/agent/check-in", reading(today - day * 2, 10, 1000))
-    told = agent.post("/agent/check-in", reading(today, 10, 1060))
+    _ = send(agent, reading(today - day * 2, 10, 1000))
+    told = send(agent, reading(today, 10, 1060))
     expect black("p", "days_left") == "8" and told.text_at("instruction.mode") == mode
     expect orders().text_at("items.1.model") == awaited
     expect orders().json_at("items.1.id") == black("p", "order")

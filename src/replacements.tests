@@ -1,7 +1,7 @@
 import server/scenarios { Reply, TestClient, day, kill, move_clock, start }
 import ./office {
   add_agent, add_spare, change_count, check_in, early_discards, history, now, order_count, reading,
-  record_change, restart, send_serial, settle_at, spare_count, with_office, with_printer,
+  record_change, restart, send, send_serial, settle_at, spare_count, with_office, with_printer,
 }
 
 with scenarios
@@ -98,11 +98,11 @@ test "a change that staff record isn't counted again when the agent sees it" {
     (agent, spare, _) = (add_agent("p1"), add_spare(), add_spare())
     _ = (send_serial(agent, "A", 5), send_serial(agent, "A", 5))
     move_clock(1m)
-    delayed = reading(now(), 5).replace(`"level"`, `"serial":"A","level"`)
+    delayed = reading(now(), 5, serial: "A")
     move_clock(1m)
     expect record_change("p1").text_at("spare") == spare
 
-    expect agent.post("/agent/check-in", delayed).status() == 200
+    expect send(agent, delayed).status() == 200
     _ = (send_serial(agent, "B", 100), send_serial(agent, "B", 100))
     expect change_count() == 1 and spare_count() == 1
   })
@@ -130,10 +130,10 @@ test "a cartridge from elsewhere leaves the promised spare in the cupboard" {
 test "a new cartridge whose gauge is slow to rise isn't left low because the last one was" {
   with_printer(spares: 1, agent => {
     today = now()
-    _ = agent.post("/agent/check-in", office.numbered(reading(today - day * 2, 5, 600), "A"))
+    _ = send(agent, reading(today - day * 2, 5, 600, serial: "A"))
     for i, (level, serial) in [(5, "A"), (5, "A"), (5, "B"), (5, "B"), (100, "B"), (100, "B")] {
-      body = office.numbered(reading(today - 15m * (5 - i), level, 1000), serial)
-      expect agent.post("/agent/check-in", body).status() == 200
+      body = reading(today - 15m * (5 - i), level, 1000, serial: serial)
+      expect send(agent, body).status() == 200
     }
 
     expect books() == "1 changed, 0 spare, 100%" and office.black("p1", "days_left") == "15"

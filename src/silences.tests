@@ -1,28 +1,19 @@
 // Agents that fall silent, or whose readings come late. Unless it says otherwise, a scene has one
 // black printer, whose model is rated for 3000 pages.
-import json
 import server/scenarios { Reply, TestClient, day, kill, move_clock, start }
 import ./office {
-  Kind, add_agent, black, change_count, early_discards, history, now, order_count, reading,
-  record_change, restart, spare_count, staff, with_office, with_printer,
+  Kind, add_agent, black, change_count, color_reading, early_discards, history, now, order_count,
+  reading, record_change, restart, send, send_levels, spare_count, staff, with_office, with_printer,
 }
 
 with scenarios
-
-// Sends the levels in readings that are 15 minutes apart, the last of them dated `until`.
-fn report(agent: TestClient, levels: [Int], until: Moment, pages: Int = 0) {
-  for i, level in levels {
-    body = reading(until - 15m * (levels.size - 1 - i), level, pages)
-    expect agent.post("/agent/check-in", body).json_at("is_recorded") == "true"
-  }
-}
 
 // ## A change that's reported twice
 
 test "staff can't record a change again that an agent has just reported two days late" {
   with_printer(spares: 3, agent => {
     read_at = now() - day * 2
-    report(agent, [5, 5, 100, 100], until: read_at)
+    send_levels(agent, [5, 5, 100, 100], until: read_at)
     for _ in 0..2 {
       refused = record_change("p1")
       expect refused.status() == 409 and refused.text_at("error") == "already_replaced"
@@ -32,7 +23,7 @@ test "staff can't record a change again that an agent has just reported two days
     expect spare_count() == 2
       and change_count() == 1
       and history().text_at("items.0.at") == "{read_at}"
-    report(agent, [50, 50], until: now())
+    send_levels(agent, [50, 50], until: now())
     expect record_change("p1").status() == 201 and spare_count() == 1
   })
 }
@@ -55,16 +46,13 @@ test "staff are refused for just 24 hours after any change, whatever the agent's
       match event {
         :gauge_shows(level) => for _ in 0..2 {
           move_clock(1s)
-          _ = agent.post("/agent/check-in", reading(now() - lag, [5, 50, 80, 100][Int(level)]))
+          _ = send(agent, reading(now() - lag, [5, 50, 80, 100][Int(level)]))
         }
         :number_changes => {
           serial += 1
           for _ in 0..2 {
             move_clock(1s)
-            _ = agent.post(
-              "/agent/check-in",
-              office.numbered(reading(now() - lag, 100), "{serial}"),
-            )
+            _ = send(agent, reading(now() - lag, 100, serial: "{serial}"))
           }
         }
         :staff_record => {
@@ -88,12 +76,12 @@ fn left() -> Text { "{black("p1", "percent_left")}% {black("p1", "pages_left")}"
 
 test "a cartridge that staff fit isn't charged with the pages of the silence before it" {
   with_printer(spares: 1, agent => {
-    report(agent, [90, 90], until: now() - day * 14, pages: 10_000)
+    send_levels(agent, [90, 90], until: now() - day * 14, pages: 10_000)
     expect record_change("p1").status() == 201
     changed_at = now()
     restart()
     for after in [1m, 2m] {
-      report(agent, [100], until: changed_at + after, pages: 13_000)
+      send_levels(agent, [100], until: changed_at + after, pages: 13_000)
     }
 
     expect left() == "100% 3000" and black("p1", "is_low") == "false"
@@ -103,7 +91,7 @@ test "a cartridge that staff fit isn't charged with the pages of the silence bef
     expect change_count() == 1 and history().json_at("items.0.percent_left") == "null"
     expect history().json_at("items.0.is_early") == "false"
 
-    report(agent, [100], until: changed_at + 3m, pages: 13_150)
+    send_levels(agent, [100], until: changed_at + 3m, pages: 13_150)
     expect left() == "95% 2850"
   })
 }
@@ -111,7 +99,7 @@ test "a cartridge that staff fit isn't charged with the pages of the silence bef
 test "what was left of the old cartridge is unknown after a day without a reading" {
   (silence, percent, pages) = each((23h, "60", "1800"), (25h, "null", "null"))
   with_printer(spares: 0, agent => {
-    report(agent, [60, 60], until: now() - silence)
+    send_levels(agent, [60, 60], until: now() - silence)
     expect record_change("p1").json_at("percent_left") == percent
     expect history().json_at("items.0.percent_left") == percent
     expect history().json_at("items.0.pages_left") == pages
@@ -129,21 +117,8 @@ test "a printer that has never been read has no early discards" {
   })
 }
 
-data Gauge is json.Json { colorant: Text, level: Int }
-
-fn color_reading(at: Moment, cyan: Int, pages: Int, color_pages: Int) -> Text {
-  gauges = ["black", "cyan", "magenta", "yellow"].map(colorant => Gauge {
-    colorant,
-    level: if colorant == "cyan" { cyan } else { 90 },
-  })
-
-  json.object()
-    .put("read_at", at)
-    .put("status", "ready")
-    .put("pages", pages)
-    .put("color_pages", color_pages)
-    .put("cartridges", gauges)
-    .finish()
+fn levels_with(cyan: Int) -> List<(Text, Int)> {
+  [("black", 90), ("cyan", cyan), ("magenta", 90), ("yellow", 90)]
 }
 
 test "the pages of a silence still count for the cartridges that weren't changed" {
@@ -154,11 +129,11 @@ test "the pages of a silence still count for the cartridges that weren't changed
 
     agent = add_agent("p1", Kind { models: ["K1-XL", "C", "M", "Y"] })
     for ago in [day * 4 + 15m, day * 4] {
-      _ = agent.post("/agent/check-in", color_reading(now() - ago, 90, 1000, 500))
+      _ = send(agent, color_reading(now() - ago, levels_with(cyan: 90), 1000, 500))
     }
 
     expect record_change("p1", "cyan").status() == 201
-    _ = agent.post("/agent/check-in", color_reading(now() + 1m, 100, 1600, 800))
+    _ = send(agent, color_reading(now() + 1m, levels_with(cyan: 100), 1600, 800))
     shown = staff().get("/printers/p1")
     expect List.filled_by(4, i => shown.int_at("cartridges.{i}.percent_left")) == [70, 100, 80, 80]
   })
@@ -166,11 +141,11 @@ test "the pages of a silence still count for the cartridges that weren't changed
 
 test "a reading from a fast clock that came before the change isn't the first one after it" {
   with_printer(spares: 0, agent => {
-    report(agent, [5, 5], until: now() + 4m, pages: 10_000)
+    send_levels(agent, [5, 5], until: now() + 4m, pages: 10_000)
     move_clock(3m)
     expect record_change("p1").status() == 201
     move_clock(12m)
-    report(agent, [100], until: now() + 4m, pages: 10_300)
+    send_levels(agent, [100], until: now() + 4m, pages: 10_300)
     expect left() == "100% 3000"
   })
 }
@@ -178,11 +153,11 @@ test "a reading from a fast clock that came before the change isn't the first on
 test "a counter that drops out at the change doesn't bring the old pages back with it" {
   counters: List<Int> = each([0, 10_600, 10_750], [0, 150], [10_600, 0, 10_750])
   with_printer(spares: 0, agent => {
-    report(agent, [5, 5], until: now() - day * 4, pages: 10_000)
+    send_levels(agent, [5, 5], until: now() - day * 4, pages: 10_000)
     expect record_change("p1").status() == 201
     for pages in counters {
       move_clock(15m)
-      report(agent, [100], until: now(), pages)
+      send_levels(agent, [100], until: now(), pages)
     }
 
     expect left() == "95% 2850"
@@ -216,7 +191,7 @@ fn Machine.go_through(edit self, doing: Doing) {
 
   // If a fast clock's reading were held up, nothing could show which side of a change it's from.
   if doing is :read | :read_dropped_counter or @lag < 0s {
-    for (at, counter) in @unsent { report(@agent, [100], until: at, pages: counter) }
+    for (at, counter) in @unsent { send_levels(@agent, [100], until: at, pages: counter) }
     @sent.append(replace(edit @unsent, []))
   }
 }
@@ -252,9 +227,9 @@ test "a cartridge that staff fit is only charged with pages that it really print
 test "a printer that was off for 60 days is ordered for in time" {
   with_printer(spares: 0, agent => {
     day_0 = now() - day * 13
-    for at in [day_0 - day * 60, day_0] { report(agent, [100], until: at, pages: 1000) }
+    for at in [day_0 - day * 60, day_0] { send_levels(agent, [100], until: at, pages: 1000) }
     for n in 1..=13 {
-      report(agent, [100], until: day_0 + day * n, pages: 1000 + 190 * n)
+      send_levels(agent, [100], until: day_0 + day * n, pages: 1000 + 190 * n)
       expect black("p1", "is_low") == "{n >= 10}"
       expect order_count("draft") == if n >= 10 { 1 } else { 0 }
       if n == 9 { expect black("p1", "days_left") == "10" }
@@ -269,7 +244,7 @@ test "the pace counts just the part of a silence that's within the two weeks" {
   with_printer(spares: 0, agent => {
     today = now()
     for (days_ago, level, pages) in [(28, 100, 1000), (7, 90, 1420), (0, 70, 2120)] {
-      report(agent, [level], until: today - day * days_ago, pages)
+      send_levels(agent, [level], until: today - day * days_ago, pages)
     }
 
     restart()

@@ -1,7 +1,8 @@
 import time
 import server/scenarios { TestClient, day, kill, move_clock, start }
 import ./office {
-  Kind, add_agent, add_spare, check_in, move_order, now, restart, settle_at, staff, with_office,
+  CartridgeBody, CheckInBody, Kind, add_agent, add_spare, check_in, color_reading, move_order, now,
+  reading, restart, send, settle_at, staff, with_office,
 }
 
 with scenarios
@@ -17,8 +18,8 @@ fn told(agent: TestClient) -> Text {
 
 fn add_working(id: Str, kind: Kind = Kind {}) -> TestClient {
   agent = add_agent(id, kind)
-  body = "\{\"read_at\":\"{now()}\",\"status\":\"ready\",\"pages\":0,\"color_pages\":0}"
-  expect agent.post("/agent/check-in", body).status() == 200
+  body = CheckInBody { read_at: now(), color_pages: 0 }
+  expect send(agent, body).status() == 200
   agent
 }
 
@@ -66,8 +67,7 @@ test "work only goes to a neighbor with the same paper and color" {
   with_office(() => {
     (color, papers): (List<Text>, List<Text>) = (["K1", "C", "M", "Y"], ["a4", "a3"])
     agent = add_agent("p1", Kind { models: color, papers })
-    empty = office.reading(now(), 0).replace(`"pages"`, `"color_pages":0,"pages"`)
-    _ = agent.post("/agent/check-in", empty)
+    _ = send(agent, color_reading(now(), [("black", 0)]))
     _ = add_working("mono", Kind { papers })
     _ = add_working("small", Kind { models: color })
     _ = add_working("far", Kind { models: color, papers, building: "south" })
@@ -186,7 +186,7 @@ test "a neighbor that says it's down gets no work, even if that check-in isn't r
     if status == 429 { reach_change_limit(neighbor) }
     shown = staff().get("/printers/p2").body
     move_clock(1s)
-    reply = neighbor.post("/agent/check-in", office.reading(now() - age, 100, status: "down"))
+    reply = send(neighbor, reading(now() - age, 100, status: "down"))
     expect reply.status() == status and reply.contains(answer)
     expect told(agent) == "economy out_of_toner"
 
@@ -214,10 +214,10 @@ fn say(agent: TestClient, said: Said) {
     :change_too_many => (now(), 429)
   }
 
-  var body = office.reading(read_at, 100, status: said.status.name)
-  if said.flaw != :change_too_many { body = body.replace(`,"level":100`, "") }
-  if said.is_malformed { body = body.replace("[", `[{"colorant":"black"},`) }
-  reply = agent.post("/agent/check-in", body)
+  level: Int? = if said.flaw == :change_too_many { 100 } else { none }
+  var cartridges: List<CartridgeBody> = [CartridgeBody { level }]
+  if said.is_malformed { cartridges.insert(0, CartridgeBody {}) }
+  reply = send(agent, CheckInBody { read_at, status: said.status.name, cartridges })
   expect reply.status() == if said.is_malformed { 400 } else { status }
   expect reply.contains("bad_clock") == (status == 400)
   expect not reply.contains("partly-done") or (said.status == :down and not said.is_malformed)
