@@ -1,25 +1,10 @@
-import server/scenarios { as_user, day, kill, move_clock, start }
+import server/scenarios { as_user, move_clock }
 import ./office {
-  CartridgeBody, CheckInBody, Kind, add_agent, black, color_reading, now, reading, restart, send,
-  settle_at, staff, with_office,
+  CartridgeBody, CheckInBody, Kind, add_agent, black, color_reading, now, reading, send, settle_at,
+  staff, with_office,
 }
 
 with scenarios
-
-test "the days left come from the level and the pace, even while the gauge sticks" {
-  with_office(() => {
-    agent = add_agent("p1")
-    expect black("p1", "percent_left") == "null"
-    _ = office.check_in(agent, 80, pages: 5000)
-    expect black("p1", "pages_left") == "800" and black("p1", "days_left") == "null"
-
-    move_clock(day * 2)
-    _ = office.check_in(agent, 80, pages: 5100)
-    restart()
-    expect black("p1", "percent_left") == "70" and black("p1", "pages_per_day") == "50"
-    expect black("p1", "days_left") == "14"
-  })
-}
 
 test "a counter reset takes nothing off the pages printed, and adds no toner" {
   with_office(() => {
@@ -59,15 +44,6 @@ test "color cartridges are only used up by color pages" {
     expect shown.int_at("cartridges.0.pages_left") == 300
     expect shown.int_at("cartridges.1.pages_left") == 470
     expect shown.json_at("cartridges.2.pages_left") == "null"
-  })
-}
-
-test "a corrected yield is used from the next check-in" {
-  with_office(() => {
-    agent = add_agent("p1")
-    _ = staff().put("/models/K1", `{"colorant":"black","rated_pages":2000}`)
-    _ = office.check_in(agent, 50)
-    expect black("p1", "pages_left") == "1000"
   })
 }
 

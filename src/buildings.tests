@@ -1,4 +1,4 @@
-import server/scenarios { anonymous, kill, start }
+import server/scenarios { anonymous }
 import ./office { add_building, restart, staff, with_server }
 
 with scenarios

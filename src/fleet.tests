@@ -1,5 +1,5 @@
 import tasks
-import server/scenarios { Reply, TestClient, day, kill, move_clock, start }
+import server/scenarios { TestClient, day, move_clock }
 import ./office {
   Kind, add_agent, add_printer, add_spare, black, change_count, check_in, column, history, listed,
   move_order, move_printer, now, order_count, orders, reading, record_change, restart, send,

@@ -1,6 +1,6 @@
 // Gauges that dip and jump, as staff and agents see them. Each scene has one black printer with no
 // serial numbers, whose model is rated for 3000 pages.
-import server/scenarios { TestClient, day, kill, move_clock, start }
+import server/scenarios { TestClient, day, move_clock }
 import ./office {
   black, change_count, history, order_count, restart, spare_count, staff, with_printer,
 }

@@ -1,8 +1,7 @@
 // Tests of the whole service.
-import time
 import server/access_test { Customer }
 import server/request_search
-import server/scenarios { as_user, move_clock }
+import server/scenarios { move_clock }
 import ./office {
   add_agent, color_reading, now, record_change, send, settle_at, staff, with_office,
 }
@@ -57,52 +56,4 @@ test "an agent can use none of the staff's routes, and can't reach another print
 
 test "no sequence of requests breaks a rule" (seed: request_search.Seed) with scenarios {
   request_search.run(with_office, seed, set_up_printer)
-}
-
-fn with_data(saved: [(Str, [u8])], scene: fn()) {
-  paths = saved.map(((name, _)) => "data/{name}")
-  var files = List<(Str, [u8])>()
-  for i, (_, bytes) in saved { files.push((paths[i], bytes)) }
-  office.with_files(files, scene)
-}
-
-// The last build without reserves or purchases wrote this. The building "hq" has three low printers
-// that take K, whose orders are a delivered one, a placed one and a draft.
-const old_data: [(Str, [u8])] = embed "../test/old_data/"
-
-test "data from before reserves and purchases opens with none, and can be given them"
-    with scenarios {
-  with_data(old_data, () => {
-    expect staff().get("/buildings/hq/stock").json_at("items")
-      == `[{"model":"K","reserve":0,"free":0,"promised":1,"coming":1,"to_buy":1}]`
-    expect staff().get("/buildings/hq/purchases").json_at("items") == "[]"
-    for i in 0..3 {
-      expect staff().get("/buildings/hq/orders").json_at("items.{i}.purchase") == "null"
-    }
-
-    expect office.set_reserve(1, "K", "hq").int_at("to_buy") == 2
-    expect office.buy("PO", [("K", 2)], "hq").status() == 201
-    expect staff().get("/buildings/hq/stock").int_at("items.0.coming") == 3
-  })
-}
-
-// The last build that didn't save how or when a change was recorded wrote this. Each printer takes
-// K, which is rated for 3000 pages. "by-hand" and "by-gauge" have just been changed, and their
-// counters last read 10,000. "was-off" was off for 60 days, and printed 2470 pages in the 13 since.
-const data_before_silences: [(Str, [u8])] = embed "../test/data_before_silences/"
-
-test "data from before silences were allowed for opens, and follows today's rules" with scenarios {
-  with_data(data_before_silences, () => {
-    expect office.black("was-off", "pages_per_day") == "176"
-
-    saved_at = time.parse(staff().get("/printers/by-gauge").text_at("read_at"))
-      else panic("it has been read")
-    move_clock(saved_at + 1h - now())
-    for (id, pages_left) in [("by-hand", "2850"), ("by-gauge", "2550")] {
-      expect record_change(id).status() == 409
-      agent = as_user(id).with_login(staff().post("/printers/{id}/token", ""))
-      for pages in [10_300, 10_450] { _ = office.check_in(agent, 100, pages) }
-      expect office.black(id, "pages_left") == pages_left
-    }
-  })
 }

@@ -1,8 +1,8 @@
 import tasks
-import server/scenarios { day, kill, move_clock, start }
+import server/scenarios { day, move_clock }
 import ./office {
-  add_agent, add_spare, black, check_in, move_order, now, order_count, orders, reading, restart,
-  send, settle_at, spare_count, staff, with_office,
+  Kind, add_agent, add_model, add_spare, black, buy, check_in, move_order, now, order_count,
+  order_ids, orders, reading, restart, send, settle_at, spare_count, staff, with_office,
 }
 
 with scenarios
@@ -81,6 +81,19 @@ test "a draft is withdrawn when a spare turns up, and can't then be placed" {
   })
 }
 
+test "a canceled order is drafted again while the printer still waits" {
+  with_office(() => {
+    _ = check_in(add_agent("p1"), 5)
+    expect move_order("p1", "cancel").status() == 409
+    _ = move_order("p1", "place")
+    expect move_order("p1", "cancel").status() == 200
+    expect orders().text_at("items.0.status") == "draft"
+    expect order_count("canceled") == 1 and order_count() == 2
+  })
+}
+
+// ## Which order a printer awaits
+
 test "a placed order that's no longer awaited serves the next printer" {
   with_office(() => {
     _ = check_in(add_agent("p1"), 5)
@@ -112,13 +125,35 @@ test "a retired printer's placed order replaces another's draft" {
   })
 }
 
-test "a canceled order is drafted again while the printer still waits" {
+test "a printer awaits the order that was drafted first, whichever of its models that's for" {
+  (bought, awaited, mode): (List<Text>, Text, Text) =
+    each((["XL", "K1-XL"], "XL", "normal"), (["K1-XL", "XL"], "K1-XL", "economy"))
   with_office(() => {
-    _ = check_in(add_agent("p1"), 5)
-    expect move_order("p1", "cancel").status() == 409
-    _ = move_order("p1", "place")
-    expect move_order("p1", "cancel").status() == 200
-    expect orders().text_at("items.0.status") == "draft"
-    expect order_count("canceled") == 1 and order_count() == 2
+    add_model("XL", "black", 10_000)
+    for model in bought {
+      _ = buy(model, [(model, 1)], expected_at: now() + if model == "XL" { day } else { day * 30 })
+    }
+
+    (agent, today) = (add_agent("p", Kind { models: ["K1-XL", "XL"] }), now())
+    _ = send(agent, reading(today - day * 2, 10, 1000))
+    told = send(agent, reading(today, 10, 1060))
+    expect black("p", "days_left") == "8" and told.text_at("instruction.mode") == mode
+    expect orders().text_at("items.1.model") == awaited
+    expect orders().json_at("items.1.id") == black("p", "order")
+  })
+}
+
+const blacks: List<Text> = ["K1", "K1-XL", "K2"]
+
+test "printers that become low take the placed orders that fit them, oldest first" {
+  bought = [each(0..3), each(0..3), each(0..3)]
+  models: List<Text> = each(["K1", "K1-XL"], ["K2", "K1-XL", "K1"])
+  with_office(() => {
+    for n, i in bought { _ = buy("PO {n}", [(blacks[i], 1)]) }
+    for n, id in order_ids("placed") {
+      if not models.has(blacks[bought[n]]) { continue }
+      _ = settle_at(add_agent("p{n}", Kind { models }), 5)
+      expect black("p{n}", "order") == json.quote(id)
+    }
   })
 }

@@ -1,10 +1,10 @@
 import json
 import tasks
-import server/scenarios { Reply, day, kill, move_clock, start }
+import server/scenarios { Reply, day, move_clock }
 import ./office {
-  add_agent, add_at, black, buy, cancel_purchase, column, lines_of, listed, move_purchase, now,
-  order_ids, orders, reading, receive, restart, send, set_reserve, settle_at, spare_count, staff,
-  stock_of, with_office,
+  Kind, add_agent, add_at, black, buy, cancel_purchase, column, lines_of, listed, move_purchase,
+  now, order_ids, orders, reading, receive, restart, send, set_reserve, settle_at, spare_count,
+  staff, stock_of, with_office,
 }
 
 with scenarios
@@ -283,7 +283,7 @@ test "when a purchase is delivered and canceled at once, its spares are those th
 
 test "a printer's instruction follows its purchase's date at once" {
   with_office(() => {
-    agent = add_agent("p", office.Kind { models: [k] })
+    agent = add_agent("p", Kind { models: [k] })
     at = now()
     _ = send(agent, reading(at - day * 2, 10, pages: 0))
     _ = send(agent, reading(at, 10, pages: 40))
@@ -333,41 +333,6 @@ test "an agent gets 403 from each route for reserves and purchases" {
       agent.post("/purchases/{id}/cancel", ""),
     ] {
       expect reply.status() == 403
-    }
-  })
-}
-
-// ## Printers that take several models
-
-test "a printer awaits the order that was drafted first, whichever of its models that's for" {
-  (bought, awaited, mode): (List<Text>, Text, Text) =
-    each((["XL", k], "XL", "normal"), ([k, "XL"], k, "economy"))
-  with_office(() => {
-    office.add_model("XL", "black", 10_000)
-    for model in bought {
-      _ = buy(model, [(model, 1)], expected_at: now() + if model == "XL" { day } else { day * 30 })
-    }
-
-    (agent, today) = (add_agent("p", office.Kind { models: [k, "XL"] }), now())
-    _ = send(agent, reading(today - day * 2, 10, 1000))
-    told = send(agent, reading(today, 10, 1060))
-    expect black("p", "days_left") == "8" and told.text_at("instruction.mode") == mode
-    expect orders().text_at("items.1.model") == awaited
-    expect orders().json_at("items.1.id") == black("p", "order")
-  })
-}
-
-const blacks: List<Text> = ["K1", "K1-XL", "K2"]
-
-test "printers that become low take the placed orders that fit them, oldest first" {
-  bought = [each(0..3), each(0..3), each(0..3)]
-  models: List<Text> = each(["K1", "K1-XL"], ["K2", "K1-XL", "K1"])
-  with_office(() => {
-    for n, i in bought { _ = buy("PO {n}", [(blacks[i], 1)]) }
-    for n, id in order_ids("placed") {
-      if not models.has(blacks[bought[n]]) { continue }
-      _ = settle_at(add_agent("p{n}", office.Kind { models }), 5)
-      expect black("p{n}", "order") == json.quote(id)
     }
   })
 }

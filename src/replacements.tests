@@ -1,7 +1,9 @@
-import server/scenarios { Reply, TestClient, day, kill, move_clock, start }
+// The history, and the changes that readings show. Those that staff record are in
+// staff_changes.tests.
+import server/scenarios { day, move_clock }
 import ./office {
-  add_agent, add_spare, change_count, check_in, early_discards, history, now, order_count, reading,
-  record_change, restart, send, send_serial, settle_at, spare_count, with_office, with_printer,
+  add_agent, add_spare, black, change_count, check_in, early_discards, history, now, order_count,
+  reading, restart, send, send_serial, settle_at, spare_count, with_office, with_printer,
 }
 
 with scenarios
@@ -32,7 +34,7 @@ test "a cartridge that was used up behind a stuck gauge wasn't discarded early" 
     shown = history()
     expect shown.json_at("items.0.is_early") == "false" and shown.text_at("items.0.spare") == spare
     expect shown.int_at("items.0.pages_printed") == 450
-    expect office.black("p1", "pages_left") == "970"
+    expect black("p1", "pages_left") == "970"
   })
 }
 
@@ -49,7 +51,7 @@ test "a new serial number shows a change that the gauge can't" {
 
 // The changes, the spares and what's left, such as "1 changed, 1 spare, 99%".
 fn books() -> Text {
-  "{change_count()} changed, {spare_count()} spare, {office.black("p1", "percent_left")}%"
+  "{change_count()} changed, {spare_count()} spare, {black("p1", "percent_left")}%"
 }
 
 test "a serial number shows a change at its second reading, and the pages between are the new one's" {
@@ -93,40 +95,6 @@ test "an agent that reports changes without end is refused for the day" {
   })
 }
 
-test "a change that staff record isn't counted again when the agent sees it" {
-  with_office(() => {
-    (agent, spare, _) = (add_agent("p1"), add_spare(), add_spare())
-    _ = (send_serial(agent, "A", 5), send_serial(agent, "A", 5))
-    move_clock(1m)
-    delayed = reading(now(), 5, serial: "A")
-    move_clock(1m)
-    expect record_change("p1").text_at("spare") == spare
-
-    expect send(agent, delayed).status() == 200
-    _ = (send_serial(agent, "B", 100), send_serial(agent, "B", 100))
-    expect change_count() == 1 and spare_count() == 1
-  })
-}
-
-test "a change that the agent saw can't be recorded again that day" {
-  with_office(() => {
-    agent = add_agent("p1")
-    _ = (settle_at(agent, 5), settle_at(agent, 100))
-    expect record_change("p1").status() == 409
-    move_clock(day)
-    expect record_change("p1").status() == 201
-  })
-}
-
-test "a cartridge from elsewhere leaves the promised spare in the cupboard" {
-  with_office(() => {
-    _ = (check_in(add_agent("p1"), 5), add_spare())
-    expect record_change("p1", "cyan").status() == 400
-    expect record_change("p1", is_from_cupboard: false).json_at("spare") == "null"
-    expect office.spares().json_at("items.0.promised_to") == "null"
-  })
-}
-
 test "a new cartridge whose gauge is slow to rise isn't left low because the last one was" {
   with_printer(spares: 1, agent => {
     today = now()
@@ -136,8 +104,8 @@ test "a new cartridge whose gauge is slow to rise isn't left low because the las
       expect send(agent, body).status() == 200
     }
 
-    expect books() == "1 changed, 0 spare, 100%" and office.black("p1", "days_left") == "15"
-    expect office.black("p1", "is_low") == "false"
+    expect books() == "1 changed, 0 spare, 100%" and black("p1", "days_left") == "15"
+    expect black("p1", "is_low") == "false"
     expect order_count("draft") == 0
   })
 }

@@ -1,5 +1,5 @@
 import time
-import server/scenarios { TestClient, day, kill, move_clock, start }
+import server/scenarios { TestClient, day, move_clock }
 import ./office {
   CartridgeBody, CheckInBody, Kind, add_agent, add_spare, check_in, color_reading, move_order, now,
   reading, restart, send, settle_at, staff, with_office,

@@ -1,6 +1,6 @@
 import json
 import tasks
-import server/scenarios { kill, start }
+import server/scenarios
 import ./office {
   add_agent, add_at, add_spare, black, check_in, move_order, order_ids, orders, restart,
   set_reserve, settle_at, staff, stock_of, with_office,

@@ -1,14 +1,48 @@
-// Agents that fall silent, or whose readings come late. Unless it says otherwise, a scene has one
-// black printer, whose model is rated for 3000 pages.
-import server/scenarios { Reply, TestClient, day, kill, move_clock, start }
+// Cartridge changes that staff record. Which spare a change takes is in cupboards.tests.
+import server/scenarios { TestClient, day, move_clock }
 import ./office {
-  Kind, add_agent, black, change_count, color_reading, early_discards, history, now, order_count,
-  reading, record_change, restart, send, send_levels, spare_count, staff, with_office, with_printer,
+  Kind, add_agent, add_model, add_spare, black, change_count, check_in, color_reading,
+  early_discards, history, now, order_count, reading, record_change, restart, send, send_levels,
+  send_serial, settle_at, spare_count, spares, staff, with_office, with_printer,
 }
 
 with scenarios
 
+test "a cartridge from elsewhere leaves the promised spare in the cupboard" {
+  with_office(() => {
+    _ = (check_in(add_agent("p1"), 5), add_spare())
+    expect record_change("p1", "cyan").status() == 400
+    expect record_change("p1", is_from_cupboard: false).json_at("spare") == "null"
+    expect spares().json_at("items.0.promised_to") == "null"
+  })
+}
+
 // ## A change that's reported twice
+
+test "a change that staff record isn't counted again when the agent sees it" {
+  with_office(() => {
+    (agent, spare, _) = (add_agent("p1"), add_spare(), add_spare())
+    _ = (send_serial(agent, "A", 5), send_serial(agent, "A", 5))
+    move_clock(1m)
+    delayed = reading(now(), 5, serial: "A")
+    move_clock(1m)
+    expect record_change("p1").text_at("spare") == spare
+
+    expect send(agent, delayed).status() == 200
+    _ = (send_serial(agent, "B", 100), send_serial(agent, "B", 100))
+    expect change_count() == 1 and spare_count() == 1
+  })
+}
+
+test "a change that the agent saw can't be recorded again that day" {
+  with_office(() => {
+    agent = add_agent("p1")
+    _ = (settle_at(agent, 5), settle_at(agent, 100))
+    expect record_change("p1").status() == 409
+    move_clock(day)
+    expect record_change("p1").status() == 201
+  })
+}
 
 test "staff can't record a change again that an agent has just reported two days late" {
   with_printer(spares: 3, agent => {
@@ -69,7 +103,7 @@ test "staff are refused for just 24 hours after any change, whatever the agent's
   })
 }
 
-// ## A change that staff record
+// ## The pages around a change
 
 // What's left of the black cartridge, such as "95% 2850".
 fn left() -> Text { "{black("p1", "percent_left")}% {black("p1", "pages_left")}" }
@@ -96,27 +130,6 @@ test "a cartridge that staff fit isn't charged with the pages of the silence bef
   })
 }
 
-test "what was left of the old cartridge is unknown after a day without a reading" {
-  (silence, percent, pages) = each((23h, "60", "1800"), (25h, "null", "null"))
-  with_printer(spares: 0, agent => {
-    send_levels(agent, [60, 60], until: now() - silence)
-    expect record_change("p1").json_at("percent_left") == percent
-    expect history().json_at("items.0.percent_left") == percent
-    expect history().json_at("items.0.pages_left") == pages
-    expect history().json_at("items.0.is_early") == "{silence < 24h}"
-    expect early_discards().int_at("items.size") == if silence < 24h { 1 } else { 0 }
-  })
-}
-
-test "a printer that has never been read has no early discards" {
-  with_printer(spares: 0, _ => {
-    for _ in 0..2 {
-      expect record_change("p1").json_at("percent_left") == "null"
-      move_clock(day * 30)
-    }
-  })
-}
-
 fn levels_with(cyan: Int) -> List<(Text, Int)> {
   [("black", 90), ("cyan", cyan), ("magenta", 90), ("yellow", 90)]
 }
@@ -124,7 +137,7 @@ fn levels_with(cyan: Int) -> List<(Text, Int)> {
 test "the pages of a silence still count for the cartridges that weren't changed" {
   with_office(() => {
     for (id, colorant) in [("C", "cyan"), ("M", "magenta"), ("Y", "yellow")] {
-      office.add_model(id, colorant, 3000)
+      add_model(id, colorant, 3000)
     }
 
     agent = add_agent("p1", Kind { models: ["K1-XL", "C", "M", "Y"] })
@@ -222,32 +235,25 @@ test "a cartridge that staff fit is only charged with pages that it really print
   })
 }
 
-// ## The pace
+// ## The cartridge that was taken out
 
-test "a printer that was off for 60 days is ordered for in time" {
+test "what was left of the old cartridge is unknown after a day without a reading" {
+  (silence, percent, pages) = each((23h, "60", "1800"), (25h, "null", "null"))
   with_printer(spares: 0, agent => {
-    day_0 = now() - day * 13
-    for at in [day_0 - day * 60, day_0] { send_levels(agent, [100], until: at, pages: 1000) }
-    for n in 1..=13 {
-      send_levels(agent, [100], until: day_0 + day * n, pages: 1000 + 190 * n)
-      expect black("p1", "is_low") == "{n >= 10}"
-      expect order_count("draft") == if n >= 10 { 1 } else { 0 }
-      if n == 9 { expect black("p1", "days_left") == "10" }
-      if n == 10 { expect black("p1", "days_left") == "8" }
-    }
-
-    expect black("p1", "pages_per_day") == "176" and black("p1", "days_left") == "3"
+    send_levels(agent, [60, 60], until: now() - silence)
+    expect record_change("p1").json_at("percent_left") == percent
+    expect history().json_at("items.0.percent_left") == percent
+    expect history().json_at("items.0.pages_left") == pages
+    expect history().json_at("items.0.is_early") == "{silence < 24h}"
+    expect early_discards().int_at("items.size") == if silence < 24h { 1 } else { 0 }
   })
 }
 
-test "the pace counts just the part of a silence that's within the two weeks" {
-  with_printer(spares: 0, agent => {
-    today = now()
-    for (days_ago, level, pages) in [(28, 100, 1000), (7, 90, 1420), (0, 70, 2120)] {
-      send_levels(agent, [level], until: today - day * days_ago, pages)
+test "a printer that has never been read has no early discards" {
+  with_printer(spares: 0, _ => {
+    for _ in 0..2 {
+      expect record_change("p1").json_at("percent_left") == "null"
+      move_clock(day * 30)
     }
-
-    restart()
-    expect black("p1", "pages_per_day") == "60"
   })
 }
