@@ -1,8 +1,9 @@
 import tasks
 import server/scenarios { day, move_clock }
 import ./office {
-  Kind, add_agent, add_at, add_spare, black, check_in, history, order_count, record_change,
-  settle_at, spare_count, spares, staff, with_office,
+  Kind, add_agent, add_at, add_spare, black, check_in, column, history, move_order, now,
+  order_count, orders, record_change, send_days_apart, send_levels, settle_at, spare_count, spares,
+  staff, with_k_and_xl, with_office,
 }
 
 with scenarios
@@ -52,6 +53,34 @@ test "a new spare goes to the printer with the fewest days left, and stays with 
 
     _ = settle_at(slow, 0, pages: 80)
     expect black("b-busy", "spare") == spare and black("a-slow", "spare") == "null"
+  })
+}
+
+test "a printer whose days left are unknown is served last, however empty it is" {
+  with_k_and_xl(() => {
+    (p, q) = (add_agent("p", Kind { models: ["K"] }), add_agent("q", Kind { models: ["K"] }))
+    send_levels(p, [2, 2], until: now(), pages: 1000)
+    send_days_apart(q, 10, printed: 20, until: now())
+    expect black("p", "days_left") == "null" and black("q", "days_left") == "28"
+
+    draft = black("p", "order")
+    spare = json.quote(add_spare("K"))
+    expect black("q", "spare") == spare and black("p", "spare") == "null"
+    expect black("p", "order") == draft and orders("draft").json_at("items.0.id") == draft
+  })
+}
+
+test "promises aren't swapped, even if the cupboard could then serve both printers" {
+  with_k_and_xl(() => {
+    (k, xl) = (add_spare("K"), add_spare("XL"))
+    send_levels(add_agent("p", Kind { models: ["K", "XL"] }), [5, 5], until: now(), pages: 1000)
+    send_levels(add_agent("q", Kind { models: ["K"] }), [5, 5], until: now(), pages: 1000)
+
+    expect black("p", "spare") == json.quote(k)
+    expect spares().text_at("items.1.id") == xl
+      and spares().json_at("items.1.promised_to") == "null"
+    expect column(orders("draft"), "model") == ["K"]
+    expect black("q", "order") == orders("draft").json_at("items.0.id")
   })
 }
 
@@ -120,7 +149,7 @@ test "a change takes the least urgent printer's spare if none is free, and that 
     expect spare_last_fitted() == taken and spare_count() == 1
     expect black("p", "spare") == kept and black("q", "spare") == "null"
     expect order_count() == 1
-    expect black("q", "order") == office.orders("draft").json_at("items.0.id")
+    expect black("q", "order") == orders("draft").json_at("items.0.id")
   })
 }
 
@@ -137,12 +166,12 @@ test "a printer whose spare is taken awaits the order that its taker had placed"
   with_office(() => {
     _ = (add_spare("K1-XL"), add_at("p", 5))
     agent = add_at("q", 5)
-    placed = office.move_order("q", "place").json_at("id")
+    placed = move_order("q", "place").json_at("id")
     _ = settle_at(agent, 100)
     expect spare_count() == 0
     expect black("p", "order") == placed and order_count() == 1
 
-    _ = office.move_order("p", "deliver")
+    _ = move_order("p", "deliver")
     expect spare_count() == 1 and black("p", "spare") == placed
   })
 }

@@ -1,8 +1,8 @@
 // How many days a cartridge has left, and when that makes it low.
 import server/scenarios { day, move_clock }
 import ./office {
-  add_agent, black, check_in, now, order_count, restart, send_levels, staff, with_office,
-  with_printer,
+  add_agent, black, check_in, column, now, order_count, orders, restart, save_building,
+  send_days_apart, send_levels, staff, with_office, with_printer,
 }
 
 with scenarios
@@ -28,6 +28,20 @@ test "a corrected yield is used from the next check-in" {
     _ = staff().put("/models/K1", `{"colorant":"black","rated_pages":2000}`)
     _ = check_in(agent, 50)
     expect black("p1", "pages_left") == "1000"
+  })
+}
+
+test "new lead days are used from the next check-in" {
+  with_printer(spares: 0, agent => {
+    send_days_apart(agent, 80, printed: 240, until: now() - 1m)
+    expect black("p1", "days_left") == "18"
+
+    save_building("north", lead_days: 15)
+    expect black("p1", "is_low") == "false" and order_count() == 0
+
+    send_levels(agent, [80], until: now(), pages: 1240)
+    expect black("p1", "days_left") == "18" and black("p1", "is_low") == "true"
+    expect column(orders(), "status") == ["draft"]
   })
 }
 

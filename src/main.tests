@@ -20,7 +20,7 @@ fn add_color_printer(building: Str) {
 
 // The access test's customers are printers, which may know nothing of each other.
 fn set_up_printer(name: Str) -> Customer {
-  office.add_building(name)
+  office.save_building(name)
   agent = add_agent(name, office.Kind { building: name })
   _ = settle_at(agent, 5)
   _ = office.move_order(name, "place")

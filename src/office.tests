@@ -24,9 +24,10 @@ pub fn staff() -> TestClient {
   as_user("fran").with_header("authorization", "Bearer {staff_token}")
 }
 
-// Orders take five days to reach it.
-pub fn add_building(id: Str) {
-  expect staff().put("/buildings/{id}", `{"lead_days":5}`).status() == 200
+// Adds a building, or changes how long its orders take.
+pub fn save_building(id: Str, lead_days: Int = 5) {
+  body = json.object().put("lead_days", lead_days).finish()
+  expect staff().put("/buildings/{id}", body).status() == 200
 }
 
 pub fn add_model(id: Str, colorant: Str, rated_pages: Int) {
@@ -52,7 +53,15 @@ pub fn add_models() {
 pub fn with_office(scene: fn()) {
   with_server(() => {
     add_models()
-    for id in ["north", "south"] { add_building(id) }
+    for id in ["north", "south"] { save_building(id) }
+    scene()
+  })
+}
+
+// The office, with two more black models. K is rated for 3000 pages, and XL for 10,000.
+pub fn with_k_and_xl(scene: fn()) {
+  with_office(() => {
+    for (id, pages) in [("K", 3000), ("XL", 10_000)] { add_model(id, "black", pages) }
     scene()
   })
 }
@@ -174,6 +183,12 @@ pub fn send_levels(
     body = reading(until - 15m * (levels.size - 1 - i), level, pages, serial: serial)
     expect send(agent, body).json_at("is_recorded") == "true"
   }
+}
+
+// Reads the level at 1000 pages two days before `until`, and again then with so many more.
+pub fn send_days_apart(agent: TestClient, level: Int, printed: Int, until: Moment) {
+  send_levels(agent, [level], until - 48h, pages: 1000)
+  send_levels(agent, [level], until, pages: 1000 + printed)
 }
 
 // Lets a minute pass, and checks in with a serial number. It may be refused.

@@ -1,8 +1,9 @@
 import tasks
 import server/scenarios { day, move_clock }
 import ./office {
-  Kind, add_agent, add_model, add_spare, black, buy, check_in, move_order, now, order_count,
-  order_ids, orders, reading, restart, send, settle_at, spare_count, staff, with_office,
+  Kind, add_agent, add_spare, black, buy, check_in, column, move_order, now, order_count, order_ids,
+  orders, reading, restart, send, send_levels, settle_at, spare_count, staff, with_k_and_xl,
+  with_office,
 }
 
 with scenarios
@@ -127,19 +128,28 @@ test "a retired printer's placed order replaces another's draft" {
 
 test "a printer awaits the order that was drafted first, whichever of its models that's for" {
   (bought, awaited, mode): (List<Text>, Text, Text) =
-    each((["XL", "K1-XL"], "XL", "normal"), (["K1-XL", "XL"], "K1-XL", "economy"))
-  with_office(() => {
-    add_model("XL", "black", 10_000)
+    each((["XL", "K"], "XL", "normal"), (["K", "XL"], "K", "economy"))
+  with_k_and_xl(() => {
     for model in bought {
       _ = buy(model, [(model, 1)], expected_at: now() + if model == "XL" { day } else { day * 30 })
     }
 
-    (agent, today) = (add_agent("p", Kind { models: ["K1-XL", "XL"] }), now())
+    (agent, today) = (add_agent("p", Kind { models: ["K", "XL"] }), now())
     _ = send(agent, reading(today - day * 2, 10, 1000))
     told = send(agent, reading(today, 10, 1060))
     expect black("p", "days_left") == "8" and told.text_at("instruction.mode") == mode
     expect orders().text_at("items.1.model") == awaited
     expect orders().json_at("items.1.id") == black("p", "order")
+  })
+}
+
+test "of the orders that one purchase adds, a printer awaits that of the first line" {
+  (first, second): (Text, Text) = each(("XL", "K"), ("K", "XL"))
+  with_k_and_xl(() => {
+    _ = buy("PO", [(first, 1), (second, 1)])
+    send_levels(add_agent("p", Kind { models: ["K", "XL"] }), [5, 5], until: now(), pages: 1000)
+    expect column(orders(), "model") == [second, first]
+    expect black("p", "order") == orders().json_at("items.1.id")
   })
 }
 

@@ -1,9 +1,9 @@
 // Cartridge changes that staff record. Which spare a change takes is in cupboards.tests.
 import server/scenarios { TestClient, day, move_clock }
 import ./office {
-  Kind, add_agent, add_model, add_spare, black, change_count, check_in, color_reading,
-  early_discards, history, now, order_count, reading, record_change, restart, send, send_levels,
-  send_serial, settle_at, spare_count, spares, staff, with_office, with_printer,
+  Kind, add_agent, add_model, add_spare, black, change_count, check_in, color_reading, column,
+  early_discards, history, now, order_count, orders, reading, record_change, restart, send,
+  send_levels, send_serial, settle_at, spare_count, spares, staff, with_office, with_printer,
 }
 
 with scenarios
@@ -14,6 +14,35 @@ test "a cartridge from elsewhere leaves the promised spare in the cupboard" {
     expect record_change("p1", "cyan").status() == 400
     expect record_change("p1", is_from_cupboard: false).json_at("spare") == "null"
     expect spares().json_at("items.0.promised_to") == "null"
+  })
+}
+
+test "a cartridge that's refilled stays empty until staff record the change" {
+  with_printer(spares: 0, agent => {
+    send_levels(agent, [5, 5, 0, 0, 100, 100], until: now(), pages: 1000, serial: "A")
+    expect black("p1", "percent_left") == "0" and black("p1", "reported_level") == "100"
+    expect agent.get("/agent/instruction").text_at("reason") == "out_of_toner"
+    expect change_count() == 0
+
+    expect record_change("p1", is_from_cupboard: false).status() == 201
+    expect black("p1", "percent_left") == "100"
+    expect agent.get("/agent/instruction").text_at("mode") == "normal"
+    expect column(orders(), "status") == ["withdrawn"]
+  })
+}
+
+test "staff are refused too once a printer has had 24 changes in a day" {
+  with_printer(spares: 0, agent => {
+    last_at = now()
+    for i in 0..50 {
+      send_levels(agent, [50], until: last_at - 1m * (49 - i), pages: 1000, serial: "{i / 2}")
+    }
+
+    expect change_count() == 24
+    _ = add_spare("K1-XL")
+    refused = record_change("p1")
+    expect refused.status() == 429 and refused.text_at("error") == "too_many_changes"
+    expect change_count() == 24 and spare_count() == 1
   })
 }
 

@@ -1,8 +1,9 @@
 import time
 import server/scenarios { TestClient, day, move_clock }
 import ./office {
-  CartridgeBody, CheckInBody, Kind, add_agent, add_spare, check_in, color_reading, move_order, now,
-  reading, restart, send, settle_at, staff, with_office,
+  CartridgeBody, CheckInBody, Kind, add_agent, add_spare, black, check_in, color_reading,
+  move_order, now, order_count, reading, restart, save_building, send, send_days_apart, settle_at,
+  staff, with_office, with_printer,
 }
 
 with scenarios
@@ -37,7 +38,7 @@ test "a printer economizes, then redirects, until its supplies arrive" {
     _ = check_in(agent, 90)
     move_clock(day)
     expect check_in(agent, 80, pages: 100).text_at("instruction.mode") == "normal"
-    expect office.black("p1", "is_low") == "true"
+    expect black("p1", "is_low") == "true"
 
     move_clock(day * 4)
     expect check_in(agent, 40, pages: 500).text_at("instruction.mode") == "economy"
@@ -51,6 +52,19 @@ test "a printer economizes, then redirects, until its supplies arrive" {
 
     _ = move_order("p1", "deliver")
     expect told(agent) == "normal"
+  })
+}
+
+test "with no lead days, an order is overdue as soon as it's placed" {
+  with_printer(spares: 0, agent => {
+    save_building("north", lead_days: 0)
+    send_days_apart(agent, 10, printed: 20, until: now())
+    expect black("p1", "days_left") == "28" and order_count("draft") == 1
+    expect told(agent) == "normal"
+
+    _ = move_order("p1", "place")
+    move_clock(1s)
+    expect told(agent) == "economy supplies_late"
   })
 }
 
@@ -136,7 +150,7 @@ test "a neighbor that has no whole page left gets no work, though it's shown at 
     expect told(agent) == "redirect out_of_toner p2"
 
     _ = check_in(neighbor, 5, pages: 52)
-    expect office.black("p2", "pages_left") == "0" and office.black("p2", "percent_left") == "1"
+    expect black("p2", "pages_left") == "0" and black("p2", "percent_left") == "1"
     expect told(agent) == "economy out_of_toner"
   })
 }
@@ -194,6 +208,15 @@ test "a neighbor that says it's down gets no work, even if that check-in isn't r
     expect told(agent) == "economy out_of_toner" and staff().get("/printers/p2").body == shown
     _ = check_in(neighbor, 50)
     expect told(agent) == "redirect out_of_toner p2"
+  })
+}
+
+test "a refused check-in is marked as partly done just when its `down` is noted" {
+  status = each("down", "ready")
+  with_printer(spares: 0, agent => {
+    refused = send(agent, reading(now() - day * 100, 50, pages: 1000, status: status))
+    expect refused.status() == 400 and refused.text_at("error") == "bad_clock"
+    expect refused.contains("x-partly-done") == (status == "down")
   })
 }
 

@@ -81,7 +81,7 @@ test "a reserve follows its orders and spares, also after a restart" {
   with_office(() => {
     _ = set_reserve(2)
     restart()
-    office.add_building("north")
+    office.save_building("north")
     [first, second] = order_ids("draft") else panic("there should be two")
     _ = (staff().post("/orders/{first}/place", ""), staff().post("/orders/{second}/deliver", ""))
     expect stock_of() == [2, 1, 0, 1, 0]
