@@ -1,7 +1,9 @@
 // Data that earlier builds wrote. Each folder in test/ is named for what its build didn't have yet.
 import time
-import server/scenarios { as_user, move_clock }
-import ./office { black, buy, check_in, now, record_change, set_reserve, staff, with_files }
+import server/scenarios { TestClient, as_user, move_clock }
+import ./office {
+  black, buy, check_in, now, record_change, set_reserve, settle_at, staff, with_files,
+}
 
 with scenarios
 
@@ -10,6 +12,15 @@ fn with_data(saved: [(Str, [u8])], scene: fn()) {
   var files = List<(Str, [u8])>()
   for i, (_, bytes) in saved { files.push((paths[i], bytes)) }
   with_files(files, scene)
+}
+
+fn last_read_at(id: Str) -> Moment {
+  time.parse(staff().get("/printers/{id}").text_at("read_at")) else panic("it has been read")
+}
+
+// Gives the printer a new token, since the saved data only has the old one's hash.
+fn agent_of(id: Str) -> TestClient {
+  as_user(id).with_login(staff().post("/printers/{id}/token", ""))
 }
 
 // The last build without reserves or purchases wrote this. The building "hq" has three low printers
@@ -40,14 +51,57 @@ test "data from before silences were allowed for opens, and follows today's rule
   with_data(data_before_silences, () => {
     expect black("was-off", "pages_per_day") == "176"
 
-    saved_at = time.parse(staff().get("/printers/by-gauge").text_at("read_at"))
-      else panic("it has been read")
-    move_clock(saved_at + 1h - now())
+    move_clock(last_read_at("by-gauge") + 1h - now())
     for (id, pages_left) in [("by-hand", "2850"), ("by-gauge", "2550")] {
       expect record_change(id).status() == 409
-      agent = as_user(id).with_login(staff().post("/printers/{id}/token", ""))
+      agent = agent_of(id)
       for pages in [10_300, 10_450] { _ = check_in(agent, 100, pages) }
       expect black(id, "pages_left") == pages_left
     }
+  })
+}
+
+test "a change that was saved with only its date holds staff off for 24 hours from that" {
+  (wait, status) = each((23h + 59m, 409), (24h + 1m, 201))
+  with_data(data_before_silences, () => {
+    move_clock(last_read_at("by-gauge") + wait - now())
+    expect record_change("by-gauge").status() == status
+  })
+}
+
+// The last build that kept a slot's last change in three optional fields wrote this, just after
+// "dipped" was last read. Each printer takes K, and its counter read 10,000.
+// - "by-hand" read 5, 5 by a clock that's 4 minutes fast, and then staff recorded a change.
+// - "by-gauge" read 5, 5, 100, 100 by a clock that's two days behind. Its counter dropped to 0 at
+//   the first 100.
+// - "dipped" read 15, 15, 0, 0, and has never been changed.
+const data_before_last_change: [(Str, [u8])] = embed "../test/data_before_last_change/"
+
+test "a saved change holds staff off for 24 hours from when it was recorded, whatever its date" {
+  (wait, status) = each((23h + 59m, 409), (24h + 1m, 201))
+  with_data(data_before_last_change, () => {
+    move_clock(last_read_at("dipped") + wait - now())
+    for id in ["by-hand", "by-gauge"] { expect record_change(id).status() == status }
+    expect record_change("dipped").status() == 201
+  })
+}
+
+test "a saved change still says which pages are the new cartridge's" {
+  with_data(data_before_last_change, () => {
+    move_clock(last_read_at("dipped") + 1h - now())
+    for (id, pages_left) in [("by-hand", "2850"), ("by-gauge", "2550")] {
+      agent = agent_of(id)
+      for pages in [10_300, 10_450] { _ = check_in(agent, 100, pages) }
+      expect black(id, "pages_left") == pages_left
+    }
+  })
+}
+
+test "a cartridge that was saved during a dip isn't low once that's taken back" {
+  with_data(data_before_last_change, () => {
+    move_clock(last_read_at("dipped") + 1h - now())
+    expect black("dipped", "is_low") == "true"
+    _ = settle_at(agent_of("dipped"), 15, pages: 10_000)
+    expect black("dipped", "percent_left") == "15" and black("dipped", "is_low") == "false"
   })
 }
