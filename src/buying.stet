@@ -7,7 +7,7 @@ import ./order { Order, OrderStatus }
 import ./orders
 import ./planning
 import ./purchase { Count, Delivery, Purchase }
-import ./state { Line, State, line_of, one_more_at_most, same_size }
+import ./state { LineId, State, line_of, one_more_at_most, same_size }
 
 // Places one order for each cartridge, and returns the purchase's id.
 pub fn buy(edit state: State, edit tx: Tx, purchase: Purchase) -> Text {
@@ -65,7 +65,7 @@ fn place_awaited_drafts(edit state: State, id: Str, purchase: Purchase) {
 
   for slot in planning.serving_order(state, purchase.building) {
     (order_id, order) = state.order_for(slot) else continue
-    if order.status == :draft and has_room(state, id, purchase, order.model) {
+    if order.status == :draft and needs_more_orders(state, id, purchase, order.model) {
       spec before = state
       state.orders.put(order_id, order.placed_on(id, purchase.expected_at))
       proof line_grows(before, state, order_id, (id, order.model))
@@ -80,15 +80,15 @@ fn fill_line(edit state: State, edit tx: Tx, id: Str, purchase: Purchase, model:
   claim only_placed(old state, state, id, purchase.building)
   claim if is_filling(old state, id) { is_filling(state, id) }
   claim is_full(state, (id, model))
-  claim every line: Line {
+  claim every line: LineId {
     if is_full(old state, line) { is_full(state, line) }
   }
 
   building = purchase.building
-  while has_room(state, id, purchase, model) {
+  while needs_more_orders(state, id, purchase, model) {
     invariant only_placed(old state, state, id, building)
     invariant if is_filling(old state, id) { is_filling(state, id) }
-    invariant every line: Line {
+    invariant every line: LineId {
       if is_full(old state, line) { is_full(state, line) }
     }
 
@@ -107,7 +107,7 @@ fn fill_line(edit state: State, edit tx: Tx, id: Str, purchase: Purchase, model:
 }
 
 // Whether a new purchase has more of this model than it has orders for.
-fn has_room(state: State, id: Str, purchase: Purchase, model: Str) -> Bool {
+fn needs_more_orders(state: State, id: Str, purchase: Purchase, model: Str) -> Bool {
   claim if identical(state.purchases.row(id), some(purchase)) {
     result == not is_full(state, (id, model))
   }

@@ -25,18 +25,18 @@ spec fn is_outstanding(order: Order?, purchase: Text) -> Bool {
 
 // No line has too many orders, and only this purchase's may have too few.
 spec fn is_filling(state: State, purchase: Text) -> Bool {
-  every line: Line {
+  every line: LineId {
     state.orders_on(line).size() <= state.ordered_on(line)
       and (line.0 == purchase or is_full(state, line))
   }
 }
 
-spec fn is_full(state: State, line: Line) -> Bool {
+spec fn is_full(state: State, line: LineId) -> Bool {
   state.orders_on(line).size() >= state.ordered_on(line)
 }
 
-// An order is put on a line that has room for it.
-proof fn line_grows(before: State, after: State, id: Text, grown: Line) {
+// An order is put on a line that isn't full.
+proof fn line_grows(before: State, after: State, id: Text, grown: LineId) {
   require identical(after.purchases, before.purchases) and not is_full(before, grown)
   require line_of(before.orders.row(id)) is none and line_of(after.orders.row(id)) == grown
   require every other: Text {
@@ -44,12 +44,12 @@ proof fn line_grows(before: State, after: State, id: Text, grown: Line) {
   }
 
   claim if is_filling(before, grown.0) { is_filling(after, grown.0) }
-  claim every line: Line {
+  claim every line: LineId {
     if is_full(before, line) { is_full(after, line) }
   }
 
   one_more_at_most(before.orders_on(grown), after.orders_on(grown), id)
-  prove every line: Line {
+  prove every line: LineId {
     if line != grown {
       after.orders_on(line).size() == before.orders_on(line).size()
     }

@@ -33,52 +33,59 @@ pub spec fn State.short_of(self, bin: Bin) -> Int {
 }
 
 pub spec fn State.free_spares(self, bin: Bin) -> SpecMap<Text, Spare> {
-  @spares.contents().filter((_, spare) => free_on(spare) == bin)
+  @spares.contents().filter((_, spare) => free_spare_bin(spare) == bin)
 }
 
 pub spec fn State.free_orders(self, bin: Bin) -> SpecMap<Text, Order> {
-  @orders.contents().filter((_, order) => unawaited_on(order, :placed) == bin)
+  @orders.contents().filter((_, order) => free_order_bin(order) == bin)
 }
 
 pub spec fn State.drafts_for(self, bin: Bin) -> SpecMap<Text, Order> {
-  @orders.contents().filter((_, order) => unawaited_on(order, :draft) == bin)
+  @orders.contents().filter((_, order) => reserve_draft_bin(order) == bin)
 }
 
-spec fn free_on(row: Spare?) -> Bin? {
+// Three kinds of row count toward a reserve, and each of these gives the bin of one kind. A spare
+// is free if it isn't promised, and so is a placed order if nobody awaits it. A draft that nobody
+// awaits is never free, since it's the reserve's own.
+spec fn free_spare_bin(row: Spare?) -> Bin? {
   spare = try row
   if spare.promised_to is none { (spare.building, spare.model) } else { none }
 }
 
-spec fn unawaited_on(row: Order?, status: OrderStatus) -> Bin? {
+spec fn free_order_bin(row: Order?) -> Bin? {
   order = try row
-  if order.status == status and order.awaited_by is none {
+  if order.status == :placed and order.awaited_by is none {
     (order.building, order.model)
   } else {
     none
   }
 }
 
+spec fn reserve_draft_bin(row: Order?) -> Bin? {
+  order = try row
+  if order.is_for_reserve() { (order.building, order.model) } else { none }
+}
+
 // The same rows count toward this reserve.
 pub spec fn State.has_bin_of(self, before: State, bin: Bin) -> Bool {
-  @has_unclaimed_of(before, bin) and every id: Text {
-    (unawaited_on(@orders.row(id), :draft) == bin)
-      == (unawaited_on(before.orders.row(id), :draft) == bin)
+  @has_shortfall_of(before, bin) and every id: Text {
+    (reserve_draft_bin(@orders.row(id)) == bin) == (reserve_draft_bin(before.orders.row(id)) == bin)
   }
 }
 
-pub spec fn State.has_unclaimed_of(self, before: State, bin: Bin) -> Bool {
+// The reserve is as large as before, and has the same free spares and free orders.
+pub spec fn State.has_shortfall_of(self, before: State, bin: Bin) -> Bool {
   @reserves.row(bin) == before.reserves.row(bin) and every id: Text {
-    (free_on(@spares.row(id)) == bin) == (free_on(before.spares.row(id)) == bin)
-      and (unawaited_on(@orders.row(id), :placed) == bin)
-        == (unawaited_on(before.orders.row(id), :placed) == bin)
+    (free_spare_bin(@spares.row(id)) == bin) == (free_spare_bin(before.spares.row(id)) == bin)
+      and (free_order_bin(@orders.row(id)) == bin) == (free_order_bin(before.orders.row(id)) == bin)
   }
 }
 
 pub proof fn bin_stays(before: State, after: State, bin: Bin) {
-  claim if after.has_unclaimed_of(before, bin) { after.short_of(bin) == before.short_of(bin) }
+  claim if after.has_shortfall_of(before, bin) { after.short_of(bin) == before.short_of(bin) }
   claim if after.has_bin_of(before, bin) { after.is_drafted(bin) == before.is_drafted(bin) }
 
-  if after.has_unclaimed_of(before, bin) {
+  if after.has_shortfall_of(before, bin) {
     same_size(before.free_spares(bin), after.free_spares(bin))
     same_size(before.free_orders(bin), after.free_orders(bin))
   }
@@ -100,14 +107,17 @@ pub spec fn State.has_reserves_of(self, before: State, unplanned: Text?) -> Bool
 spec fn leaves_reserves(before: State, after: State, unplanned: Text?) -> Bool {
   identical(after.reserves, before.reserves)
     and (every id: Text {
-      agree_outside(free_on(before.spares.row(id)), free_on(after.spares.row(id)), unplanned)
+      agree_outside(
+        free_spare_bin(before.spares.row(id)),
+        free_spare_bin(after.spares.row(id)),
+        unplanned,
+      )
     })
     and every id: Text {
       (was, now) = (before.orders.row(id), after.orders.row(id))
-      agree_outside(unawaited_on(was, :placed), unawaited_on(now, :placed), unplanned)
-        and agree_outside(unawaited_on(was, :draft), unawaited_on(now, :draft), unplanned)
-        and (unawaited_on(now, :draft) is none
-          or unawaited_on(now, :draft) == unawaited_on(was, :draft))
+      agree_outside(free_order_bin(was), free_order_bin(now), unplanned)
+        and agree_outside(reserve_draft_bin(was), reserve_draft_bin(now), unplanned)
+        and (reserve_draft_bin(now) is none or reserve_draft_bin(now) == reserve_draft_bin(was))
     }
 }
 
@@ -142,12 +152,12 @@ proof fn reserves_stay(before: State, after: State, unplanned: Text?) {
 // ## Purchases
 
 // A purchase's id and a model.
-pub type Line = (Text, Text)
+pub type LineId = (Text, Text)
 
 // Each has one order for every cartridge that it ordered, and no other order names a purchase.
 pub spec fn State.lines_add_up(self) -> Bool {
   opaque
-  every line: Line { @orders_on(line).size() == @ordered_on(line) }
+  every line: LineId { @orders_on(line).size() == @ordered_on(line) }
 }
 
 // An order is in its purchase's building.
@@ -159,19 +169,19 @@ pub spec fn State.purchases_are_housed(self) -> Bool {
   }
 }
 
-pub spec fn State.ordered_on(self, line: Line) -> Int {
+pub spec fn State.ordered_on(self, line: LineId) -> Int {
   if @purchases.row(line.0) is some(purchase) { purchase.ordered.get(line.1) else 0 } else { 0 }
 }
 
-pub spec fn State.orders_on(self, line: Line) -> SpecMap<Text, Order> {
+pub spec fn State.orders_on(self, line: LineId) -> SpecMap<Text, Order> {
   @orders.contents().filter((_, order) => line_of(order) == line)
 }
 
-pub spec fn State.orders_with(self, line: Line, status: OrderStatus) -> SpecMap<Text, Order> {
+pub spec fn State.orders_with(self, line: LineId, status: OrderStatus) -> SpecMap<Text, Order> {
   @orders.contents().filter((_, order) => line_of(order) == line and order.status == status)
 }
 
-pub spec fn line_of(row: Order?) -> Line? {
+pub spec fn line_of(row: Order?) -> LineId? {
   order = try row
   (try order.purchase, order.model)
 }
@@ -190,7 +200,7 @@ pub spec fn State.has_lines_of(self, before: State) -> Bool {
 }
 
 spec fn leaves_lines(before: State, after: State) -> Bool {
-  (every line: Line { after.ordered_on(line) == before.ordered_on(line) }) and every id: Text {
+  (every line: LineId { after.ordered_on(line) == before.ordered_on(line) }) and every id: Text {
     line_of(after.orders.row(id)) == line_of(before.orders.row(id))
   }
 }
@@ -199,7 +209,7 @@ proof fn lines_stay(before: State, after: State) {
   claim if leaves_lines(before, after) and before.lines_add_up() { after.lines_add_up() }
 
   if leaves_lines(before, after) {
-    prove every line: Line {
+    prove every line: LineId {
       after.orders_on(line).size() == before.orders_on(line).size()
     } by {
       same_size(before.orders_on(line), after.orders_on(line))
@@ -208,7 +218,7 @@ proof fn lines_stay(before: State, after: State) {
 }
 
 // Each of a line's orders is delivered, canceled or outstanding.
-pub proof fn statuses_add_up(state: State, line: Line) {
+pub proof fn statuses_add_up(state: State, line: LineId) {
   spec delivered = state.orders_with(line, :delivered)
   spec canceled = state.orders_with(line, :canceled)
   spec placed = state.orders_with(line, :placed)

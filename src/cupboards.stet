@@ -19,10 +19,10 @@ pub fn add_routes(edit router: http.Router<Text>) {
   router.write("DELETE /spares/:id", remove)
 }
 
-pub data SpareView { id: Text, model: Text, promised_to: SlotId? }
-pub SpareView is Json { writes_null = true }
+data SpareView { id: Text, model: Text, promised_to: SlotId? }
+SpareView is Json { writes_null = true }
 
-pub fn view(id: Str, spare: Spare) -> SpareView {
+fn view(id: Str, spare: Spare) -> SpareView {
   SpareView { id, model: spare.model, promised_to: spare.promised_to }
 }
 

@@ -55,7 +55,7 @@ fn register(caller: Staff, request: Request, new: NewPrinter) -> Response {
       fail error.conflict("A printer already has that id.", code: "id_taken")
     }
 
-    check_room(state, new.building)
+    check_printer_limit(state, new.building)
     printer = Printer {
       building: new.building,
       floor: new.floor,
@@ -69,7 +69,7 @@ fn register(caller: Staff, request: Request, new: NewPrinter) -> Response {
   })
 }
 
-fn check_room(state: State, building: Str) {
+fn check_printer_limit(state: State, building: Str) {
   if state.printers.count_by(it => it.building, building) >= max_printers_per_building {
     fail error.conflict("That building has too many printers.", code: "building_full")
   }
@@ -96,24 +96,24 @@ fn slots_from_catalog(state: State, ids: [Id]) -> List<Slot> {
   error.check_field("models", slots_for(models), "must cover black alone, or all four colorants")
 }
 
-data Placement is Json { building: Id, floor: Floor, papers: Papers }
+data Location is Json { building: Id, floor: Floor, papers: Papers }
 
-fn update(caller: Staff, request: Request, id: Id, patch: http.Patch<Placement>) -> Response {
+fn update(caller: Staff, request: Request, id: Id, patch: http.Patch<Location>) -> Response {
   database.write(request, caller, (state, tx) => {
     was = state.printer(id)
-    current = Placement { building: was.building, floor: was.floor, papers: was.papers }
-    place(edit state, edit tx, id, patch.applied_to(current))
+    current = Location { building: was.building, floor: was.floor, papers: was.papers }
+    relocate(edit state, edit tx, id, patch.applied_to(current))
     http.json_of(200, views.of_printer(state, id, state.printer(id), tx.now))
   })
 }
 
-fn place(edit state: State, edit tx: Tx, id: Str, to: Placement) {
+fn relocate(edit state: State, edit tx: Tx, id: Str, to: Location) {
   claim if succeeds { state.may_follow(old state) }
 
   // It's only refused for an unknown printer, or a new building that's unknown or full.
   claim succeeds
     == ((old state).printers.row(id) is some(stored)
-      and (stored.building == to.building or has_room(old state, to.building)))
+      and (stored.building == to.building or can_take_printer(old state, to.building)))
   claim if fails { identical(state, old state) }
 
   // The printer keeps all else that's known of it, and no other printer changes.
@@ -134,7 +134,7 @@ fn place(edit state: State, edit tx: Tx, id: Str, to: Placement) {
   if to.building == was.building { return state.printers.put(id, printer) }
 
   _ = error.check_field("building", state.buildings.get(to.building), "isn't a known building")
-  check_room(state, to.building)
+  check_printer_limit(state, to.building)
 
   // Its spares and orders stay behind for the other printers, and the new building serves it
   // afresh.
@@ -160,7 +160,7 @@ fn place(edit state: State, edit tx: Tx, id: Str, to: Placement) {
   }
 }
 
-spec fn has_room(state: State, building: Text) -> Bool {
+spec fn can_take_printer(state: State, building: Text) -> Bool {
   state.buildings.row(building) is not none
     and state.printers.rows_with(it => it.building, building).size() < 1000
 }

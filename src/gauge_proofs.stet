@@ -9,41 +9,41 @@ part of supplies
 pub fn strays_are_no_change(
   edit state: State,
   edit tx: Tx,
-  gauge: Gauge,
+  address: SlotAddress,
   start: Level,
   readings: [Reading],
   truths: [Level],
 ) {
-  spec applies = gauge.is_read_by(old state, readings)
-    and gauge.gives_only_levels(readings)
-    and gauge.cartridge_in(old state) is some(settled)
+  spec applies = address.is_read_by(old state, readings)
+    and address.gives_only_levels(readings)
+    and address.cartridge_in(old state) is some(settled)
     and settled.reported_level() == start
     and settled.believes_at_least(start)
     and truths.size == readings.size
     and every i, truth in truths {
       truth <= truth_before(i, start, truths)
         and (i == 0
-          or gauge.level_in(readings[i]) == truth
-          or gauge.level_in(readings[i - 1]) == truths[i - 1])
+          or address.level_in(readings[i]) == truth
+          or address.level_in(readings[i - 1]) == truths[i - 1])
     }
 
-  claim if applies and succeeds { gauge.records_no_change(old state, state) }
+  claim if applies and succeeds { address.records_no_change(old state, state) }
 
   for i in 0..readings.size {
     // One of any two readings is true, so the believed level never falls under the truth. A change
     // would take two in a row that are far above it.
     invariant if applies {
-      gauge.is_read_by(state, readings[i..]) and gauge.records_no_change(old state, state)
+      address.is_read_by(state, readings[i..]) and address.records_no_change(old state, state)
     }
 
     invariant if applies {
-      gauge.cartridge_in(state) is some(now)
+      address.cartridge_in(state) is some(now)
         and now.believes_at_least(truth_before(i, start, truths))
         and now.reported_level()
-          == (if i == 0 { some(start) } else { gauge.level_in(readings[i - 1]) })
+          == (if i == 0 { some(start) } else { address.level_in(readings[i - 1]) })
     }
 
-    check_in(edit state, edit tx, gauge, readings[i..])
+    check_in(edit state, edit tx, address, readings[i..])
   }
 }
 
@@ -56,44 +56,45 @@ spec fn truth_before(i: Int, start: Level, truths: [Level]) -> Level {
 pub fn idle_dips_are_no_change(
   edit state: State,
   edit tx: Tx,
-  gauge: Gauge,
+  address: SlotAddress,
   old_level: Level,
   readings: [Reading],
 ) {
-  spec applies = gauge.is_read_by(old state, readings)
-    and gauge.gives_only_levels(readings)
-    and gauge.cartridge_in(old state) is some(idle)
+  spec applies = address.is_read_by(old state, readings)
+    and address.gives_only_levels(readings)
+    and address.cartridge_in(old state) is some(idle)
     and idle.is_idle_since(old_level)
     and idle.reported_level() == old_level
     and every i, reading in readings {
-      gauge.level_in(reading) is some(level)
+      address.level_in(reading) is some(level)
         and level <= old_level
         and (i >= readings.size - 2 or is_at_or_far_below(level, old_level))
     }
 
-  claim if applies and succeeds and gauge.pages_in(state) == gauge.pages_in(old state) {
-    gauge.records_no_change(old state, state)
+  claim if applies and succeeds and address.pages_in(state) == address.pages_in(old state) {
+    address.records_no_change(old state, state)
   }
 
   for i in 0..readings.size {
-    invariant gauge.pages_in(state) >= gauge.pages_in(old state)
-    invariant if applies and gauge.pages_in(state) == gauge.pages_in(old state) {
-      gauge.is_read_by(state, readings[i..]) and gauge.records_no_change(old state, state)
+    invariant address.pages_in(state) >= address.pages_in(old state)
+    invariant if applies and address.pages_in(state) == address.pages_in(old state) {
+      address.is_read_by(state, readings[i..]) and address.records_no_change(old state, state)
     }
 
     invariant if applies
-        and gauge.pages_in(state) == gauge.pages_in(old state)
+        and address.pages_in(state) == address.pages_in(old state)
         and i < readings.size {
-      gauge.cartridge_in(state) is some(now)
+      address.cartridge_in(state) is some(now)
         and ((now.is_idle_since(old_level)
             and (i == readings.size - 1 or is_at_or_far_below(now.reported_level(), old_level)))
           or (i == readings.size - 1 and now.believes_at_least(max(old_level - 9, 0))))
     }
 
     spec before = state
-    check_in(edit state, edit tx, gauge, readings[i..])
-    proof if gauge.cartridge_in(before) is some(was) and gauge.cartridge_in(state) is some(now) {
-      stays_idle(was, now, old_level, readings[i].report_on(gauge.colorant))
+    check_in(edit state, edit tx, address, readings[i..])
+    proof if address.cartridge_in(before) is some(was)
+        and address.cartridge_in(state) is some(now) {
+      stays_idle(was, now, old_level, readings[i].report_on(address.colorant))
     }
   }
 }
@@ -103,84 +104,88 @@ pub fn idle_dips_are_no_change(
 pub fn wrong_serials_are_no_change(
   edit state: State,
   edit tx: Tx,
-  gauge: Gauge,
+  address: SlotAddress,
   serial: Text,
   readings: [Reading],
 ) {
-  spec applies = gauge.is_read_by(old state, readings)
-    and gauge.cartridge_in(old state) is some(known)
+  spec applies = address.is_read_by(old state, readings)
+    and address.cartridge_in(old state) is some(known)
     and known.serial == serial
     and known.reported_serial() == serial
     and every i, reading in readings {
-      gauge.serial_in(reading) is some(seen)
-        and (seen == serial or i == 0 or gauge.serial_in(readings[i - 1]) != seen)
+      address.serial_in(reading) is some(seen)
+        and (seen == serial or i == 0 or address.serial_in(readings[i - 1]) != seen)
     }
 
-  claim if applies and succeeds { gauge.records_no_change(old state, state) }
+  claim if applies and succeeds { address.records_no_change(old state, state) }
 
   for i in 0..readings.size {
     invariant if applies {
-      gauge.is_read_by(state, readings[i..]) and gauge.records_no_change(old state, state)
+      address.is_read_by(state, readings[i..]) and address.records_no_change(old state, state)
     }
 
     invariant if applies {
-      gauge.cartridge_in(state) is some(now)
+      address.cartridge_in(state) is some(now)
         and now.serial == serial
         and now.reported_serial()
-          == (if i == 0 { some(serial) } else { gauge.serial_in(readings[i - 1]) })
+          == (if i == 0 { some(serial) } else { address.serial_in(readings[i - 1]) })
     }
 
-    check_in(edit state, edit tx, gauge, readings[i..])
+    check_in(edit state, edit tx, address, readings[i..])
   }
 }
 
 // Makes the first of these check-ins.
-fn check_in(edit state: State, edit tx: Tx, gauge: Gauge, readings: [Reading]) {
+fn check_in(edit state: State, edit tx: Tx, address: SlotAddress, readings: [Reading]) {
   require readings.size > 0
 
-  spec report = readings[0].report_on(gauge.colorant)
+  spec report = readings[0].report_on(address.colorant)
   claim if succeeds
-      and gauge.is_read_by(old state, readings)
-      and gauge.cartridge_in(old state) is some(was)
+      and address.is_read_by(old state, readings)
+      and address.cartridge_in(old state) is some(was)
       and not was.shows_change(report) {
-    gauge.is_read_by(state, readings[1..])
-      and gauge.records_no_change(old state, state)
-      and gauge.cartridge_in(state) is some(now)
-      and gauge.pages_in(state) >= gauge.pages_in(old state)
-      and (now.follows(was, gauge.pages_in(state) - gauge.pages_in(old state), report)
+    address.is_read_by(state, readings[1..])
+      and address.records_no_change(old state, state)
+      and address.cartridge_in(state) is some(now)
+      and address.pages_in(state) >= address.pages_in(old state)
+      and (now.follows(was, address.pages_in(state) - address.pages_in(old state), report)
         or now.follows(was, 0, report))
   }
 
-  claim if succeeds { gauge.pages_in(state) >= gauge.pages_in(old state) }
+  claim if succeeds { address.pages_in(state) >= address.pages_in(old state) }
 
-  _ = record_reading(edit state, edit tx, gauge.printer, readings[0])
+  _ = record_reading(edit state, edit tx, address.printer, readings[0])
 }
 
-// One of a printer's slots, and its place among them.
-pub data Gauge { printer: Text, colorant: Colorant, position: Size }
+// Where to find one slot: its printer, its colorant and its position among that printer's slots.
+pub data SlotAddress { printer: Text, colorant: Colorant, position: Size }
 
-spec fn Gauge.slot_in(self, state: State) -> Slot? {
+spec fn SlotAddress.slot_in(self, state: State) -> Slot? {
   (try state.printers.row(@printer)).slots.get(@position)
 }
 
-spec fn Gauge.cartridge_in(self, state: State) -> Cartridge? { @slot_in(state)?.cartridge }
+spec fn SlotAddress.cartridge_in(self, state: State) -> Cartridge? { @slot_in(state)?.cartridge }
 
-spec fn Gauge.pages_in(self, state: State) -> Size {
+spec fn SlotAddress.pages_in(self, state: State) -> Size {
   state.printers.row(@printer)?.pages_with(@colorant) else 0
 }
 
-spec fn Gauge.level_in(self, reading: Reading) -> Level? { reading.report_on(@colorant).level }
+spec fn SlotAddress.level_in(self, reading: Reading) -> Level? {
+  reading.report_on(@colorant).level
+}
 
-spec fn Gauge.serial_in(self, reading: Reading) -> Text? { reading.report_on(@colorant).serial }
+spec fn SlotAddress.serial_in(self, reading: Reading) -> Text? {
+  reading.report_on(@colorant).serial
+}
 
-spec fn Gauge.gives_only_levels(self, readings: [Reading]) -> Bool {
+spec fn SlotAddress.gives_only_levels(self, readings: [Reading]) -> Bool {
   every reading in readings {
     @level_in(reading) is not none and @serial_in(reading) is none
   }
 }
 
 // The readings are new and in order.
-spec fn Gauge.is_read_by(self, state: State, readings: [Reading]) -> Bool {
+spec fn SlotAddress.is_read_by(self, state: State, readings: [Reading]) -> Bool {
   state.printers.row(@printer) is some(printer)
     and has_one_of_each(printer.slots)
     and @slot_in(state) is some(slot)
@@ -193,6 +198,6 @@ spec fn Gauge.is_read_by(self, state: State, readings: [Reading]) -> Bool {
 }
 
 // The history has gained no change of this cartridge, and so no spare has left the cupboard for it.
-spec fn Gauge.records_no_change(self, before: State, after: State) -> Bool {
+spec fn SlotAddress.records_no_change(self, before: State, after: State) -> Bool {
   accounts_for_spares(before, after) and not records_change(before, after, @colorant)
 }

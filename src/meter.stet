@@ -19,12 +19,12 @@ const max_gap = 24h
 // This keeps a counter that only ever falls from growing its row without end.
 const max_left_at = 16
 
-data Reading { at: Moment, counter: Counter }
+data CounterAt { at: Moment, counter: Counter }
 data Sample { at: Moment, total: Size, ends_silence: Bool = false }
 
 pub type Meter {
   pub readonly total: Size = 0,  // pages printed since the first reading
-  last: Reading? = none,
+  last: CounterAt? = none,
   left_at: List<Counter> = [],  // what it has fallen or leapt from, since it last counted pages
   left_since: Moment = Moment.epoch(),  // when the first of those was read
   samples: List<Sample> = [],  // one a day and one at each end of a silence, oldest first
@@ -41,7 +41,7 @@ pub Meter is store.Row {
 
 data MeterV1 {
   total: Size = 0,
-  last: Reading? = none,
+  last: CounterAt? = none,
   before_reset: Counter? = none,
   samples: List<Sample> = [],
 }
@@ -94,7 +94,7 @@ pub fn Meter.read(edit self, counter: Counter, at: Moment) -> Usage {
   }
 
   @total += printed
-  @last = Reading { at, counter }
+  @last = CounterAt { at, counter }
   add_sample(edit @samples, Sample { at, total: @total, ends_silence })
   Usage { pages: printed, since }
 }

@@ -7,11 +7,11 @@ import ./office {
 }
 
 type Few = Int where 0 <= it <= 2
-type Gauge = empty | low | half | full
+type Level = empty | low | half | full
 type Move = place | deliver | cancel
 
 type Step =
-  | report(Few, Gauge)
+  | report(Few, Level)
   | busy_day(Few)
   | stock(Few)
   | lose_spare(Few)
@@ -65,7 +65,7 @@ fn check_building(reserves: [Int; 3] = [0; 3], building: Str = "north") {
     expect promised.all(spare => models.has(spare.model))
       and awaited.all(order => models.has(order.model))
 
-    // Nothing is bought for it while a cartridge that would do is unclaimed.
+    // Nothing is bought for it while a cartridge that would do is free.
     if awaited.first() is some(order) {
       expect not spares.any(spare => spare.promised_to is none and models.has(spare.model))
       expect order.status == "placed"
@@ -78,7 +78,7 @@ fn add_numbered(i: Int) -> TestClient { add_agent("p{i}", Kind { models: models_
 
 fn take_step(edit agents: List<TestClient>, edit pages: [Int; 3], step: Step) {
   match step {
-    :report(i, gauge) => _ = settle_at(agents[i], [0, 10, 50, 100][Int(gauge)], pages[i])
+    :report(i, level) => _ = settle_at(agents[i], [0, 10, 50, 100][Int(level)], pages[i])
     :busy_day(i) => {
       move_clock(day)
       pages[i] += 300

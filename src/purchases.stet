@@ -96,8 +96,13 @@ fn show(_: Staff, request: Request, id: Str) -> PurchaseView {
   database.read(request, state => view(state, id, state.purchase(id), now))
 }
 
-data Line is Json { model: Id, count: Count }
-data NewPurchase is Json { reference: Reference, lines: List<Line>, expected_at: Moment? = none }
+data SentLine is Json { model: Id, count: Count }
+
+data NewPurchase is Json {
+  reference: Reference,
+  lines: List<SentLine>,
+  expected_at: Moment? = none,
+}
 
 fn record(caller: Staff, request: Request, id: Id, new: NewPurchase) -> Response {
   database.write(request, caller, (state, tx) => {
@@ -114,7 +119,7 @@ fn record(caller: Staff, request: Request, id: Id, new: NewPurchase) -> Response
   })
 }
 
-data NewDelivery is Json { note: Reference, lines: List<Line> }
+data NewDelivery is Json { note: Reference, lines: List<SentLine> }
 
 fn deliver(caller: Staff, request: Request, id: Str, new: NewDelivery) -> Response {
   database.write(request, caller, (state, tx) => {
@@ -141,7 +146,7 @@ fn reschedule(caller: Staff, request: Request, id: Str, new: NewTime) -> Respons
 }
 
 // Returns the count of each model.
-fn checked_counts(state: State, lines: [Line]) -> Map<Text, Count> {
+fn checked_counts(state: State, lines: [SentLine]) -> Map<Text, Count> {
   var counts = Map<Text, Count>()
   for line in lines {
     _ = error.check_field(

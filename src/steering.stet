@@ -5,8 +5,8 @@ import ./order { Order }
 import ./printer { Printer, Slot, SlotId }
 import ./state { State }
 
-// A printer whose agent has been silent for longer may have been switched off.
-const max_silence = 30m
+// A printer whose last reading is older than this may have been switched off.
+const max_status_age = 30m
 
 pub type Mode = normal | economy | redirect
 
@@ -174,7 +174,7 @@ fn best_neighbor(state: State, id: Str, printer: Printer, now: Moment) -> Text? 
 fn is_working(printer: Printer, now: Moment) -> Bool {
   if printer.has_said_down { return false }
   heard = printer.last_heard else return false
-  heard.status == :ready and now - heard.at <= max_silence and printer.slots.all(slot => {
+  heard.status == :ready and now - heard.at <= max_status_age and printer.slots.all(slot => {
     slot.cartridge.reported_level() != 0 and slot.cartridge.pages_left() != 0
   })
 }

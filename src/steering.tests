@@ -102,9 +102,9 @@ test "a redirect ends as soon as the neighbor stops working" {
     _ = check_in(neighbor, 90)
     expect told(agent) == "redirect out_of_toner p2"
 
-    match each("jammed", "silent", "reads empty", "used up", "retired") {
+    match each("jammed", "status too old", "reads empty", "used up", "retired") {
       "jammed" => _ = check_in(neighbor, 90, status: "down")
-      "silent" => move_clock(31m)
+      "status too old" => move_clock(31m)
       "reads empty" => _ = check_in(neighbor, 0)
       "used up" => {
         move_clock(10m)
