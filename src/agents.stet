@@ -8,7 +8,8 @@ import server/verbs { Verbs }
 import ./access { Agent }
 import ./cartridge { Level, Report }
 import ./meter { Counter }
-import ./printer { Colorant, Printer, Reading, Status }
+import ./model { Colorant }
+import ./printer { Printer, Reading, Status }
 import ./state { State, database }
 import ./steering { Instruction }
 import ./supplies

@@ -8,7 +8,7 @@ import ./access { Staff }
 import ./ids { Id }
 import ./paging
 import ./planning
-import ./printer { SlotId }
+import ./slot { SlotId }
 import ./state { Spare, State, database }
 
 const max_spares_per_building = 10_000

@@ -8,9 +8,11 @@ import server/saved_state { Tx }
 import server/verbs { Verbs }
 import ./access { Staff }
 import ./ids { Id }
+import ./model { Colorant }
 import ./paging
 import ./planning
-import ./printer { Colorant, Floor, Paper, Printer, Slot, SlotId, has_one_of_each, slots_for }
+import ./printer { Floor, Paper, Printer }
+import ./slot { Slot, SlotId, has_one_of_each, slots_for }
 import ./state { State, database, max_printers_per_building }
 import ./views
 

@@ -6,8 +6,8 @@ import server/verbs { Verbs }
 import ./access { Staff }
 import ./cartridge { RatedPages }
 import ./ids { Id }
+import ./model { Colorant, Model }
 import ./paging
-import ./printer { Colorant, Model }
 import ./state { database }
 
 pub fn add_routes(edit router: http.Router<Text>) {

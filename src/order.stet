@@ -1,7 +1,7 @@
 // An order for one cartridge. The service drafts it or a purchase adds it, and staff take it from
 // there.
 import json { Json }
-import ./printer { SlotId }
+import ./slot { SlotId }
 
 // Staff cancel an order that they've placed. The service withdraws a draft that's no longer needed.
 pub type OrderStatus = draft | placed | delivered | canceled | withdrawn

@@ -9,7 +9,7 @@ import ./ids { Id }
 import ./order { Order, OrderStatus, can_move }
 import ./paging { PageSize }
 import ./planning
-import ./printer { SlotId }
+import ./slot { SlotId }
 import ./state { Spare, State, database }
 
 pub fn add_routes(edit router: http.Router<Text>) {

@@ -4,8 +4,10 @@
 part planning_terms
 
 import server/saved_state { Tx }
+import ./model { Colorant }
 import ./order { Order }
-import ./printer { Colorant, Printer, SlotId, has_one_of_each }
+import ./printer { Printer }
+import ./slot { SlotId, has_one_of_each }
 import ./state { Reserve, Bin, State, one_more_at_most, bin_stays }
 
 // A cartridge that's running low, and the models that could replace it.

@@ -1,3 +1,6 @@
+import ./model { Model }
+import ./slot { slots_for }
+
 test "a cartridge is low at 10%, or three days more than a delivery takes" {
   expect needs_spare(10, none, 5, false) and not needs_spare(11, none, 5, false)
   expect needs_spare(90, 8, 5, false) and not needs_spare(90, 9, 5, false)

@@ -5,8 +5,8 @@ import server/verbs { Verbs }
 import ./access { Staff }
 import ./cartridge { Evidence }
 import ./ids { Id }
+import ./model { Colorant }
 import ./paging { PageSize }
-import ./printer { Colorant }
 import ./state { Replacement, database }
 import ./supplies
 

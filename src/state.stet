@@ -4,9 +4,11 @@ part soundness, counts
 import error
 import server/saved_state { Tx }
 import server/store
+import ./model { Model }
 import ./order { Order, OrderStatus, can_move }
-import ./printer { Model, Printer, Removed, SlotId, has_one_of_each }
+import ./printer { Printer }
 import ./purchase { Delivery, Purchase }
+import ./slot { Removed, SlotId, has_one_of_each }
 
 pub type LeadDays = Int where 0 <= it <= 365
 

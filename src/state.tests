@@ -1,8 +1,9 @@
 // These tests break each rule in `State.rules` on purpose. The routes never do, so nothing else
 // would notice if a rule were weakened or removed.
 import ./meter { Counter }
-import ./printer { Heard, Status, slots_for }
+import ./printer { Heard, Status }
 import ./purchase { Count }
+import ./slot { slots_for }
 
 fn black_of(printer: Str) -> SlotId { SlotId { printer, colorant: :black } }
 

@@ -2,7 +2,8 @@
 // for and never stored, so an answer can't name a neighbor that's already known to have failed.
 import json { Json }
 import ./order { Order }
-import ./printer { Printer, Slot, SlotId }
+import ./printer { Printer }
+import ./slot { Slot, SlotId }
 import ./state { State }
 
 // A printer whose last reading is older than this may have been switched off.

@@ -4,8 +4,10 @@ part gauge_proofs
 import error
 import server/saved_state { Tx }
 import ./cartridge { Cartridge, Level, is_at_or_far_below, stays_idle }
+import ./model { Colorant }
 import ./planning
-import ./printer { Colorant, Heard, Printer, Reading, Slot, SlotId, has_one_of_each }
+import ./printer { Heard, Printer, Reading }
+import ./slot { Slot, SlotId, has_one_of_each }
 import ./state { Replacement, State }
 
 // This keeps a faulty agent from filling the history without end.
@@ -54,7 +56,7 @@ pub fn record_reading(edit state: State, edit tx: Tx, id: Str, reading: Reading)
   // It gains each of them.
   claim if succeeds and result and (old state).printers.row(id) is some(was) {
     every slot in was.slots {
-      if slot.is_changed_by(reading) { records_change(old state, state, slot.colorant) }
+      if reading.shows_change_in(slot) { records_change(old state, state, slot.colorant) }
     }
   }
 

@@ -1,6 +1,8 @@
 // What staff are shown of a printer. It's apart from the stored row, which has the token's hash.
 import json { Json }
-import ./printer { Colorant, Paper, Printer, Slot, SlotId, Status }
+import ./model { Colorant }
+import ./printer { Paper, Printer, Status }
+import ./slot { Slot, SlotId }
 import ./state { State }
 import ./steering { Instruction }
 
