@@ -191,7 +191,7 @@ spec fn SlotAddress.is_read_by(self, state: State, readings: [Reading]) -> Bool 
     and @slot_in(state) is some(slot)
     and slot.colorant == @colorant
     and every j, reading in readings {
-      slot.was_fitted_before(reading.at)
+      slot.is_read_at(reading.at)
         and (if printer.last_heard is some(heard) { heard.at < reading.at })
         and every i in 0..j { readings[i].at < reading.at }
     }

@@ -52,6 +52,16 @@ test "a dip that's taken back leaves the need for a spare as it would have been"
   }
 }
 
+test "a slot that doesn't know whether it was low before its fall stays low afterward" {
+  var printer = black_printer()
+  for level in [15, 15, 0, 0] { printer.hear(level) }
+  is_known = each(true, false)
+  if not is_known { printer.slots[0].was_low_before_fall = none }
+
+  for _ in 0..2 { printer.hear(15) }
+  expect printer.slots[0].is_low == not is_known
+}
+
 // ## Serial numbers
 
 // What one reading gives of a cartridge whose gauge is sound.

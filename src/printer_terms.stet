@@ -43,7 +43,7 @@ pub spec fn Printer.pages_with(self, colorant: Colorant) -> Size {
 }
 
 pub spec fn Reading.shows_change_in(self, slot: Slot) -> Bool {
-  slot.was_fitted_before(@at) and slot.cartridge.shows_change(@report_on(slot.colorant))
+  slot.is_read_at(@at) and slot.cartridge.shows_change(@report_on(slot.colorant))
 }
 
 pub spec fn Printer.shows_change(self, colorant: Colorant, reading: Reading) -> Bool {
@@ -71,14 +71,14 @@ pub spec fn Printer.has_followed(self, before: Printer, reading: Reading) -> Boo
         0
       }
 
-      if was.was_fitted_before(reading.at) and not reading.shows_change_in(was) {
-        @slots[i].fitted_at == was.fitted_at
+      if was.is_read_at(reading.at) and not reading.shows_change_in(was) {
+        @slots[i].last_change == was.last_change
           and @slots[i].cartridge.follows(was.cartridge, printed, reading.report_on(was.colorant))
       }
     }
 }
 
-// Each cartridge that was changed is noted as recorded now, and the others' notes are as they were.
+// Each cartridge that was changed is noted as recorded now. The others keep their last change.
 pub spec fn Printer.has_noted_changes(
   self,
   before: Printer,
@@ -87,9 +87,9 @@ pub spec fn Printer.has_noted_changes(
 ) -> Bool {
   @slots.size == before.slots.size and every i, was in before.slots {
     if reading.shows_change_in(was) {
-      @slots[i].recorded_at == now
+      @slots[i].last_change?.recorded_at == now
     } else {
-      @slots[i].has_notes_of(was)
+      @slots[i].last_change == was.last_change
     }
   }
 }
@@ -98,9 +98,9 @@ pub spec fn Printer.has_noted_changes(
 // counted from a reading that isn't dated after the change.
 pub spec fn Printer.has_kept_out_old_pages(self, before: Printer, reading: Reading) -> Bool {
   @slots.size == before.slots.size and every i, was in before.slots {
-    if was.known_by == :staff
-        and was.fitted_at is some(fitted_at)
-        and min(reading.at, before.counts_from(was.colorant, reading)) <= fitted_at
+    if was.last_change is some(change)
+        and change.source == :staff
+        and min(reading.at, before.counts_from(was.colorant, reading)) <= change.cutoff
         and not reading.shows_change_in(was) {
       @slots[i].cartridge.pages == was.cartridge.pages
     }
@@ -115,6 +115,7 @@ pub spec fn Printer.has_readings_of(self, other: Printer) -> Bool {
     and @color_pages.total == other.color_pages.total
     and @slots.size == other.slots.size
     and every i, slot in @slots {
-      slot.has_notes_of(other.slots[i]) and slot.cartridge.has_readings_of(other.slots[i].cartridge)
+      slot.last_change == other.slots[i].last_change
+        and slot.cartridge.has_readings_of(other.slots[i].cartridge)
     }
 }

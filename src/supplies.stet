@@ -152,8 +152,8 @@ pub fn record_by_hand(
 
   // It's never a second change in 24 hours, while the first one's cartridge is still 80% full.
   claim if succeeds and (old state).printers.row(id)?.slot(colorant) is some(was) {
-    if was.recorded_at is some(at) and was.cartridge.percent_left() is some(percent) {
-      tx.now - at >= 24h or percent < 80
+    if was.last_change is some(change) and was.cartridge.percent_left() is some(percent) {
+      tx.now - change.recorded_at >= 24h or percent < 80
     }
   }
 
@@ -193,11 +193,11 @@ pub fn record_by_hand(
 
 spec fn is_just_fitted(slot: Slot, last_heard: Heard?, now: Moment) -> Bool {
   slot.cartridge.pages == 0
-    and slot.known_by == :staff
-    and slot.recorded_at == now
-    and slot.fitted_at is some(fitted_at)
-    and fitted_at >= now
-    and fitted_at >= (last_heard?.at else now)
+    and slot.last_change is some(change)
+    and change.source == :staff
+    and change.recorded_at == now
+    and change.cutoff >= now
+    and change.cutoff >= (last_heard?.at else now)
 }
 
 // A new cartridge is taken to be the spare that was promised, or else a free one that fits, or else
