@@ -1,5 +1,5 @@
 // What happens to the stored data when something is learned about a printer's cartridges.
-part gauge_proofs
+part supplies_terms, gauge_proofs
 
 import error
 import server/saved_state { Tx }
@@ -17,17 +17,15 @@ const max_replacements_per_day = 24
 pub fn record_reading(edit state: State, edit tx: Tx, id: Str, reading: Reading) -> Bool {
   claim if succeeds { state.may_follow(old state) }
 
-  // A reading that's repeated or overtaken changes nothing, so it can't confirm itself.
+  // A reading that's repeated, overtaken or refused changes nothing, so it can't confirm itself.
   claim if succeeds and (old state).printers.row(id) is some(was) {
     result == (if was.last_heard is some(heard) { reading.at > heard.at })
   }
 
-  claim if succeeds and not result { identical(state, old state) }
+  claim if fails or not result { identical(state, old state) }
 
-  // Nor does one that's refused.
-  claim if fails { identical(state, old state) }
-
-  // Any other is saved, for each of the printer's cartridges.
+  // Any other is saved. Each cartridge follows it or is noted as changed, and one that staff have
+  // fitted gets no pages from before that.
   claim if succeeds and result {
     (old state).printers.row(id) is some(was)
       and state.printers.row(id) is some(now)
@@ -35,16 +33,11 @@ pub fn record_reading(edit state: State, edit tx: Tx, id: Str, reading: Reading)
       and now.has_said_down == (was.has_said_down and reading.status == :down)
       and now.is_built_like(was)
       and now.has_followed(was, reading)
-  }
-
-  claim if succeeds and result {
-    (old state).printers.row(id) is some(was)
-      and state.printers.row(id) is some(now)
       and now.has_noted_changes(was, reading, tx.now)
       and now.has_kept_out_old_pages(was, reading)
   }
 
-  // The history only gains changes that the reading shows.
+  // The history gains each change that the reading shows, and no other.
   claim if succeeds and (old state).printers.row(id) is some(was) {
     every key: Text {
       if added_to_history(old state, state, key) is some(change) {
@@ -53,17 +46,14 @@ pub fn record_reading(edit state: State, edit tx: Tx, id: Str, reading: Reading)
     }
   }
 
-  // It gains each of them.
   claim if succeeds and result and (old state).printers.row(id) is some(was) {
     every slot in was.slots {
       if reading.shows_change_in(slot) { records_change(old state, state, slot.colorant) }
     }
   }
 
-  // A spare only leaves the cupboard with one of those.
+  // A spare only leaves the cupboard with one of those, and each of them takes one if any fits.
   claim if succeeds { accounts_for_spares(old state, state) }
-
-  // Each of them takes one, if any fits.
   claim if succeeds and (old state).is_sound() { took_spares_for_changes(old state, state) }
 
   var printer = state.printer(id)
@@ -102,29 +92,6 @@ pub fn record_reading(edit state: State, edit tx: Tx, id: Str, reading: Reading)
   }
 
   true
-}
-
-spec fn added_to_history(before: State, after: State, key: Text) -> Replacement? {
-  if before.replacements.row(key) is none { after.replacements.row(key) } else { none }
-}
-
-spec fn records_change(before: State, after: State, colorant: Colorant) -> Bool {
-  any key: Text {
-    added_to_history(before, after, key)?.removed.colorant == colorant
-  }
-}
-
-// The history has lost nothing, and each spare that's gone is named by a change that it has gained.
-spec fn accounts_for_spares(before: State, after: State) -> Bool {
-  (every key: Text {
-    before.replacements.row(key) is none
-      or after.replacements.row(key) == before.replacements.row(key)
-  })
-    and every id: Text {
-      if before.spares.row(id) is not none and after.spares.row(id) is none {
-        any key: Text { added_to_history(before, after, key)?.spare == id }
-      }
-    }
 }
 
 // For a change that the readings can't show, as on a printer whose gauge never moves.
@@ -191,15 +158,6 @@ pub fn record_by_hand(
   replacement
 }
 
-spec fn is_just_fitted(slot: Slot, last_heard: Heard?, now: Moment) -> Bool {
-  slot.cartridge.pages == 0
-    and slot.last_change is some(change)
-    and change.source == :staff
-    and change.recorded_at == now
-    and change.cutoff >= now
-    and change.cutoff >= (last_heard?.at else now)
-}
-
 // A new cartridge is taken to be the spare that was promised, or else a free one that fits, or else
 // another printer's. It's better to lose count of a spare than to promise one that's gone.
 fn use_spare(edit state: State, id: Str, edit printer: Printer, colorant: Colorant) -> Text? {
@@ -233,43 +191,12 @@ fn use_spare(edit state: State, id: Str, edit printer: Printer, colorant: Colora
   spare_id
 }
 
-// The spare that's named fitted this slot, and is gone. If none is named, none that fits is there.
-spec fn took_one_if_any(before: State, after: State, slot: SlotId, taken: Text?) -> Bool {
-  if taken is some(id) {
-    before.can_fit(slot, before.spares.row(id)) and after.spares.row(id) is none
-  } else {
-    every id: Text { not before.can_fit(slot, after.spares.row(id)) }
-  }
-}
-
-spec fn took_spares_for_changes(before: State, after: State) -> Bool {
-  every key: Text {
-    if added_to_history(before, after, key) is some(change) {
-      slot = SlotId { printer: change.printer, colorant: change.removed.colorant }
-      took_one_if_any(before, after, slot, change.spare)
-    }
-  }
-}
-
-// Nothing has changed, except that the history may be longer and some spares may be gone.
-spec fn only_took_spares(before: State, after: State) -> Bool {
-  identical(after, State { ..before, spares: after.spares, replacements: after.replacements })
-    and every id: Text {
-      after.spares.row(id) is none or after.spares.row(id) == before.spares.row(id)
-    }
-}
-
 // Fails unless the printer may have `count` more changes at that time.
 fn check_change_limit(state: State, id: Str, at: Moment, count: Size) {
   recent = state.replacements.all_by(it => it.printer).under(id).after((id, at - 24h))
   if recent.count() + count > max_replacements_per_day {
     fail error.new(429, "That printer has had too many changes today.", code: "too_many_changes")
   }
-}
-
-spec fn is_as_low_as(printer: Printer, stored: Printer?) -> Bool {
-  stored is some(was)
-    and every colorant: Colorant { printer.is_low_on(colorant) == was.is_low_on(colorant) }
 }
 
 // The ratings are read afresh, so that a correction to the catalog reaches the cartridges in use.
