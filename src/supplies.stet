@@ -7,7 +7,7 @@ import ./cartridge { Cartridge, Level, is_at_or_far_below, stays_idle }
 import ./model { Colorant }
 import ./planning
 import ./printer { Heard, Printer, Reading }
-import ./slot { Slot, SlotId, has_one_of_each }
+import ./slot { Removed, Slot, SlotId, has_one_of_each }
 import ./state { Replacement, State }
 
 // This keeps a faulty agent from filling the history without end.
@@ -59,38 +59,8 @@ pub fn record_reading(edit state: State, edit tx: Tx, id: Str, reading: Reading)
   var printer = state.printer(id)
   if not printer.is_news(reading) { return false }
 
-  spec stored = printer
-  was_low = printer.low_colorants()
   removed = printer.take_reading(reading, tx.now)
-  if not removed.is_empty() { check_change_limit(state, id, reading.at, removed.size) }
-  spec informed = printer
-  for done, each in removed {
-    invariant every earlier in removed[..done] {
-      records_change(old state, state, earlier.colorant)
-    }
-
-    invariant only_took_spares(old state, state)
-    invariant accounts_for_spares(old state, state)
-    invariant if (old state).is_sound() { took_spares_for_changes(old state, state) }
-    invariant if (old state).is_sound() { state.is_sound_outside(printer.building) }
-    invariant printer.is_built_like(stored) and printer.has_readings_of(informed)
-
-    spare = use_spare(edit state, id, edit printer, each.colorant)
-    state.replacements.insert(tx.new_id(), Replacement {
-      building: printer.building,
-      printer: id,
-      removed: each,
-      spare,
-    })
-  }
-
-  save_printer(edit state, id, edit printer)
-
-  // Most readings leave the building's needs as they were.
-  if not removed.is_empty() or printer.low_colorants() != was_low {
-    planning.plan(edit state, edit tx, printer.building)
-  }
-
+  _ = save_with_changes(edit state, edit tx, id, printer, removed, is_from_cupboard: true)
   true
 }
 
@@ -140,22 +110,101 @@ pub fn record_by_hand(
     fail error.conflict("That change has already been recorded.", code: "already_replaced")
   }
 
-  check_change_limit(state, id, tx.now, 1)
   removed = slot.replace_by_hand(read_at, tx.now)
-  spare = if is_from_cupboard { use_spare(edit state, id, edit printer, colorant) } else { none }
-  replacement = Replacement { building: printer.building, printer: id, removed, spare }
-  state.replacements.insert(tx.new_id(), replacement)
-  prove only_took_spares(old state, state)
+  save_with_changes(edit state, edit tx, id, printer, [removed], is_from_cupboard)[0]
+}
 
-  save_printer(edit state, id, edit printer)
-  prove if (old state).is_sound() { state.is_sound_outside(printer.building) }
-  prove every spare_id: Text {
-    state.spares.row(spare_id) is none
-      or state.holder_of(spare_id) == (old state).holder_of(spare_id)
+// ## The steps that they share
+
+// Saves what has been learned of a printer, and records a change for each cartridge that was taken
+// out of it. Those all have one date. Returns what the history has gained.
+fn save_with_changes(
+  edit state: State,
+  edit tx: Tx,
+  id: Str,
+  take printer: Printer,
+  removed: [Removed],
+  is_from_cupboard: Bool,
+) -> List<Replacement> {
+  proved require state.printers.row(id) is some(stored) and printer.is_built_like(stored)
+
+  spec given = old printer
+  spec takes_spares = is_from_cupboard and (old state).is_sound()
+  claim if succeeds { state.may_follow(old state) }
+  claim if fails { identical(state, old state) }
+
+  // The printer keeps all that its readings and changes have told of it.
+  claim if succeeds {
+    state.printers.row(id) is some(saved)
+      and saved.is_built_like(given)
+      and saved.has_readings_of(given)
   }
 
-  planning.plan(edit state, edit tx, printer.building)
-  replacement
+  // The history gains one change for each cartridge, and no other.
+  claim if succeeds {
+    are_changes_of(result, id, removed) and history_gained(old state, state, result)
+  }
+
+  // Each takes a spare if it's from the cupboard and any fits, and no other spare leaves.
+  claim if succeeds {
+    accounts_for_spares(old state, state) and keeps_other_spares(old state, state, result)
+  }
+
+  claim if succeeds and takes_spares { took_spares_for_changes(old state, state) }
+  claim if succeeds and not is_from_cupboard {
+    every change in result { change.spare is none }
+  }
+
+  if removed.first() is some(first) { check_change_limit(state, id, first.at, removed.size) }
+
+  building = copy printer.building
+  var changes = List<Replacement>()
+  for done, each in removed {
+    invariant printer.is_built_like(given) and printer.has_readings_of(given)
+    invariant are_changes_of(changes, id, removed[..done])
+      and history_gained(old state, state, changes)
+    invariant if done == 0 {
+      identical(state, old state)
+    } else {
+      only_took_spares(old state, state)
+    }
+
+    invariant accounts_for_spares(old state, state)
+      and keeps_other_spares(old state, state, changes)
+    invariant if takes_spares { took_spares_for_changes(old state, state) }
+    invariant if not is_from_cupboard {
+      every change in changes { change.spare is none }
+    }
+
+    invariant if (old state).is_sound() { state.is_sound_outside(building) }
+
+    spare = if is_from_cupboard {
+      use_spare(edit state, id, edit printer, each.colorant)
+    } else {
+      none
+    }
+
+    change = Replacement { building, printer: id, removed: each, spare }
+    state.replacements.insert(tx.new_id(), change)
+    changes.push(change)
+  }
+
+  reassess(state, edit printer)
+
+  // Most readings leave the building's needs as they were.
+  needs_plan = not removed.is_empty()
+    or state.printers.read(id, stored => stored.low_colorants()) != printer.low_colorants()
+  save_printer(edit state, id, printer)
+  if needs_plan { planning.plan(edit state, edit tx, building) }
+  changes
+}
+
+// Fails unless the printer may have `count` more changes at that time.
+fn check_change_limit(state: State, id: Str, at: Moment, count: Size) {
+  recent = state.replacements.all_by(it => it.printer).under(id).after((id, at - 24h))
+  if recent.count() + count > max_replacements_per_day {
+    fail error.new(429, "That printer has had too many changes today.", code: "too_many_changes")
+  }
 }
 
 // A new cartridge is taken to be the spare that was promised, or else a free one that fits, or else
@@ -191,19 +240,23 @@ fn use_spare(edit state: State, id: Str, edit printer: Printer, colorant: Colora
   spare_id
 }
 
-// Fails unless the printer may have `count` more changes at that time.
-fn check_change_limit(state: State, id: Str, at: Moment, count: Size) {
-  recent = state.replacements.all_by(it => it.printer).under(id).after((id, at - 24h))
-  if recent.count() + count > max_replacements_per_day {
-    fail error.new(429, "That printer has had too many changes today.", code: "too_many_changes")
+// Decides which cartridges are low. Their ratings are read afresh first, so that a correction to
+// the catalog reaches the cartridges in use.
+fn reassess(state: State, edit printer: Printer) {
+  claim printer.is_built_like(old printer) and printer.has_readings_of(old printer)
+
+  for edit slot in printer.slots {
+    model = state.models.get(slot.fitted_model) else panic("a model is never removed")
+    slot.cartridge.rated_pages = model.rated_pages
   }
+
+  printer.review_needs(state.lead_days(printer.building))
 }
 
-// The ratings are read afresh, so that a correction to the catalog reaches the cartridges in use.
-fn save_printer(edit state: State, id: Str, edit printer: Printer) {
+// If this changes which cartridges are low, the caller has to plan afterward.
+fn save_printer(edit state: State, id: Str, printer: Printer) {
   proved require state.printers.row(id) is some(stored) and printer.is_built_like(stored)
 
-  claim printer.is_built_like(old printer) and printer.has_readings_of(old printer)
   claim identical(state, State { ..old state, printers: state.printers })
   claim state.printers.differs_only_at((old state).printers, id)
   claim identical(state.printers.row(id), some(printer))
@@ -215,11 +268,5 @@ fn save_printer(edit state: State, id: Str, edit printer: Printer) {
     state.is_sound()
   }
 
-  for edit slot in printer.slots {
-    model = state.models.get(slot.fitted_model) else panic("a model is never removed")
-    slot.cartridge.rated_pages = model.rated_pages
-  }
-
-  printer.review_needs(state.lead_days(printer.building))
   state.printers.put(id, printer)
 }

@@ -30,6 +30,30 @@ spec fn records_change(before: State, after: State, colorant: Colorant) -> Bool 
   }
 }
 
+// There's one change of this printer for each of those cartridges.
+spec fn are_changes_of(changes: [Replacement], printer: Str, removed: [Removed]) -> Bool {
+  changes.size == removed.size
+    and every i, change in changes { change.printer == printer and change.removed == removed[i] }
+}
+
+// It has gained these changes, and no others.
+spec fn history_gained(before: State, after: State, changes: [Replacement]) -> Bool {
+  (every change in changes {
+    any key: Text { added_to_history(before, after, key) == change }
+  })
+    and every key: Text {
+      if added_to_history(before, after, key) is some(change) { changes.has(change) }
+    }
+}
+
+// No spare has come or gone, except those that these changes name.
+spec fn keeps_other_spares(before: State, after: State, changes: [Replacement]) -> Bool {
+  every id: Text {
+    after.spares.row(id)?.model == before.spares.row(id)?.model
+      or any change in changes { change.spare == id }
+  }
+}
+
 // The history has lost nothing, and each spare that's gone is named by a change that it has gained.
 spec fn accounts_for_spares(before: State, after: State) -> Bool {
   (every key: Text {
