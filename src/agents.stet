@@ -10,6 +10,7 @@ import ./cartridge { Level, Report }
 import ./meter { Counter }
 import ./model { Colorant }
 import ./printer { Printer, Reading, Status }
+import ./slot { SlotId }
 import ./state { State, database }
 import ./steering { Instruction }
 import ./supplies
@@ -85,6 +86,9 @@ fn take_check_in(edit state: State, edit tx: Tx, id: Str, sent: CheckIn) -> Outc
 }
 
 fn note_down(edit state: State, id: Str) {
+  claim if (old state).is_sound() { state.is_sound() }
+  claim every slot: SlotId { state.building_of(slot) == (old state).building_of(slot) }
+
   _ = state.printers.update(id, row => { row.has_said_down = true })
 }
 

@@ -224,10 +224,9 @@ pub proof fn statuses_add_up(state: State, line: LineId) {
   spec placed = state.orders_with(line, :placed)
   claim state.orders_on(line).size() == delivered.size() + canceled.size() + placed.size()
 
-  // The closed orders are of two kinds, and the rest are placed.
   closed = delivered.union(canceled)
-  sizes_add(delivered, canceled, closed)
-  sizes_add(closed, placed, state.orders_on(line))
+  sizes_add(delivered, canceled, closed)            // The closed orders are of two kinds.
+  sizes_add(closed, placed, state.orders_on(line))  // The rest are placed.
 }
 
 // ## Sizes of maps
