@@ -199,5 +199,5 @@ spec fn SlotAddress.is_read_by(self, state: State, readings: [Reading]) -> Bool 
 
 // The history has gained no change of this cartridge, and so no spare has left the cupboard for it.
 spec fn SlotAddress.records_no_change(self, before: State, after: State) -> Bool {
-  accounts_for_spares(before, after) and not records_change(before, after, @colorant)
+  accounts_for_spares(before, after) and not gained_change_of(before, after, @colorant)
 }

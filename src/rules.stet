@@ -7,7 +7,9 @@
 //   (soundness.stet). `keeps_rule` can't take that condition, so such a rule uses `guard_rule`,
 //   which makes the same check.
 //
-// The functions are inline, so that each route has to meet their `proved require` lines.
+// The functions are inline, so that each route has to meet their `proved require` lines. If that's
+// slow to prove, put the rule's test in a function that claims it of any sound state, as
+// `changed_orders_are_needed` does. It's then proved once, and not again for each route.
 part of state
 
 pub State is saved_state.Stored {
@@ -195,14 +197,19 @@ fn State.has_moved_since(self, before: State, slot: SlotId) -> Bool {
 }
 
 inline fn awaited_orders_are_needed(before: State, after: State, edit tx: Tx) {
-  holds = after.orders.all_changes(before.orders, (_, _, now) => {
-    order = now else return true
-    slot = order.awaited_by else return true
-    after.is_waiting(slot) and after.fits(slot, order.building, order.model)
-  })
-
+  holds = after.changed_orders_are_needed(before)
   tx.guard_rule("an order is only awaited by a printer that's waiting, and that it fits", holds)
   proved require if starts_sound(before, tx) { holds }
+}
+
+fn State.changed_orders_are_needed(self, before: State) -> Bool {
+  claim if @is_sound() { result }
+
+  @orders.all_changes(before.orders, (_, _, now) => {
+    order = now else return true
+    slot = order.awaited_by else return true
+    @is_waiting(slot) and @fits(slot, order.building, order.model)
+  })
 }
 
 inline fn moves_leave_supplies_behind(before: State, after: State, edit tx: Tx) {
@@ -228,13 +235,18 @@ fn State.is_supplied_in(self, slot: SlotId, building: Str) -> Bool {
 
 // A placed order that its printer has stopped waiting for is still coming.
 inline fn free_orders_come_before_drafts(before: State, after: State, edit tx: Tx) {
-  holds = after.orders.all_changes(before.orders, (_, _, now) => {
-    slot = now?.awaited_by else return true
-    now?.status != :draft or not after.has_free_order_for(slot)
-  })
-
+  holds = after.changed_drafts_are_needed(before)
   tx.guard_rule("nothing is drafted while a placed order that fits is free", holds)
   proved require if starts_sound(before, tx) { holds }
+}
+
+fn State.changed_drafts_are_needed(self, before: State) -> Bool {
+  claim if @is_sound() { result }
+
+  @orders.all_changes(before.orders, (_, _, now) => {
+    slot = now?.awaited_by else return true
+    now?.status != :draft or not @has_free_order_for(slot)
+  })
 }
 
 // This doesn't call `free_order`, so that a slip there can't both draft a duplicate and allow it.
@@ -251,23 +263,28 @@ fn State.has_free_order_for(self, slot: SlotId) -> Bool {
 // ## Reserves
 
 inline fn shortfalls_are_drafted(before: State, after: State, edit tx: Tx) {
-  reserves_match = after.reserves.all_changes(before.reserves, (key, _, _) => {
-    after.drafts_match_shortfall(key.0, key.1)
-  })
-
-  spares_match = after.spares.all_changes(before.spares, (_, was, now) => {
-    spare = now else was else return true
-    after.drafts_match_shortfall(spare.building, spare.model)
-  })
-
-  orders_match = after.orders.all_changes(before.orders, (_, _, now) => {
-    order = now else return true
-    after.drafts_match_shortfall(order.building, order.model)
-  })
-
-  holds = reserves_match and spares_match and orders_match
+  holds = after.changed_reserves_are_drafted(before)
   tx.guard_rule("a reserve's drafts equal its shortfall", holds)
   proved require if starts_sound(before, tx) { holds }
+}
+
+fn State.changed_reserves_are_drafted(self, before: State) -> Bool {
+  claim if @is_sound() { result }
+
+  reserves_match =
+    @reserves.all_changes(before.reserves, (key, _, _) => { @drafts_match_shortfall(key.0, key.1) })
+
+  spares_match = @spares.all_changes(before.spares, (_, was, now) => {
+    spare = now else was else return true
+    @drafts_match_shortfall(spare.building, spare.model)
+  })
+
+  orders_match = @orders.all_changes(before.orders, (_, _, now) => {
+    order = now else return true
+    @drafts_match_shortfall(order.building, order.model)
+  })
+
+  reserves_match and spares_match and orders_match
 }
 
 fn State.drafts_match_shortfall(self, building: Str, model: Str) -> Bool {
@@ -290,20 +307,26 @@ inline fn purchases_stand(before: State, after: State, edit tx: Tx) {
 }
 
 inline fn purchases_add_up(before: State, after: State, edit tx: Tx) {
-  new_lines_add_up = after.purchases.all_changes(before.purchases, (id, _, now) => {
-    purchase = now else return true
-    purchase.ordered.all((model, _) => after.line_adds_up(id, model))
-  })
-
-  lines_still_add_up = after.orders.all_changes(before.orders, (_, was, now) => {
-    order = now else return true
-    if was?.purchase is some(id) and order.purchase != id { return false }
-    after.line_adds_up(order.purchase else return true, order.model)
-  })
-
-  holds = new_lines_add_up and lines_still_add_up
+  holds = after.changed_lines_add_up(before)
   tx.guard_rule("a purchase has one order for each cartridge", holds)
   proved require if starts_sound(before, tx) { holds }
+}
+
+fn State.changed_lines_add_up(self, before: State) -> Bool {
+  claim if @is_sound() and @keeps_orders_of(before) { result }
+
+  new_lines_add_up = @purchases.all_changes(before.purchases, (id, _, now) => {
+    purchase = now else return true
+    purchase.ordered.all((model, _) => @line_adds_up(id, model))
+  })
+
+  lines_still_add_up = @orders.all_changes(before.orders, (_, was, now) => {
+    order = now else return true
+    if was?.purchase is some(id) and order.purchase != id { return false }
+    @line_adds_up(order.purchase else return true, order.model)
+  })
+
+  new_lines_add_up and lines_still_add_up
 }
 
 fn State.line_adds_up(self, purchase: Str, model: Str) -> Bool {

@@ -48,7 +48,7 @@ pub fn record_reading(edit state: State, edit tx: Tx, id: Str, reading: Reading)
 
   claim if succeeds and result and (old state).printers.row(id) is some(was) {
     every slot in was.slots {
-      if reading.shows_change_in(slot) { records_change(old state, state, slot.colorant) }
+      if reading.shows_change_in(slot) { gained_change_of(old state, state, slot.colorant) }
     }
   }
 
@@ -59,8 +59,20 @@ pub fn record_reading(edit state: State, edit tx: Tx, id: Str, reading: Reading)
   var printer = state.printer(id)
   if not printer.is_news(reading) { return false }
 
+  was_low = printer.low_colorants()
   removed = printer.take_reading(reading, tx.now)
-  _ = save_with_changes(edit state, edit tx, id, printer, removed, is_from_cupboard: true)
+  if not removed.is_empty() {
+    _ = record_changes(edit state, edit tx, id, printer, removed, is_from_cupboard: true)
+    return true
+  }
+
+  reassess(state, edit printer)
+
+  // Most readings leave the building's needs as they were.
+  needs_plan = printer.low_colorants() != was_low
+  building = copy printer.building
+  save_printer(edit state, id, printer)
+  if needs_plan { planning.plan(edit state, edit tx, building) }
   true
 }
 
@@ -111,14 +123,14 @@ pub fn record_by_hand(
   }
 
   removed = slot.replace_by_hand(read_at, tx.now)
-  save_with_changes(edit state, edit tx, id, printer, [removed], is_from_cupboard)[0]
+  record_changes(edit state, edit tx, id, printer, [removed], is_from_cupboard)[0]
 }
 
 // ## The steps that they share
 
-// Saves what has been learned of a printer, and records a change for each cartridge that was taken
-// out of it. Those all have one date. Returns what the history has gained.
-fn save_with_changes(
+// Records a change for each cartridge that was taken out of this printer, and saves the printer.
+// They all have one date. Returns what the history has gained.
+fn record_changes(
   edit state: State,
   edit tx: Tx,
   id: Str,
@@ -127,6 +139,7 @@ fn save_with_changes(
   is_from_cupboard: Bool,
 ) -> List<Replacement> {
   proved require state.printers.row(id) is some(stored) and printer.is_built_like(stored)
+  proved require not removed.is_empty()
 
   spec given = old printer
   spec takes_spares = is_from_cupboard and (old state).is_sound()
@@ -155,7 +168,7 @@ fn save_with_changes(
     every change in result { change.spare is none }
   }
 
-  if removed.first() is some(first) { check_change_limit(state, id, first.at, removed.size) }
+  check_change_limit(state, id, removed[0].at, removed.size)
 
   building = copy printer.building
   var changes = List<Replacement>()
@@ -163,12 +176,7 @@ fn save_with_changes(
     invariant printer.is_built_like(given) and printer.has_readings_of(given)
     invariant are_changes_of(changes, id, removed[..done])
       and history_gained(old state, state, changes)
-    invariant if done == 0 {
-      identical(state, old state)
-    } else {
-      only_took_spares(old state, state)
-    }
-
+    invariant only_took_spares(old state, state)
     invariant accounts_for_spares(old state, state)
       and keeps_other_spares(old state, state, changes)
     invariant if takes_spares { took_spares_for_changes(old state, state) }
@@ -190,12 +198,8 @@ fn save_with_changes(
   }
 
   reassess(state, edit printer)
-
-  // Most readings leave the building's needs as they were.
-  needs_plan = not removed.is_empty()
-    or state.printers.read(id, stored => stored.low_colorants()) != printer.low_colorants()
   save_printer(edit state, id, printer)
-  if needs_plan { planning.plan(edit state, edit tx, building) }
+  planning.plan(edit state, edit tx, building)
   changes
 }
 
@@ -254,7 +258,7 @@ fn reassess(state: State, edit printer: Printer) {
 }
 
 // If this changes which cartridges are low, the caller has to plan afterward.
-fn save_printer(edit state: State, id: Str, printer: Printer) {
+fn save_printer(edit state: State, id: Str, take printer: Printer) {
   proved require state.printers.row(id) is some(stored) and printer.is_built_like(stored)
 
   claim identical(state, State { ..old state, printers: state.printers })

@@ -24,7 +24,7 @@ spec fn added_to_history(before: State, after: State, key: Text) -> Replacement?
   if before.replacements.row(key) is none { after.replacements.row(key) } else { none }
 }
 
-spec fn records_change(before: State, after: State, colorant: Colorant) -> Bool {
+spec fn gained_change_of(before: State, after: State, colorant: Colorant) -> Bool {
   any key: Text {
     added_to_history(before, after, key)?.removed.colorant == colorant
   }
