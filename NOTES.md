@@ -84,8 +84,8 @@ These are the ones that neither SPEC.md nor README.md gives.
 - A new `lead_days` or `rated_pages` reaches a printer's forecast at its next check-in.
 
 ### Spares and orders
-- The most urgent printer is the one with the fewest days left, then the lowest level, and then the
-  first id.
+- A free spare goes to the most urgent printer. That's the one with the fewest days left, then the lowest
+  level, and then the first id.
 - A placed order is *free* if nobody awaits it. The oldest is the one that was drafted first, whichever
   of a printer's models it's for. The orders that a purchase adds are drafted in the order of its lines.
 - When a printer no longer needs its supplies, or is moved or retired, its draft is withdrawn, and its

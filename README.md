@@ -128,8 +128,8 @@ are `reference_taken`, `note_taken`, `too_many` and, once it's closed, `wrong_st
 
 ## When something looks wrong
 
-Readings can't always settle what happened, so the service goes by simple rules, which NOTES.md gives in
-full. It believes a level or a serial number after two readings in a row. A fall to 10 or more points
+Readings can't always settle what happened, so the service goes by simple rules, whose finer points are in
+NOTES.md. It believes a level or a serial number after two readings in a row. A fall to 10 or more points
 under its estimate is *sudden*. Two higher readings take that back, but never past the *old level* that
 was believed before it.
 

@@ -44,11 +44,11 @@ fn open_orders(building: Str = "north") -> List<ShownOrder> {
 // `reserves` has the reserve of each model in `stocked`.
 fn check_building(reserves: [Int; 3] = [0; 3], building: Str = "north") {
   (spares, orders) = (all_listed<ShownSpare>("spares", building), open_orders(building))
-  unawaited = orders.filter(order => order.awaited_by is none)
+  not_awaited = orders.filter(order => order.awaited_by is none)
   for i, model in stocked {
     free = spares.count(spare => spare.model == model and spare.promised_to is none)
-    placed = unawaited.count(order => order.model == model and order.status == "placed")
-    drafts = unawaited.count(order => order.model == model and order.status == "draft")
+    placed = not_awaited.count(order => order.model == model and order.status == "placed")
+    drafts = not_awaited.count(order => order.model == model and order.status == "draft")
     expect drafts == max(reserves[i] - free - placed, 0)
   }
 
@@ -69,7 +69,7 @@ fn check_building(reserves: [Int; 3] = [0; 3], building: Str = "north") {
     if awaited.first() is some(order) {
       expect not spares.any(spare => spare.promised_to is none and models.has(spare.model))
       expect order.status == "placed"
-        or not unawaited.any(other => other.status == "placed" and models.has(other.model))
+        or not not_awaited.any(other => other.status == "placed" and models.has(other.model))
     }
   }
 }

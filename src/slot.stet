@@ -162,7 +162,7 @@ pub fn Slot.was_just_replaced(self, now: Moment) -> Bool {
   now - change.recorded_at < 24h and @cartridge.is_nearly_full()
 }
 
-// After a longer silence, there's no telling what was left in a cartridge that staff take out.
+// With no reading this recent, there's no telling what was left in a cartridge that staff take out.
 const max_estimate_age = 24h
 
 // `read_at` is the date of the printer's last reading.

@@ -267,14 +267,14 @@ test "a cartridge that staff fit is only charged with pages that it really print
 // ## The cartridge that was taken out
 
 test "what was left of the old cartridge is unknown after a day without a reading" {
-  (silence, percent, pages) = each((23h, "60", "1800"), (25h, "null", "null"))
+  (age, percent, pages) = each((23h, "60", "1800"), (25h, "null", "null"))
   with_printer(spares: 0, agent => {
-    send_levels(agent, [60, 60], until: now() - silence)
+    send_levels(agent, [60, 60], until: now() - age)
     expect record_change("p1").json_at("percent_left") == percent
     expect history().json_at("items.0.percent_left") == percent
     expect history().json_at("items.0.pages_left") == pages
-    expect history().json_at("items.0.is_early") == "{silence < 24h}"
-    expect early_discards().int_at("items.size") == if silence < 24h { 1 } else { 0 }
+    expect history().json_at("items.0.is_early") == "{age < 24h}"
+    expect early_discards().int_at("items.size") == if age < 24h { 1 } else { 0 }
   })
 }
 
